@@ -1,0 +1,38 @@
+// rack --listen HOST:PORT --rack FILE
+//
+// Plays a rack of programmable attenuators. README.md describes the protocol and the rack file.
+
+import cli
+import net
+import settings
+import tasks
+import server/config
+import server/listener
+import ./layout { Layout }
+import ./rack_file { RackFile }
+import ./talk
+
+data Options is cli.Cli {
+  listen: net.Address,  // where scripts connect
+  rack: cli.File,       // the JSON file that describes the rack
+}
+
+fn load_layout() -> Layout {
+  file = settings.load(() => settings.read_json<RackFile>(cli.given<Options>().rack.path()))
+  file.to_layout() catch e { fail config.exit_error(2, "bad rack file: {e.reason}") }
+}
+
+// The exit code is 2 for a bad option or rack file, and 1 for any other failure.
+fn main() {
+  address = cli.read<Options>("rack").listen
+  hardware = load_layout()
+  has_listened = listener.serve(
+    address.host,
+    address.port,
+    talk.options,
+    port => Console.line("listening on {address.line_with_port(port)}"),
+    connection => talk.handle_connection(edit connection, hardware),
+    talk.send_goodbye,
+  )
+  if not has_listened { tasks.quit(1) }
+}

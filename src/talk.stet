@@ -1,0 +1,46 @@
+// Handles one connection: it reads each line, carries out the request, and sends the reply.
+import net
+import tasks
+import server/listener
+import ./layout { Layout }
+import ./protocol { Refusal }
+import ./report
+
+const max_line_size = 4096
+
+pub const options: listener.Options = listener.Options {
+  files_per_connection: 0,
+  idle_timeout: 1h,  // A script may run a long measurement between two requests.
+  read_timeout: 60s,
+  shutdown_timeout: 4s,
+  limits: tasks.Limits { cpu: :per_slice(10s), memory: 16 << 20 },
+}
+
+pub fn handle_connection(edit connection: listener.Connection, hardware: Layout) {
+  loop {
+    connection.mark_idle()  // A shutdown doesn't wait for a connection that is between requests.
+    line = connection.read_line(max_line_size)
+    answer(edit connection, line, hardware) catch Refusal(refusal) {
+      connection.send(refusal.line())
+
+      // The client may be speaking some other protocol.
+      if refusal is :unknown_command { return }
+    }
+  }
+}
+
+fn answer(edit connection: listener.Connection, line: [u8], hardware: Layout) {
+  request = protocol.parse(line) else return
+  match request {
+    :radios => connection.send(report.radios(hardware) + "OK\n")
+  }
+}
+
+// The listener calls this whenever a connection ends, unless handle_connection returned normally.
+pub fn send_goodbye(socket: net.Conn, reason: listener.EndReason) {
+  match reason {
+    :full => _ = Net.write(socket, "ERR full\n")
+    :too_long => _ = Net.write(socket, "ERR too_long\n")
+    :draining | :idle | :stopped(_) | :closed | :aborted => {}
+  }
+}
