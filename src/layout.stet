@@ -1,7 +1,19 @@
 // What's in the rack. None of it changes while the server runs.
-import ./units { Name, Power }
+import ./units { Loss, Name, Power, Step }
 
 // `id` is the radio's position in the rack file.
 pub data Radio { id: Int, name: Name, transmit: Power, max_input: Power }
 
-pub data Layout { radios: List<Radio> }
+// Switching a relay in adds its step to the loss. `id` is its position in `Layout.relays`, and
+// `number` is its position in its attenuator, from 1.
+pub data Relay { id: Int, attenuator: Name, number: Int, step: Step }
+
+pub type PartKind = cable | splitter | attenuator
+
+// Only an attenuator has relays. Its fixed loss is what it loses with all of them out.
+pub data Part { kind: PartKind, name: Text, fixed_loss: Loss, relays: List<Relay> = [] }
+
+// The one route between two radios, with its parts in order from `a`. It loses the same both ways.
+pub data Path { a: Radio, b: Radio, parts: List<Part> }
+
+pub data Layout { radios: List<Radio>, relays: List<Relay>, paths: List<Path> }

@@ -1,14 +1,12 @@
 // These tests run the real main on a simulated network and clock, with the sample house.
 import server/scenarios { checkpoint, send_sigterm, write_bytes }
-
-const house: [u8] = embed "../racks/house.json"
-const arguments: List<Text> = ["--listen", "127.0.0.1:8090", "--rack", "rack.json"]
+import ./samples
 
 fn with_server(scenario: fn()) {
   scenarios.run(
     main,
-    settings: arguments.map(it => it[..]),
-    files: [("rack.json", house)],
+    settings: ["--listen", "127.0.0.1:8090", "--rack", "rack.json"],
+    files: [("rack.json", samples.house_json)],
     scenario,
   )
 }

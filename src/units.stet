@@ -4,6 +4,7 @@
 pub type Db = Decimal(2)
 
 pub type Loss = Db where 0 <= it <= 1000
+pub type Step = Db where 0 < it <= 1000
 pub type Power = Db where -200 <= it <= 200
 
 // A name is one word of the protocol, and has no dot, since a dot comes before a port.
