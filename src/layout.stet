@@ -1,4 +1,5 @@
 // What's in the rack. None of it changes while the server runs.
+import ./refusal { Refusal }
 import ./units { Loss, Name, Power, Step }
 
 // `id` is the radio's position in the rack file.
@@ -17,3 +18,17 @@ pub data Part { kind: PartKind, name: Text, fixed_loss: Loss, relays: List<Relay
 pub data Path { a: Radio, b: Radio, parts: List<Part> }
 
 pub data Layout { radios: List<Radio>, relays: List<Relay>, paths: List<Path> }
+
+pub fn Layout.radio(self, name: Str) -> read Radio {
+  @radios.first_where(radio => radio.name == name) else fail Refusal.unknown_radio(name)
+}
+
+// Returns the path's position in `paths`.
+pub fn Layout.path_between(self, from: Str, to: Str) -> Int {
+  @find_path(@radio(from), @radio(to)) else fail Refusal.no_path(from, to)
+}
+
+fn Layout.find_path(self, one: Radio, other: Radio) -> Int? {
+  ends = (min(one.id, other.id), max(one.id, other.id))
+  @paths.find_where(path => (path.a.id, path.b.id) == ends)
+}

@@ -9,6 +9,7 @@ import tasks
 import server/config
 import server/listener
 import ./layout { Layout }
+import ./rack { Rack }
 import ./rack_file { RackFile }
 import ./talk
 
@@ -25,13 +26,13 @@ fn load_layout() -> Layout {
 // The exit code is 2 for a bad option or rack file, and 1 for any other failure.
 fn main() {
   address = cli.read<Options>("rack").listen
-  hardware = load_layout()
+  current = Rack.new(load_layout())
   has_listened = listener.serve(
     address.host,
     address.port,
     talk.options,
     port => Console.line("listening on {address.line_with_port(port)}"),
-    connection => talk.handle_connection(edit connection, hardware),
+    connection => talk.handle_connection(edit connection, current),
     talk.send_goodbye,
   )
   if not has_listened { tasks.quit(1) }

@@ -29,6 +29,41 @@ test "RADIOS lists the radios in the rack file" with scenarios {
   })
 }
 
+test "PARTS shows what a path's loss is made of, from the end that's named first" with scenarios {
+  with_server(() => {
+    expect send("a", "PARTS phone router\n") == """
+      PART cable phone~phone-split.common 0.85
+      PART splitter phone-split.1 3.10
+      PART cable a1.b~phone-split.1 0.35
+      PART attenuator a1 64.70
+      PART cable router-split.1~a1.a 0.25
+      PART splitter router-split.1 3.20
+      PART cable trunk.b~router-split.common 0.30
+      PART attenuator trunk 31.00
+      PART cable router~trunk.a 0.45
+      PATH router phone 104.20
+      SIGNAL router -89.20 from phone
+      SIGNAL phone -84.20 from router
+      OK
+
+      """
+    expect send("a", "PARTS phone laptop\n") == "ERR no_path phone laptop\n"
+    expect send("a", "PARTS phone phone\n") == "ERR no_path phone phone\n"
+    expect send("a", "PARTS phone tv\n") == "ERR unknown_radio tv\n"
+  })
+}
+
+test "the rack starts with every relay in" with scenarios {
+  with_server(() => {
+    relays = send("a", "RELAYS\n")
+    expect relays.starts_with(
+      "RELAY trunk 1 in 10.00\nRELAY trunk 2 in 20.20\nRELAY a1 1 in 0.50\n"
+    )
+    expect relays.count(" in ") == 32 and relays.count(" out ") == 0
+    expect send("a", "PATHS\n").count("PATH ") == 4
+  })
+}
+
 test "only a line that isn't a command closes the connection" with scenarios {
   with_server(() => {
     expect send("a", "RADIOS please\n") == "ERR usage RADIOS\n"

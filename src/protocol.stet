@@ -1,25 +1,34 @@
-// The requests that a script can send, and the reasons for refusing one.
+// The requests that a script can send.
+import ./refusal { Refusal }
+import ./units { Name }
 
-pub type Request = radios
-
-pub type Refusal = unknown_command | usage(Text)
-
-// The line that ends the reply.
-pub fn Refusal.line(self) -> Text {
-  match self {
-    :unknown_command => "ERR unknown_command\n"
-    :usage(form) => "ERR usage {form}\n"
-  }
+table Command | form: Str {
+  radios      | "RADIOS"
+  relays      | "RELAYS"
+  paths       | "PATHS"
+  parts       | "PARTS radio radio"
 }
+
+// A request that changes nothing.
+pub type Query = radios | relays | paths | parts(from: Name, to: Name)
+
+pub type Request = query(Query)
 
 // Returns none for a blank line or a comment.
 pub fn parse(line: [u8]) -> Request? {
   text = line.utf8() else fail Refusal.unknown_command
   words = text.cut('#').0.words().list()
-  command = try words.first()
-  arguments = words[1..]
-  match command.upper_ascii() {
-    "RADIOS" => if arguments.is_empty() { Request.radios } else { fail Refusal.usage("RADIOS") }
-    else => fail Refusal.unknown_command
+  command = Command.from_name((try words.first()).lower_ascii()) else fail Refusal.unknown_command
+  request = parse_arguments(command, words[1..]) else fail Refusal.usage(command.form)
+  request
+}
+
+fn parse_arguments(command: Command, words: [Str]) -> Request? {
+  match (command, words) {
+    (:radios, []) => :query(:radios)
+    (:relays, []) => :query(:relays)
+    (:paths, []) => :query(:paths)
+    (:parts, [from, to]) => :query(:parts(try Name.of(from), try Name.of(to)))
+    else => none
   }
 }

@@ -2,8 +2,9 @@
 import net
 import tasks
 import server/listener
-import ./layout { Layout }
-import ./protocol { Refusal }
+import ./protocol
+import ./rack { Rack }
+import ./refusal { Refusal }
 import ./report
 
 const max_line_size = 4096
@@ -16,23 +17,23 @@ pub const options: listener.Options = listener.Options {
   limits: tasks.Limits { cpu: :per_slice(10s), memory: 16 << 20 },
 }
 
-pub fn handle_connection(edit connection: listener.Connection, hardware: Layout) {
+pub fn handle_connection(edit connection: listener.Connection, current: Rack) {
   loop {
     connection.mark_idle()  // A shutdown doesn't wait for a connection that is between requests.
     line = connection.read_line(max_line_size)
-    answer(edit connection, line, hardware) catch Refusal(refusal) {
-      connection.send(refusal.line())
+    answer(edit connection, line, current) catch Refusal(reason) {
+      connection.send("ERR {reason.words()}\n")
 
       // The client may be speaking some other protocol.
-      if refusal is :unknown_command { return }
+      if reason is :unknown_command { return }
     }
   }
 }
 
-fn answer(edit connection: listener.Connection, line: [u8], hardware: Layout) {
+fn answer(edit connection: listener.Connection, line: [u8], current: Rack) {
   request = protocol.parse(line) else return
   match request {
-    :radios => connection.send(report.radios(hardware) + "OK\n")
+    :query(query) => connection.send(report.answer(current, query) + "OK\n")
   }
 }
 

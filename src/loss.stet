@@ -1,0 +1,42 @@
+// What a path loses. `inserted` always holds the ids of the relays that are switched in.
+import ./layout { Part, Path, Relay }
+import ./units { Db }
+
+// These three define a loss for the claims, in hundredths of a dB and with no limit on its size.
+pub spec fn steps_in(relays: [Relay], inserted: Set<Int>) -> Int {
+  relays.sum(relay => if inserted.has(relay.id) { relay.step.units } else { 0 })
+}
+
+pub spec fn part_total(part: Part, inserted: Set<Int>) -> Int {
+  part.fixed_loss.units + steps_in(part.relays, inserted)
+}
+
+pub spec fn path_total(path: Path, inserted: Set<Int>) -> Int {
+  path.parts.sum(part => part_total(part, inserted))
+}
+
+pub fn of_relays(relays: [Relay], inserted: Set<Int>) -> Db {
+  claim result.units == steps_in(relays, inserted)
+
+  Db.units(relays.sum(relay => if inserted.has(relay.id) { relay.step.units } else { 0 }))
+}
+
+pub fn of_part(part: Part, inserted: Set<Int>) -> Db {
+  claim result.units == part_total(part, inserted)
+
+  part.fixed_loss + of_relays(part.relays, inserted)
+}
+
+pub fn of_path(path: Path, inserted: Set<Int>) -> Db {
+  // A path's loss is the exact sum of its parts.
+  claim result.units == path_total(path, inserted)
+
+  var total: Db = 0
+  for at, part in path.parts {
+    invariant total.units == path.parts[..at].sum(each => part_total(each, inserted))
+
+    total += of_part(part, inserted)
+  }
+
+  total
+}

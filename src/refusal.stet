@@ -1,0 +1,17 @@
+// The reasons for refusing a request.
+
+pub type Refusal =
+  | unknown_command
+  | usage(form: Text)
+  | unknown_radio(name: Text)
+  | no_path(from: Text, to: Text)
+
+// What follows `ERR` in the reply.
+pub fn Refusal.words(self) -> Text {
+  match self {
+    :unknown_command => "unknown_command"
+    :usage(form) => "usage {form}"
+    :unknown_radio(name) => "unknown_radio {name}"
+    :no_path(from, to) => "no_path {from} {to}"
+  }
+}
