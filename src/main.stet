@@ -8,7 +8,6 @@ import settings
 import tasks
 import server/config
 import server/listener
-import ./layout { Layout }
 import ./rack { Rack }
 import ./rack_file { RackFile }
 import ./talk
@@ -18,15 +17,18 @@ data Options is cli.Cli {
   rack: cli.File,       // the JSON file that describes the rack
 }
 
-fn load_layout() -> Layout {
+fn load_rack() -> Rack {
   file = settings.load(() => settings.read_json<RackFile>(cli.given<Options>().rack.path()))
-  file.to_layout() catch e { fail config.exit_error(2, "bad rack file: {e.reason}") }
+  hardware = file.to_layout() catch e { fail config.exit_error(2, "bad rack file: {e.reason}") }
+  Rack.new(hardware) catch e {
+    fail config.exit_error(2, "bad rack file, even with every relay in: {e.words()}")
+  }
 }
 
 // The exit code is 2 for a bad option or rack file, and 1 for any other failure.
 fn main() {
   address = cli.read<Options>("rack").listen
-  current = Rack.new(load_layout())
+  current = load_rack()
   has_listened = listener.serve(
     address.host,
     address.port,

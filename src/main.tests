@@ -86,3 +86,19 @@ test "a shutdown doesn't wait for an idle client" with scenarios {
     expect elapsed_ms < 1000
   })
 }
+
+test "a bad rack file stops the server from starting" with scenarios {
+  (from, to) = each(
+    (`"transmit_dbm": 20`, `"transmit_dbm": 90`),  // It overloads the phone with every relay in.
+    (`"trunk.a"`, `"trunk.c"`),
+    (`"splitters"`, `"spliters"`),
+    ("0.45", "0.455"),
+    ("0.45", "-1"),
+  )
+  files = [("rack.json", samples.house_json.replace(from, to).bytes)]
+  scenarios.run(main, autostart: false, files: files, () => {
+    since = checkpoint()
+    scenarios.start(["--listen", "127.0.0.1:8090", "--rack", "rack.json"])
+    expect since.exit_codes() == [2]
+  })
+}

@@ -5,6 +5,7 @@ pub type Refusal =
   | usage(form: Text)
   | unknown_radio(name: Text)
   | no_path(from: Text, to: Text)
+  | overload(receiver: Text)
 
 // What follows `ERR` in the reply.
 pub fn Refusal.words(self) -> Text {
@@ -13,5 +14,6 @@ pub fn Refusal.words(self) -> Text {
     :usage(form) => "usage {form}"
     :unknown_radio(name) => "unknown_radio {name}"
     :no_path(from, to) => "no_path {from} {to}"
+    :overload(receiver) => "overload {receiver}"
   }
 }

@@ -1,0 +1,96 @@
+// When a receiver is overloaded. It hears all of its paths at once, and it's their powers that add
+// up and not their decibels. So each signal is turned into a share of what the receiver can take.
+import ./layout { Layout, Path, Radio }
+import ./loss { path_total }
+
+const full_load = 1_000_000_000
+
+// The headroom, in hundredths of a dB, at which a share falls to 1. A weaker signal also counts
+// as 1.
+const max_headroom = 9000
+
+type Share = Int where 1 <= it <= full_load
+
+type ShareTable = List<Share>
+  where it.size == max_headroom + 1 and every at in 1..it.size { it[at] <= it[at - 1] }
+
+// The share for each headroom. It's rounded up, so that rounding never hides an overload.
+const shares: ShareTable = List.filled_by(max_headroom + 1, headroom => {
+  exact = F64(full_load) / F64(10).pow(F64(headroom) / 1000.0)
+  exact.ceil().to_int(1, full_load) else panic("a share is a fraction of the full load")
+})
+
+// ## What the claims mean by an overload
+
+spec fn share_at(headroom: Int) -> Int {
+  if headroom < 0 { full_load + 1 } else { shares[min(headroom, max_headroom)] }
+}
+
+spec fn share_on(path: Path, receiver: Radio, inserted: Set<Int>) -> Int {
+  limit = receiver.max_input.units + path_total(path, inserted)
+  if path.a.id == receiver.id { return share_at(limit - path.b.transmit.units) }
+  if path.b.id == receiver.id { return share_at(limit - path.a.transmit.units) }
+  0
+}
+
+spec fn load_on(paths: [Path], receiver: Radio, inserted: Set<Int>) -> Int {
+  paths.sum(path => share_on(path, receiver, inserted))
+}
+
+pub spec fn is_safe(hardware: Layout, inserted: Set<Int>) -> Bool {
+  every receiver in hardware.radios { load_on(hardware.paths, receiver, inserted) <= full_load }
+}
+
+// ## Finding one
+
+fn share(path: Path, receiver: Radio, inserted: Set<Int>) -> Int {
+  claim result == share_on(path, receiver, inserted)
+
+  sender = path.far_end(receiver) else return 0
+  strength = sender.transmit - loss.of_path(path, inserted)
+  if strength > receiver.max_input { return full_load + 1 }
+  shares[min((receiver.max_input - strength).units, max_headroom)]
+}
+
+fn load(paths: [Path], receiver: Radio, inserted: Set<Int>) -> Int {
+  claim result == load_on(paths, receiver, inserted)
+
+  var total = 0
+  for at, path in paths {
+    invariant total == load_on(paths[..at], receiver, inserted)
+
+    total += share(path, receiver, inserted)
+  }
+
+  total
+}
+
+pub fn first_overloaded(hardware: Layout, inserted: Set<Int>) -> Radio? {
+  claim (result is none) == is_safe(hardware, inserted)
+
+  for receiver in hardware.radios {
+    if load(hardware.paths, receiver, inserted) > full_load { return receiver }
+  }
+
+  none
+}
+
+// ## What follows from it
+
+// In a safe rack, no signal arrives stronger than its receiver's limit.
+pub proof fn no_signal_is_too_strong(
+  hardware: Layout,
+  inserted: Set<Int>,
+  path: Path,
+  receiver: Radio,
+) {
+  require is_safe(hardware, inserted), hardware.paths.has(path), hardware.radios.has(receiver)
+  require path.a.id != path.b.id
+  claim if receiver.id == path.a.id {
+    path.b.transmit.units - path_total(path, inserted) <= receiver.max_input.units
+  }
+
+  claim if receiver.id == path.b.id {
+    path.a.transmit.units - path_total(path, inserted) <= receiver.max_input.units
+  }
+}
