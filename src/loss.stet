@@ -40,3 +40,11 @@ pub fn of_path(path: Path, inserted: Set<Int>) -> Db {
 
   total
 }
+
+// Switching more relays in never lowers a path's loss.
+pub proof fn grows_with_relays(path: Path, fewer: Set<Int>, more: Set<Int>) {
+  require every id in fewer { more.has(id) }
+  claim path_total(path, fewer) <= path_total(path, more)
+
+  prove every part in path.parts { part_total(part, fewer) <= part_total(part, more) }
+}

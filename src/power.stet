@@ -94,3 +94,36 @@ pub proof fn no_signal_is_too_strong(
     path.a.transmit.units - path_total(path, inserted) <= receiver.max_input.units
   }
 }
+
+// Switching more relays in never overloads a receiver.
+pub proof fn more_relays_are_safe(hardware: Layout, fewer: Set<Int>, more: Set<Int>) {
+  require is_safe(hardware, fewer), every id in fewer { more.has(id) }
+  claim is_safe(hardware, more)
+
+  prove every receiver in hardware.radios {
+    load_on(hardware.paths, receiver, more) <= load_on(hardware.paths, receiver, fewer)
+  } by {
+    prove every path in hardware.paths {
+      share_on(path, receiver, more) <= share_on(path, receiver, fewer)
+    } by {
+      share_falls(path, receiver, fewer, more)
+    }
+  }
+}
+
+proof fn share_falls(path: Path, receiver: Radio, fewer: Set<Int>, more: Set<Int>) {
+  require every id in fewer { more.has(id) }
+  claim share_on(path, receiver, more) <= share_on(path, receiver, fewer)
+
+  loss.grows_with_relays(path, fewer, more)
+  table_falls(shares)
+}
+
+proof fn table_falls(entries: [Share]) {
+  require every at in 1..entries.size { entries[at] <= entries[at - 1] }
+  claim every later in 0..entries.size {
+    every earlier in 0..later { entries[later] <= entries[earlier] }
+  }
+
+  if entries.size > 1 { table_falls(entries[..entries.size - 1]) }
+}

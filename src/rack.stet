@@ -2,6 +2,7 @@
 import ./layout { Layout }
 import ./power { is_safe }
 import ./refusal { Refusal }
+import ./switching { Switch, leads_to }
 
 pub type Rack { pub readonly hardware: Frozen<Layout>, pub readonly inserted: Set<Int> }
   // No receiver is overloaded.
@@ -12,4 +13,41 @@ pub fn Rack.new(take hardware: Layout) -> Rack {
   inserted = Set.of(hardware.relays.map(relay => relay.id))
   if power.first_overloaded(hardware, inserted) is some(radio) { fail Refusal.overload(radio.name) }
   Rack { hardware: Frozen.of(hardware), inserted }
+}
+
+// Moves the relays until just those in `target` are in, and returns the switches in order.
+pub fn Rack.move_to(edit self, target: Set<Int>) -> List<Switch> {
+  // It's refused only if it would end in an overload, and then nothing moves.
+  claim succeeds == is_safe(@hardware.value, target)
+  claim if fails { identical(self, old self) }
+  claim if succeeds {
+    @inserted == target and leads_to(old @inserted, result, target)
+  }
+
+  // No receiver is overloaded after any one of the switches.
+  claim if succeeds {
+    every done in 0..=result.size {
+      every moment: Set<Int> {
+        if leads_to(old @inserted, result[..done], moment) { is_safe(@hardware.value, moment) }
+      }
+    }
+  }
+
+  if power.first_overloaded(@hardware.value, target) is some(radio) {
+    fail Refusal.overload(radio.name)
+  }
+
+  switches = switching.order(@inserted, target)
+  prove every moment: Set<Int> {
+    if moment.has_all(@inserted) or moment.has_all(target) { is_safe(@hardware.value, moment) }
+  } by {
+    if moment.has_all(@inserted) {
+      power.more_relays_are_safe(@hardware.value, @inserted, moment)
+    }
+
+    if moment.has_all(target) { power.more_relays_are_safe(@hardware.value, target, moment) }
+  }
+
+  @inserted = target
+  switches
 }
