@@ -1,0 +1,144 @@
+// A bank is the relays of one attenuator, or of several that are on exactly the same paths and so
+// act as one. Steps are unequal, so taking the largest that fits can miss the nearest loss. A bank
+// keeps a table of every loss that it can make.
+import ./layout { Relay }
+import ./loss { steps_in }
+import ./units { Db }
+
+// Says for each relay of a bank whether it's in.
+type Pattern = List<Bool>
+
+pub type Bank { pub readonly relays: List<Relay>, settings: Map<Db, Pattern> }
+  claim have_distinct_ids(@relays)
+  claim is_table_for(@relays, @settings)
+
+spec fn have_distinct_ids(relays: [Relay]) -> Bool {
+  every later in 0..relays.size {
+    every earlier in 0..later { relays[earlier].id != relays[later].id }
+  }
+}
+
+spec fn agrees(relays: [Relay], pattern: [Bool], inserted: Set<Int>) -> Bool {
+  pattern.size == relays.size
+    and every at in 0..relays.size { pattern[at] == inserted.has(relays[at].id) }
+}
+
+// The table has every loss that the relays can make, and each pattern makes the loss that it's
+// under.
+spec fn is_table_for(relays: [Relay], settings: Map<Db, Pattern>) -> Bool {
+  settings.has(0)
+    and (every inserted: Set<Int> {
+      any made, _ in settings { made.units == steps_in(relays, inserted) }
+    })
+    and every made, pattern in settings {
+      pattern.size == relays.size and every inserted: Set<Int> {
+        if agrees(relays, pattern, inserted) { steps_in(relays, inserted) == made.units }
+      }
+    }
+}
+
+pub fn Bank.new(relays: [Relay]) -> Bank {
+  require every later in 0..relays.size {
+    every earlier in 0..later { relays[earlier].id != relays[later].id }
+  }
+
+  claim result.relays == relays
+
+  var settings = Map<Db, Pattern>()
+  settings[0] = []
+  for at, relay in relays {
+    invariant is_table_for(relays[..at], settings)
+
+    settings = with_step(settings, relay.step)
+  }
+
+  Bank { relays: copy relays, settings }
+}
+
+// Returns the table for one more relay.
+fn with_step(settings: Map<Db, Pattern>, step: Db) -> Map<Db, Pattern> {
+  claim every made, _ in settings { result.has(made) and result.has(made + step) }
+  claim every made, pattern in result {
+    pattern.size > 0
+      and settings.get(if pattern[pattern.size - 1] { made - step } else { made })
+        == pattern[..pattern.size - 1]
+  }
+
+  var next = Map<Db, Pattern>()
+  for made, pattern in settings {
+    invariant every done, _ in settings {
+      _rest.has(done) or (next.has(done) and (settings.has(done + step) or next.has(done + step)))
+    }
+
+    next[made] = pattern + [false]
+    if not settings.has(made + step) { next[made + step] = pattern + [true] }
+  }
+
+  next
+}
+
+// The losses that would serve. To ask for one loss, make both ends the same. If `low` is above
+// `high` then two requests disagree, and the best loss is midway between them.
+pub data Window { low: Db, high: Db }
+
+// How far a loss is outside the window.
+fn Window.miss(self, made: Db) -> Db { max(max(@low - made, made - @high), 0) }
+
+// The lowest rank is best. Inside the window that's the least change, and ties go to more loss.
+fn Window.rank(self, made: Db, present: Db) -> (Db, Db, Db) {
+  miss = @miss(made)
+  (miss, if miss == 0 { (made - present).abs() } else { 0 }, -made)
+}
+
+spec fn distance(window: Window, made: Int) -> Int {
+  max(max(window.low.units - made, made - window.high.units), 0)
+}
+
+// The rival isn't nearer, and if they both miss by the same amount, it doesn't have more loss.
+spec fn is_no_worse(window: Window, chosen: Int, rival: Int) -> Bool {
+  miss = distance(window, chosen)
+  miss == 0
+    or miss < distance(window, rival)
+    or (miss == distance(window, rival) and chosen >= rival)
+}
+
+// Sets this bank's relays in `inserted` to the setting that's nearest to the window.
+pub fn Bank.set_nearest(self, window: Window, edit inserted: Set<Int>) {
+  claim every other: Set<Int> {
+    is_no_worse(window, steps_in(@relays, inserted), steps_in(@relays, other))
+  }
+
+  // For one loss, that's the nearest that the relays can make, with a tie going to more loss.
+  claim if window.low == window.high {
+    every other: Set<Int> {
+      error = steps_in(@relays, inserted) - window.low.units
+      other_error = steps_in(@relays, other) - window.low.units
+      error.abs() < other_error.abs() or (error.abs() == other_error.abs() and error >= other_error)
+    }
+  }
+
+  // Other banks' relays are left alone.
+  claim every id: Int {
+    @relays.any(relay => relay.id == id) or inserted.has(id) == (old inserted).has(id)
+  }
+
+  present = loss.of_relays(@relays, inserted)
+  var best = present
+  for made, _ in @settings {
+    invariant best == present or @settings.has(best)
+    invariant every done, _ in @settings {
+      _rest.has(done) or is_no_worse(window, best.units, done.units)
+    }
+
+    if window.rank(made, present) < window.rank(best, present) { best = made }
+  }
+
+  // Two patterns may make the same loss, and changing between them would only wear the relays.
+  if best == present { return }
+  pattern = @settings[best]
+  for at, relay in @relays {
+    invariant agrees(@relays[..at], pattern[..at], inserted)
+
+    if pattern[at] { inserted.add(relay.id) } else { inserted.swap_remove(relay.id) }
+  }
+}
