@@ -17,6 +17,8 @@ pub data Part { kind: PartKind, name: Text, fixed_loss: Loss, relays: List<Relay
 // The one route between two radios, with its parts in order from `a`. It loses the same both ways.
 pub data Path { a: Radio, b: Radio, parts: List<Part> }
 
+pub fn Path.relays(self) -> List<Relay> { @parts.flat_map(part => part.relays) }
+
 // Returns none if the path doesn't end at this radio.
 pub fn Path.far_end(self, radio: Radio) -> read Radio? {
   if @a.id == radio.id { @b } else if @b.id == radio.id { @a } else { none }
