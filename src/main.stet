@@ -10,6 +10,7 @@ import server/config
 import server/listener
 import ./rack { Rack }
 import ./rack_file { RackFile }
+import ./state { Shared }
 import ./talk
 
 data Options is cli.Cli {
@@ -28,14 +29,15 @@ fn load_rack() -> Rack {
 // The exit code is 2 for a bad option or rack file, and 1 for any other failure.
 fn main() {
   address = cli.read<Options>("rack").listen
-  current = load_rack()
-  has_listened = listener.serve(
-    address.host,
-    address.port,
-    talk.options,
-    port => Console.line("listening on {address.line_with_port(port)}"),
-    connection => talk.handle_connection(edit connection, current),
-    talk.send_goodbye,
-  )
-  if not has_listened { tasks.quit(1) }
+  with Shared = state.new(load_rack()) {
+    has_listened = listener.serve(
+      address.host,
+      address.port,
+      talk.options,
+      port => Console.line("listening on {address.line_with_port(port)}"),
+      connection => talk.handle_connection(edit connection),
+      talk.send_goodbye,
+    )
+    if not has_listened { tasks.quit(1) }
+  }
 }

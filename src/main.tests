@@ -1,4 +1,5 @@
 // These tests run the real main on a simulated network and clock, with the sample house.
+import tasks
 import server/scenarios { checkpoint, send_sigterm, write_bytes }
 import ./samples
 
@@ -61,6 +62,51 @@ test "the rack starts with every relay in" with scenarios {
     )
     expect relays.count(" in ") == 32 and relays.count(" out ") == 0
     expect send("a", "PATHS\n").count("PATH ") == 4
+  })
+}
+
+test "LOSS shows the switches, and the effect on a path that shares them" with scenarios {
+  with_server(() => {
+    _ = send("a", "LOSS router laptop 41.1\n")
+    expect send("b", "LOSS laptop router 40.2\n") == """
+      SWITCH a2 1 in
+      SWITCH a2 3 in
+      SWITCH a2 4 in
+      SWITCH trunk 1 out
+      PATH router phone 94.20 was 104.20 shared
+      SIGNAL router -79.20 from phone
+      SIGNAL phone -74.20 from router
+      PATH router laptop 40.10 was 41.10 wanted 40.20
+      SIGNAL router -22.10 from laptop
+      SIGNAL laptop -20.10 from router
+      OK
+
+      """
+  })
+}
+
+test "a loss that would overload a receiver is refused, and nothing moves" with scenarios {
+  with_server(() => {
+    before = send("a", "RELAYS\n")
+    expect send("a", "LOSS router phone 44\n") == "ERR overload phone\n"
+    expect send("a", "RELAYS\n") == before
+  })
+}
+
+test "a loss has to be from 0 to 1000 dB, in hundredths" with scenarios {
+  with_server(() => {
+    for wanted in ["-1", "1000.01", "60.001", "NaN", "99999999999999999999999", ""] {
+      expect send("a", "LOSS router phone {wanted}\n") == "ERR usage LOSS radio radio dB\n"
+    }
+  })
+}
+
+test "of two requests that are only safe apart, one is refused" with scenarios {
+  with_server(() => {
+    requests = ["LOSS router phone 46.5\n", "LOSS mesh phone 43.5\n"]
+    replies = simulate(only: [], () => tasks.map_index(2, i => send("client-{i}", requests[i])))
+    expect replies.count(reply => reply.ends_with("OK\n")) == 1
+    expect replies.count(reply => reply == "ERR overload phone\n") == 1
   })
 }
 

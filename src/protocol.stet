@@ -1,18 +1,21 @@
 // The requests that a script can send.
 import ./refusal { Refusal }
-import ./units { Name }
+import ./units { Db, Loss, Name }
 
 table Command | form: Str {
   radios      | "RADIOS"
   relays      | "RELAYS"
   paths       | "PATHS"
   parts       | "PARTS radio radio"
+  loss        | "LOSS radio radio dB"
 }
 
 // A request that changes nothing.
 pub type Query = radios | relays | paths | parts(from: Name, to: Name)
 
-pub type Request = query(Query)
+pub type Action = loss(from: Name, to: Name, wanted: Loss)
+
+pub type Request = query(Query) | action(Action)
 
 // Returns none for a blank line or a comment.
 pub fn parse(line: [u8]) -> Request? {
@@ -29,6 +32,9 @@ fn parse_arguments(command: Command, words: [Str]) -> Request? {
     (:relays, []) => :query(:relays)
     (:paths, []) => :query(:paths)
     (:parts, [from, to]) => :query(:parts(try Name.of(from), try Name.of(to)))
+    (:loss, [from, to, wanted]) => {
+      :action(:loss(try Name.of(from), try Name.of(to), try Loss.of(try Db.read(wanted))))
+    }
     else => none
   }
 }

@@ -1,11 +1,12 @@
 // Handles one connection: it reads each line, carries out the request, and sends the reply.
 import net
+import shared_state
 import tasks
 import server/listener
 import ./protocol
-import ./rack { Rack }
 import ./refusal { Refusal }
 import ./report
+import ./state { Shared }
 
 const max_line_size = 4096
 
@@ -17,11 +18,11 @@ pub const options: listener.Options = listener.Options {
   limits: tasks.Limits { cpu: :per_slice(10s), memory: 16 << 20 },
 }
 
-pub fn handle_connection(edit connection: listener.Connection, current: Rack) {
+pub fn handle_connection(edit connection: listener.Connection) {
   loop {
     connection.mark_idle()  // A shutdown doesn't wait for a connection that is between requests.
     line = connection.read_line(max_line_size)
-    answer(edit connection, line, current) catch Refusal(reason) {
+    answer(edit connection, line) catch Refusal(reason) {
       connection.send("ERR {reason.words()}\n")
 
       // The client may be speaking some other protocol.
@@ -30,11 +31,14 @@ pub fn handle_connection(edit connection: listener.Connection, current: Rack) {
   }
 }
 
-fn answer(edit connection: listener.Connection, line: [u8], current: Rack) {
+fn answer(edit connection: listener.Connection, line: [u8]) {
   request = protocol.parse(line) else return
-  match request {
-    :query(query) => connection.send(report.answer(current, query) + "OK\n")
+  lines = match request {
+    :query(query) => shared_state.read(Shared, state => report.answer(state.bench.rack, query))
+    :action(action) => shared_state.change(Shared, (state, _) => state.act(action))
   }
+
+  connection.send(lines + "OK\n")
 }
 
 // The listener calls this whenever a connection ends, unless handle_connection returned normally.
