@@ -36,5 +36,12 @@
     {"from": "mesh-split.2", "to": "a4.a", "loss_db": 0.3},
     {"from": "a4.b", "to": "a5.a", "loss_db": 0.1},
     {"from": "a5.b", "to": "laptop-split.2", "loss_db": 0.4}
+  ],
+  "rooms": [
+    {"name": "lounge", "loss_db": {"router": 48, "mesh": 78}},
+    {"name": "hall", "loss_db": {"router": 62, "mesh": 63}},
+    {"name": "bedroom", "loss_db": {"router": 81, "mesh": 47}},
+    {"name": "garden", "loss_db": {"router": 97, "mesh": 88}},
+    {"name": "cupboard", "loss_db": {"router": 30, "mesh": 80}}
   ]
 }

@@ -1,6 +1,7 @@
 // The rack as scripts use it. Nothing here waits or reads the clock.
 import ./change { Change }
-import ./planner { Planner, Target }
+import ./layout { Target }
+import ./planner { Planner }
 import ./rack { Rack }
 import ./units { Loss }
 
@@ -12,6 +13,10 @@ pub fn Bench.new(take rack: Rack) -> Bench {
 
 pub fn Bench.set_loss(edit self, from: Str, to: Str, wanted: Loss) -> Change {
   @apply([Target { path: @rack.hardware.path_between(from, to), wanted }])
+}
+
+pub fn Bench.place(edit self, radio: Str, room: Str) -> Change {
+  @apply(@rack.hardware.targets_in(radio, room))
 }
 
 // Every relay that moves is moved here.

@@ -1,7 +1,6 @@
 // What a request did to the rack.
-import ./layout { Path }
+import ./layout { Path, Target }
 import ./loss { path_total }
-import ./planner { Target }
 import ./switching { Switch }
 import ./units { Db, Loss }
 

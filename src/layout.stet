@@ -24,10 +24,20 @@ pub fn Path.far_end(self, radio: Radio) -> read Radio? {
   if @a.id == radio.id { @b } else if @b.id == radio.id { @a } else { none }
 }
 
-pub data Layout { radios: List<Radio>, relays: List<Relay>, paths: List<Path> }
+// The loss from a room to each access point, by its radio's name. Every room has the same keys.
+pub data Room { name: Name, losses: Map<Text, Loss> }
+
+// A loss that's asked for. `path` is a position in `Layout.paths`.
+pub data Target { path: Int, wanted: Loss }
+
+pub data Layout { radios: List<Radio>, relays: List<Relay>, paths: List<Path>, rooms: List<Room> }
 
 pub fn Layout.radio(self, name: Str) -> read Radio {
   @radios.first_where(radio => radio.name == name) else fail Refusal.unknown_radio(name)
+}
+
+pub fn Layout.room(self, name: Str) -> read Room {
+  @rooms.first_where(room => room.name == name) else fail Refusal.unknown_room(name)
 }
 
 // Returns the path's position in `paths`.
@@ -38,4 +48,18 @@ pub fn Layout.path_between(self, from: Str, to: Str) -> Int {
 fn Layout.find_path(self, one: Radio, other: Radio) -> Int? {
   ends = (min(one.id, other.id), max(one.id, other.id))
   @paths.find_where(path => (path.a.id, path.b.id) == ends)
+}
+
+// The losses that make a radio seem to be in a room, in the order of the paths.
+pub fn Layout.targets_in(self, radio_name: Str, room_name: Str) -> List<Target> {
+  radio = @radio(radio_name)
+  room = @room(room_name)
+  var targets = List<Target>()
+  for index, path in @paths {
+    access_point = path.far_end(radio) else continue
+    targets.push(Target { path: index, wanted: room.losses.get(access_point.name) else continue })
+  }
+
+  if targets.is_empty() { fail Refusal.no_path(radio_name, room_name) }
+  targets
 }

@@ -101,6 +101,27 @@ test "a loss has to be from 0 to 1000 dB, in hundredths" with scenarios {
   })
 }
 
+fn path_lines(reply: Str) -> List<Text> {
+  reply.lines().filter(line => line.starts_with("PATH ")).map(line => "{line}")
+}
+
+test "PLACE sets a radio's path to each access point" with scenarios {
+  with_server(() => {
+    expect send("a", "ROOMS\n").starts_with("ROOM lounge router 48.00 mesh 78.00\nROOM hall ")
+    expect path_lines(send("a", "PLACE laptop hall\n")) == [
+      "PATH router laptop 62.10 was 102.10 wanted 62.00",
+      "PATH mesh laptop 63.15 was 90.05 wanted 63.00",
+    ]
+    expect send("a", "PLACE laptop moon\n") == "ERR unknown_room moon\n"
+    expect send("a", "PLACE router hall\n") == "ERR no_path router hall\n"
+
+    // The path to the mesh would be safe, but it doesn't move either.
+    before = send("a", "RELAYS\n")
+    expect send("a", "PLACE laptop cupboard\n") == "ERR overload router\n"
+    expect send("a", "RELAYS\n") == before
+  })
+}
+
 test "of two requests that are only safe apart, one is refused" with scenarios {
   with_server(() => {
     requests = ["LOSS router phone 46.5\n", "LOSS mesh phone 43.5\n"]

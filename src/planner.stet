@@ -1,12 +1,9 @@
 // Chooses relay settings for the losses that are asked for. It only proposes them, and
 // `Rack.move_to` decides whether they're safe.
 import ./bank { Bank, Window }
-import ./layout { Layout, Relay }
+import ./layout { Layout, Relay, Target }
 import ./loss
-import ./units { Db, Loss }
-
-// `path` is a position in `Layout.paths`.
-pub data Target { path: Int, wanted: Loss }
+import ./units { Db }
 
 // A bank, and the paths that go through it.
 data Stage { bank: Bank, paths: List<Int> }

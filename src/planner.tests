@@ -1,4 +1,5 @@
 import ./samples
+import ./units { Loss }
 
 // The sample house's paths, and what each loses with every relay out.
 const router_phone = 0   // 10.80, through the trunk and a1

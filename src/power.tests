@@ -10,7 +10,7 @@ fn is_overloaded_through(losses: [Loss]) -> Bool {
     parts: [Part { kind: :cable, name: "cable", fixed_loss: losses[at] }],
   })
 
-  first_overloaded(Layout { radios: [receiver], relays: [], paths }, Set()) is not none
+  first_overloaded(Layout { radios: [receiver], relays: [], paths, rooms: [] }, Set()) is not none
 }
 
 test "one signal may be at the limit, but not above it" {

@@ -6,14 +6,16 @@ table Command | form: Str {
   radios      | "RADIOS"
   relays      | "RELAYS"
   paths       | "PATHS"
+  rooms       | "ROOMS"
   parts       | "PARTS radio radio"
   loss        | "LOSS radio radio dB"
+  place       | "PLACE radio room"
 }
 
 // A request that changes nothing.
-pub type Query = radios | relays | paths | parts(from: Name, to: Name)
+pub type Query = radios | relays | paths | rooms | parts(from: Name, to: Name)
 
-pub type Action = loss(from: Name, to: Name, wanted: Loss)
+pub type Action = loss(from: Name, to: Name, wanted: Loss) | place(radio: Name, room: Name)
 
 pub type Request = query(Query) | action(Action)
 
@@ -31,10 +33,12 @@ fn parse_arguments(command: Command, words: [Str]) -> Request? {
     (:radios, []) => :query(:radios)
     (:relays, []) => :query(:relays)
     (:paths, []) => :query(:paths)
+    (:rooms, []) => :query(:rooms)
     (:parts, [from, to]) => :query(:parts(try Name.of(from), try Name.of(to)))
     (:loss, [from, to, wanted]) => {
       :action(:loss(try Name.of(from), try Name.of(to), try Loss.of(try Db.read(wanted))))
     }
+    (:place, [radio, room]) => :action(:place(try Name.of(radio), try Name.of(room)))
     else => none
   }
 }

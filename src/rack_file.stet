@@ -1,6 +1,6 @@
 // The JSON file that describes a rack, and the checks that turn it into a Layout.
 import json { Json }
-import ./layout { Layout, Part, Radio, Relay }
+import ./layout { Layout, Part, Radio, Relay, Room }
 import ./units { Loss, Name, Power, Step }
 import ./wiring { BadRack, Wiring }
 
@@ -9,6 +9,7 @@ pub data RackFile is Json {
   splitters: List<SplitterEntry> = [],
   attenuators: List<AttenuatorEntry> = [],
   cables: List<CableEntry>,
+  rooms: List<RoomEntry> = [],
 }
 
 pub data RadioEntry is Json { name: Name, transmit_dbm: Power, max_input_dbm: Power }
@@ -21,6 +22,8 @@ pub data SplitterEntry is Json { name: Name, leg_loss_db: List<Loss> }
 pub data AttenuatorEntry is Json { name: Name, insertion_loss_db: Loss, steps_db: List<Step> }
 
 pub data CableEntry is Json { from: Text, to: Text, loss_db: Loss }
+
+pub data RoomEntry is Json { name: Name, loss_db: Map<Text, Loss> }
 
 pub fn RackFile.to_layout(self) -> Layout {
   check_unique(
@@ -62,7 +65,25 @@ pub fn RackFile.to_layout(self) -> Layout {
     board.add_cable(entry.from, entry.to, cable)
   }
 
-  Layout { radios, relays, paths: board.paths() }
+  Layout { radios, relays, paths: board.paths(), rooms: @checked_rooms() }
+}
+
+fn RackFile.checked_rooms(self) -> List<Room> {
+  check_unique(@rooms.map(room => room.name))
+  for room in @rooms {
+    for name, _ in room.loss_db {
+      if not @radios.any(radio => radio.name == name) {
+        fail BadRack { reason: "the room {room.name} names {name}, which isn't a radio" }
+      }
+    }
+
+    // A walk needs a loss at both of its ends.
+    if Set.of(room.loss_db.keys()) != Set.of(@rooms[0].loss_db.keys()) {
+      fail BadRack { reason: "the rooms {@rooms[0].name} and {room.name} name different radios" }
+    }
+  }
+
+  @rooms.map(room => Room { name: room.name, losses: room.loss_db })
 }
 
 fn AttenuatorEntry.to_part(self, first_id: Int) -> Part {

@@ -47,3 +47,14 @@ test "two devices can't share a name" {
   file.splitters[0].name = "phone"
   expect file.to_layout() fails BadRack { reason: "the name phone is used twice" }
 }
+
+test "every room names the same radios" {
+  var file = samples.house_file()
+  file.rooms[1].loss_db["phone"] = 50
+  expect file.to_layout() fails BadRack {
+    reason: "the rooms lounge and hall name different radios",
+  }
+
+  file.rooms[0].loss_db["tv"] = 50
+  expect file.to_layout() fails BadRack { reason: "the room lounge names tv, which isn't a radio" }
+}

@@ -4,6 +4,7 @@ pub type Refusal =
   | unknown_command
   | usage(form: Text)
   | unknown_radio(name: Text)
+  | unknown_room(name: Text)
   | no_path(from: Text, to: Text)
   | overload(receiver: Text)
 
@@ -13,6 +14,7 @@ pub fn Refusal.words(self) -> Text {
     :unknown_command => "unknown_command"
     :usage(form) => "usage {form}"
     :unknown_radio(name) => "unknown_radio {name}"
+    :unknown_room(name) => "unknown_room {name}"
     :no_path(from, to) => "no_path {from} {to}"
     :overload(receiver) => "overload {receiver}"
   }

@@ -1,6 +1,6 @@
 // The lines that the rack sends.
 import ./change { Change }
-import ./layout { Layout, Path, Radio }
+import ./layout { Layout, Path, Radio, Room }
 import ./loss
 import ./protocol { Query }
 import ./rack { Rack }
@@ -15,6 +15,7 @@ pub fn answer(current: Rack, query: Query) -> Text {
       "RELAY {relay.attenuator} {relay.number} {position(is_in)} {relay.step}\n"
     })
     :paths => hardware.paths.map(path => path_lines(path, loss.of_path(path, current.inserted)))
+    :rooms => hardware.rooms.map(room => room_line(room))
     :parts(from, to) => {
       path = hardware.paths[hardware.path_between(from, to)]
       part_lines(path, from, current.inserted)
@@ -27,6 +28,11 @@ pub fn answer(current: Rack, query: Query) -> Text {
 
 fn radio_line(radio: Radio) -> Text {
   "RADIO {radio.name} transmit {radio.transmit} max_input {radio.max_input}\n"
+}
+
+fn room_line(room: Room) -> Text {
+  losses = room.losses.map((radio, total) => " {radio} {total}")
+  "ROOM {room.name}{losses.join("")}\n"
 }
 
 fn part_lines(path: Path, from: Str, inserted: Set<Int>) -> List<Text> {

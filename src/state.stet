@@ -16,10 +16,10 @@ pub fn new(take rack: Rack) -> SharedState<State> {
 
 // Returns the lines of the reply that come before its OK.
 pub fn State.act(edit self, action: Action) -> Text {
-  match action {
-    :loss(from, to, wanted) => {
-      made = @bench.set_loss(from, to, wanted)
-      report.change_lines(@bench.rack.hardware.value, made)
-    }
+  made = match action {
+    :loss(from, to, wanted) => @bench.set_loss(from, to, wanted)
+    :place(radio, room) => @bench.place(radio, room)
   }
+
+  report.change_lines(@bench.rack.hardware.value, made)
 }
