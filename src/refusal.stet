@@ -7,6 +7,7 @@ pub type Refusal =
   | unknown_room(name: Text)
   | no_path(from: Text, to: Text)
   | overload(receiver: Text)
+  | busy(walker: Text)
 
 // What follows `ERR` in the reply.
 pub fn Refusal.words(self) -> Text {
@@ -17,5 +18,6 @@ pub fn Refusal.words(self) -> Text {
     :unknown_room(name) => "unknown_room {name}"
     :no_path(from, to) => "no_path {from} {to}"
     :overload(receiver) => "overload {receiver}"
+    :busy(walker) => "busy {walker}"
   }
 }

@@ -1,0 +1,46 @@
+import ./samples
+
+const start = MonotonicTime.distant_past()
+
+fn new_house() -> Bench { Bench.new(Rack.new(samples.house())) }
+
+fn Bench.walk(edit self, radio: Str, from: Str, to: units.Name) {
+  _ = @start_walk(radio, from, [Leg { time: 1, room: to }], start)
+}
+
+test "a walk takes a step every tenth of a second, and ends in its last room" {
+  var house = new_house()
+  house.walk("phone", "lounge", "bedroom")
+  for step in 1..=10 {
+    expect house.next_step() == NextStep { radio: "phone", due: start + 100ms * step }
+    progress = house.step_walk("phone")
+    expect progress.at.units == step and progress.has_arrived == (step == 10)
+    if step == 10 {
+      expect progress.made.effects.filter_map(it => it.wanted) == [81, 47]
+    }
+  }
+
+  house.end_walk("phone")
+  expect house.next_step() is none
+}
+
+test "a walk into an overload is refused before it starts" {
+  var house = new_house()
+  expect house.walk("phone", "hall", "cupboard") fails Refusal.overload("router")
+  expect house.rack.inserted == new_house().rack.inserted and not house.is_walking("phone")
+}
+
+test "while a radio walks, only requests that leave its paths alone are allowed" {
+  var house = new_house()
+  house.walk("phone", "lounge", "bedroom")
+  busy = Refusal.busy("phone")
+  expect house.set_loss("router", "phone", 48) fails busy
+  expect house.place("phone", "hall") fails busy
+  expect house.walk("phone", "hall", "lounge") fails busy
+  expect house.walk("laptop", "hall", "garden") fails busy    // They share the trunk.
+  expect house.set_loss("router", "laptop", 40.5) fails busy  // The trunk would have to move.
+  _ = house.set_loss("router", "laptop", 70)
+
+  house.end_walk("phone")
+  house.walk("laptop", "hall", "garden")
+}
