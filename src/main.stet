@@ -12,6 +12,7 @@ import ./rack { Rack }
 import ./rack_file { RackFile }
 import ./state { Shared }
 import ./talk
+import ./timer
 
 data Options is cli.Cli {
   listen: net.Address,  // where scripts connect
@@ -37,6 +38,7 @@ fn main() {
       port => Console.line("listening on {address.line_with_port(port)}"),
       connection => talk.handle_connection(edit connection),
       talk.send_goodbye,
+      background: timer.run,
     )
     if not has_listened { tasks.quit(1) }
   }

@@ -1,6 +1,6 @@
 // These tests run the real main on a simulated network and clock, with the sample house.
 import tasks
-import server/scenarios { checkpoint, send_sigterm, write_bytes }
+import server/scenarios { checkpoint, close, send_sigterm, wait, write_bytes }
 import ./samples
 
 fn with_server(scenario: fn()) {
@@ -128,6 +128,56 @@ test "of two requests that are only safe apart, one is refused" with scenarios {
     replies = simulate(only: [], () => tasks.map_index(2, i => send("client-{i}", requests[i])))
     expect replies.count(reply => reply.ends_with("OK\n")) == 1
     expect replies.count(reply => reply == "ERR overload phone\n") == 1
+  })
+}
+
+fn phone_losses() -> List<Text> {
+  path_lines(send("reader", "PATHS\n")).filter(line => line.contains(" phone "))
+}
+
+test "a walk goes on after its script has gone, and stays in its last room" with scenarios {
+  with_server(() => {
+    expect send("a", "WALK phone lounge 2 hall 2 hall 2 bedroom\n").ends_with("OK\n")
+    close("a")
+    wait(3s)
+    expect phone_losses() == ["PATH router phone 62.10", "PATH mesh phone 62.95"]
+    expect send("b", "PLACE phone hall\n") == "ERR busy phone\n"
+    wait(3s)
+    expect phone_losses() == ["PATH router phone 81.00", "PATH mesh phone 47.00"]
+    expect send("b", "PLACE phone hall\n").ends_with("OK\n")
+  })
+}
+
+test "STOP leaves a radio where it has got to" with scenarios {
+  with_server(() => {
+    _ = send("a", "WALK phone lounge 10 bedroom\n")
+    wait(5s)
+    expect send("b", "STOP phone\n") == "OK\n"
+    stopped_at = phone_losses()
+    expect stopped_at[0].starts_with("PATH router phone 6")
+    wait(10s)
+    expect phone_losses() == stopped_at
+    expect send("b", "STOP phone\nSTOP tv\n") == "ERR not_walking phone\nERR unknown_radio tv\n"
+  })
+}
+
+test "a walk needs a time in tenths of a second before each further room" with scenarios {
+  with_server(() => {
+    for rest in ["", "1", "0 hall", "-1 hall", "0.05 hall", "86400.1 hall", "1 hall 1", "hall 1"] {
+      expect send("a", "WALK phone lounge {rest}\n").starts_with("ERR usage WALK ")
+    }
+  })
+}
+
+test "of two walks that share an attenuator and start at once, one is refused" with scenarios {
+  with_server(() => {
+    radios = ["phone", "laptop"]
+    replies = simulate(
+      only: [],
+      () => tasks.map_index(2, i => send(radios[i], "WALK {radios[i]} lounge 60 hall\n")),
+    )
+    expect replies.count(reply => reply.ends_with("OK\n")) == 1
+    expect replies.count(reply => reply.starts_with("ERR busy ")) == 1
   })
 }
 

@@ -1,5 +1,6 @@
 // The requests that a script can send.
 import ./refusal { Refusal }
+import ./route { Leg, LegTime, Seconds }
 import ./units { Db, Loss, Name }
 
 table Command | form: Str {
@@ -10,12 +11,18 @@ table Command | form: Str {
   parts       | "PARTS radio radio"
   loss        | "LOSS radio radio dB"
   place       | "PLACE radio room"
+  walk        | "WALK radio room seconds room [seconds room]..."
+  stop        | "STOP radio"
 }
 
 // A request that changes nothing.
 pub type Query = radios | relays | paths | rooms | parts(from: Name, to: Name)
 
-pub type Action = loss(from: Name, to: Name, wanted: Loss) | place(radio: Name, room: Name)
+pub type Action =
+  | loss(from: Name, to: Name, wanted: Loss)
+  | place(radio: Name, room: Name)
+  | walk(radio: Name, first_room: Name, legs: List<Leg>)
+  | stop(radio: Name)
 
 pub type Request = query(Query) | action(Action)
 
@@ -39,6 +46,20 @@ fn parse_arguments(command: Command, words: [Str]) -> Request? {
       :action(:loss(try Name.of(from), try Name.of(to), try Loss.of(try Db.read(wanted))))
     }
     (:place, [radio, room]) => :action(:place(try Name.of(radio), try Name.of(room)))
+    (:walk, [radio, room, _, _, ..]) => {
+      :action(:walk(try Name.of(radio), try Name.of(room), try parse_legs(words[2..])))
+    }
+    (:stop, [radio]) => :action(:stop(try Name.of(radio)))
     else => none
   }
+}
+
+fn parse_legs(words: [Str]) -> List<Leg>? {
+  var legs = List<Leg>()
+  for pair in words.chunks(2) {
+    [time, room] = pair else return none
+    legs.push(Leg { time: try LegTime.of(try Seconds.read(time)), room: try Name.of(room) })
+  }
+
+  legs
 }

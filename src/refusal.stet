@@ -8,6 +8,7 @@ pub type Refusal =
   | no_path(from: Text, to: Text)
   | overload(receiver: Text)
   | busy(walker: Text)
+  | not_walking(radio: Text)
 
 // What follows `ERR` in the reply.
 pub fn Refusal.words(self) -> Text {
@@ -19,5 +20,6 @@ pub fn Refusal.words(self) -> Text {
     :no_path(from, to) => "no_path {from} {to}"
     :overload(receiver) => "overload {receiver}"
     :busy(walker) => "busy {walker}"
+    :not_walking(radio) => "not_walking {radio}"
   }
 }

@@ -35,7 +35,8 @@ fn answer(edit connection: listener.Connection, line: [u8]) {
   request = protocol.parse(line) else return
   lines = match request {
     :query(query) => shared_state.read(Shared, state => report.answer(state.bench.rack, query))
-    :action(action) => shared_state.change(Shared, (state, _) => state.act(action))
+    :action(action) =>
+      shared_state.change(Shared, (state, tx) => state.act(edit tx, action, Clock.monotonic()))
   }
 
   connection.send(lines + "OK\n")

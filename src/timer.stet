@@ -1,0 +1,31 @@
+// Takes each walk's steps when they're due. It runs apart from the connections, so a script that's
+// slow to read, or has gone, doesn't hold a walk up.
+import shared_state
+import tasks
+import ./bench { NextStep }
+import ./state { Shared, walk_started }
+
+pub fn run() {
+  while tasks.yield_now() {
+    next = next_step()
+    delay = if next is some(step) { step.due - Clock.monotonic() } else { forever }
+    if next is some(step) and delay <= 0s {
+      take_step(step)
+    } else {
+      _ = walk_started.wait_until(delay, () => next_step() != next)
+    }
+  }
+}
+
+fn next_step() -> NextStep? { shared_state.read(Shared, state => state.bench.next_step()) }
+
+// A bug in one step ends that walk, and not the server.
+fn take_step(step: NextStep) {
+  tasks.isolated(() => shared_state.change(Shared, (state, _) => {
+    // The walk may have been stopped while this task was starting.
+    if state.bench.next_step() == step { state.step_walk(step.radio) }
+  })) catch why {
+    Log.line("the walk of {step.radio} failed: {why}")
+    shared_state.change(Shared, (state, _) => state.end_walk(step.radio))
+  }
+}
