@@ -3,11 +3,13 @@ import tasks
 import server/scenarios { checkpoint, close, send_sigterm, wait, write_bytes }
 import ./samples
 
-fn with_server(scenario: fn()) {
+fn with_server(scenario: fn()) { with_rack(samples.house_json, scenario) }
+
+fn with_rack(rack_json: Str, scenario: fn()) {
   scenarios.run(
     main,
     settings: ["--listen", "127.0.0.1:8090", "--rack", "rack.json"],
-    files: [("rack.json", samples.house_json)],
+    files: [("rack.json", rack_json)],
     scenario,
   )
 }
@@ -161,6 +163,44 @@ test "STOP leaves a radio where it has got to" with scenarios {
   })
 }
 
+// Returns what arrives for a script of three requests, and how many milliseconds that takes.
+fn run_timed(script: Str) -> (Text, Int) {
+  since = checkpoint()
+  reply =
+    scenarios.write_bytes_until("a", script, 100s, it => it.bytes().utf8_lossy().count("OK\n") == 3)
+  (reply.bytes().utf8_lossy(), checkpoint().at - since.at)
+}
+
+test "WAIT holds a script's next request until the walk arrives, on time" with scenarios {
+  with_server(() => {
+    expect send("a", "WAIT phone\n") == "ERR not_walking phone\n"
+    (_, overhead_ms) = run_timed("RADIOS\nRADIOS\nPATHS\n")
+    (reply, elapsed_ms) = run_timed("WALK phone lounge 50 bedroom\nWAIT phone\nPATHS\n")
+    expect reply.contains("OK\nOK\nPATH router phone 81.00\n")
+    expect (elapsed_ms - overhead_ms - 50_000).abs() <= 1  // The test's clock is read in whole ms.
+    expect send("b", "WAIT phone\n") == "OK\n"
+  })
+}
+
+test "each waiter hears how its own walk ended, even if another starts at once" with scenarios {
+  with_server(() => {
+    _ = send("a", "WALK phone lounge 60 bedroom\n")
+    expect send("b", "WAIT phone\n") == "" and send("c", "WAIT phone\n") == ""
+    _ = simulate(only: [], () => send("a", "STOP phone\nWALK phone hall 0.1 lounge\n"))
+    expect send("b", "") == "ERR stopped\n" and send("c", "") == "ERR stopped\n"
+  })
+}
+
+test "a walk stops short of an overload that came about after it started" with scenarios {
+  with_rack(samples.house_json.replace(`"transmit_dbm": 18`, `"transmit_dbm": 21`), () => {
+    // This louder laptop leaves the router almost no room for the phone's signal in the lounge.
+    expect send("a", "WALK phone garden 10 lounge\nLOSS router laptop 41.1\n").count("OK\n") == 2
+    wait(10s)
+    expect send("a", "WAIT phone\n") == "ERR overload router\n"
+    expect send("a", "PLACE phone garden\n").ends_with("OK\n")
+  })
+}
+
 test "a walk needs a time in tenths of a second before each further room" with scenarios {
   with_server(() => {
     for rest in ["", "1", "0 hall", "-1 hall", "0.05 hall", "86400.1 hall", "1 hall 1", "hall 1"] {
@@ -190,6 +230,17 @@ test "only a line that isn't a command closes the connection" with scenarios {
     expect reply.is_closed()
 
     expect send("b", "x".repeat(5000) + "\n") == "ERR too_long\n"
+  })
+}
+
+test "a shutdown ends a WAIT without saying that the walk arrived" with scenarios {
+  with_server(() => {
+    _ = send("a", "WALK phone lounge 60 bedroom\nWAIT phone\n")
+    since = checkpoint()
+    send_sigterm()
+    expect since.exit_codes() == [0] and checkpoint().at - since.at < 2000
+    reply = write_bytes("a", "", 1s)
+    expect reply.bytes() == "" and reply.is_closed()
   })
 }
 

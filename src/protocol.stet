@@ -13,18 +13,19 @@ table Command | form: Str {
   place       | "PLACE radio room"
   walk        | "WALK radio room seconds room [seconds room]..."
   stop        | "STOP radio"
+  wait        | "WAIT radio"
 }
 
 // A request that changes nothing.
 pub type Query = radios | relays | paths | rooms | parts(from: Name, to: Name)
 
+// A request that moves relays.
 pub type Action =
   | loss(from: Name, to: Name, wanted: Loss)
   | place(radio: Name, room: Name)
   | walk(radio: Name, first_room: Name, legs: List<Leg>)
-  | stop(radio: Name)
 
-pub type Request = query(Query) | action(Action)
+pub type Request = query(Query) | action(Action) | stop(radio: Name) | wait(radio: Name)
 
 // Returns none for a blank line or a comment.
 pub fn parse(line: [u8]) -> Request? {
@@ -49,7 +50,8 @@ fn parse_arguments(command: Command, words: [Str]) -> Request? {
     (:walk, [radio, room, _, _, ..]) => {
       :action(:walk(try Name.of(radio), try Name.of(room), try parse_legs(words[2..])))
     }
-    (:stop, [radio]) => :action(:stop(try Name.of(radio)))
+    (:stop, [radio]) => :stop(try Name.of(radio))
+    (:wait, [radio]) => :wait(try Name.of(radio))
     else => none
   }
 }

@@ -1,9 +1,10 @@
 // The state that all connections share. A change runs on a draft, so if it's refused or panics, the
 // state stays as it was and the other connections carry on.
-import shared_state { SharedState, Tx }
+import shared_state { SharedState, Tx, Visitor }
 import tasks
 import ./bench { Bench }
-import ./protocol { Action }
+import ./clients { ClientId, Clients }
+import ./protocol { Action, Request }
 import ./rack { Rack }
 import ./refusal { Refusal }
 import ./report
@@ -12,14 +13,63 @@ pub const walk_started = tasks.Notify.new()
 
 pub shared port Shared = SharedState<State>
 
-pub type State { pub readonly bench: Bench }
+// `failed` means that a step hit a bug.
+pub type Ending = arrived | stopped | refused(Refusal) | failed
 
-pub fn new(take rack: Rack) -> SharedState<State> {
-  shared_state.new(State { bench: Bench.new(rack) })
+// The reply to a WAIT.
+fn Ending.reply(self) -> Text {
+  match self {
+    :arrived => "OK\n"
+    :stopped => "ERR stopped\n"
+    :refused(reason) => "ERR {reason.words()}\n"
+    :failed => "ERR failed\n"
+  }
 }
 
-// Returns the lines of the reply that come before its OK.
-pub fn State.act(edit self, edit tx: Tx, action: Action, now: MonotonicTime) -> Text {
+pub type State {
+  pub readonly bench: Bench,
+  pub clients: Clients = Clients.new(),
+  endings: Map<Text, Ending> = Map(),  // How each radio's last walk ended.
+}
+
+fn State.visit_tables(edit self, edit visitor: Visitor) { @clients.visit_tables(edit visitor) }
+
+pub fn new(take rack: Rack) -> SharedState<State> {
+  shared_state.new(State { bench: Bench.new(rack) }, State.visit_tables)
+}
+
+// Puts the reply in the client's outbox, unless the request is refused or has to wait.
+pub fn State.carry_out(
+  edit self,
+  edit tx: Tx,
+  client: ClientId,
+  request: Request,
+  now: MonotonicTime,
+) {
+  reply = match request {
+    :query(query) => report.answer(@bench.rack, query) + "OK\n"
+    :action(action) => @act(edit tx, action, now) + "OK\n"
+    :stop(radio) => {
+      if not @is_walking(radio) { fail Refusal.not_walking(radio) }
+      @end_walk(edit tx, radio, :stopped)
+      "OK\n"
+    }
+    :wait(radio) => {
+      if @is_walking(radio) { return @clients.await_walk(client, radio) }
+      ending = @endings.get(radio) else fail Refusal.not_walking(radio)
+      ending.reply()
+    }
+  }
+
+  @clients.send(edit tx, client, reply)
+}
+
+// Fails if there's no such radio.
+fn State.is_walking(self, radio: Str) -> Bool {
+  @bench.is_walking(@bench.rack.hardware.radio(radio).name)
+}
+
+fn State.act(edit self, edit tx: Tx, action: Action, now: MonotonicTime) -> Text {
   made = match action {
     :loss(from, to, wanted) => @bench.set_loss(from, to, wanted)
     :place(radio, room) => @bench.place(radio, room)
@@ -27,20 +77,21 @@ pub fn State.act(edit self, edit tx: Tx, action: Action, now: MonotonicTime) -> 
       tx.wake_all(walk_started)
       @bench.start_walk(radio, room, legs, now)
     }
-    :stop(radio) => {
-      _ = @bench.rack.hardware.radio(radio)
-      if not @bench.is_walking(radio) { fail Refusal.not_walking(radio) }
-      @end_walk(radio)
-      return ""
-    }
   }
 
   report.change_lines(@bench.rack.hardware.value, made)
 }
 
-pub fn State.step_walk(edit self, radio: Str) {
-  progress = @bench.step_walk(radio) catch _ { return @end_walk(radio) }
-  if progress.has_arrived { @end_walk(radio) }
+pub fn State.step_walk(edit self, edit tx: Tx, radio: Str) {
+  progress = @bench.step_walk(radio) catch reason {
+    return @end_walk(edit tx, radio, :refused(reason))
+  }
+
+  if progress.has_arrived { @end_walk(edit tx, radio, :arrived) }
 }
 
-pub fn State.end_walk(edit self, radio: Str) { @bench.end_walk(radio) }
+pub fn State.end_walk(edit self, edit tx: Tx, radio: Str, ending: Ending) {
+  @bench.end_walk(radio)
+  @endings[radio] = ending
+  @clients.answer_waiters(edit tx, radio, ending.reply())
+}

@@ -3,9 +3,9 @@ import net
 import shared_state
 import tasks
 import server/listener
+import ./clients { ClientId, doorbell }
 import ./protocol
 import ./refusal { Refusal }
-import ./report
 import ./state { Shared }
 
 const max_line_size = 4096
@@ -18,28 +18,49 @@ pub const options: listener.Options = listener.Options {
   limits: tasks.Limits { cpu: :per_slice(10s), memory: 16 << 20 },
 }
 
-pub fn handle_connection(edit connection: listener.Connection) {
-  loop {
-    connection.mark_idle()  // A shutdown doesn't wait for a connection that is between requests.
-    line = connection.read_line(max_line_size)
-    answer(edit connection, line) catch Refusal(reason) {
-      connection.send("ERR {reason.words()}\n")
+// However a connection ends, its Session is dropped, and that runs the cleanup.
+unique type Session { id: ClientId } cleanup leave(id)
 
-      // The client may be speaking some other protocol.
-      if reason is :unknown_command { return }
+fn leave(id: ClientId) {
+  shared_state.change(Shared, (state, _) => state.clients.leave(id))
+}
+
+pub fn handle_connection(edit connection: listener.Connection) {
+  session = Session { id: shared_state.change(Shared, (state, _) => state.clients.join()) }
+  loop {
+    mail = shared_state.change(Shared, (state, _) => state.clients.take_mail(session.id))
+    connection.send(mail.text)
+    connection.mark_idle()  // A shutdown doesn't wait for a connection that is between replies.
+    match mail.next {
+      :wait_for_walk => wait_for_mail(edit connection, session.id)
+      :read_request => serve_request(edit connection, session.id) catch Refusal(reason) {
+        connection.send("ERR {reason.words()}\n")
+
+        // The client may be speaking some other protocol.
+        if reason is :unknown_command { return }
+      }
     }
   }
 }
 
-fn answer(edit connection: listener.Connection, line: [u8]) {
+// Carries out the next request, or returns early if mail comes first.
+fn serve_request(edit connection: listener.Connection, id: ClientId) {
+  line = connection.read_line_or(max_line_size, doorbell(id), () => has_mail(id)) else return
   request = protocol.parse(line) else return
-  lines = match request {
-    :query(query) => shared_state.read(Shared, state => report.answer(state.bench.rack, query))
-    :action(action) =>
-      shared_state.change(Shared, (state, tx) => state.act(edit tx, action, Clock.monotonic()))
-  }
+  now = Clock.monotonic()
+  shared_state.change(Shared, (state, tx) => state.carry_out(edit tx, id, request, now))
+}
 
-  connection.send(lines + "OK\n")
+// A script that has closed its sending side still gets its reply, so that doesn't end the wait.
+fn wait_for_mail(edit connection: listener.Connection, id: ClientId) {
+  connection.flush()
+  while connection.wait_for(doorbell(id), 1s, () => has_mail(id)) is not :condition_met {
+    if listener.is_draining() { fail listener.EndReason.draining }
+  }
+}
+
+fn has_mail(id: ClientId) -> Bool {
+  shared_state.read(Shared, state => state.clients.has_mail(id))
 }
 
 // The listener calls this whenever a connection ends, unless handle_connection returned normally.

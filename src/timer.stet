@@ -21,11 +21,11 @@ fn next_step() -> NextStep? { shared_state.read(Shared, state => state.bench.nex
 
 // A bug in one step ends that walk, and not the server.
 fn take_step(step: NextStep) {
-  tasks.isolated(() => shared_state.change(Shared, (state, _) => {
+  tasks.isolated(() => shared_state.change(Shared, (state, tx) => {
     // The walk may have been stopped while this task was starting.
-    if state.bench.next_step() == step { state.step_walk(step.radio) }
+    if state.bench.next_step() == step { state.step_walk(edit tx, step.radio) }
   })) catch why {
     Log.line("the walk of {step.radio} failed: {why}")
-    shared_state.change(Shared, (state, _) => state.end_walk(step.radio))
+    shared_state.change(Shared, (state, tx) => state.end_walk(edit tx, step.radio, :failed))
   }
 }
