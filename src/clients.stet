@@ -3,14 +3,20 @@
 import shared_state { Queue, Table, Tx, Visitor }
 import tasks
 
+const max_backlog = 4 << 20  // A watcher that falls more bytes behind than this is disconnected.
 const mail_added = tasks.Notify.new()
 
 pub type ClientId = distinct Int
 
 pub fn doorbell(id: ClientId) -> tasks.Notify { mail_added.derive(Int(id)) }
 
-// `awaited` is the radio whose walk has to end before the client's next request is read.
-data Client { outbox: Queue<Text> = Queue(), awaited: Text? = none }
+data Client {
+  outbox: Queue<Frozen<Text>> = Queue(),
+  backlog: Int = 0,       // The number of bytes in the outbox.
+  awaited: Text? = none,  // The radio whose walk has to end before the next request is read.
+  is_watching: Bool = false,
+  fell_behind: Bool = false,
+}
 
 fn Client.visit_tables(edit self, edit visitor: Visitor) { @outbox.visit(edit visitor) }
 
@@ -32,8 +38,33 @@ pub fn Clients.join(edit self) -> ClientId {
 pub fn Clients.leave(edit self, id: ClientId) { @rows.remove(id) }
 
 pub fn Clients.send(edit self, edit tx: Tx, id: ClientId, text: Str) {
-  @rows.at_to_edit(id).outbox.push_back(text)
+  @post(edit tx, id, Frozen.of(text))
+}
+
+fn Clients.post(edit self, edit tx: Tx, id: ClientId, take text: Frozen<Text>) {
+  edit client = @rows.at_to_edit(id)
+  if client.fell_behind { return }
+  client.backlog += text.size
+  client.outbox.push_back(text)
   tx.wake_all(doorbell(id))
+}
+
+pub fn Clients.watch(edit self, id: ClientId) { @rows.at_to_edit(id).is_watching = true }
+
+// Sends these lines to the watchers, with a star before each so that it can't pass for a reply.
+pub fn Clients.announce(edit self, edit tx: Tx, lines: Str, except: ClientId? = none) {
+  watchers = @rows.keys_where((id, client) => client.is_watching and id != except)
+  if watchers.is_empty() { return }
+
+  notice = Frozen.of(lines.lines().map(line => "* {line}\n").join(""))
+  for id in watchers {
+    if @rows.at(id).backlog <= max_backlog {
+      @post(edit tx, id, notice)
+    } else {
+      @send(edit tx, id, "ERR too_slow\n")
+      @rows.at_to_edit(id).fell_behind = true
+    }
+  }
 }
 
 pub fn Clients.await_walk(edit self, id: ClientId, radio: Str) {
@@ -49,15 +80,24 @@ pub fn Clients.answer_waiters(edit self, edit tx: Tx, radio: Str, reply: Str) {
 }
 
 // What the connection does once it has sent its mail.
-pub type Next = read_request | wait_for_walk
+pub type Next = read_request | wait_for_walk | close
 
-pub data Mail { text: Text, next: Next }
+pub data Mail { text: Text, next: Next, is_watching: Bool }
 
 pub fn Clients.has_mail(self, id: ClientId) -> Bool { not @rows.at(id).outbox.is_empty() }
 
 pub fn Clients.take_mail(edit self, id: ClientId) -> Mail {
   edit client = @rows.at_to_edit(id)
   var text = ""
-  while client.outbox.pop_front() is some(lines) { text.add(lines) }
-  Mail { text, next: if client.awaited is none { :read_request } else { :wait_for_walk } }
+  while client.outbox.pop_front() is some(lines) { text.add(lines.value) }
+  client.backlog = 0
+  next: Next = if client.fell_behind {
+    :close
+  } else if client.awaited is none {
+    :read_request
+  } else {
+    :wait_for_walk
+  }
+
+  Mail { text, next, is_watching: client.is_watching }
 }

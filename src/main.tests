@@ -201,6 +201,35 @@ test "a walk stops short of an overload that came about after it started" with s
   })
 }
 
+test "a watcher sees other scripts' changes, and each step of a walk" with scenarios {
+  with_server(() => {
+    expect send("watcher", "WATCH\n") == "OK\n"
+    wait(2h)  // That's longer than any other client may stay silent.
+    reply = send("a", "LOSS router phone 60\n")
+    starred = reply.trim_suffix("OK\n").lines().map(line => "* {line}\n")
+    expect send("watcher", "") == "* CHANGE\n" + starred.join("")
+
+    // Its own request is only reported in the reply.
+    var seen = send("watcher", "WALK laptop hall 0.2 bedroom\nWAIT laptop\n")
+    wait(1s)
+    seen += send("watcher", "")
+    expect seen.lines().filter(line => not line.contains("SWITCH") and not line.contains("SIGNAL"))
+      == [
+        "PATH router laptop 62.10 was 102.10 wanted 62.00",
+        "PATH mesh laptop 63.15 was 90.05 wanted 63.00",
+        "OK",
+        "* STEP laptop 0.1",
+        "* PATH router laptop 71.10 was 62.10 wanted 71.50",
+        "* PATH mesh laptop 55.15 was 63.15 wanted 55.00",
+        "* STEP laptop 0.2",
+        "* PATH router laptop 81.10 was 71.10 wanted 81.00",
+        "* PATH mesh laptop 46.75 was 55.15 wanted 47.00",
+        "* END laptop arrived",
+        "OK",
+      ]
+  })
+}
+
 test "a walk needs a time in tenths of a second before each further room" with scenarios {
   with_server(() => {
     for rest in ["", "1", "0 hall", "-1 hall", "0.05 hall", "86400.1 hall", "1 hall 1", "hall 1"] {

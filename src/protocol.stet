@@ -14,6 +14,7 @@ table Command | form: Str {
   walk        | "WALK radio room seconds room [seconds room]..."
   stop        | "STOP radio"
   wait        | "WAIT radio"
+  watch       | "WATCH"
 }
 
 // A request that changes nothing.
@@ -25,7 +26,7 @@ pub type Action =
   | place(radio: Name, room: Name)
   | walk(radio: Name, first_room: Name, legs: List<Leg>)
 
-pub type Request = query(Query) | action(Action) | stop(radio: Name) | wait(radio: Name)
+pub type Request = query(Query) | action(Action) | stop(radio: Name) | wait(radio: Name) | watch
 
 // Returns none for a blank line or a comment.
 pub fn parse(line: [u8]) -> Request? {
@@ -52,6 +53,7 @@ fn parse_arguments(command: Command, words: [Str]) -> Request? {
     }
     (:stop, [radio]) => :stop(try Name.of(radio))
     (:wait, [radio]) => :wait(try Name.of(radio))
+    (:watch, []) => :watch
     else => none
   }
 }

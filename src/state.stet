@@ -16,14 +16,18 @@ pub shared port Shared = SharedState<State>
 // `failed` means that a step hit a bug.
 pub type Ending = arrived | stopped | refused(Refusal) | failed
 
+fn Ending.words(self) -> Text {
+  match self {
+    :arrived => "arrived"
+    :stopped => "stopped"
+    :refused(reason) => reason.words()
+    :failed => "failed"
+  }
+}
+
 // The reply to a WAIT.
 fn Ending.reply(self) -> Text {
-  match self {
-    :arrived => "OK\n"
-    :stopped => "ERR stopped\n"
-    :refused(reason) => "ERR {reason.words()}\n"
-    :failed => "ERR failed\n"
-  }
+  if self is :arrived { "OK\n" } else { "ERR {@words()}\n" }
 }
 
 pub type State {
@@ -48,7 +52,11 @@ pub fn State.carry_out(
 ) {
   reply = match request {
     :query(query) => report.answer(@bench.rack, query) + "OK\n"
-    :action(action) => @act(edit tx, action, now) + "OK\n"
+    :action(action) => {
+      lines = @act(edit tx, action, now)
+      @clients.announce(edit tx, "CHANGE\n" + lines, except: client)
+      lines + "OK\n"
+    }
     :stop(radio) => {
       if not @is_walking(radio) { fail Refusal.not_walking(radio) }
       @end_walk(edit tx, radio, :stopped)
@@ -58,6 +66,10 @@ pub fn State.carry_out(
       if @is_walking(radio) { return @clients.await_walk(client, radio) }
       ending = @endings.get(radio) else fail Refusal.not_walking(radio)
       ending.reply()
+    }
+    :watch => {
+      @clients.watch(client)
+      "OK\n"
     }
   }
 
@@ -87,11 +99,14 @@ pub fn State.step_walk(edit self, edit tx: Tx, radio: Str) {
     return @end_walk(edit tx, radio, :refused(reason))
   }
 
+  lines = report.change_lines(@bench.rack.hardware.value, progress.made)
+  @clients.announce(edit tx, "STEP {radio} {progress.at}\n" + lines)
   if progress.has_arrived { @end_walk(edit tx, radio, :arrived) }
 }
 
 pub fn State.end_walk(edit self, edit tx: Tx, radio: Str, ending: Ending) {
   @bench.end_walk(radio)
   @endings[radio] = ending
+  @clients.announce(edit tx, "END {radio} {ending.words()}\n")
   @clients.answer_waiters(edit tx, radio, ending.reply())
 }

@@ -31,7 +31,11 @@ pub fn handle_connection(edit connection: listener.Connection) {
     mail = shared_state.change(Shared, (state, _) => state.clients.take_mail(session.id))
     connection.send(mail.text)
     connection.mark_idle()  // A shutdown doesn't wait for a connection that is between replies.
+
+    // A watcher may only listen. TCP keepalive drops a dead one.
+    if mail.is_watching { connection.idle_timeout = forever }
     match mail.next {
+      :close => return
       :wait_for_walk => wait_for_mail(edit connection, session.id)
       :read_request => serve_request(edit connection, session.id) catch Refusal(reason) {
         connection.send("ERR {reason.words()}\n")
