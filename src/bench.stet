@@ -4,9 +4,10 @@ import ./change { Change }
 import ./layout { Target }
 import ./loss { path_total }
 import ./planner { Planner }
-import ./rack { Rack }
+import ./rack { Rack, is_safe_throughout }
 import ./refusal { Refusal }
 import ./route { Leg, Route, Seconds }
+import ./switching { leads_to }
 import ./units { Loss }
 
 // `at` is how far along its route the walk has got.
@@ -35,6 +36,26 @@ pub fn Bench.place(edit self, radio: Str, room: Str) -> Change {
 // Every relay that moves is moved here. `walker` is the radio whose walk this is a step of.
 fn Bench.apply(edit self, targets: [Target], walker: Str? = none) -> Change {
   claim if fails { identical(self, old self) }
+
+  // Every path that changed is reported, with the loss that it now has.
+  claim if succeeds {
+    every index, path in @rack.hardware.paths {
+      path_total(path, @rack.inserted) == path_total(path, old @rack.inserted)
+        or result.effects.any(effect => effect.path == index)
+    }
+  }
+
+  claim if succeeds {
+    every effect in result.effects {
+      effect.now.units == path_total(@rack.hardware.paths[effect.path], @rack.inserted)
+    }
+  }
+
+  // The switches that are reported are the ones that were made, and each of them was safe.
+  claim if succeeds {
+    leads_to(old @rack.inserted, result.switches, @rack.inserted)
+      and is_safe_throughout(@rack.hardware.value, old @rack.inserted, result.switches)
+  }
 
   // A walk's paths are only changed by its own steps.
   claim every walk in @walks {

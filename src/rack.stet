@@ -15,6 +15,15 @@ pub fn Rack.new(take hardware: Layout) -> Rack {
   Rack { hardware: Frozen.of(hardware), inserted }
 }
 
+// No receiver is overloaded after any one of the switches.
+pub spec fn is_safe_throughout(hardware: Layout, start: Set<Int>, switches: [Switch]) -> Bool {
+  every done in 0..=switches.size {
+    every moment: Set<Int> {
+      if leads_to(start, switches[..done], moment) { is_safe(hardware, moment) }
+    }
+  }
+}
+
 // Moves the relays until just those in `target` are in, and returns the switches in order.
 pub fn Rack.move_to(edit self, target: Set<Int>) -> List<Switch> {
   // It's refused only if it would end in an overload, and then nothing moves.
@@ -24,14 +33,7 @@ pub fn Rack.move_to(edit self, target: Set<Int>) -> List<Switch> {
     @inserted == target and leads_to(old @inserted, result, target)
   }
 
-  // No receiver is overloaded after any one of the switches.
-  claim if succeeds {
-    every done in 0..=result.size {
-      every moment: Set<Int> {
-        if leads_to(old @inserted, result[..done], moment) { is_safe(@hardware.value, moment) }
-      }
-    }
-  }
+  claim if succeeds { is_safe_throughout(@hardware.value, old @inserted, result) }
 
   if power.first_overloaded(@hardware.value, target) is some(radio) {
     fail Refusal.overload(radio.name)
