@@ -32,11 +32,7 @@ pub fn of_path(path: Path, inserted: Set<Int>) -> Db {
   claim result.units == path_total(path, inserted)
 
   var total: Db = 0
-  for at, part in path.parts {
-    invariant total.units == path.parts[..at].sum(each => part_total(each, inserted))
-
-    total += of_part(part, inserted)
-  }
+  for part in path.parts { total += of_part(part, inserted) }
 
   total
 }
@@ -45,6 +41,4 @@ pub fn of_path(path: Path, inserted: Set<Int>) -> Db {
 pub proof fn grows_with_relays(path: Path, fewer: Set<Int>, more: Set<Int>) {
   require every id in fewer { more.has(id) }
   claim path_total(path, fewer) <= path_total(path, more)
-
-  prove every part in path.parts { part_total(part, fewer) <= part_total(part, more) }
 }

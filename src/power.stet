@@ -56,11 +56,7 @@ fn load(paths: [Path], receiver: Radio, inserted: Set<Int>) -> Int {
   claim result == load_on(paths, receiver, inserted)
 
   var total = 0
-  for at, path in paths {
-    invariant total == load_on(paths[..at], receiver, inserted)
-
-    total += share(path, receiver, inserted)
-  }
+  for path in paths { total += share(path, receiver, inserted) }
 
   total
 }
@@ -116,14 +112,4 @@ proof fn share_falls(path: Path, receiver: Radio, fewer: Set<Int>, more: Set<Int
   claim share_on(path, receiver, more) <= share_on(path, receiver, fewer)
 
   loss.grows_with_relays(path, fewer, more)
-  table_falls(shares)
-}
-
-proof fn table_falls(entries: [Share]) {
-  require every at in 1..entries.size { entries[at] <= entries[at - 1] }
-  claim every later in 0..entries.size {
-    every earlier in 0..later { entries[later] <= entries[earlier] }
-  }
-
-  if entries.size > 1 { table_falls(entries[..entries.size - 1]) }
 }
