@@ -16,3 +16,29 @@
 4. When my request changes another path, I'm shown that path.
 5. A request that's refused moves no relay.
 6. My walk passes through each room on time, and nobody else's request changes its paths meanwhile.
+
+## Other rules
+- Attenuators that are on exactly the same paths act as one, and are set together.
+- A path's attenuators are set from the most shared to the least. Each moves as little as it can
+  while leaving the loss in reach of the rest, and the last takes the nearest setting to what's left.
+- A loss that's out of a path's range isn't an error. It gets the nearer end of the range.
+- If a room's losses pull a shared attenuator both ways, it's set to make the worst miss smallest.
+- Other paths aren't corrected when a shared attenuator moves. They're only reported.
+- If the relays already make the chosen loss, none switches. Switching takes no time.
+- Between rooms, each loss changes evenly in dB, rounded to 0.01 dB with a tie going to more loss.
+- A walk is refused if it would overload a receiver in any of its rooms. If a later step would
+  overload one all the same, the walk ends before that step.
+- A late step is still taken, and doesn't delay the later ones. A walk outlives its connection.
+- Two walks can't run at once if their paths share an attenuator. Any other request is `busy` only
+  if it names or would change a walking radio's path.
+- `WAIT` on a radio that has finished gives the ending of its last walk. It gives `ERR failed` if a
+  step hit a bug, and a shutdown closes the connection with no reply.
+- `PLACE` and `WALK` skip an access point that the radio has no path to, and need at least one.
+- Nothing passes between a splitter's legs, and a port with no cable is terminated.
+- A rack file is refused if a signal can reach a port by two routes, if a receiver is overloaded with
+  every relay in, or if its rooms don't all name the same radios.
+- A loss is 0 to 1,000 dB, a power is -200 to 200 dBm, and a leg of a walk is 0.1 to 86,400 s, in
+  tenths. A name is 1 to 40 letters, digits, `-` or `_`, and a request is at most 4,096 bytes.
+- Commands ignore case and names don't. Blank lines, and anything after `#`, are ignored.
+- A connection may be silent for an hour, or forever if it watches or waits. A watcher that falls
+  4 MiB behind is disconnected.
