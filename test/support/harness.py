@@ -9,12 +9,19 @@ from decimal import Decimal
 PORT = int(os.environ["PORT"])
 
 
+def command_for(rack_file):
+    with open("rack.json", "w") as file:
+        json.dump(rack_file, file, default=float)
+    return [os.environ["PROGRAM"], "--listen", f"127.0.0.1:{PORT}", "--rack", "rack.json"]
+
+
+def exit_code_for(bad_file):
+    return subprocess.run(command_for(bad_file), capture_output=True, timeout=20).returncode
+
+
 @contextlib.contextmanager
 def running_server(rack):
-    with open("rack.json", "w") as file:
-        json.dump(rack.file, file, default=float)
-    command = [os.environ["PROGRAM"], "--listen", f"127.0.0.1:{PORT}", "--rack", "rack.json"]
-    server = subprocess.Popen(command, stdout=subprocess.PIPE)
+    server = subprocess.Popen(command_for(rack.file), stdout=subprocess.PIPE)
     try:
         assert server.stdout.readline().startswith(b"listening"), "the server didn't start"
         yield server

@@ -1,0 +1,162 @@
+#!/usr/bin/env python3
+"""Predicts the built server's replies with a plain model, on racks that are cabled at random."""
+import collections
+import itertools
+import random
+from decimal import ROUND_HALF_UP, Decimal
+
+from support.harness import Client, exit_code_for, relays_in, running_server
+from support.shapes import Model, TwoRoutes, random_file
+
+seen = collections.Counter()
+
+
+def path_lines(rack, ends, inserted, remark=""):
+    return [f"PATH {ends[0]} {ends[1]} {rack.loss(ends, inserted):.2f}{remark}"] + [
+        # Adding 0 turns a -0 into a 0.
+        f"SIGNAL {receiver} {rack.strength(receiver, sender, inserted) + 0:.2f} from {sender}"
+        for receiver, sender in (ends, ends[::-1])]
+
+
+def ask(client, request):
+    lines, status = client.ask(request)
+    return [" ".join(words) for words in lines], status
+
+
+def check_queries(rack, client, inserted):
+    assert relays_in(client) == inserted
+    paths = [line for ends in rack.paths for line in path_lines(rack, ends, inserted)]
+    assert ask(client, "PATHS") == (paths, "OK")
+    for a, b in itertools.product(rack.radios, repeat=2):
+        expected = [], f"ERR no_path {a} {b}"
+        if (a, b) in rack.routes:
+            parts = [f"PART {part[0]} {part[1]} {rack.part_loss(part, inserted):.2f}"
+                     for part in rack.routes[a, b]]
+            expected = parts + path_lines(rack, (a, b) if (a, b) in rack.paths else (b, a), inserted), "OK"
+        assert ask(client, f"PARTS {a} {b}") == expected, (a, b)
+
+
+def check_change(rack, before, targets, lines):
+    """Checks the report of one change, and returns the relays that are in after it."""
+    planned, inserted = rack.plan(before, targets), set(before)
+    switches = list(itertools.takewhile(lambda line: line.startswith("SWITCH "), lines))
+    for line in switches:
+        _, attenuator, number, position = line.split()
+        relay = (attenuator, int(number))
+        assert (relay in inserted) == (position == "out"), line
+        inserted ^= {relay}
+        assert not rack.overloaded(inserted), line
+
+    # Two patterns can make the same loss, so it's each group's loss that has to be as planned.
+    for paths, relays in rack.groups:
+        was, now = before & set(relays), inserted & set(relays)
+        assert rack.added(now) == rack.added(planned & set(relays)), (targets, relays, lines)
+        assert now == was or rack.added(now) != rack.added(was), lines
+        seen["a shared attenuator moves"] += now != was and len(paths) > 1
+
+    expected = []
+    for ends in rack.paths:
+        was = rack.loss(ends, before)
+        if ends in targets or was != rack.loss(ends, inserted):
+            cause = f"wanted {targets[ends]:.2f}" if ends in targets else "shared"
+            expected += path_lines(rack, ends, inserted, f" was {was:.2f} {cause}")
+    assert lines[len(switches):] == expected, (lines, expected)
+    return inserted
+
+
+def refusal(rack, inserted, stops):
+    """The reason why the rack can't be set to each of these targets in turn, if there is one."""
+    for targets in stops:
+        inserted = rack.plan(inserted, targets)
+        if overloaded := rack.overloaded(inserted):
+            return f"overload {overloaded[0]}"
+
+
+def check_request(rack, client, inserted, request, stops):
+    """Returns the relays that are in afterward, and whether the request was accepted."""
+    lines, status = ask(client, request)
+    command, *words = request.split()
+    reason = refusal(rack, inserted, stops) if stops[0] else f"no_path {words[0]} {words[1]}"
+    assert status == (f"ERR {reason}" if reason else "OK"), (request, status, reason)
+    seen[f"{command} {reason.split()[0] if reason else 'OK'}"] += 1
+    if reason:
+        assert not lines
+        return inserted, False
+    return check_change(rack, inserted, stops[0], lines), True
+
+
+def check_walk(rack, client, inserted, radio, rooms):
+    """Each leg takes two steps, so half of the steps are midway between rooms."""
+    stops = [rack.targets_in(radio, room) for room in rooms]
+    watcher = Client()
+    watcher.ask("WATCH")
+    request = f"WALK {radio} {' 0.2 '.join(rooms)}"
+    inserted, has_started = check_request(rack, client, inserted, request, stops)
+    if not has_started:
+        return inserted
+
+    status = ask(client, f"WAIT {radio}")[1]
+    notices = []
+    for line in ask(watcher, "WATCH")[0]:
+        if line.split()[1] in ("CHANGE", "STEP", "END"):
+            notices.append([])
+        notices[-1].append(line.removeprefix("* "))
+    assert notices.pop(0)[0] == "CHANGE"
+
+    for step in range(1, 2 * len(rooms) - 1):
+        start, end = stops[step // 2], stops[(step + 1) // 2]
+        targets = {ends: ((start[ends] + end[ends]) / 2).quantize(Decimal("0.01"), ROUND_HALF_UP)
+                   for ends in start}
+        if reason := refusal(rack, inserted, [targets]):
+            break
+        heading, *lines = notices.pop(0)
+        assert heading == f"STEP {radio} {step / 10}"
+        inserted = check_change(rack, inserted, targets, lines)
+    assert notices == [[f"END {radio} {reason or 'arrived'}"]]
+    assert status == (f"ERR {reason}" if reason else "OK")
+    return inserted
+
+
+def check_rack(rng, has_walk):
+    file = random_file(rng)
+    try:
+        rack = Model(file)
+        problem = "overloaded at rest" if rack.overloaded(set(rack.steps)) else None
+    except TwoRoutes:
+        problem = "two routes"
+    if problem:
+        seen[problem] += 1
+        assert exit_code_for(file) == 2, problem
+        return
+
+    with running_server(rack):
+        client, inserted = Client(), set(rack.steps)
+        check_queries(rack, client, inserted)
+        for _ in range(30 if rack.paths else 0):
+            ends, room = rng.choice(rack.paths), rng.choice(list(rack.rooms))
+            if rng.random() < 0.25:
+                radio = rng.choice(ends)
+                request, targets = f"PLACE {radio} {room}", rack.targets_in(radio, room)
+            else:
+                # The rack can make this loss, or one that's close to it or ties with it.
+                setting = {relay for relay in rack.steps if rng.random() < 0.5}
+                wanted = max(rack.loss(ends, setting) + Decimal(rng.randint(-5, 5)) / 2, 0)
+                request, targets = f"LOSS {' '.join(rng.sample(ends, 2))} {wanted}", {ends: wanted}
+            inserted, _ = check_request(rack, client, inserted, request, [targets])
+        if has_walk and rack.paths:
+            radio = rng.choice(rng.choice(rack.paths))
+            inserted = check_walk(rack, client, inserted, radio, rng.choices(list(rack.rooms), k=3))
+        check_queries(rack, client, inserted)
+
+
+for seed in range(160):
+    try:
+        check_rack(random.Random(seed), has_walk=seed < 100)
+    except AssertionError as error:
+        raise AssertionError(f"with seed {seed}") from error
+
+print(dict(seen))
+for outcome in ["two routes", "overloaded at rest", "a shared attenuator moves", "LOSS OK",
+                "LOSS overload", "PLACE OK", "PLACE overload", "PLACE no_path", "WALK OK",
+                "WALK overload", "WALK no_path"]:
+    assert seen[outcome] >= 3, f"{outcome} was hardly tried"
