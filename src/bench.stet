@@ -7,6 +7,7 @@ import ./planner { Planner }
 import ./rack { Rack, is_safe_throughout }
 import ./refusal { Refusal }
 import ./route { Leg, Route, Seconds }
+import ./sharing { is_best, is_nearest, is_unshared, meets }
 import ./switching { leads_to }
 import ./units { Loss }
 
@@ -20,22 +21,53 @@ data Walk {
 }
 
 pub type Bench { pub readonly rack: Rack, planner: Frozen<Planner>, walks: List<Walk> = [] }
+  claim @planner.is_for(@rack.hardware.paths)
 
 pub fn Bench.new(take rack: Rack) -> Bench {
   Bench { planner: Frozen.of(Planner.new(rack.hardware.value)), rack }
 }
 
 pub fn Bench.set_loss(edit self, from: Str, to: Str, wanted: Loss) -> Change {
-  @apply([Target { path: @rack.hardware.path_between(from, to), wanted }])
+  spec paths = old @rack.hardware.paths
+
+  // The path's own attenuators end on the nearest setting. If it has no others, then no setting of
+  // the rack is nearer.
+  claim if succeeds {
+    index = @rack.hardware.path_between(from, to)
+    is_nearest(paths, Target { path: index, wanted }, @rack.inserted)
+      and (not is_unshared(paths, index) or is_best(paths[index], wanted.units, @rack.inserted))
+  }
+
+  target = Target { path: @rack.hardware.path_between(from, to), wanted }
+  made = @apply([target])
+  proof if is_unshared(paths, target.path) {
+    sharing.nearest_is_best(paths, target, @rack.inserted)
+  }
+
+  made
 }
 
 pub fn Bench.place(edit self, radio: Str, room: Str) -> Change {
+  claim if succeeds {
+    every target in @rack.hardware.targets_in(radio, room) {
+      is_nearest(@rack.hardware.paths, target, @rack.inserted)
+    }
+  }
+
   @apply(@rack.hardware.targets_in(radio, room))
 }
 
 // Every relay that moves is moved here. `walker` is the radio whose walk this is a step of.
 fn Bench.apply(edit self, targets: [Target], walker: Str? = none) -> Change {
   claim if fails { identical(self, old self) }
+  claim identical(@rack.hardware, old @rack.hardware)
+
+  // The relays end where the planner chose, which is as near to each target as its path's own
+  // allow.
+  claim if succeeds {
+    @rack.inserted == @planner.choose(@rack.hardware.paths, old @rack.inserted, targets)
+      and meets(@rack.hardware.paths, targets, @rack.inserted)
+  }
 
   // Every path that changed is reported, with the loss that it now has.
   claim if succeeds {
@@ -65,7 +97,7 @@ fn Bench.apply(edit self, targets: [Target], walker: Str? = none) -> Change {
     }
   }
 
-  chosen = @planner.choose(@rack.hardware.value, @rack.inserted, targets)
+  chosen = @planner.choose(@rack.hardware.paths, @rack.inserted, targets)
   effects = change.effects(@rack.hardware.paths, @rack.inserted, chosen, targets)
   for walk in @walks {
     if walk.radio != walker and effects.any(effect => walk.paths.has(effect.path)) {

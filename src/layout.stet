@@ -30,19 +30,48 @@ pub data Room { name: Name, losses: Map<Text, Loss> }
 // A loss that's asked for. `path` is a position in `Layout.paths`.
 pub data Target { path: Int, wanted: Loss }
 
+pub spec fn have_distinct_paths(targets: [Target]) -> Bool {
+  every later in 0..targets.size {
+    every earlier in 0..later { targets[earlier].path != targets[later].path }
+  }
+}
+
 pub data Layout { radios: List<Radio>, relays: List<Relay>, paths: List<Path>, rooms: List<Room> }
 
 pub fn Layout.radio(self, name: Str) -> read Radio {
+  claim succeeds == @radios.any(radio => radio.name == name)
+  claim if succeeds { result.name == name and @radios.has(result) }
+
   @radios.first_where(radio => radio.name == name) else fail Refusal.unknown_radio(name)
 }
 
 pub fn Layout.room(self, name: Str) -> read Room {
+  claim succeeds == @rooms.any(room => room.name == name)
+  claim if succeeds {
+    result.name == name and any room in @rooms { identical(room, result) }
+  }
+
   @rooms.first_where(room => room.name == name) else fail Refusal.unknown_room(name)
 }
 
 // Returns the path's position in `paths`.
 pub fn Layout.path_between(self, from: Str, to: Str) -> Int {
+  claim if succeeds {
+    0 <= result < @paths.size and joins(@paths[result], @radio(from), @radio(to))
+  }
+
+  claim if @radio(from) returns one {
+    if @radio(to) returns other { succeeds == @paths.any(path => joins(path, one, other)) }
+  }
+
   @find_path(@radio(from), @radio(to)) else fail Refusal.no_path(from, to)
+}
+
+// A path begins at the radio that's earlier in the rack file.
+spec fn joins(path: Path, one: Radio, other: Radio) -> Bool {
+  path.a.id <= path.b.id
+    and ((path.a.id == one.id and path.b.id == other.id)
+      or (path.a.id == other.id and path.b.id == one.id))
 }
 
 fn Layout.find_path(self, one: Radio, other: Radio) -> Int? {
@@ -52,6 +81,8 @@ fn Layout.find_path(self, one: Radio, other: Radio) -> Int? {
 
 // The losses that make a radio seem to be in a room, in the order of the paths.
 pub fn Layout.targets_in(self, radio_name: Str, room_name: Str) -> List<Target> {
+  claim if succeeds { have_distinct_paths(result) }
+
   radio = @radio(radio_name)
   room = @room(room_name)
   var targets = List<Target>()

@@ -1,51 +1,152 @@
 // Chooses relay settings for the losses that are asked for. It only proposes them, and
 // `Rack.move_to` decides whether they're safe.
 import ./bank { Bank, Window }
-import ./layout { Layout, Relay, Target }
-import ./loss
+import ./layout { Layout, Path, Relay, Target, have_distinct_paths }
+import ./loss { path_total, steps_in }
+import ./sharing { has_relay, is_asked_for, is_nearest, is_own, meets, own_relays, relays_of }
 import ./units { Db }
 
-// A bank, and the paths that go through it.
+// A bank, and the two or more paths that go through it.
 data Stage { bank: Bank, paths: List<Int> }
 
-// The most shared stage is first. Of two that are equally shared, the coarser is first.
-pub type Planner { stages: List<Stage> }
+pub type Planner {
+  // The most shared stage is first. Of two that are equally shared, the coarser is first.
+  stages: List<Stage>,
+  own_banks: List<Bank>,  // Each path's own relays, if it has any.
+}
+
+// Whether the planner was made for these paths.
+pub spec fn Planner.is_for(self, paths: [Path]) -> Bool {
+  @own_banks.size == paths.size
+    and (every index, bank in @own_banks { is_own_bank(paths, index, bank) })
+    and every stage in @stages { is_on_all(paths, stage.paths, stage.bank.relays) }
+}
+
+spec fn is_own_bank(paths: [Path], index: Int, bank: Bank) -> Bool {
+  (every relay in bank.relays { is_own(paths, index, relay.id) }) and every inserted: Set<Int> {
+    steps_in(bank.relays, inserted) == steps_in(own_relays(paths, index), inserted)
+  }
+}
+
+spec fn is_on_all(paths: [Path], indexes: [Int], relays: [Relay]) -> Bool {
+  every index in indexes {
+    0 <= index < paths.size and every relay in relays { has_relay(paths[index], relay.id) }
+  }
+}
 
 pub fn Planner.new(hardware: Layout) -> Planner {
-  var paths_through = List.filled(hardware.relays.size, List<Int>())
-  for index, path in hardware.paths {
-    for relay in path.relays() { paths_through[relay.id].push(index) }
-  }
+  claim result.is_for(hardware.paths)
 
+  through = paths_through(hardware.paths, hardware.relays.size)
   var groups = Map<List<Int>, List<Relay>>()
   for relay in hardware.relays {
-    paths = paths_through[relay.id]
-    if not paths.is_empty() { groups.get_or_insert(paths, []).push(relay) }
+    invariant every paths, relays in groups { is_on_all(hardware.paths, paths, relays) }
+
+    paths = through[relay.id]
+    if paths.size > 1 { groups.get_or_insert(paths, []).push(relay) }
   }
 
   stages = groups.map((paths, relays) => Stage { bank: Bank.new(relays), paths })
-  Planner { stages: stages.sorted_by(stage => (-stage.paths.size, -stage.finest_step())) }
+  Planner {
+    stages: stages.sorted_by(stage => (-stage.paths.size, -stage.finest_step())),
+    own_banks: List.filled_by(
+      hardware.paths.size,
+      index => own_bank(hardware.paths, through, index),
+    ),
+  }
+}
+
+spec fn lists_paths(paths: [Path], through: [List<Int>]) -> Bool {
+  (every path in paths {
+    every relay in relays_of(path) { 0 <= relay.id < through.size }
+  })
+    and every id, indexes in through {
+      every index: Int {
+        indexes.has(index) == (0 <= index < paths.size and has_relay(paths[index], id))
+      }
+    }
+}
+
+// For each relay, the paths that it's on.
+fn paths_through(paths: [Path], relay_count: Size) -> List<List<Int>> {
+  claim lists_paths(paths, result)
+
+  var through = List.filled(relay_count, List<Int>())
+  for index, path in paths {
+    invariant lists_paths(paths[..index], through)
+
+    relays = path.relays()
+    for at, relay in relays {
+      invariant through.size == relay_count
+      invariant every done in relays[..at] { 0 <= done.id < through.size }
+      invariant every id, indexes in through {
+        every other: Int {
+          indexes.has(other)
+            == ((0 <= other < index and has_relay(paths[other], id))
+              or (other == index and any done in relays[..at] { done.id == id }))
+        }
+      }
+
+      through[relay.id].push(index)
+    }
+  }
+
+  through
+}
+
+fn own_bank(paths: [Path], through: [List<Int>], index: Int) -> Bank {
+  proved require lists_paths(paths, through)
+  claim is_own_bank(paths, index, result)
+
+  own = paths[index].relays().filter(relay => through[relay.id].all(other => other == index))
+  prove own == own_relays(paths, index)
+  Bank.new(own.sorted_by(relay => relay.id))
 }
 
 fn Stage.finest_step(self) -> Db {
   @bank.relays.map(relay => Db(relay.step)).min() else panic("a stage has a relay")
 }
 
-// What the stages that are still to be set have to add to a path, and the most that they can add.
+pub spec fn moves_only_asked(
+  paths: [Path],
+  targets: [Target],
+  before: Set<Int>,
+  after: Set<Int>,
+) -> Bool {
+  every id: Int {
+    is_asked_for(paths, targets, id) or after.has(id) == before.has(id)
+  }
+}
+
+// Returns the relays to have in. The shared ones are set first, and each path's own make up the
+// rest.
+pub fn Planner.choose(self, paths: [Path], inserted: Set<Int>, targets: [Target]) -> Set<Int> {
+  proved require @is_for(paths)
+  claim meets(paths, targets, result)
+  claim moves_only_asked(paths, targets, inserted, result)
+
+  @set_own(paths, @set_shared(paths, inserted, targets), targets)
+}
+
+// What the banks that are still to be set have to add to a path, and the most that they can add.
 data Remainder { path: Int, needed: Db, reach: Db }
 
-// Returns the relays to have in. Each stage moves only as far as it has to for the stages after it
-// to reach every target, and so a path's last stage takes the setting that's nearest to what's
-// left.
-pub fn Planner.choose(self, hardware: Layout, inserted: Set<Int>, targets: [Target]) -> Set<Int> {
+// Each stage moves only as far as it has to for the banks after it to reach every target.
+fn Planner.set_shared(self, paths: [Path], inserted: Set<Int>, targets: [Target]) -> Set<Int> {
+  proved require @is_for(paths)
+  claim moves_only_asked(paths, targets, inserted, result)
+
   var chosen = copy inserted
   var remainders = targets.map(target => {
-    path = hardware.paths[target.path]
+    path = paths[target.path]
     needed = target.wanted - loss.of_path(path, Set())
     Remainder { path: target.path, needed, reach: all_steps(path.relays()) }
   })
 
   for stage in @stages {
+    invariant moves_only_asked(paths, targets, inserted, chosen)
+
+    if not targets.any(target => stage.paths.has(target.path)) { continue }
     var window: Window? = none
     for edit left in remainders {
       if not stage.paths.has(left.path) { continue }
@@ -54,13 +155,55 @@ pub fn Planner.choose(self, hardware: Layout, inserted: Set<Int>, targets: [Targ
       window = overlap(own, window else own)
     }
 
-    stage.bank.set_nearest(window else continue, edit chosen)
+    stage.bank.set_nearest(window else panic("a target is on this stage"), edit chosen)
     for edit left in remainders {
       if stage.paths.has(left.path) { left.needed -= loss.of_relays(stage.bank.relays, chosen) }
     }
   }
 
   chosen
+}
+
+// Each path's own bank takes the setting that's nearest to what the rest of the path leaves.
+fn Planner.set_own(self, paths: [Path], inserted: Set<Int>, targets: [Target]) -> Set<Int> {
+  proved require @is_for(paths)
+  claim meets(paths, targets, result)
+  claim moves_only_asked(paths, targets, inserted, result)
+
+  var chosen = copy inserted
+  for at, target in targets {
+    invariant if have_distinct_paths(targets) {
+      every done in targets[..at] { is_nearest(paths, done, chosen) }
+    }
+
+    invariant moves_only_asked(paths, targets, inserted, chosen)
+
+    spec before = chosen
+    set_nearest(paths, @own_banks[target.path], target, edit chosen)
+    prove every done in targets[..at] {
+      if done.path != target.path and is_nearest(paths, done, before) {
+        is_nearest(paths, done, chosen)
+      }
+    } by {
+      sharing.loss_is_kept(paths[done.path], before, chosen)
+      sharing.stays_nearest(paths, done, before, chosen)
+    }
+  }
+
+  chosen
+}
+
+fn set_nearest(paths: [Path], own: Bank, target: Target, edit chosen: Set<Int>) {
+  proved require is_own_bank(paths, target.path, own)
+  claim is_nearest(paths, target, chosen)
+  claim every id: Int {
+    is_own(paths, target.path, id) or chosen.has(id) == (old chosen).has(id)
+  }
+
+  rest = loss.of_path(paths[target.path], chosen) - loss.of_relays(own.relays, chosen)
+  needed = target.wanted - rest
+  own.set_nearest(Window { low: needed, high: needed }, edit chosen)
+  proof sharing.loss_follows_own_relays(paths, target.path, old chosen, chosen)
 }
 
 fn all_steps(relays: [Relay]) -> Db { relays.sum(relay => Db(relay.step)) }

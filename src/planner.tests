@@ -11,7 +11,7 @@ fn losses_after(requests: [List<Target>]) -> List<Db> {
   house = samples.house()
   planner = Planner.new(house)
   var inserted = Set.of(house.relays.map(relay => relay.id))
-  for targets in requests { inserted = planner.choose(house, inserted, targets) }
+  for targets in requests { inserted = planner.choose(house.paths, inserted, targets) }
   house.paths.map(path => loss.of_path(path, inserted))
 }
 

@@ -30,7 +30,7 @@ pub fn Rack.move_to(edit self, target: Set<Int>) -> List<Switch> {
   claim succeeds == is_safe(@hardware.value, target)
   claim if fails { identical(self, old self) }
   claim if succeeds {
-    @inserted == target and leads_to(old @inserted, result, target)
+    identical(@inserted, target) and leads_to(old @inserted, result, target)
   }
 
   claim if succeeds { is_safe_throughout(@hardware.value, old @inserted, result) }
