@@ -122,6 +122,10 @@ pub fn Bank.set_nearest(self, window: Window, edit inserted: Set<Int>) {
     @relays.any(relay => relay.id == id) or inserted.has(id) == (old inserted).has(id)
   }
 
+  // No relay moves unless the loss changes.
+  claim identical(inserted, old inserted)
+    or steps_in(@relays, inserted) != steps_in(@relays, old inserted)
+
   present = loss.of_relays(@relays, inserted)
   var best = present
   for made, _ in @settings {

@@ -3,7 +3,9 @@
 import ./bank { Bank, Window }
 import ./layout { Layout, Path, Relay, Target, have_distinct_paths }
 import ./loss { path_total, steps_in }
-import ./sharing { has_relay, is_asked_for, is_nearest, is_own, meets, own_relays, relays_of }
+import ./sharing {
+  changes, has_relay, is_asked_for, is_nearest, is_own, meets, own_relays, relays_of,
+}
 import ./units { Db }
 
 // A bank, and the two or more paths that go through it.
@@ -118,14 +120,33 @@ pub spec fn moves_only_asked(
   }
 }
 
+// No relay moves unless a path that's asked for ends up with a different loss.
+pub spec fn moves_only_for_a_change(
+  paths: [Path],
+  targets: [Target],
+  before: Set<Int>,
+  after: Set<Int>,
+) -> Bool {
+  not have_distinct_paths(targets)
+    or after == before
+    or any target in targets { changes(paths, target.path, before, after) }
+}
+
 // Returns the relays to have in. The shared ones are set first, and each path's own make up the
 // rest.
 pub fn Planner.choose(self, paths: [Path], inserted: Set<Int>, targets: [Target]) -> Set<Int> {
   proved require @is_for(paths)
   claim meets(paths, targets, result)
   claim moves_only_asked(paths, targets, inserted, result)
+  claim moves_only_for_a_change(paths, targets, inserted, result)
 
-  @set_own(paths, @set_shared(paths, inserted, targets), targets)
+  chosen = @set_own(paths, @set_shared(paths, inserted, targets), targets)
+  is_no_change = targets.all(target => {
+    loss.of_path(paths[target.path], chosen) == loss.of_path(paths[target.path], inserted)
+  })
+
+  // Moving a shared bank only to make the same losses again would disturb other paths for nothing.
+  if is_no_change { @set_own(paths, inserted, targets) } else { chosen }
 }
 
 // What the banks that are still to be set have to add to a path, and the most that they can add.
@@ -169,9 +190,13 @@ fn Planner.set_own(self, paths: [Path], inserted: Set<Int>, targets: [Target]) -
   proved require @is_for(paths)
   claim meets(paths, targets, result)
   claim moves_only_asked(paths, targets, inserted, result)
+  claim moves_only_for_a_change(paths, targets, inserted, result)
 
   var chosen = copy inserted
   for at, target in targets {
+    invariant not have_distinct_paths(targets)
+      or chosen == inserted
+      or any done in targets[..at] { changes(paths, done.path, inserted, chosen) }
     invariant if have_distinct_paths(targets) {
       every done in targets[..at] { is_nearest(paths, done, chosen) }
     }
@@ -188,6 +213,14 @@ fn Planner.set_own(self, paths: [Path], inserted: Set<Int>, targets: [Target]) -
       sharing.loss_is_kept(paths[done.path], before, chosen)
       sharing.stays_nearest(paths, done, before, chosen)
     }
+
+    prove every done in targets[..at] {
+      if done.path != target.path { not changes(paths, done.path, before, chosen) }
+    } by {
+      sharing.loss_is_kept(paths[done.path], before, chosen)
+    }
+
+    proof if before == inserted { sharing.loss_is_kept(paths[target.path], before, inserted) }
   }
 
   chosen
@@ -199,6 +232,8 @@ fn set_nearest(paths: [Path], own: Bank, target: Target, edit chosen: Set<Int>) 
   claim every id: Int {
     is_own(paths, target.path, id) or chosen.has(id) == (old chosen).has(id)
   }
+
+  claim chosen == old chosen or changes(paths, target.path, old chosen, chosen)
 
   rest = loss.of_path(paths[target.path], chosen) - loss.of_relays(own.relays, chosen)
   needed = target.wanted - rest

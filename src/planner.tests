@@ -31,6 +31,13 @@ test "a shared attenuator moves no further than it has to" {
   expect after[router_laptop] == before[router_laptop] - 10
 }
 
+test "a shared attenuator doesn't move just to make the same loss another way" {
+  // The trunk's 30.2 is 0.1 too much. Its 20.2 and a2's 10 would be no nearer, and would take 10 dB
+  // off the phone's path.
+  before = losses_after([ask(router_laptop, 41.1)])
+  expect losses_after([ask(router_laptop, 41.1), ask(router_laptop, 41)]) == before
+}
+
 test "a coarse and a fine attenuator in a row are set together" {
   // These two can make nothing between 39.9 and 40.3.
   expect losses_after([ask(mesh_laptop, 49.75)])[mesh_laptop] == 49.75

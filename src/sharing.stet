@@ -25,6 +25,10 @@ pub spec fn is_asked_for(paths: [Path], targets: [Target], id: Int) -> Bool {
   }
 }
 
+pub spec fn changes(paths: [Path], index: Int, before: Set<Int>, after: Set<Int>) -> Bool {
+  0 <= index < paths.size and path_total(paths[index], before) != path_total(paths[index], after)
+}
+
 // The rival loss isn't nearer to the one that's wanted, and if it's as near, it isn't more.
 pub spec fn beats(wanted: Int, made: Int, rival: Int) -> Bool {
   (made - wanted).abs() < (rival - wanted).abs()

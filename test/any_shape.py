@@ -53,6 +53,7 @@ def check_change(rack, before, targets, lines):
         assert rack.added(now) == rack.added(planned & set(relays)), (targets, relays, lines)
         assert now == was or rack.added(now) != rack.added(was), lines
         seen["a shared attenuator moves"] += now != was and len(paths) > 1
+    assert not switches or any(rack.loss(ends, inserted) != rack.loss(ends, before) for ends in targets)
 
     expected = []
     for ends in rack.paths:

@@ -126,15 +126,21 @@ class Model:
                 if set(ends) == {radio, name}}
 
     def plan(self, before, targets):
+        after = self.set_groups(before, targets, self.groups)
+        if any(self.loss(ends, after) != self.loss(ends, before) for ends in targets):
+            return after
+        return self.set_groups(before, targets, [it for it in self.groups if len(it[0]) == 1])
+
+    def set_groups(self, before, targets, groups):
         """Sets each group in turn, from the most shared, by trying every loss that it can make."""
         after = set(before)
-        for index, (paths, relays) in enumerate(self.groups):
+        for index, (paths, relays) in enumerate(groups):
             asked = [ends for ends in paths if ends in targets]
             if not asked:
                 continue
 
             # What this group would have to add to each path, with the later groups all out or all in.
-            later = {relay for _, others in self.groups[index + 1:] for relay in others}
+            later = {relay for _, others in groups[index + 1:] for relay in others}
             rest, present = after - set(relays), self.added(after & set(relays))
             most = min(targets[ends] - self.loss(ends, rest - later) for ends in asked)
             least = max(targets[ends] - self.loss(ends, rest | later) for ends in asked)
