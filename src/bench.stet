@@ -1,13 +1,14 @@
 // The rack as scripts use it, and the walks that are under way. Nothing here waits or reads the
 // clock.
-import ./change { Change }
-import ./layout { Target }
+import ./change { Change, are_effects, touches }
+import ./layout { Layout, Target, have_distinct_paths }
 import ./loss { path_total }
-import ./planner { Planner }
+import ./planner { Planner, moves_only_asked, moves_only_for_a_change }
+import ./power { is_safe, overloads }
 import ./rack { Rack, is_safe_throughout }
 import ./refusal { Refusal }
 import ./route { Leg, Route, Seconds }
-import ./sharing { is_best, is_nearest, is_unshared, meets }
+import ./sharing { is_ideal, is_nearest, is_unshared, meets }
 import ./switching { leads_to }
 import ./units { Loss }
 
@@ -27,66 +28,124 @@ pub fn Bench.new(take rack: Rack) -> Bench {
   Bench { planner: Frozen.of(Planner.new(rack.hardware.value)), rack }
 }
 
-pub fn Bench.set_loss(edit self, from: Str, to: Str, wanted: Loss) -> Change {
-  spec paths = old @rack.hardware.paths
+// ## What the claims mean
 
-  // The path's own attenuators end on the nearest setting. If it has no others, then no setting of
-  // the rack is nearer.
-  claim if succeeds {
-    index = @rack.hardware.path_between(from, to)
-    is_nearest(paths, Target { path: index, wanted }, @rack.inserted)
-      and (not is_unshared(paths, index) or is_best(paths[index], wanted.units, @rack.inserted))
+// Whether moving the relays to `plan` would get in the way of this radio's walk.
+spec fn Bench.disturbs(self, radio: Str, targets: [Target], plan: Set<Int>) -> Bool {
+  any walk in @walks {
+    walk.radio == radio and any index in walk.paths {
+      touches(@rack.hardware.paths, targets, @rack.inserted, plan, index)
+    }
+  }
+}
+
+// A plan has to be carried out if it's safe, and disturbs no walk but that of `walker`.
+spec fn Bench.allows(self, targets: [Target], plan: Set<Int>, walker: Str?) -> Bool {
+  is_safe(@rack.hardware.value, plan) and every walk in @walks {
+    walk.radio == walker or not @disturbs(walk.radio, targets, plan)
+  }
+}
+
+// Whether the targets were met on the way from one rack to the other, and `made` says what
+// happened.
+spec fn is_done(before: Rack, after: Rack, targets: [Target], made: Change) -> Bool {
+  paths = before.hardware.paths
+  meets(paths, targets, after.inserted)
+    and moves_only_asked(paths, targets, before.inserted, after.inserted)
+    and moves_only_for_a_change(paths, targets, before.inserted, after.inserted)
+    and are_effects(made.effects, paths, targets, before.inserted, after.inserted)
+    and leads_to(before.inserted, made.switches, after.inserted)
+    and is_safe_throughout(before.hardware.value, before.inserted, made.switches)
+}
+
+// ## Requests
+
+pub fn Bench.set_loss(edit self, from: Str, to: Str, wanted: Loss) -> Change {
+  spec hardware = old @rack.hardware
+  claim if fails { identical(self, old self) }
+  claim if hardware.path_between(from, to) fails _ { fails }
+  claim if hardware.path_between(from, to) returns path {
+    targets = [Target { path, wanted }]
+    succeeds == (old self).allows(targets, (old self).plan(targets), none)
+      and (fails or is_done(old @rack, @rack, targets, result))
+  }
+
+  // If a path shares no attenuator, the planner needn't be taken on trust. No setting of the rack
+  // is nearer than the one that it gets. It's only refused if it's a walk's, or that loss is an
+  // overload.
+  claim if hardware.path_between(from, to) returns path {
+    not is_unshared(hardware.paths, path)
+      or ((fails
+          or is_ideal(hardware.paths, path, wanted.units, old @rack.inserted, @rack.inserted))
+        and every ideal: Set<Int> {
+          not is_ideal(hardware.paths, path, wanted.units, old @rack.inserted, ideal)
+            or succeeds
+              == (is_safe(hardware.value, ideal)
+                and not (old @walks).any(walk => walk.paths.has(path)))
+        })
   }
 
   target = Target { path: @rack.hardware.path_between(from, to), wanted }
-  made = @apply([target])
-  proof if is_unshared(paths, target.path) {
-    sharing.nearest_is_best(paths, target, @rack.inserted)
+  proof if is_unshared(hardware.paths, target.path) {
+    plan_is_ideal(hardware.value, target, @rack.inserted, @plan([target]))
   }
 
-  made
+  @apply([target])
+}
+
+proof fn plan_is_ideal(hardware: Layout, target: Target, before: Set<Int>, plan: Set<Int>) {
+  require is_unshared(hardware.paths, target.path), is_nearest(hardware.paths, target, plan)
+  require moves_only_asked(hardware.paths, [target], before, plan)
+  claim is_ideal(hardware.paths, target.path, target.wanted.units, before, plan)
+  claim every ideal: Set<Int> {
+    if is_ideal(hardware.paths, target.path, target.wanted.units, before, ideal) {
+      is_safe(hardware, ideal) == is_safe(hardware, plan)
+    }
+  } by {
+    power.same_losses_are_as_safe(hardware, ideal, plan)
+  }
+
+  sharing.nearest_is_best(hardware.paths, target, plan)
+  prove every index, path in hardware.paths {
+    if index != target.path { path_total(path, before) == path_total(path, plan) }
+  } by {
+    sharing.loss_is_kept(path, before, plan)
+  }
 }
 
 pub fn Bench.place(edit self, radio: Str, room: Str) -> Change {
-  claim if succeeds {
-    every target in @rack.hardware.targets_in(radio, room) {
-      is_nearest(@rack.hardware.paths, target, @rack.inserted)
-    }
+  claim if fails { identical(self, old self) }
+  claim if (old @rack).hardware.targets_in(radio, room) fails _ { fails }
+  claim if (old @rack).hardware.targets_in(radio, room) returns targets {
+    succeeds == (old self).allows(targets, (old self).plan(targets), none)
+      and (fails or (have_distinct_paths(targets) and is_done(old @rack, @rack, targets, result)))
   }
 
   @apply(@rack.hardware.targets_in(radio, room))
 }
 
+fn Bench.plan(self, targets: [Target]) -> Set<Int> {
+  @planner.choose(@rack.hardware.paths, @rack.inserted, targets)
+}
+
 // Every relay that moves is moved here. `walker` is the radio whose walk this is a step of.
 fn Bench.apply(edit self, targets: [Target], walker: Str? = none) -> Change {
+  spec plan = (old self).plan(targets)
+  claim succeeds == (old self).allows(targets, plan, walker)
+  claim if succeeds {
+    identical(@rack.inserted, plan) and is_done(old @rack, @rack, targets, result)
+  }
+
+  claim identical(@rack.hardware, old @rack.hardware) and identical(@walks, old @walks)
+
+  // A refusal changes nothing, and its reason is true.
   claim if fails { identical(self, old self) }
-  claim identical(@rack.hardware, old @rack.hardware)
-
-  // The relays end where the planner chose, which is as near to each target as its path's own
-  // allow.
-  claim if succeeds {
-    @rack.inserted == @planner.choose(@rack.hardware.paths, old @rack.inserted, targets)
-      and meets(@rack.hardware.paths, targets, @rack.inserted)
-  }
-
-  // Every path that changed is reported, with the loss that it now has.
-  claim if succeeds {
-    every index, path in @rack.hardware.paths {
-      path_total(path, @rack.inserted) == path_total(path, old @rack.inserted)
-        or result.effects.any(effect => effect.path == index)
+  claim if fails reason {
+    match reason {
+      :busy(radio) => radio != walker and @disturbs(radio, targets, plan)
+      :overload(receiver) => overloads(@rack.hardware.value, plan, receiver)
+      else => false
     }
-  }
-
-  claim if succeeds {
-    every effect in result.effects {
-      effect.now.units == path_total(@rack.hardware.paths[effect.path], @rack.inserted)
-    }
-  }
-
-  // The switches that are reported are the ones that were made, and each of them was safe.
-  claim if succeeds {
-    leads_to(old @rack.inserted, result.switches, @rack.inserted)
-      and is_safe_throughout(@rack.hardware.value, old @rack.inserted, result.switches)
   }
 
   // A walk's paths are only changed by its own steps.
@@ -97,7 +156,7 @@ fn Bench.apply(edit self, targets: [Target], walker: Str? = none) -> Change {
     }
   }
 
-  chosen = @planner.choose(@rack.hardware.paths, @rack.inserted, targets)
+  chosen = @plan(targets)
   effects = change.effects(@rack.hardware.paths, @rack.inserted, chosen, targets)
   for walk in @walks {
     if walk.radio != walker and effects.any(effect => walk.paths.has(effect.path)) {

@@ -1,6 +1,7 @@
 // What a request did to the rack.
 import ./layout { Path, Target }
 import ./loss { path_total }
+import ./sharing { changes }
 import ./switching { Switch }
 import ./units { Db, Loss }
 
@@ -9,6 +10,37 @@ pub data Effect { path: Int, was: Db, now: Db, wanted: Loss? }
 
 pub data Change { switches: List<Switch>, effects: List<Effect> }
 
+// Whether a request names the path or changes its loss.
+pub spec fn touches(
+  paths: [Path],
+  targets: [Target],
+  before: Set<Int>,
+  after: Set<Int>,
+  index: Int,
+) -> Bool {
+  0 <= index < paths.size
+    and (changes(paths, index, before, after) or targets.any(target => target.path == index))
+}
+
+// Each path that's touched is listed, with its real losses and what was asked of it. No other is.
+pub spec fn are_effects(
+  listed: [Effect],
+  paths: [Path],
+  targets: [Target],
+  before: Set<Int>,
+  after: Set<Int>,
+) -> Bool {
+  (every index in 0..paths.size {
+    not touches(paths, targets, before, after, index) or listed.any(effect => effect.path == index)
+  })
+    and every effect in listed {
+      touches(paths, targets, before, after, effect.path)
+        and effect.was.units == path_total(paths[effect.path], before)
+        and effect.now.units == path_total(paths[effect.path], after)
+        and effect.wanted == targets.first_where(target => target.path == effect.path)?.wanted
+    }
+}
+
 // Lists the paths that were asked for, and any others whose loss changed.
 pub fn effects(
   paths: [Path],
@@ -16,17 +48,7 @@ pub fn effects(
   after: Set<Int>,
   targets: [Target],
 ) -> List<Effect> {
-  // No path changes without being listed.
-  claim every index, path in paths {
-    path_total(path, before) == path_total(path, after)
-      or result.any(effect => effect.path == index)
-  }
-
-  claim every effect in result {
-    0 <= effect.path < paths.size
-      and effect.was.units == path_total(paths[effect.path], before)
-      and effect.now.units == path_total(paths[effect.path], after)
-  }
+  claim are_effects(result, paths, targets, before, after)
 
   var listed = List<Effect>()
   for index, path in paths {

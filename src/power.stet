@@ -41,6 +41,12 @@ pub spec fn is_safe(hardware: Layout, inserted: Set<Int>) -> Bool {
   every receiver in hardware.radios { load_on(hardware.paths, receiver, inserted) <= full_load }
 }
 
+pub spec fn overloads(hardware: Layout, inserted: Set<Int>, name: Str) -> Bool {
+  any receiver in hardware.radios {
+    receiver.name == name and load_on(hardware.paths, receiver, inserted) > full_load
+  }
+}
+
 // ## Finding one
 
 fn share(path: Path, receiver: Radio, inserted: Set<Int>) -> Int {
@@ -63,6 +69,7 @@ fn load(paths: [Path], receiver: Radio, inserted: Set<Int>) -> Int {
 
 pub fn first_overloaded(hardware: Layout, inserted: Set<Int>) -> Radio? {
   claim (result is none) == is_safe(hardware, inserted)
+  claim if result is some(radio) { overloads(hardware, inserted, radio.name) }
 
   for receiver in hardware.radios {
     if load(hardware.paths, receiver, inserted) > full_load { return receiver }
@@ -88,6 +95,16 @@ pub proof fn no_signal_is_too_strong(
 
   claim if receiver.id == path.b.id {
     path.a.transmit.units - path_total(path, inserted) <= receiver.max_input.units
+  }
+}
+
+// It's only the paths' losses that matter, and not which relays make them.
+pub proof fn same_losses_are_as_safe(hardware: Layout, one: Set<Int>, other: Set<Int>) {
+  require every path in hardware.paths { path_total(path, one) == path_total(path, other) }
+  claim is_safe(hardware, one) == is_safe(hardware, other)
+
+  prove every receiver in hardware.radios {
+    load_on(hardware.paths, receiver, one) == load_on(hardware.paths, receiver, other)
   }
 }
 

@@ -1,6 +1,6 @@
 // The positions of the rack's relays. Only this module can move one.
 import ./layout { Layout }
-import ./power { is_safe }
+import ./power { is_safe, overloads }
 import ./refusal { Refusal }
 import ./switching { Switch, leads_to }
 
@@ -10,6 +10,11 @@ pub type Rack { pub readonly hardware: Frozen<Layout>, pub readonly inserted: Se
 
 // A rack starts with every relay in, which is the most loss that it has.
 pub fn Rack.new(take hardware: Layout) -> Rack {
+  claim if succeeds {
+    identical(result.hardware.value, old hardware)
+      and every relay in result.hardware.relays { result.inserted.has(relay.id) }
+  }
+
   inserted = Set.of(hardware.relays.map(relay => relay.id))
   if power.first_overloaded(hardware, inserted) is some(radio) { fail Refusal.overload(radio.name) }
   Rack { hardware: Frozen.of(hardware), inserted }
@@ -29,6 +34,10 @@ pub fn Rack.move_to(edit self, target: Set<Int>) -> List<Switch> {
   // It's refused only if it would end in an overload, and then nothing moves.
   claim succeeds == is_safe(@hardware.value, target)
   claim if fails { identical(self, old self) }
+  claim if fails reason {
+    reason is :overload(name) and overloads(@hardware.value, target, name)
+  }
+
   claim if succeeds {
     identical(@inserted, target) and leads_to(old @inserted, result, target)
   }

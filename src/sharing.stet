@@ -64,6 +64,19 @@ pub spec fn is_best(path: Path, wanted: Int, inserted: Set<Int>) -> Bool {
   }
 }
 
+// The path is at its best in `after`, and every other path has the loss that it had before.
+pub spec fn is_ideal(
+  paths: [Path],
+  index: Int,
+  wanted: Int,
+  before: Set<Int>,
+  after: Set<Int>,
+) -> Bool {
+  0 <= index < paths.size
+    and is_best(paths[index], wanted, after)
+    and every other in 0..paths.size { other == index or not changes(paths, other, before, after) }
+}
+
 pub proof fn nearest_is_best(paths: [Path], target: Target, inserted: Set<Int>) {
   require is_unshared(paths, target.path), is_nearest(paths, target, inserted)
   claim is_best(paths[target.path], target.wanted.units, inserted)
