@@ -115,10 +115,13 @@ proof fn plan_is_ideal(hardware: Layout, target: Target, before: Set<Int>, plan:
 
 pub fn Bench.place(edit self, radio: Str, room: Str) -> Change {
   claim if fails { identical(self, old self) }
-  claim if (old @rack).hardware.targets_in(radio, room) fails _ { fails }
+  claim if @rack.hardware.paths_in(radio, room).size == 0 { fails }
   claim if (old @rack).hardware.targets_in(radio, room) returns targets {
     succeeds == (old self).allows(targets, (old self).plan(targets), none)
-      and (fails or (have_distinct_paths(targets) and is_done(old @rack, @rack, targets, result)))
+      and (fails
+        or (@rack.hardware.places(radio, room, targets)
+          and have_distinct_paths(targets)
+          and is_done(old @rack, @rack, targets, result)))
   }
 
   @apply(@rack.hardware.targets_in(radio, room))

@@ -70,20 +70,21 @@ pub fn RackFile.to_layout(self) -> Layout {
 
 fn RackFile.checked_rooms(self) -> List<Room> {
   check_unique(@rooms.map(room => room.name))
-  for room in @rooms {
-    for name, _ in room.loss_db {
+  rooms = @rooms.map(room => Room { name: room.name, losses: room.loss_db })
+  for room in rooms {
+    for name, _ in room.losses {
       if not @radios.any(radio => radio.name == name) {
         fail BadRack { reason: "the room {room.name} names {name}, which isn't a radio" }
       }
     }
 
     // A walk needs a loss at both of its ends.
-    if Set.of(room.loss_db.keys()) != Set.of(@rooms[0].loss_db.keys()) {
-      fail BadRack { reason: "the rooms {@rooms[0].name} and {room.name} name different radios" }
+    if not room.has_keys_of(rooms[0]) {
+      fail BadRack { reason: "the rooms {rooms[0].name} and {room.name} name different radios" }
     }
   }
 
-  @rooms.map(room => Room { name: room.name, losses: room.loss_db })
+  rooms
 }
 
 fn AttenuatorEntry.to_part(self, first_id: Int) -> Part {
