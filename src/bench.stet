@@ -1,14 +1,14 @@
 // The rack as scripts use it, and the walks that are under way. Nothing here waits or reads the
 // clock.
 import ./change { Change, are_effects, touches }
-import ./layout { Layout, Target, have_distinct_paths }
+import ./layout { Layout, Path, Target, have_distinct_paths, paths_of }
 import ./loss { path_total }
 import ./planner { Planner, moves_only_asked, moves_only_for_a_change }
 import ./power { is_safe, overloads }
 import ./rack { Rack, is_safe_throughout }
 import ./refusal { Refusal }
-import ./route { Leg, Route, Seconds }
-import ./sharing { is_ideal, is_nearest, is_unshared, meets }
+import ./route { Leg, Route, Seconds, follow }
+import ./sharing { changes, has_relay, is_asked_for, is_ideal, is_nearest, is_unshared, meets }
 import ./switching { leads_to }
 import ./units { Loss }
 
@@ -23,12 +23,47 @@ data Walk {
 
 pub type Bench { pub readonly rack: Rack, planner: Frozen<Planner>, walks: List<Walk> = [] }
   claim @planner.is_for(@rack.hardware.paths)
+  claim every walk in @walks { walk.paths == paths_of(walk.route.waypoints[0].targets) }
+  claim every later in 0..@walks.size {
+    every earlier in 0..later {
+      are_apart(@rack.hardware.paths, @walks[earlier], @walks[later])
+    }
+  }
+
+  // Only a walk's own steps move it on or change its paths, whatever methods are added.
+  claim every method except [apply, step_walk, end_walk] {
+    identical(@rack.hardware, old @rack.hardware) and every index, walk in old @walks {
+      index < @walks.size
+        and identical(@walks[index], walk)
+        and walk.is_left_alone(old @rack, @rack)
+    }
+  }
 
 pub fn Bench.new(take rack: Rack) -> Bench {
   Bench { planner: Frozen.of(Planner.new(rack.hardware.value)), rack }
 }
 
 // ## What the claims mean
+
+// Whether two lists of paths have a path or a relay in common.
+spec fn overlap(paths: [Path], some_paths: [Int], others: [Int]) -> Bool {
+  some_paths.any(index => others.has(index))
+    or any id: Int { is_on(paths, some_paths, id) and is_on(paths, others, id) }
+}
+
+spec fn is_on(paths: [Path], indexes: [Int], id: Int) -> Bool {
+  any index in indexes { 0 <= index < paths.size and has_relay(paths[index], id) }
+}
+
+spec fn are_apart(paths: [Path], one: Walk, other: Walk) -> Bool {
+  one.radio != other.radio and not overlap(paths, one.paths, other.paths)
+}
+
+spec fn Walk.is_left_alone(self, before: Rack, after: Rack) -> Bool {
+  every index in @paths {
+    not changes(before.hardware.paths, index, before.inserted, after.inserted)
+  }
+}
 
 // Whether moving the relays to `plan` would get in the way of this radio's walk.
 spec fn Bench.disturbs(self, radio: Str, targets: [Target], plan: Set<Int>) -> Bool {
@@ -46,12 +81,17 @@ spec fn Bench.allows(self, targets: [Target], plan: Set<Int>, walker: Str?) -> B
   }
 }
 
+// Whether the setting meets the targets, and differs from the rack's only on their paths.
+spec fn serves(rack: Rack, targets: [Target], setting: Set<Int>) -> Bool {
+  meets(rack.hardware.paths, targets, setting)
+    and moves_only_asked(rack.hardware.paths, targets, rack.inserted, setting)
+}
+
 // Whether the targets were met on the way from one rack to the other, and `made` says what
 // happened.
 spec fn is_done(before: Rack, after: Rack, targets: [Target], made: Change) -> Bool {
   paths = before.hardware.paths
-  meets(paths, targets, after.inserted)
-    and moves_only_asked(paths, targets, before.inserted, after.inserted)
+  serves(before, targets, after.inserted)
     and moves_only_for_a_change(paths, targets, before.inserted, after.inserted)
     and are_effects(made.effects, paths, targets, before.inserted, after.inserted)
     and leads_to(before.inserted, made.switches, after.inserted)
@@ -145,21 +185,29 @@ fn Bench.apply(edit self, targets: [Target], walker: Str? = none) -> Change {
   claim if fails { identical(self, old self) }
   claim if fails reason {
     match reason {
-      :busy(radio) => radio != walker and @disturbs(radio, targets, plan)
-      :overload(receiver) => overloads(@rack.hardware.value, plan, receiver)
+      :busy(radio) => radio != walker and @disturbs(radio, targets, plan) and any walk in @walks {
+        walk.radio == radio and overlap(@rack.hardware.paths, walk.paths, paths_of(targets))
+      }
+      :overload(receiver) =>
+        overloads(@rack.hardware.value, plan, receiver) and serves(@rack, targets, plan)
       else => false
     }
   }
 
   // A walk's paths are only changed by its own steps.
-  claim every walk in @walks {
-    walk.radio == walker or every index, path in @rack.hardware.paths {
-      not walk.paths.has(index)
-        or path_total(path, @rack.inserted) == path_total(path, old @rack.inserted)
-    }
-  }
+  claim every walk in @walks { walk.radio == walker or walk.is_left_alone(old @rack, @rack) }
 
   chosen = @plan(targets)
+  prove every walk in @walks {
+    if not overlap(@rack.hardware.paths, walk.paths, paths_of(targets)) {
+      every index in walk.paths {
+        not touches(@rack.hardware.paths, targets, @rack.inserted, chosen, index)
+      }
+    }
+  } by {
+    stays_clear(@rack.hardware.paths, walk.paths, targets, @rack.inserted, chosen)
+  }
+
   effects = change.effects(@rack.hardware.paths, @rack.inserted, chosen, targets)
   for walk in @walks {
     if walk.radio != walker and effects.any(effect => walk.paths.has(effect.path)) {
@@ -172,6 +220,24 @@ fn Bench.apply(edit self, targets: [Target], walker: Str? = none) -> Change {
 
 // ## Walks
 
+// Whether a setting that serves the targets is safe, or overloads this receiver.
+spec fn can_be_served(rack: Rack, targets: [Target]) -> Bool {
+  any setting: Set<Int> {
+    serves(rack, targets, setting) and is_safe(rack.hardware.value, setting)
+  }
+}
+
+spec fn would_overload(rack: Rack, targets: [Target], receiver: Str) -> Bool {
+  any setting: Set<Int> {
+    serves(rack, targets, setting) and overloads(rack.hardware.value, setting, receiver)
+  }
+}
+
+spec fn Bench.is_in_the_way(self, walk: Walk, radio: Str, way: Route) -> Bool {
+  walk.radio == radio
+    or overlap(@rack.hardware.paths, walk.paths, paths_of(way.waypoints[0].targets))
+}
+
 // Puts the radio in the first room. `step_walk` takes it on from there.
 pub fn Bench.start_walk(
   edit self,
@@ -181,26 +247,127 @@ pub fn Bench.start_walk(
   now: MonotonicTime,
 ) -> Change {
   require not legs.is_empty()
+  spec hardware = old @rack.hardware
 
-  way = Route.new(@rack.hardware.value, radio, first_room, legs)
-  paths = way.paths()
+  // A walk that's refused moves no relay and starts nothing.
+  claim if fails { identical(self, old self) }
 
-  // Two walks never share a relay, so neither can come to need one that the other is using.
-  relays = @relays_on(paths)
-  for walk in @walks {
-    if @relays_on(walk.paths).has_any(relays) { fail Refusal.busy(walk.radio) }
+  // Otherwise it starts now, in its first room, and has a safe setting for every room.
+  claim if succeeds {
+    @walks.size == (old @walks).size + 1
+      and @walks.last() is some(walk)
+      and walk.radio == radio
+      and walk.started == now
+      and walk.at == 0
+      and follow(walk.route.waypoints, hardware.value, radio, first_room, legs)
+      and is_done(old @rack, @rack, walk.route.waypoints[0].targets, result)
+      and every room in walk.route.waypoints { can_be_served(old @rack, room.targets) }
   }
 
-  // Try each room on a copy, so that a walk into an overload is refused before it starts.
-  var rehearsal = copy self
-  for waypoint in way.waypoints { _ = rehearsal.apply(waypoint.targets) }
+  // A walk through known rooms is only refused if another is in its way, or a room is an overload.
+  claim if Route.new(hardware.value, radio, first_room, legs) returns way {
+    if fails reason {
+      match reason {
+        :busy(other) => any walk in old @walks {
+          walk.radio == other and (old self).is_in_the_way(walk, radio, way)
+        }
+        :overload(receiver) => any room in way.waypoints {
+          would_overload(old @rack, room.targets, receiver)
+        }
+        else => false
+      }
+    }
+  }
 
-  made = @apply(way.targets_at(0))
-  @walks.push(Walk { radio, route: Frozen.of(way), paths, started: now })
+  way = Route.new(@rack.hardware.value, radio, first_room, legs)
+  if @walk_in_the_way(radio, way) is some(other) { fail Refusal.busy(other) }
+  @rehearse(way)
+
+  made = @apply(way.waypoints[0].targets)
+  @walks.push(Walk { radio, paths: way.paths(), route: Frozen.of(way), started: now })
   made
 }
 
+// Two walks never share a relay, so neither can come to need one that the other is using.
+fn Bench.walk_in_the_way(self, radio: Str, way: Route) -> Text? {
+  claim match result {
+    some(other) => any walk in @walks { walk.radio == other and @is_in_the_way(walk, radio, way) }
+    none => every walk in @walks { not @is_in_the_way(walk, radio, way) }
+  }
+
+  paths = way.paths()
+  relays = @relays_on(paths)
+  for walk in @walks {
+    shares_path = walk.paths.any(index => paths.has(index))
+    if walk.radio == radio or shares_path or @relays_on(walk.paths).has_any(relays) {
+      return walk.radio
+    }
+  }
+
+  none
+}
+
+// Tries each room on a copy, so that a walk into an overload is refused before it starts.
+fn Bench.rehearse(self, way: Route) {
+  spec indexes = paths_of(way.waypoints[0].targets)
+  proved require every walk in @walks { not overlap(@rack.hardware.paths, walk.paths, indexes) }
+  claim if succeeds {
+    every room in way.waypoints { can_be_served(@rack, room.targets) }
+  }
+
+  claim if fails reason {
+    reason is :overload(receiver)
+      and any room in way.waypoints { would_overload(@rack, room.targets, receiver) }
+  }
+
+  var rehearsal = copy self
+  for index, room in way.waypoints {
+    invariant identical(rehearsal.rack.hardware, @rack.hardware)
+      and identical(rehearsal.walks, @walks)
+    invariant moves_only_asked(
+      @rack.hardware.paths,
+      way.waypoints[0].targets,
+      @rack.inserted,
+      rehearsal.rack.inserted,
+    )
+    invariant every done in way.waypoints[..index] { can_be_served(@rack, done.targets) }
+
+    proof same_relays(@rack.hardware.paths, room.targets)
+    proof same_relays(@rack.hardware.paths, way.waypoints[0].targets)
+    prove every setting: Set<Int> {
+      if serves(rehearsal.rack, room.targets, setting) { serves(@rack, room.targets, setting) }
+    }
+
+    _ = rehearsal.apply(room.targets)
+  }
+}
+
+proof fn same_relays(paths: [Path], targets: [Target]) {
+  claim every id: Int {
+    is_asked_for(paths, targets, id) == is_on(paths, paths_of(targets), id)
+  }
+}
+
+// A walk can't be disturbed by a request for paths that it doesn't overlap.
+proof fn stays_clear(
+  paths: [Path],
+  indexes: [Int],
+  targets: [Target],
+  before: Set<Int>,
+  after: Set<Int>,
+) {
+  require not overlap(paths, indexes, paths_of(targets)),
+    moves_only_asked(paths, targets, before, after)
+  claim every index in indexes { not touches(paths, targets, before, after, index) } by {
+    if 0 <= index < paths.size { sharing.loss_is_kept(paths[index], before, after) }
+  }
+
+  same_relays(paths, targets)
+}
+
 fn Bench.relays_on(self, paths: [Int]) -> Set<Int> {
+  claim every id: Int { result.has(id) == is_on(@rack.hardware.paths, paths, id) }
+
   Set.of(paths.flat_map(index => @rack.hardware.paths[index].relays()).map(relay => relay.id))
 }
 

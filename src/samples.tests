@@ -9,6 +9,9 @@ pub fn house_file() -> RackFile {
   json.try_decode<RackFile>(house_json) else panic("the sample is a rack file")
 }
 
-pub fn house() -> Layout {
-  house_file().to_layout() catch _ { panic("the sample is a good rack") }
+pub fn house() -> Layout { rack(house_json) }
+
+pub fn rack(text: Str) -> Layout {
+  file = json.try_decode<RackFile>(text) else panic("the sample is a rack file")
+  file.to_layout() catch _ { panic("the sample is a good rack") }
 }
