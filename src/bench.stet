@@ -188,8 +188,8 @@ fn Bench.apply(edit self, targets: [Target], walker: Str? = none) -> Change {
       :busy(radio) => radio != walker and @disturbs(radio, targets, plan) and any walk in @walks {
         walk.radio == radio and overlap(@rack.hardware.paths, walk.paths, paths_of(targets))
       }
-      :overload(receiver) =>
-        overloads(@rack.hardware.value, plan, receiver) and serves(@rack, targets, plan)
+      :overload(receiver) => overloads(@rack.hardware.value, plan, receiver)
+        and would_overload(old @rack, targets, receiver)
       else => false
     }
   }
@@ -374,28 +374,72 @@ fn Bench.relays_on(self, paths: [Int]) -> Set<Int> {
 pub fn Bench.is_walking(self, radio: Str) -> Bool { @walks.any(walk => walk.radio == radio) }
 
 // The radio stays where it has got to.
-pub fn Bench.end_walk(edit self, radio: Str) { @walks.retain(walk => walk.radio != radio) }
+pub fn Bench.end_walk(edit self, radio: Str) {
+  claim identical(@rack, old @rack)
+  claim identical(@walks, (old @walks).filter(walk => walk.radio != radio))
+
+  @walks.retain(walk => walk.radio != radio)
+}
 
 pub data NextStep { radio: Text, due: MonotonicTime }
 
 // Steps are timed from the start of their walk, so a late one doesn't delay the rest.
+fn Walk.due(self) -> MonotonicTime {
+  claim result == @started + 100ms * (@at.units + 1)
+
+  @started + route.step_time * (@at.units + 1)
+}
+
 pub fn Bench.next_step(self) -> NextStep? {
-  @walks
-    .map(walk => NextStep {
-      radio: walk.radio,
-      due: walk.started + route.step_time * (walk.at.units + 1),
-    })
-    .min_by(step => step.due)
+  claim (result is none) == @walks.is_empty()
+  claim if result is some(step) {
+    (any walk in @walks { walk.radio == step.radio and walk.due() == step.due })
+      and every walk in @walks { step.due <= walk.due() }
+  }
+
+  @walks.map(walk => NextStep { radio: walk.radio, due: walk.due() }).min_by(step => step.due)
 }
 
 pub data Progress { at: Seconds, made: Change, has_arrived: Bool }
 
 // Takes a walk's next step. If that's refused or is the last, the caller has to end the walk.
 pub fn Bench.step_walk(edit self, radio: Str) -> Progress {
+  claim if fails { identical(self, old self) }
+
+  // No other walk can hold it up. It's only refused if what its route asks for next is an overload.
+  claim if fails reason {
+    reason is :overload(receiver) and any walk in old @walks {
+      walk.radio == radio and any at: Seconds, targets: List<Target> {
+        at.units == walk.at.units + 1
+          and walk.route.asks_for(at, targets)
+          and would_overload(old @rack, targets, receiver)
+      }
+    }
+  }
+
+  // Otherwise the walk is one step further on, with the losses that its route asks for there.
+  claim if succeeds {
+    @walks.size == (old @walks).size and every index, walk in old @walks {
+      if walk.radio == radio {
+        result.at.units == walk.at.units + 1
+          and identical(@walks[index], Walk { ..walk, at: result.at })
+          and result.has_arrived == (result.at == walk.route.waypoints.last()?.at)
+          and any targets: List<Target> {
+            walk.route.asks_for(result.at, targets)
+              and is_done(old @rack, @rack, targets, result.made)
+          }
+      } else {
+        identical(@walks[index], walk) and walk.is_left_alone(old @rack, @rack)
+      }
+    }
+  }
+
   index = @walks.find_where(walk => walk.radio == radio) else panic("the radio is walking")
   way = copy @walks[index].route
   at = @walks[index].at + Seconds.units(1)
-  made = @apply(way.targets_at(at), radio)
+  targets = way.targets_at(at)
+  prove @walks[index].route.asks_for(at, targets)
+  made = @apply(targets, radio)
   @walks[index].at = at
   Progress { at, made, has_arrived: at == way.length() }
 }

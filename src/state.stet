@@ -50,6 +50,9 @@ pub fn State.carry_out(
   request: Request,
   now: MonotonicTime,
 ) {
+  claim if fails { identical(@bench, old @bench) }
+  claim request is :action(_) or identical(@bench.rack, old @bench.rack)
+
   reply = match request {
     :query(query) => report.answer(@bench.rack, query) + "OK\n"
     :action(action) => {
@@ -95,6 +98,9 @@ fn State.act(edit self, edit tx: Tx, action: Action, now: MonotonicTime) -> Text
 }
 
 pub fn State.step_walk(edit self, edit tx: Tx, radio: Str) {
+  // A walk ends when it arrives or its step is refused, and not before.
+  claim @bench.is_walking(radio) == any Bench.step_walk(_, _) returned step { not step.has_arrived }
+
   progress = @bench.step_walk(radio) catch reason {
     return @end_walk(edit tx, radio, :refused(reason))
   }
