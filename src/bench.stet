@@ -89,7 +89,7 @@ spec fn serves(rack: Rack, targets: [Target], setting: Set<Int>) -> Bool {
 
 // Whether the targets were met on the way from one rack to the other, and `made` says what
 // happened.
-spec fn is_done(before: Rack, after: Rack, targets: [Target], made: Change) -> Bool {
+pub spec fn is_done(before: Rack, after: Rack, targets: [Target], made: Change) -> Bool {
   paths = before.hardware.paths
   serves(before, targets, after.inserted)
     and moves_only_for_a_change(paths, targets, before.inserted, after.inserted)

@@ -1,29 +1,41 @@
 // The lines that the rack sends.
-import ./change { Change }
-import ./layout { Layout, Path, Radio, Room }
+import ./change { Change, Effect }
+import ./layout { Layout, Path, Radio, Relay, Room }
 import ./loss
 import ./protocol { Query }
 import ./rack { Rack }
 import ./units { Db }
+import ./wording
 
 pub fn answer(current: Rack, query: Query) -> Text {
-  hardware = current.hardware
-  lines = match query {
-    :radios => hardware.radios.map(radio => radio_line(radio))
-    :relays => hardware.relays.map(relay => {
-      is_in = current.inserted.has(relay.id)
-      "RELAY {relay.attenuator} {relay.number} {position(is_in)} {relay.step}\n"
-    })
-    :paths => hardware.paths.map(path => path_lines(path, loss.of_path(path, current.inserted)))
-    :rooms => hardware.rooms.map(room => room_line(room))
-    :parts(from, to) => {
-      path = hardware.paths[hardware.path_between(from, to)]
-      part_lines(path, from, current.inserted)
-        + [path_lines(path, loss.of_path(path, current.inserted))]
+  spec paths = current.hardware.paths
+  claim if query is :paths {
+    succeeds and result == wording.paths_text(paths, current.inserted)
+  }
+
+  claim if query is :relays {
+    succeeds
+      and result
+        == current.hardware.relays.flat_map(relay => wording.relay_text(relay, current.inserted))
+  }
+
+  claim if query is :parts(from, to) {
+    if current.hardware.path_between(from, to) returns index {
+      succeeds and result == wording.parts_text(paths[index], from, current.inserted)
+    } else {
+      fails
     }
   }
 
-  lines.join("")
+  hardware = current.hardware
+  match query {
+    :radios => hardware.radios.map(radio => radio_line(radio)).join("")
+    :relays => relay_lines(hardware.relays, current.inserted)
+    :paths => all_path_lines(hardware.paths, current.inserted)
+    :rooms => hardware.rooms.map(room => room_line(room)).join("")
+    :parts(from, to) =>
+      part_lines(hardware.paths[hardware.path_between(from, to)], from, current.inserted)
+  }
 }
 
 fn radio_line(radio: Radio) -> Text {
@@ -35,26 +47,71 @@ fn room_line(room: Room) -> Text {
   "ROOM {room.name}{losses.join("")}\n"
 }
 
-fn part_lines(path: Path, from: Str, inserted: Set<Int>) -> List<Text> {
-  lines =
-    path.parts.map(part => "PART {part.kind.name} {part.name} {loss.of_part(part, inserted)}\n")
-  if path.a.name == from { lines } else { lines.reversed() }
+fn relay_lines(relays: [Relay], inserted: Set<Int>) -> Text {
+  claim result == relays.flat_map(relay => wording.relay_text(relay, inserted))
+
+  var lines = ""
+  for relay in relays {
+    is_in = inserted.has(relay.id)
+    lines.add("RELAY {relay.attenuator} {relay.number} {position(is_in)} {relay.step}\n")
+  }
+
+  lines
+}
+
+fn all_path_lines(paths: [Path], inserted: Set<Int>) -> Text {
+  claim result == wording.paths_text(paths, inserted)
+
+  var lines = ""
+  for path in paths { lines.add(path_lines(path, loss.of_path(path, inserted))) }
+
+  lines
+}
+
+fn part_lines(path: Path, from: Str, inserted: Set<Int>) -> Text {
+  claim result == wording.parts_text(path, from, inserted)
+
+  parts = if path.a.name == from { path.parts } else { path.parts.reversed() }
+  var lines = ""
+  for at, part in parts {
+    invariant lines == parts[..at].flat_map(done => wording.part_text(done, inserted))
+
+    lines.add("PART {part.kind.name} {part.name} {loss.of_part(part, inserted)}\n")
+  }
+
+  lines + path_lines(path, loss.of_path(path, inserted))
 }
 
 // The switches in the order that they were made, and then each path that was asked for or changed.
 pub fn change_lines(hardware: Layout, made: Change) -> Text {
+  claim result == wording.change_text(hardware, made)
+
   var lines = ""
-  for switch in made.switches {
+  for at, switch in made.switches {
+    invariant lines
+      == made.switches[..at].flat_map(done => wording.switch_text(hardware.relays, done))
+
     relay = hardware.relays[switch.relay]
     lines.add("SWITCH {relay.attenuator} {relay.number} {position(switch.goes_in)}\n")
   }
 
-  for effect in made.effects {
-    cause = if effect.wanted is some(wanted) { "wanted {wanted}" } else { "shared" }
-    lines.add(path_lines(hardware.paths[effect.path], effect.now, " was {effect.was} {cause}"))
+  spec switch_lines = lines
+  for at, effect in made.effects {
+    invariant lines
+      == switch_lines
+        + made.effects[..at].flat_map(done => wording.effect_text(hardware.paths, done))
+
+    lines.add(effect_lines(hardware.paths, effect))
   }
 
   lines
+}
+
+fn effect_lines(paths: [Path], effect: Effect) -> Text {
+  claim result == wording.effect_text(paths, effect)
+
+  cause = if effect.wanted is some(wanted) { "wanted {wanted}" } else { "shared" }
+  path_lines(paths[effect.path], effect.now, " was {effect.was} {cause}")
 }
 
 fn position(is_in: Bool) -> Str {
@@ -63,6 +120,8 @@ fn position(is_in: Bool) -> Str {
 
 // A path's loss, and the strength that each end receives from the other.
 fn path_lines(path: Path, total: Db, remark: Str = "") -> Text {
+  claim result == wording.path_text(path, total.units, remark)
+
   "PATH {path.a.name} {path.b.name} {total}{remark}\n"
     + "SIGNAL {path.a.name} {path.b.transmit - total} from {path.b.name}\n"
     + "SIGNAL {path.b.name} {path.a.transmit - total} from {path.a.name}\n"

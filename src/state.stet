@@ -2,12 +2,15 @@
 // state stays as it was and the other connections carry on.
 import shared_state { SharedState, Tx, Visitor }
 import tasks
-import ./bench { Bench }
+import ./bench { Bench, is_done }
+import ./change { Change }
 import ./clients { ClientId, Clients }
+import ./layout { Target }
 import ./protocol { Action, Request }
 import ./rack { Rack }
 import ./refusal { Refusal }
 import ./report
+import ./wording
 
 pub const walk_started = tasks.Notify.new()
 
@@ -53,6 +56,21 @@ pub fn State.carry_out(
   claim if fails { identical(@bench, old @bench) }
   claim request is :action(_) or identical(@bench.rack, old @bench.rack)
 
+  // The reply to a query or an action is its report, and goes to the client that asked.
+  claim if succeeds {
+    match request {
+      :query(query) => any Clients.send(_, _, to, text) returned _ {
+        to == client and text == report.answer(@bench.rack, query) + "OK\n"
+      }
+      :action(_) => any Clients.send(_, _, to, text) returned _ {
+        to == client
+          and text.ends_with("OK\n")
+          and tells(text.bytes[..text.size - 3], old @bench.rack, @bench.rack)
+      }
+      else => true
+    }
+  }
+
   reply = match request {
     :query(query) => report.answer(@bench.rack, query) + "OK\n"
     :action(action) => {
@@ -84,7 +102,32 @@ fn State.is_walking(self, radio: Str) -> Bool {
   @bench.is_walking(@bench.rack.hardware.radio(radio).name)
 }
 
+// Whether the lines are a true and full account of how one rack became the other.
+spec fn tells(lines: [u8], before: Rack, after: Rack) -> Bool {
+  any targets: List<Target>, made: Change {
+    is_done(before, after, targets, made)
+      and lines == wording.change_text(after.hardware.value, made)
+  }
+}
+
 fn State.act(edit self, edit tx: Tx, action: Action, now: MonotonicTime) -> Text {
+  claim if fails { identical(@bench, old @bench) }
+  claim if succeeds { tells(result, old @bench.rack, @bench.rack) }
+
+  // The bench is asked for just what the script asked for, and only the bench can refuse it.
+  claim match action {
+    :loss(from, to, wanted) => succeeds
+      == any Bench.set_loss(_, one, other, asked) returned _ {
+        one == from and other == to and asked == wanted
+      }
+    :place(radio, room) => succeeds
+      == any Bench.place(_, placed, asked) returned _ { placed == radio and asked == room }
+    :walk(radio, room, legs) => succeeds
+      == any Bench.start_walk(_, walker, first, rest, start) returned _ {
+        walker == radio and first == room and rest == legs and start == now
+      }
+  }
+
   made = match action {
     :loss(from, to, wanted) => @bench.set_loss(from, to, wanted)
     :place(radio, room) => @bench.place(radio, room)
@@ -100,6 +143,16 @@ fn State.act(edit self, edit tx: Tx, action: Action, now: MonotonicTime) -> Text
 pub fn State.step_walk(edit self, edit tx: Tx, radio: Str) {
   // A walk ends when it arrives or its step is refused, and not before.
   claim @bench.is_walking(radio) == any Bench.step_walk(_, _) returned step { not step.has_arrived }
+
+  // The watchers are told of each step that's taken.
+  claim after Bench.step_walk(_, _) returned step {
+    any Clients.announce(_, _, lines, skipped) returned _ {
+      skipped is none
+        and lines
+          == "STEP {radio} {step.at}\n".bytes
+            + wording.change_text(@bench.rack.hardware.value, step.made)
+    }
+  }
 
   progress = @bench.step_walk(radio) catch reason {
     return @end_walk(edit tx, radio, :refused(reason))

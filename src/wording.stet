@@ -1,0 +1,72 @@
+// What the replies that carry a loss or a strength have to say, byte for byte. This is only for the
+// claims, and is kept apart from report.stet so that one slip can't change both.
+import ./change { Change, Effect }
+import ./layout { Layout, Part, Path, Radio, Relay }
+import ./loss { part_total, path_total }
+import ./switching { Switch }
+
+spec fn decibels(hundredths: Int) -> [u8] { fixed_point_text(hundredths, 2) }
+
+// A receiver hears what the sender transmits, less the path's loss.
+spec fn signal_text(receiver: Radio, sender: Radio, total: Int) -> [u8] {
+  "SIGNAL {receiver.name} ".bytes
+    + decibels(sender.transmit.units - total)
+    + " from {sender.name}\n".bytes
+}
+
+pub spec fn path_text(path: Path, total: Int, remark: [u8]) -> [u8] {
+  "PATH {path.a.name} {path.b.name} ".bytes
+    + decibels(total)
+    + remark
+    + "\n".bytes
+    + signal_text(path.a, path.b, total)
+    + signal_text(path.b, path.a, total)
+}
+
+pub spec fn paths_text(paths: [Path], inserted: Set<Int>) -> [u8] {
+  paths.flat_map(path => path_text(path, path_total(path, inserted), []))
+}
+
+pub spec fn part_text(part: Part, inserted: Set<Int>) -> [u8] {
+  "PART {part.kind.name} {part.name} ".bytes + decibels(part_total(part, inserted)) + "\n".bytes
+}
+
+// The parts in order from the radio that's named first, and then the sum of just those parts.
+pub spec fn parts_text(path: Path, from: Str, inserted: Set<Int>) -> [u8] {
+  parts = if path.a.name == from { path.parts } else { path.parts.reversed() }
+  parts.flat_map(part => part_text(part, inserted))
+    + path_text(path, path.parts.sum(part => part_total(part, inserted)), [])
+}
+
+spec fn position_text(relay: Relay, is_in: Bool) -> [u8] {
+  "{relay.attenuator} {relay.number} ".bytes + if is_in { "in".bytes } else { "out".bytes }
+}
+
+pub spec fn relay_text(relay: Relay, inserted: Set<Int>) -> [u8] {
+  "RELAY ".bytes
+    + position_text(relay, inserted.has(relay.id))
+    + " ".bytes
+    + decibels(relay.step.units)
+    + "\n".bytes
+}
+
+pub spec fn switch_text(relays: [Relay], switch: Switch) -> [u8] {
+  relay = relays.get(switch.relay) else return []
+  "SWITCH ".bytes + position_text(relay, switch.goes_in) + "\n".bytes
+}
+
+pub spec fn effect_text(paths: [Path], effect: Effect) -> [u8] {
+  path = paths.get(effect.path) else return []
+  cause = if effect.wanted is some(wanted) {
+    "wanted ".bytes + decibels(wanted.units)
+  } else {
+    "shared".bytes
+  }
+
+  path_text(path, effect.now.units, " was ".bytes + decibels(effect.was.units) + " ".bytes + cause)
+}
+
+pub spec fn change_text(hardware: Layout, made: Change) -> [u8] {
+  made.switches.flat_map(switch => switch_text(hardware.relays, switch))
+    + made.effects.flat_map(effect => effect_text(hardware.paths, effect))
+}
