@@ -2,28 +2,19 @@
 // up and not their decibels. So each signal is turned into a share of what the receiver can take.
 import ./layout { Layout, Path, Radio }
 import ./loss { path_total }
-
-const full_load = 1_000_000_000
-
-// The headroom, in hundredths of a dB, at which a share falls to 1. A weaker signal also counts
-// as 1.
-const max_headroom = 9000
-
-type Share = Int where 1 <= it <= full_load
-
-type ShareTable = List<Share>
-  where it.size == max_headroom + 1 and every at in 1..it.size { it[at] <= it[at - 1] }
-
-// The share for each headroom. It's rounded up, so that rounding never hides an overload.
-const shares: ShareTable = List.filled_by(max_headroom + 1, headroom => {
-  exact = F64(full_load) / F64(10).pow(F64(headroom) / 1000.0)
-  exact.ceil().to_int(1, full_load) else panic("a share is a fraction of the full load")
-})
+import ./shares { covers, full_load, max_headroom, share_table }
 
 // ## What the claims mean by an overload
 
 spec fn share_at(headroom: Int) -> Int {
-  if headroom < 0 { full_load + 1 } else { shares[min(headroom, max_headroom)] }
+  // A signal over the limit is an overload by itself. Any other counts for at least its real power.
+  claim if headroom < 0 { result > full_load } else { covers(result, full_load, headroom) }
+
+  proof if headroom > max_headroom {
+    shares.covers_weaker(share_table.by_headroom[max_headroom], max_headroom, headroom)
+  }
+
+  if headroom < 0 { full_load + 1 } else { share_table.by_headroom[min(headroom, max_headroom)] }
 }
 
 spec fn share_on(path: Path, receiver: Radio, inserted: Set<Int>) -> Int {
@@ -55,7 +46,7 @@ fn share(path: Path, receiver: Radio, inserted: Set<Int>) -> Int {
   sender = path.far_end(receiver) else return 0
   strength = sender.transmit - loss.of_path(path, inserted)
   if strength > receiver.max_input { return full_load + 1 }
-  shares[min((receiver.max_input - strength).units, max_headroom)]
+  share_table.by_headroom[min((receiver.max_input - strength).units, max_headroom)]
 }
 
 fn load(paths: [Path], receiver: Radio, inserted: Set<Int>) -> Int {

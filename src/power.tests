@@ -1,4 +1,3 @@
-import big { Nat }
 import ./layout { Part }
 import ./units { Loss }
 
@@ -26,20 +25,4 @@ test "signals add up as powers" {
   expect not is_overloaded_through([23.02, 23.02])
   expect not is_overloaded_through(List.filled(10, Loss(30)))
   expect is_overloaded_through(List.filled(11, Loss(30)))
-}
-
-fn power_of(base: Int, exponent: Size) -> Nat { Nat.from_u64(u64(base)).pow(exponent) }
-
-// The exact share is 10^9 / 10^(headroom / 1000), so its 1000th power is a whole number.
-test "every share is the exact one, rounded up" {
-  for headroom in 0..1000 {
-    exact = power_of(10, 9000 - headroom)
-    expect power_of(shares[headroom], 1000).compare(exact) >= 0
-    expect power_of(shares[headroom] - 1, 1000).compare(exact) < 0
-  }
-
-  // 10 dB more is a tenth of the power, and rounding up twice is the same as rounding up once.
-  for headroom in 1000..=9000 {
-    expect shares[headroom] == shares[headroom - 1000].ceil_div(10)
-  }
 }
