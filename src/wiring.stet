@@ -39,33 +39,102 @@ pub fn Wiring.add_cable(edit self, from: Str, to: Str, cable: Part) {
   }
 }
 
+// ## What the claims mean
+
+// Whether a signal from the port can go this way: along a cable, across a device, along a cable,
+// and so on.
+spec fn Wiring.is_route(self, source: Str, hops: [Hop]) -> Bool {
+  every at, hop in hops {
+    port = if at == 0 { source } else { hops[at - 1].to }
+    if at % 2 == 0 {
+      @cables.get(port) == hop
+    } else {
+      @crossings.get(port) is some(ways) and ways.has(hop)
+    }
+  }
+}
+
+spec fn Wiring.reaches_radio(self, source: Str, hops: [Hop]) -> Bool {
+  @is_route(source, hops) and hops.size % 2 == 1 and @radios.has(hops[hops.size - 1].to)
+}
+
+// ## Finding the paths
+
 // Returns each path once, in the order of the radios.
 pub fn Wiring.paths(self) -> List<Path> {
   var paths = List<Path>()
-  for _, radio in @radios {
-    paths.append(@paths_from(radio).filter(path => path.a.id < path.b.id))
+  for _, a in @radios {
+    for hops in @routes_from(a.name) {
+      b = @radios[hops[hops.size - 1].to]
+      if a.id < b.id {
+        paths.push(Path { a, b, parts: hops.map(hop => hop.through) })
+      }
+    }
   }
 
   paths.sorted_by(path => (path.a.id, path.b.id))
 }
 
-fn Wiring.paths_from(self, source: Radio) -> List<Path> {
-  var paths = List<Path>(), reached = Set<Text>()
+// Returns the way to each radio that hears this one.
+fn Wiring.routes_from(self, source: Str) -> List<List<Hop>> {
+  claim if succeeds {
+    every hops: List<Hop> { result.has(hops) == @reaches_radio(source, hops) }
+  }
 
-  // The ports that the signal is about to leave by, each with the parts that it has passed.
-  var exits: List<(Text, List<Part>)> = [(source.name, [])]
-  while exits.pop() is some((exit, passed)) {
+  claim if succeeds { have_distinct_ends(result) }
+
+  var routes = List<List<Hop>>(), reached = Set<Text>()
+
+  // The ways to the ports that the signal is about to leave by.
+  var unfinished: List<List<Hop>> = [[]]
+  while not unfinished.is_empty() {
+    invariant every hops in unfinished { @is_route(source, hops) and hops.size % 2 == 0 }
+    invariant every hops in routes {
+      @reaches_radio(source, hops) and reached.has(hops[hops.size - 1].to)
+    }
+
+    invariant have_distinct_ends(routes)
+    invariant every hops: List<Hop> {
+      if @reaches_radio(source, hops) {
+        routes.has(hops) or any start in unfinished { start.is_prefix_of(hops) }
+      }
+    }
+
+    passed = unfinished.remove(unfinished.size - 1)
+    exit = if passed.is_empty() { source } else { passed[passed.size - 1].to }
     cable = @cables.get(exit) else continue  // A port with no cable is terminated.
 
     // Two copies of a signal would add or cancel by their phases, so the loss wouldn't be a sum.
     if not reached.add(cable.to) {
-      fail BadRack { reason: "the signal from {source.name} reaches {cable.to} by two routes" }
+      fail BadRack { reason: "the signal from {source} reaches {cable.to} by two routes" }
     }
 
-    parts = passed + [cable.through]
-    if @radios.get(cable.to) is some(radio) { paths.push(Path { a: source, b: radio, parts }) }
-    for hop in @crossings[cable.to] { exits.push((hop.to, parts + [hop.through])) }
+    spec before = passed
+    route = passed + [cable]
+    if @radios.has(cable.to) { routes.push(route) }
+    onward = @crossings[cable.to].map(hop => route + [hop])
+    prove every hops: List<Hop> {
+      if @reaches_radio(source, hops) and before.is_prefix_of(hops) {
+        routes.has(hops) or any start in onward { start.is_prefix_of(hops) }
+      }
+    } by {
+      prove hops.size > before.size and hops[before.size] == cable
+      if hops.size == route.size {
+        prove hops == route
+      } else {
+        prove @crossings[cable.to].has(hops[route.size])
+        prove (route + [hops[route.size]]).is_prefix_of(hops)
+      }
+    }
+
+    unfinished.extend(onward)
   }
 
-  paths
+  routes
+}
+
+spec fn have_distinct_ends(routes: [List<Hop>]) -> Bool {
+  every later in 0..routes.size {
+    every earlier in 0..later { routes[earlier].last()?.to != routes[later].last()?.to }
+  }
 }
