@@ -4,13 +4,13 @@ import ./layout { Part, Path, Radio }
 pub data BadRack { reason: Text }
 
 // A way to get to another port, through one part.
-data Hop { to: Text, through: Part }
+pub data Hop { to: Text, through: Part }
 
 pub type Wiring {
   // For each port, where a signal that enters its device there comes out.
   crossings: Map<Text, List<Hop>> = Map(),
   cables: Map<Text, Hop> = Map(),
-  radios: Map<Text, Radio> = Map(),
+  pub readonly radios: Map<Text, Radio> = Map(),
 }
   claim every port, radio in @radios { radio.name == port }
 
@@ -35,16 +35,30 @@ pub fn Wiring.add_radio(edit self, radio: Radio) {
 
 // Joins two ports of one device.
 pub fn Wiring.add_crossing(edit self, from: Str, to: Str, through: Part) {
+  claim every port: Text, hop: Hop {
+    @has_crossing(port, hop)
+      == ((old self).has_crossing(port, hop)
+        or (links(port, hop, from, to) and hop.through == through))
+  }
+
   @crossings.get_or_insert(from, []).push(Hop { to, through })
   @crossings.get_or_insert(to, []).push(Hop { to: from, through })
 }
 
 // Call this once the devices have been added.
 pub fn Wiring.add_cable(edit self, from: Str, to: Str, cable: Part) {
-  for port in [from, to] {
-    if not @crossings.has(port) { fail BadRack { reason: "there's no port {port}" } }
-    if @cables.has(port) or from == to {
-      fail BadRack { reason: "two cable ends are plugged into {port}" }
+  claim if succeeds {
+    every port: Text, hop: Hop {
+      @has_cable(port, hop)
+        == ((old self).has_cable(port, hop)
+          or (links(port, hop, from, to) and hop.through == cable))
+    }
+  }
+
+  for end in [from, to] {
+    if not @crossings.has(end) { fail BadRack { reason: "there's no port {end}" } }
+    if @cables.has(end) or from == to {
+      fail BadRack { reason: "two cable ends are plugged into {end}" }
     }
   }
 
@@ -54,9 +68,14 @@ pub fn Wiring.add_cable(edit self, from: Str, to: Str, cable: Part) {
 
 // ## What the claims mean
 
-spec fn Wiring.has_cable(self, port: Str, hop: Hop) -> Bool { @cables.get(port) == hop }
+// Whether the hop goes from the port to the other one of these two.
+pub spec fn links(port: Str, hop: Hop, one: [u8], other: [u8]) -> Bool {
+  (port == one and hop.to == other) or (port == other and hop.to == one)
+}
 
-spec fn Wiring.has_crossing(self, port: Str, hop: Hop) -> Bool {
+pub spec fn Wiring.has_cable(self, port: Str, hop: Hop) -> Bool { @cables.get(port) == hop }
+
+pub spec fn Wiring.has_crossing(self, port: Str, hop: Hop) -> Bool {
   @crossings.get(port) is some(ways) and ways.has(hop)
 }
 
