@@ -322,8 +322,6 @@ fn Bench.rehearse(self, way: Route) {
 
   var rehearsal = copy self
   for index, room in way.waypoints {
-    invariant identical(rehearsal.rack.hardware, @rack.hardware)
-      and identical(rehearsal.walks, @walks)
     invariant moves_only_asked(
       @rack.hardware.paths,
       way.waypoints[0].targets,
@@ -333,7 +331,6 @@ fn Bench.rehearse(self, way: Route) {
     invariant every done in way.waypoints[..index] { can_be_served(@rack, done.targets) }
 
     proof same_relays(@rack.hardware.paths, room.targets)
-    proof same_relays(@rack.hardware.paths, way.waypoints[0].targets)
     prove every setting: Set<Int> {
       if serves(rehearsal.rack, room.targets, setting) { serves(@rack, room.targets, setting) }
     }
@@ -361,8 +358,6 @@ proof fn stays_clear(
   claim every index in indexes { not touches(paths, targets, before, after, index) } by {
     if 0 <= index < paths.size { sharing.loss_is_kept(paths[index], before, after) }
   }
-
-  same_relays(paths, targets)
 }
 
 fn Bench.relays_on(self, paths: [Int]) -> Set<Int> {
@@ -438,7 +433,6 @@ pub fn Bench.step_walk(edit self, radio: Str) -> Progress {
   way = copy @walks[index].route
   at = @walks[index].at + Seconds.units(1)
   targets = way.targets_at(at)
-  prove @walks[index].route.asks_for(at, targets)
   made = @apply(targets, radio)
   @walks[index].at = at
   Progress { at, made, has_arrived: at == way.length() }

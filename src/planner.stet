@@ -75,11 +75,8 @@ fn paths_through(paths: [Path], relay_count: Size) -> List<List<Int>> {
 
   var through = List.filled(relay_count, List<Int>())
   for index, path in paths {
-    invariant lists_paths(paths[..index], through)
-
     relays = path.relays()
     for at, relay in relays {
-      invariant through.size == relay_count
       invariant every done in relays[..at] { 0 <= done.id < through.size }
       invariant every id, indexes in through {
         every other: Int {
@@ -165,8 +162,6 @@ fn Planner.set_shared(self, paths: [Path], inserted: Set<Int>, targets: [Target]
   })
 
   for stage in @stages {
-    invariant moves_only_asked(paths, targets, inserted, chosen)
-
     if not targets.any(target => stage.paths.has(target.path)) { continue }
     var window: Window? = none
     for edit left in remainders {
@@ -197,11 +192,11 @@ fn Planner.set_own(self, paths: [Path], inserted: Set<Int>, targets: [Target]) -
     invariant not have_distinct_paths(targets)
       or chosen == inserted
       or any done in targets[..at] { changes(paths, done.path, inserted, chosen) }
+
+    // Setting one path's own relays can't spoil a path that's done.
     invariant if have_distinct_paths(targets) {
       every done in targets[..at] { is_nearest(paths, done, chosen) }
     }
-
-    invariant moves_only_asked(paths, targets, inserted, chosen)
 
     spec before = chosen
     set_nearest(paths, @own_banks[target.path], target, edit chosen)

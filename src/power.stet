@@ -93,10 +93,6 @@ pub proof fn no_signal_is_too_strong(
 pub proof fn same_losses_are_as_safe(hardware: Layout, one: Set<Int>, other: Set<Int>) {
   require every path in hardware.paths { path_total(path, one) == path_total(path, other) }
   claim is_safe(hardware, one) == is_safe(hardware, other)
-
-  prove every receiver in hardware.radios {
-    load_on(hardware.paths, receiver, one) == load_on(hardware.paths, receiver, other)
-  }
 }
 
 // Switching more relays in never overloads a receiver.

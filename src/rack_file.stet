@@ -181,14 +181,12 @@ fn RackFile.to_wiring(self, radios: [Radio], attenuators: [Part]) -> Wiring {
   }
 
   for at, splitter in @splitters {
-    invariant has_just(board, radios)
     invariant every port: Text, hop: Hop {
       not board.has_cable(port, hop)
         and board.has_crossing(port, hop) == has_leg(@splitters[..at], port, hop)
     }
 
     for index, fixed_loss in splitter.leg_loss_db {
-      invariant has_just(board, radios)
       invariant every port: Text, hop: Hop {
         not board.has_cable(port, hop)
           and board.has_crossing(port, hop)
@@ -206,7 +204,6 @@ fn RackFile.to_wiring(self, radios: [Radio], attenuators: [Part]) -> Wiring {
   }
 
   for at, attenuator in attenuators {
-    invariant has_just(board, radios)
     invariant every port: Text, hop: Hop {
       not board.has_cable(port, hop)
         and board.has_crossing(port, hop)

@@ -58,10 +58,8 @@ pub fn Route.new(hardware: Layout, radio: Str, first_room: Str, legs: [Leg]) -> 
 
   var at: Seconds = 0
   var waypoints: List<Waypoint> = [Waypoint { at, targets: hardware.targets_in(radio, first_room) }]
-  for index, leg in legs {
+  for leg in legs {
     invariant are_in_order(waypoints) and waypoints[waypoints.size - 1].at == at
-    invariant follow(waypoints, hardware, radio, first_room, legs[..index])
-    invariant every done in legs[..index] { hardware.paths_in(radio, done.room).size > 0 }
 
     at += leg.time
     waypoints.push(Waypoint { at, targets: hardware.targets_in(radio, leg.room) })

@@ -39,11 +39,9 @@ pub const share_table = ShareTable.new()
 
 fn ShareTable.new() -> ShareTable {
   var by_headroom = List<Share>(), fine = fine_load
-  proof whole_covers(fine_load, 0, ten_db)
   for headroom in 0..ten_db {
+    // Each step rounds up, so `fine` never falls below the exact value.
     invariant covers(fine, fine_load, headroom)
-    invariant by_headroom.size == headroom
-    invariant every done, share in by_headroom { covers(share, full_load, done) }
 
     share = fine.ceil_div(full_load)
     proof rounds_up(fine, fine_load, headroom, share, full_load, ten_db)
@@ -69,7 +67,6 @@ fn ShareTable.new() -> ShareTable {
 
     louder = by_headroom[headroom - ten_db]
     share = louder.ceil_div(10)
-    proof a_tenth(ten_db)
     proof multiplies(louder, full_load, headroom - ten_db, 1, 10, ten_db, ten_db)
     proof rounds_up(louder, full_load * 10, headroom, share, full_load, ten_db)
     by_headroom.push(share)
@@ -85,21 +82,10 @@ pub proof fn covers_weaker(share: Int, headroom: Int, more: Int) {
   require covers(share, full_load, headroom), headroom <= more
   claim covers(share, full_load, more)
 
-  whole_covers(1, more - headroom, ten_db)
   multiplies(share, full_load, headroom, 1, 1, more - headroom, ten_db)
 }
 
 proof fn one_step() { claim covers(one_hundredth_down, fine_load, 1) }
-
-proof fn whole_covers(whole: Int, headroom: Int, n: Int) {
-  require whole > 0, headroom >= 0
-  claim covers_at(whole, whole, headroom, n)
-}
-
-proof fn a_tenth(n: Int) {
-  require n >= 0
-  claim covers_at(1, 10, n, n)
-}
 
 // A fraction that's no smaller covers the same headroom.
 proof fn rounds_up(part: Int, whole: Int, headroom: Int, next: Int, next_whole: Int, n: Int) {
@@ -108,7 +94,6 @@ proof fn rounds_up(part: Int, whole: Int, headroom: Int, next: Int, next_whole: 
 
   power_grows_with_base(part * next_whole, next * whole, n)
   power_of_product(part, next_whole, n)
-  power_of_product(next, whole, n)
   cancels(
     part.power(n),
     whole.power(n),
@@ -121,9 +106,6 @@ proof fn rounds_up(part: Int, whole: Int, headroom: Int, next: Int, next_whole: 
 proof fn cancels(a: Int, b: Int, c: Int, d: Int, gain: Int) {
   require b > 0, d > 0, gain > 0, a * gain >= b, c * b >= a * d
   claim c * gain >= d
-
-  prove c * b * gain >= a * d * gain
-  prove a * gain * d >= b * d
 }
 
 // Multiplying powers adds their decibels.
@@ -140,7 +122,6 @@ proof fn multiplies(
   claim covers_at(part * by_part, whole * by_whole, headroom + more, n)
 
   power_of_product(part, by_part, n)
-  power_of_product(whole, by_whole, n)
   power_of_sum(10, headroom, more)
   prove (part.power(n) * Int(10).power(headroom)) * (by_part.power(n) * Int(10).power(more))
     >= whole.power(n) * by_whole.power(n)

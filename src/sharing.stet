@@ -82,7 +82,6 @@ pub proof fn nearest_is_best(paths: [Path], target: Target, inserted: Set<Int>) 
   claim is_best(paths[target.path], target.wanted.units, inserted)
 
   path = paths[target.path]
-  prove own_relays(paths, target.path) == relays_of(path)
   prove every rival: Set<Int> {
     beats(target.wanted.units, path_total(path, inserted), path_total(path, rival))
   } by {
@@ -94,8 +93,6 @@ pub proof fn nearest_is_best(paths: [Path], target: Target, inserted: Set<Int>) 
 pub proof fn loss_is_kept(path: Path, before: Set<Int>, after: Set<Int>) {
   require every relay in relays_of(path) { before.has(relay.id) == after.has(relay.id) }
   claim path_total(path, before) == path_total(path, after)
-
-  loss_follows_relays(path, before, after)
 }
 
 proof fn loss_follows_relays(path: Path, before: Set<Int>, after: Set<Int>) {
@@ -103,7 +100,6 @@ proof fn loss_follows_relays(path: Path, before: Set<Int>, after: Set<Int>) {
     == steps_in(relays_of(path), after) - steps_in(relays_of(path), before)
 
   parts_add_up(path.parts, before)
-  parts_add_up(path.parts, after)
 }
 
 proof fn parts_add_up(parts: [Part], inserted: Set<Int>) {

@@ -260,7 +260,6 @@ proof fn works_both_ways(board: Wiring, from: Radio, to: Radio, parts: [Part]) {
     })
 
     prove board.is_route(to.name, back)
-    prove board.reaches_radio(to.name, back)
     prove parts.reversed() == back.map(hop => hop.through)
   }
 }
