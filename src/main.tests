@@ -56,6 +56,28 @@ test "PARTS shows what a path's loss is made of, from the end that's named first
   })
 }
 
+test "a spare leg is terminated, and a signal just under 0 dBm keeps its sign" with scenarios {
+  rack_json = """
+    \{"radios": [\{"name": "a", "transmit_dbm": 3.5, "max_input_dbm": 0},
+                \{"name": "b", "transmit_dbm": 3.55, "max_input_dbm": 0}],
+     "splitters": [\{"name": "split", "leg_loss_db": [9, 3.25]}],
+     "cables": [\{"from": "split.2", "to": "a", "loss_db": 0.1},
+                \{"from": "split.common", "to": "b", "loss_db": 0.2}]}
+    """
+  with_rack(rack_json, () => {
+    expect send("a", "PARTS a b\n") == """
+      PART cable split.2~a 0.10
+      PART splitter split.2 3.25
+      PART cable split.common~b 0.20
+      PATH a b 3.55
+      SIGNAL a 0.00 from b
+      SIGNAL b -0.05 from a
+      OK
+
+      """
+  })
+}
+
 test "the rack starts with every relay in" with scenarios {
   with_server(() => {
     relays = send("a", "RELAYS\n")
@@ -257,6 +279,9 @@ test "only a line that isn't a command closes the connection" with scenarios {
     reply = write_bytes("a", "DANCE\nRADIOS\n", 1s)
     expect reply.bytes() == "ERR unknown_command\n"
     expect reply.is_closed()
+
+    not_text = write_bytes("c", [0xff, '\n'], 1s)
+    expect not_text.bytes() == "ERR unknown_command\n" and not_text.is_closed()
 
     expect send("b", "x".repeat(5000) + "\n") == "ERR too_long\n"
   })

@@ -34,6 +34,23 @@ def walk_every_device(rack):
     assert 3 <= time.monotonic() - start < 6
 
 
+def leave_a_watcher_behind():
+    """It gets whole notices with none missing, and then is told why there are no more."""
+    watcher, client, notices = Client(), Client(), []
+    watcher.socket.setsockopt(socket.SOL_SOCKET, socket.SO_RCVBUF, 1 << 16)
+    watcher.ask("WATCH")
+    size = 0
+    while size < 24 << 20:  # That's more than its backlog and the sockets' buffers can hold.
+        lines, status = client.ask(f"PLACE device0 room{len(notices) % 2}")
+        assert status == "OK"
+        notices.append("* CHANGE\n" + "".join(f"* {' '.join(words)}\n" for words in lines))
+        size += len(notices[-1])
+
+    heard = watcher.input.read()
+    assert heard == "".join(notices[:heard.count("* CHANGE")]) + "ERR too_slow\n"
+    assert len(heard) > 4 << 20
+
+
 rack = Rack(rng, SIZE, SIZE, own_steps=unequal_steps, shared_steps=list)
 with running_server(rack):
     client = Client()
@@ -53,3 +70,6 @@ with running_server(rack):
     assert client.ask(longest + " ")[1] == "ERR too_long"
     for watcher in watchers:
         watcher.socket.shutdown(socket.SHUT_RDWR)
+
+with running_server(rack):
+    timed("a watcher falls behind", leave_a_watcher_behind)
