@@ -18,6 +18,8 @@
 6. My walk passes through each room on time, and nobody else's request changes its paths meanwhile.
 
 ## Other rules
+- Each signal's power is rounded up to a billionth of its receiver's limit. So a signal may be
+  exactly at the limit only if the receiver has no other path.
 - Attenuators that are on exactly the same paths act as one, and are set together.
 - A path's attenuators are set from the most shared to the least. Each moves as little as it can
   while leaving the loss in reach of the rest, and the last takes the nearest setting to what's left.

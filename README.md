@@ -90,20 +90,50 @@ the loss from there to each access point. The server finds the paths by followin
 exits with 2 if the file is wrong.
 
 ## What's proved
-- No receiver is overloaded, at rest or after any single switch in a request or a walk's step, and
-  so no one signal ever exceeds a receiver's limit. A setting is refused as an overload only if it
-  is one. The table that turns decibels into power, for adding up several signals, is only tested.
-- An attenuator that's asked for a loss takes the nearest that its relays can make, and a tie goes
-  to more loss. Working out what to ask of each attenuator on a path is only tested.
-- A path's loss is the exact sum of its parts. Finding those parts from the cables is only tested.
-- A change lists every path whose loss it changed, with its new loss, and its switches lead to the
-  relays' new positions. A change that's refused moves no relay.
-- While a radio walks, no other request or walk changes the loss of its paths.
-- Between two rooms, the loss that a walk asks for never goes beyond either room's.
+**The rack.** If a rack file is accepted, the server has just its radios, rooms and relays. Its paths
+are just the routes that the cables make between radios, with every part on the way. Reading the
+JSON, and which files are refused, are only tested.
 
-The rest is only tested, including the timing of walks, waiting and watching, reading requests and
-writing replies. test/model.py replays the built server's replies against a plain model on random
-racks, and test/large.py walks 16 devices among 16 access points with 100 watchers.
+**Overloads.** No receiver is overloaded, at rest or after any single switch in a request or a walk's
+step. Each signal counts for at least its real power, so rounding never hides an overload. That it's
+rounded up no further than the next billionth of the limit is tested, for every entry of the table.
+
+**The nearest setting.**
+- A `LOSS` on a path that shares no attenuator ends on the nearest loss that any setting of the rack
+  could give it, with a tie going to more, and changes no other path. It's refused only if that loss
+  is an overload or the path is a walk's.
+- On any path that a `LOSS`, a `PLACE` or a walk asks for, its own attenuators end on the nearest
+  setting to what the rest of the path leaves. **How far a shared attenuator moves is only tested.**
+- Only relays on those paths move, and none does unless one of those paths gets a different loss.
+
+**Refusals.** A request or a step that's refused moves no relay and starts nothing. A `LOSS` or a
+`PLACE` that has a path is accepted exactly when the setting that's chosen for it is safe and
+disturbs no walk. A `WALK` through known rooms is refused only if another walk has its radio, a path
+or an attenuator, or if a room's losses overload a receiver, and a step only for an overload. For a
+walk, that's proved for some setting of the shared attenuators, and tested for the chosen one.
+
+**Reports.** In the replies to `PATHS`, `PARTS`, `LOSS`, `PLACE` and `WALK`, and in a step's notice,
+each loss is the exact sum of the path's parts, and each strength is the sender's power less that
+loss. A change lists every path whose loss it changed, and its switches lead to the relays' new
+positions, which `RELAYS` shows. This is proved of the text that's handed over for sending. Queuing
+it and writing it to a connection are only tested.
+
+**Walks.** A walk asks for each room's losses at that room's time, and between rooms for those on the
+straight line, to the nearest hundredth. Its steps fall due every 0.1 s from its start, and it goes on
+until it arrives, is stopped or a step fails. No other request or walk changes the loss of its paths.
+That the timer takes each step when it's due is only tested.
+
+These proofs are about calls that return. Sums and indexes that aren't proved safe are checked at run
+time, and a failed check undoes that request or step.
+
+## What's only tested
+Besides what's named above: reading requests, `RADIOS`, `ROOMS`, `STOP`, `WAIT`, `WATCH`, the words of
+a refusal, and shutting down. Three scripts run the built server:
+- test/any_shape.py cables racks at random, with cascades, loops and dead ends. A plain model traces
+  the cables itself, and predicts each reply, each step of a walk and which files are refused.
+- test/model.py replays the replies switch by switch, also with several scripts at once.
+- test/large.py walks 16 devices among 16 access points with 100 watchers, sends the longest request,
+  and leaves a watcher behind.
 
 With 32 access points and 32 devices (1,024 attenuators), a change takes about 1 ms, and every device
 can walk at once. There the longest `WALK`, of 509 rooms, takes 0.4 s to check, and other walks'
