@@ -119,8 +119,8 @@ positions, which `RELAYS` shows. This is proved of the text that's handed over f
 it and writing it to a connection are only tested.
 
 **Walks.** A walk asks for each room's losses at that room's time, and between rooms for those on the
-straight line, to the nearest hundredth. Its steps fall due every 0.1 s from its start, and it goes on
-until it arrives, is stopped or a step fails. No other request or walk changes the loss of its paths.
+straight line, to the nearest hundredth. Its steps fall due every 0.1 s from its start, and a step
+ends it only by arriving or being refused. No other request or walk changes the loss of its paths.
 That the timer takes each step when it's due is only tested.
 
 These proofs are about calls that return. Sums and indexes that aren't proved safe are checked at run
