@@ -38,6 +38,23 @@ test "a shared attenuator doesn't move just to make the same loss another way" {
   expect losses_after([ask(router_laptop, 41.1), ask(router_laptop, 41)]) == before
 }
 
+test "a shared attenuator stays put if the path's own can get as near" {
+  after = losses_after([ask(router_laptop, 41)])
+  expect after[router_laptop] == 41.1 and after[router_phone] == losses_after([])[router_phone]
+}
+
+test "a path doesn't leave a nearer loss to bring the wanted one into its own range" {
+  // With the trunk's 10 and all of a2, the path is at 81.9. With its 20.2, the nearest is 82.1.
+  history = [ask(router_laptop, 25), ask(router_laptop, 81.9)]
+  expect losses_after(history + [ask(router_laptop, 81.95)]) == losses_after(history)
+}
+
+test "a shared attenuator that has to move stops short if that's as near" {
+  // The trunk's 20.2 is 0.1 too much, and going on to its 10 would be 0.1 too little.
+  after = losses_after([ask(router_laptop, 31)])
+  expect after[router_laptop] == 31.1 and after[router_phone] == 94.2
+}
+
 test "a coarse and a fine attenuator in a row are set together" {
   // These two can make nothing between 39.9 and 40.3.
   expect losses_after([ask(mesh_laptop, 49.75)])[mesh_laptop] == 49.75
