@@ -8,7 +8,9 @@ import ./power { is_safe, overloads }
 import ./rack { Rack, is_safe_throughout }
 import ./refusal { Refusal }
 import ./route { Leg, Route, Seconds, follow }
-import ./sharing { changes, has_relay, is_asked_for, is_ideal, is_nearest, is_unshared, meets }
+import ./sharing {
+  changes, has_relay, is_asked_for, is_ideal, is_nearest, is_unshared, meets, spares_others,
+}
 import ./switching { leads_to }
 import ./units { Loss }
 
@@ -93,6 +95,7 @@ pub spec fn is_done(before: Rack, after: Rack, targets: [Target], made: Change) 
   paths = before.hardware.paths
   serves(before, targets, after.inserted)
     and moves_only_for_a_change(paths, targets, before.inserted, after.inserted)
+    and spares_others(paths, targets, before.inserted, after.inserted)
     and are_effects(made.effects, paths, targets, before.inserted, after.inserted)
     and leads_to(before.inserted, made.switches, after.inserted)
     and is_safe_throughout(before.hardware.value, before.inserted, made.switches)

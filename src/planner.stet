@@ -4,7 +4,7 @@ import ./bank { Bank, Window }
 import ./layout { Layout, Path, Relay, Target, have_distinct_paths }
 import ./loss { path_total, steps_in }
 import ./sharing {
-  changes, has_relay, is_asked_for, is_nearest, is_own, meets, own_relays, relays_of,
+  changes, has_relay, is_asked_for, is_nearest, is_own, meets, own_relays, relays_of, spares_others,
 }
 import ./units { Db }
 
@@ -136,6 +136,7 @@ pub fn Planner.choose(self, paths: [Path], inserted: Set<Int>, targets: [Target]
   claim meets(paths, targets, result)
   claim moves_only_asked(paths, targets, inserted, result)
   claim moves_only_for_a_change(paths, targets, inserted, result)
+  claim spares_others(paths, targets, inserted, result)
 
   chosen = @set_own(paths, @set_shared(paths, inserted, targets), targets)
   is_no_change = targets.all(target => {

@@ -51,6 +51,39 @@ pub spec fn meets(paths: [Path], targets: [Target], inserted: Set<Int>) -> Bool 
     or every target in targets { is_nearest(paths, target, inserted) }
 }
 
+// Whether the path ends better than its own relays could have made it, with the rest left alone.
+pub spec fn gains(paths: [Path], target: Target, before: Set<Int>, after: Set<Int>) -> Bool {
+  path = paths.get(target.path) else return false
+  own = own_relays(paths, target.path)
+  rest = path_total(path, before) - steps_in(own, before)
+  every rival: Set<Int> {
+    not beats(target.wanted.units, rest + steps_in(own, rival), path_total(path, after))
+  }
+}
+
+// A path that wasn't asked for only changes if one that was asked for gains by it.
+pub spec fn spares_others(
+  paths: [Path],
+  targets: [Target],
+  before: Set<Int>,
+  after: Set<Int>,
+) -> Bool {
+  not have_distinct_paths(targets)
+    or keeps_others(paths, targets, before, after)
+    or any target in targets { gains(paths, target, before, after) }
+}
+
+pub spec fn keeps_others(
+  paths: [Path],
+  targets: [Target],
+  before: Set<Int>,
+  after: Set<Int>,
+) -> Bool {
+  every index in 0..paths.size {
+    targets.any(target => target.path == index) or not changes(paths, index, before, after)
+  }
+}
+
 // Whether all of the path's relays are its own.
 pub spec fn is_unshared(paths: [Path], index: Int) -> Bool {
   path = paths.get(index) else return false

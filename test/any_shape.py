@@ -36,6 +36,21 @@ def check_queries(rack, client, inserted):
         assert ask(client, f"PARTS {a} {b}") == expected, (a, b)
 
 
+def check_moves_were_needed(rack, before, after, ends, wanted):
+    """No shared attenuator could have moved less and served the path as well. This uses no plan."""
+    def rank(loss):
+        return abs(loss - wanted), -loss
+
+    own = dict(rack.groups).get((ends,), [])
+    for paths, relays in rack.groups:
+        was, now = rack.added(before & set(relays)), rack.added(after & set(relays))
+        if len(paths) > 1 and was != now:
+            rest = rack.loss(ends, after - set(relays + own))
+            for less, rival in itertools.product(rack.settings(relays), rack.settings(own)):
+                if was <= less < now or now < less <= was:
+                    assert rank(rack.loss(ends, after)) < rank(rest + less + rival), (relays, was, less, now)
+
+
 def check_change(rack, before, targets, lines):
     """Checks the report of one change, and returns the relays that are in after it."""
     planned, inserted = rack.plan(before, targets), set(before)
@@ -54,6 +69,8 @@ def check_change(rack, before, targets, lines):
         assert now == was or rack.added(now) != rack.added(was), lines
         seen["a shared attenuator moves"] += now != was and len(paths) > 1
     assert not switches or any(rack.loss(ends, inserted) != rack.loss(ends, before) for ends in targets)
+    if len(targets) == 1:
+        check_moves_were_needed(rack, before, inserted, *next(iter(targets.items())))
 
     expected = []
     for ends in rack.paths:

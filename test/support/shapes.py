@@ -106,6 +106,13 @@ class Model:
     def added(self, relays):
         return sum(self.steps[relay] for relay in relays)
 
+    def settings(self, relays):
+        """Each loss that these relays can make, with the ones that are in for it."""
+        settings = {0: set()}
+        for relay in relays:
+            settings |= {made + self.steps[relay]: it | {relay} for made, it in settings.items()}
+        return settings
+
     def part_loss(self, part, inserted):
         return part[2] + self.added(relay for relay in inserted if relay[0] == part[1])
 
@@ -149,8 +156,6 @@ class Model:
                 miss = max(0, least - made, made - most)
                 return miss, 0 if miss else abs(made - present), -made
 
-            settings = {0: set()}
-            for relay in relays:
-                settings |= {made + self.steps[relay]: it | {relay} for made, it in settings.items()}
+            settings = self.settings(relays)
             after = rest | settings[min(settings, key=rank)]
         return after
