@@ -23,11 +23,12 @@
 - Attenuators that are on exactly the same paths act as one, and are set together.
 - A path's attenuators are set from the most shared to the least. Each moves as little as it can
   while leaving the loss in reach of the rest, and the last takes the nearest setting to what's left.
+- A shared attenuator stops short of that move, or stays put, if every path that's asked for then
+  ends as near. A tie that goes to more loss counts as nearer.
 - A loss that's out of a path's range isn't an error. It gets the nearer end of the range.
 - If a room's losses pull a shared attenuator both ways, it's set to make the worst miss smallest.
 - Other paths aren't corrected when a shared attenuator moves. They're only reported.
-- If the relays already make the chosen loss, none switches, not even a shared one that the rule
-  above would move. Switching takes no time.
+- If the relays already make the chosen loss, none switches. Switching takes no time.
 - Between rooms, each loss changes evenly in dB, rounded to 0.01 dB with a tie going to more loss.
 - A walk is refused if it would overload a receiver in any of its rooms. If a later step would
   overload one all the same, the walk ends before that step.

@@ -105,6 +105,8 @@ rounded up no further than the next billionth of the limit is tested, for every 
 - On any path that a `LOSS`, a `PLACE` or a walk asks for, its own attenuators end on the nearest
   setting to what the rest of the path leaves. **How far a shared attenuator moves is only tested.**
 - Only relays on those paths move, and none does unless one of those paths gets a different loss.
+- Another path changes only if one of those paths ends nearer than its own attenuators could have
+  brought it, or as near with more loss.
 
 **Refusals.** A request or a step that's refused moves no relay and starts nothing. A `LOSS` or a
 `PLACE` that has a path is accepted exactly when the setting that's chosen for it is safe and

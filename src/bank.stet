@@ -146,3 +146,27 @@ pub fn Bank.set_nearest(self, window: Window, edit inserted: Set<Int>) {
     if pattern[at] { inserted.add(relay.id) } else { inserted.swap_remove(relay.id) }
   }
 }
+
+// Returns `inserted` with this bank one setting nearer to its loss in `start`, unless it's there.
+pub fn Bank.step_back(self, start: Set<Int>, inserted: Set<Int>) -> Set<Int>? {
+  claim if result is some(back) {
+    every id: Int {
+      @relays.any(relay => relay.id == id) or back.has(id) == inserted.has(id)
+    }
+  }
+
+  was = loss.of_relays(@relays, start)
+  now = loss.of_relays(@relays, inserted)
+  if now == was { return none }
+  passed = @settings.keys().filter(made => was <= made < now or now < made <= was)
+  previous = passed.min_by(made => (made - now).abs()) else panic("`was` is a setting")
+
+  // Another pattern may make the loss that it began with, so it's set again from the start.
+  var back = copy inserted
+  for relay in @relays {
+    if start.has(relay.id) { back.add(relay.id) } else { back.swap_remove(relay.id) }
+  }
+
+  @set_nearest(Window { low: previous, high: previous }, edit back)
+  back
+}

@@ -46,3 +46,11 @@ test "equal steps aren't swapped for each other" {
   bank_of([4, 4]).set_nearest(Window { low: 4.5, high: 4.5 }, edit inserted)
   expect inserted == start
 }
+
+test "a bank steps back a setting at a time, to the very relays that it began with" {
+  bank = bank_of([4, 4, 10])
+  start = Set.of([each(0, 1)])
+  expect bank.step_back(start, Set.of([2])) == Set.of([0, 1])
+  expect bank.step_back(start, Set.of(each([0, 1], []))) == start
+  expect bank.step_back(start, start) is none
+}

@@ -4,7 +4,8 @@ import ./bank { Bank, Window }
 import ./layout { Layout, Path, Relay, Target, have_distinct_paths }
 import ./loss { path_total, steps_in }
 import ./sharing {
-  changes, has_relay, is_asked_for, is_nearest, is_own, meets, own_relays, relays_of, spares_others,
+  beats, changes, gains, has_relay, is_asked_for, is_nearest, is_own, keeps_others, meets,
+  own_relays, relays_of, spares_others,
 }
 import ./units { Db }
 
@@ -117,6 +118,19 @@ pub spec fn moves_only_asked(
   }
 }
 
+spec fn moves_only_own(
+  paths: [Path],
+  targets: [Target],
+  before: Set<Int>,
+  after: Set<Int>,
+) -> Bool {
+  every id: Int {
+    after.has(id) == before.has(id) or any target in targets {
+      0 <= target.path < paths.size and is_own(paths, target.path, id)
+    }
+  }
+}
+
 // No relay moves unless a path that's asked for ends up with a different loss.
 pub spec fn moves_only_for_a_change(
   paths: [Path],
@@ -138,13 +152,69 @@ pub fn Planner.choose(self, paths: [Path], inserted: Set<Int>, targets: [Target]
   claim moves_only_for_a_change(paths, targets, inserted, result)
   claim spares_others(paths, targets, inserted, result)
 
-  chosen = @set_own(paths, @set_shared(paths, inserted, targets), targets)
-  is_no_change = targets.all(target => {
-    loss.of_path(paths[target.path], chosen) == loss.of_path(paths[target.path], inserted)
-  })
+  in_reach = @set_shared(paths, inserted, targets)
+  moved = @set_own(paths, @ease_back(paths, inserted, in_reach, targets), targets)
+  stayed = @set_own(paths, inserted, targets)
+  proof own_relays_keep_others(paths, targets, inserted, stayed)
+  prove every target in targets {
+    if have_distinct_paths(targets) and not serves_as_well(paths, target, stayed, moved) {
+      gains(paths, target, inserted, moved) and changes(paths, target.path, inserted, moved)
+    }
+  } by {
+    beating_own_relays_is_a_gain(paths, targets, target, inserted, stayed, moved)
+  }
 
-  // Moving a shared bank only to make the same losses again would disturb other paths for nothing.
-  if is_no_change { @set_own(paths, inserted, targets) } else { chosen }
+  // Moving a shared bank only to get no nearer would disturb other paths for nothing.
+  if is_as_near(paths, targets, stayed, moved) { stayed } else { moved }
+}
+
+proof fn own_relays_keep_others(
+  paths: [Path],
+  targets: [Target],
+  before: Set<Int>,
+  after: Set<Int>,
+) {
+  require moves_only_own(paths, targets, before, after)
+  claim keeps_others(paths, targets, before, after)
+
+  prove every index in 0..paths.size {
+    if not targets.any(target => target.path == index) { not changes(paths, index, before, after) }
+  } by {
+    sharing.loss_is_kept(paths[index], before, after)
+  }
+}
+
+proof fn beating_own_relays_is_a_gain(
+  paths: [Path],
+  targets: [Target],
+  target: Target,
+  before: Set<Int>,
+  stayed: Set<Int>,
+  moved: Set<Int>,
+) {
+  require moves_only_own(paths, targets, before, stayed), is_nearest(paths, target, stayed)
+  require not serves_as_well(paths, target, stayed, moved)
+  claim gains(paths, target, before, moved) and changes(paths, target.path, before, moved)
+
+  sharing.loss_follows_own_relays(paths, target.path, before, stayed)
+}
+
+spec fn serves_as_well(paths: [Path], target: Target, setting: Set<Int>, rival: Set<Int>) -> Bool {
+  path = paths.get(target.path) else return false
+  beats(target.wanted.units, path_total(path, setting), path_total(path, rival))
+}
+
+// Whether no target would be better off with the rival setting.
+fn is_as_near(paths: [Path], targets: [Target], setting: Set<Int>, rival: Set<Int>) -> Bool {
+  claim result == every target in targets { serves_as_well(paths, target, setting, rival) }
+
+  targets.all(target => rank(paths, target, setting) <= rank(paths, target, rival))
+}
+
+// The lowest rank is best, so a tie goes to more loss.
+fn rank(paths: [Path], target: Target, setting: Set<Int>) -> (Db, Db) {
+  made = loss.of_path(paths[target.path], setting)
+  ((made - target.wanted).abs(), -made)
 }
 
 // What the banks that are still to be set have to add to a path, and the most that they can add.
@@ -181,15 +251,47 @@ fn Planner.set_shared(self, paths: [Path], inserted: Set<Int>, targets: [Target]
   chosen
 }
 
+// A bank's range has gaps, so a loss that's just out of reach can be nearer than one that's in
+// reach. Each stage goes back toward where it was in `start`, for as long as no target is worse
+// off.
+fn Planner.ease_back(
+  self,
+  paths: [Path],
+  start: Set<Int>,
+  in_reach: Set<Int>,
+  targets: [Target],
+) -> Set<Int> {
+  proved require @is_for(paths)
+  claim moves_only_asked(paths, targets, in_reach, result)
+
+  var chosen = copy in_reach, has_eased = true
+  while has_eased {
+    has_eased = false
+    for stage in @stages {
+      asked = targets.filter(target => stage.paths.has(target.path))
+      if asked.is_empty() { continue }
+      back = stage.bank.step_back(start, chosen) else continue
+      if is_as_near(paths, asked, @set_own(paths, back, asked), @set_own(paths, chosen, asked)) {
+        chosen = back
+        has_eased = true
+      }
+    }
+  }
+
+  chosen
+}
+
 // Each path's own bank takes the setting that's nearest to what the rest of the path leaves.
 fn Planner.set_own(self, paths: [Path], inserted: Set<Int>, targets: [Target]) -> Set<Int> {
   proved require @is_for(paths)
   claim meets(paths, targets, result)
   claim moves_only_asked(paths, targets, inserted, result)
   claim moves_only_for_a_change(paths, targets, inserted, result)
+  claim moves_only_own(paths, targets, inserted, result)
 
   var chosen = copy inserted
   for at, target in targets {
+    invariant moves_only_own(paths, targets, inserted, chosen)
     invariant not have_distinct_paths(targets)
       or chosen == inserted
       or any done in targets[..at] { changes(paths, done.path, inserted, chosen) }

@@ -146,7 +146,10 @@ proof fn parts_add_up(parts: [Part], inserted: Set<Int>) {
 // If only a path's own relays move, its loss changes by just as much as theirs does.
 pub proof fn loss_follows_own_relays(paths: [Path], index: Int, before: Set<Int>, after: Set<Int>) {
   require 0 <= index < paths.size
-  require every id: Int { is_own(paths, index, id) or before.has(id) == after.has(id) }
+  require every relay in relays_of(paths[index]) {
+    is_own(paths, index, relay.id) or before.has(relay.id) == after.has(relay.id)
+  }
+
   claim path_total(paths[index], after) - path_total(paths[index], before)
     == steps_in(own_relays(paths, index), after) - steps_in(own_relays(paths, index), before)
 

@@ -134,9 +134,29 @@ class Model:
 
     def plan(self, before, targets):
         after = self.set_groups(before, targets, self.groups)
-        if any(self.loss(ends, after) != self.loss(ends, before) for ends in targets):
-            return after
-        return self.set_groups(before, targets, [it for it in self.groups if len(it[0]) == 1])
+        while (eased := self.ease_back(before, after, targets)) != after:
+            after = eased
+        return self.unless_worse(before, after, targets)
+
+    def ease_back(self, before, after, targets):
+        """Tries each shared group one setting nearer to where it was."""
+        for paths, relays in self.groups:
+            was, now = self.added(before & set(relays)), self.added(after & set(relays))
+            if len(paths) > 1 and was != now:
+                settings = self.settings(relays)
+                losses = sorted(settings)
+                back = settings[losses[losses.index(now) + (1 if was > now else -1)]]
+                after = self.unless_worse(after - set(relays) | back, after, targets)
+        return after
+
+    def unless_worse(self, shared, rival, targets):
+        """Sets the paths' own groups to suit `shared`, but returns the rival if a target prefers it."""
+        setting = self.set_groups(shared, targets, [it for it in self.groups if len(it[0]) == 1])
+        for ends, wanted in targets.items():
+            made, other = self.loss(ends, setting), self.loss(ends, rival)
+            if (abs(other - wanted), -other) < (abs(made - wanted), -made):
+                return rival
+        return setting
 
     def set_groups(self, before, targets, groups):
         """Sets each group in turn, from the most shared, by trying every loss that it can make."""
