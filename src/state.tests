@@ -23,3 +23,24 @@ test "a watcher's request isn't carried out if its only answer is that it's too 
   expect house.clients.take_mail(watcher).text.ends_with("x\nERR too_slow\n")
   expect house.bench.rack.inserted == new_house().bench.rack.inserted
 }
+
+test "however far behind a watcher is, its request takes effect exactly if it's told OK" {
+  var house = new_house()
+  watcher = house.clients.join()
+  house.ask(watcher, "WATCH")
+  request =
+    each("LOSS mesh laptop 60", "PLACE laptop hall", "WALK laptop hall 9 garden", "STOP phone")
+  if request == "STOP phone" { house.ask(watcher, "WALK phone hall 9 garden") }
+  _ = house.clients.take_mail(watcher)
+
+  // A notice has 3 more bytes than its line, so this ends just under, at or just over the limit.
+  house.flood_watchers((4 << 20) - each(4, 3, 2))
+  for _ in 0..each(0, 1, 2) { house.flood_watchers(1) }
+
+  before = (copy house.bench.rack.inserted, house.bench.next_step())
+  house.ask(watcher, request)
+  has_changed = (house.bench.rack.inserted, house.bench.next_step()) != before
+  mail = house.clients.take_mail(watcher)
+  expect mail.text.lines().last() == if has_changed { "OK" } else { "ERR too_slow" }
+  expect (mail.next is :close) != has_changed
+}
