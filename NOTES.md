@@ -45,4 +45,4 @@
   tenths. A name is 1 to 40 letters, digits, `-` or `_`, and a request is at most 4,096 bytes.
 - Commands ignore case and names don't. Blank lines, and anything after `#`, are ignored.
 - A connection may be silent for an hour, or forever if it watches or waits. A watcher that falls
-  4 MiB behind is disconnected.
+  4 MiB behind is disconnected, and its unanswered requests aren't carried out.

@@ -58,13 +58,16 @@ pub fn Clients.announce(edit self, edit tx: Tx, lines: Str, except: ClientId? = 
 
   notice = Frozen.of(lines.lines().map(line => "* {line}\n").join(""))
   for id in watchers {
-    if @rows.at(id).backlog <= max_backlog {
-      @post(edit tx, id, notice)
-    } else {
-      @send(edit tx, id, "ERR too_slow\n")
-      @rows.at_to_edit(id).fell_behind = true
-    }
+    if @is_too_slow(id) { @cut_off(edit tx, id) } else { @post(edit tx, id, notice) }
   }
+}
+
+pub fn Clients.is_too_slow(self, id: ClientId) -> Bool { @rows.at(id).backlog > max_backlog }
+
+// The client is told why, and is sent nothing after that.
+pub fn Clients.cut_off(edit self, edit tx: Tx, id: ClientId) {
+  @send(edit tx, id, "ERR too_slow\n")
+  @rows.at_to_edit(id).fell_behind = true
 }
 
 pub fn Clients.await_walk(edit self, id: ClientId, radio: Str) {

@@ -56,8 +56,12 @@ pub fn State.carry_out(
   claim if fails { identical(@bench, old @bench) }
   claim request is :action(_) or identical(@bench.rack, old @bench.rack)
 
+  // A client that's too far behind to be sent a reply changes nothing.
+  spec is_too_slow = (old @clients).is_too_slow(client)
+  claim if is_too_slow { identical(@bench, old @bench) }
+
   // The reply to a query or an action is its report, and goes to the client that asked.
-  claim if succeeds {
+  claim if succeeds and not is_too_slow {
     match request {
       :query(query) => any Clients.send(_, _, to, text) returned _ {
         to == client and text == report.answer(@bench.rack, query) + "OK\n"
@@ -71,6 +75,7 @@ pub fn State.carry_out(
     }
   }
 
+  if @clients.is_too_slow(client) { return @clients.cut_off(edit tx, client) }
   reply = match request {
     :query(query) => report.answer(@bench.rack, query) + "OK\n"
     :action(action) => {
