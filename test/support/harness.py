@@ -20,8 +20,8 @@ def exit_code_for(bad_file):
 
 
 @contextlib.contextmanager
-def running_server(rack):
-    server = subprocess.Popen(command_for(rack.file), stdout=subprocess.PIPE)
+def running_server(rack, **options):
+    server = subprocess.Popen(command_for(rack.file), stdout=subprocess.PIPE, **options)
     try:
         assert server.stdout.readline().startswith(b"listening"), "the server didn't start"
         yield server
