@@ -1,5 +1,6 @@
 #!/usr/bin/env python3
 """Fills the built server with connections, and sees that scripts that have gone give theirs up."""
+import itertools
 import random
 import resource
 import socket
@@ -7,6 +8,10 @@ import struct
 import time
 
 from support.harness import Client, Rack, running_server
+
+# These leave a connection in each of the states that it can stay in.
+LAST_WORDS = ["", "PAT", "WATCH\n", "WAIT device0\n", "WATCH\nWAIT device0\n", "WAIT device0\nPATHS\n",
+              "WAIT device0\n" + "PATHS\n" * 12_000]
 
 
 def allow_few_files():
@@ -33,13 +38,13 @@ def reset(client):
     client.socket.close()
 
 
-def check_slots_are_freed(request, ways_out):
+def check_slots_are_freed(ways_out):
     with running_server(rack, preexec_fn=allow_few_files):
         walker = Client()
         assert walker.ask("WALK device0 room0 86400 room0")[1] == "OK"
         gone = fill_server()
-        for client in gone:
-            client.socket.sendall(request)
+        for client, text in zip(gone, itertools.cycle(LAST_WORDS)):
+            client.socket.sendall(text.encode())
         for leave in ways_out:
             time.sleep(0.2)
             for client in gone:
@@ -47,10 +52,20 @@ def check_slots_are_freed(request, ways_out):
 
         newcomers, deadline = [], time.monotonic() + 20
         while len(newcomers) < len(gone):
-            assert time.monotonic() < deadline, (request[:30], ways_out, len(newcomers), len(gone))
+            assert time.monotonic() < deadline, f"{len(newcomers)} of {len(gone)} slots came back"
             time.sleep(0.2)
             newcomers += fill_server()
 
 
+def check_a_half_closed_script_is_answered():
+    with running_server(rack):
+        client = Client()
+        client.socket.sendall(b"WALK device0 room0 2.5 room0\nWAIT device0\nRADIOS\n")
+        half_close(client)
+        assert [client.reply()[1] for _ in range(3)] == ["OK"] * 3
+
+
 rack = Rack(random.Random(1), 1, 1, own_steps=lambda: [[40, 20]], shared_steps=list)
-check_slots_are_freed(b"WAIT device0\n", [half_close, reset])
+for ways_out in [reset], [half_close, reset]:
+    check_slots_are_freed(ways_out)
+check_a_half_closed_script_is_answered()
