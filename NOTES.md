@@ -46,3 +46,5 @@
 - Commands ignore case and names don't. Blank lines, and anything after `#`, are ignored.
 - A connection may be silent for an hour, or forever if it watches or waits. A watcher that falls
   4 MiB behind is disconnected, and its unanswered requests aren't carried out.
+- A script that closes only its sending side still gets its replies. One that leaves during a `WAIT`
+  is dropped within a few minutes, with any requests that it sent after the `WAIT`.

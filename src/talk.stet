@@ -60,6 +60,10 @@ fn wait_for_mail(edit connection: listener.Connection, id: ClientId) {
   connection.flush()
   while connection.wait_for(doorbell(id), 1s, () => has_mail(id)) is not :condition_met {
     if listener.is_draining() { fail listener.EndReason.draining }
+
+    // After a close, `wait_for` no longer looks at the socket. TCP keepalive breaks it if the
+    // script has really gone.
+    if Net.peek(connection.socket) is :broken { fail listener.EndReason.aborted }
   }
 }
 
