@@ -3,12 +3,15 @@
 import random
 import socket
 import time
+from concurrent.futures import ThreadPoolExecutor
 from decimal import Decimal
 
 from support.harness import Client, Rack, hundredths, relays_in, running_server
 
 SIZE = 16  # The number of access points, and of devices.
+RESTING = 3  # The devices that busy scripts use while the others walk.
 rng = random.Random(1)
+LONGEST = ("WALK device0 room0" + " 1 room1 1 room0" * 254).ljust(4096)
 
 
 def unequal_steps():
@@ -32,6 +35,27 @@ def walk_every_device(rack):
     for client in clients:
         assert client.reply()[1] == "OK" and client.reply()[1] == "OK"
     assert 3 <= time.monotonic() - start < 6
+
+
+def start_other_walks(rack, client, seconds):
+    """Walks every device but the resting ones, and returns a time by which they had all started."""
+    for device in rack.devices[RESTING:]:
+        assert client.ask(f"WALK {device} room0 {seconds} room1")[1] == "OK"
+    return time.monotonic()
+
+
+def walk_beside_busy_scripts(rack):
+    def keep_busy(device):
+        client, sent = Client(), started
+        while sent < started + 2:
+            sent = time.monotonic()
+            assert client.ask(f"{LONGEST}\nSTOP device0".replace("device0", device))[1] == "OK"
+            assert client.reply()[1] == "OK"
+        assert client.ask(f"STOP {last}")[1] == f"ERR not_walking {last}", "the walk is still going"
+
+    started, last = start_other_walks(rack, Client(), 2), rack.devices[-1]
+    with ThreadPoolExecutor(RESTING) as pool:
+        list(pool.map(keep_busy, rack.devices[:RESTING]))
 
 
 def leave_a_watcher_behind():
@@ -65,11 +89,13 @@ with running_server(rack):
         wanted = rack.file["rooms"][2]["loss_db"][ap]
         assert abs(rack.loss((ap, device), inserted) - wanted) <= Decimal("0.5")
 
-    longest = ("WALK device0 room0" + " 1 room1 1 room0" * 254).ljust(4096)
-    assert timed("the longest WALK", lambda: client.ask(longest))[1] == "OK"
-    assert client.ask(longest + " ")[1] == "ERR too_long"
+    assert timed("the longest WALK", lambda: client.ask(LONGEST))[1] == "OK"
+    assert client.ask(LONGEST + " ")[1] == "ERR too_long"
     for watcher in watchers:
         watcher.socket.shutdown(socket.SHUT_RDWR)
 
 with running_server(rack):
     timed("a watcher falls behind", leave_a_watcher_behind)
+
+with running_server(rack):
+    walk_beside_busy_scripts(rack)
