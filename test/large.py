@@ -58,6 +58,28 @@ def walk_beside_busy_scripts(rack):
         list(pool.map(keep_busy, rack.devices[:RESTING]))
 
 
+def check_steps_go_first(rack):
+    """However slow the machine is, no reply comes before a step that was due when it was asked for."""
+    def keep_asking(client, request):
+        steps_heard = 0
+        while (elapsed := time.monotonic() - started) < 3:
+            lines, status = client.ask(request)
+            steps_heard += sum(words[1] == "STEP" for words in lines)
+            steps_due = int(elapsed * 10) * (SIZE - RESTING)
+            assert status == "OK" and steps_heard >= steps_due, (request[:20], status, steps_heard, steps_due)
+            if request == LONGEST:
+                steps_heard += sum(words[1] == "STEP" for words in client.ask("STOP device0")[0])
+
+    for requests in (["PATHS", "RELAYS", "PARTS ap0 device1", LONGEST],
+                     ["PLACE device0 room0", "PLACE device0 room1", "LOSS ap0 device0 70"]):
+        with running_server(rack), ThreadPoolExecutor(len(requests)) as pool:
+            clients = [Client() for _ in requests]
+            for client in clients:
+                client.ask("WATCH")
+            started = start_other_walks(rack, Client(), 60)
+            list(pool.map(keep_asking, clients, requests))
+
+
 def leave_a_watcher_behind():
     """It gets whole notices with none missing, and then is told why there are no more."""
     watcher, client, notices = Client(), Client(), []
@@ -97,5 +119,6 @@ with running_server(rack):
 with running_server(rack):
     timed("a watcher falls behind", leave_a_watcher_behind)
 
+check_steps_go_first(rack)
 with running_server(rack):
     walk_beside_busy_scripts(rack)
