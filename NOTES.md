@@ -33,6 +33,8 @@
 - A walk is refused if it would overload a receiver in any of its rooms. If a later step would
   overload one all the same, the walk ends before that step.
 - A late step is still taken, and doesn't delay the later ones. A walk outlives its connection.
+- Steps that are due go before any request but `STOP`, `WAIT` and `WATCH`. So if the walks alone are
+  more than the server can keep up with, replies get slow too.
 - Two walks can't run at once if their paths share an attenuator. Any other request is `busy` only
   if it names or would change a walking radio's path.
 - `WAIT` on a radio that has finished gives the ending of its last walk. It gives `ERR failed` if a

@@ -7,6 +7,7 @@ import ./clients { ClientId, doorbell }
 import ./protocol
 import ./refusal { Refusal }
 import ./state { Shared }
+import ./timer
 
 const max_line_size = 4096
 
@@ -51,6 +52,11 @@ pub fn handle_connection(edit connection: listener.Connection) {
 fn serve_request(edit connection: listener.Connection, id: ClientId) {
   line = connection.read_line_or(max_line_size, doorbell(id), () => has_mail(id)) else return
   request = protocol.parse(line) else return
+
+  // STOP doesn't wait, since it's the way out if the server can't keep up with its walks.
+  if request is :query(_) | :action(_) { timer.wait_for_due_steps() }
+  if tasks.is_canceled() { fail listener.EndReason.draining }
+
   now = Clock.monotonic()
   shared_state.change(Shared, (state, tx) => state.carry_out(edit tx, id, request, now))
 }

@@ -5,8 +5,11 @@ import tasks
 import ./bench { NextStep }
 import ./state { Shared, walk_started }
 
+const timer_moved_on = tasks.Notify.new()
+
 pub fn run() {
   while tasks.yield_now() {
+    timer_moved_on.wake_all()
     next = next_step()
     delay = if next is some(step) { step.due - Clock.monotonic() } else { forever }
     if next is some(step) and delay <= 0s {
@@ -15,6 +18,13 @@ pub fn run() {
       _ = walk_started.wait_until(delay, () => next_step() != next)
     }
   }
+}
+
+// Requests run between the timer's steps, so unless they waited here, enough of them would leave
+// the walks further and further behind.
+pub fn wait_for_due_steps() {
+  now = Clock.monotonic()
+  _ = timer_moved_on.wait_until(forever, () => not (next_step() is some(step) and step.due <= now))
 }
 
 fn next_step() -> NextStep? { shared_state.read(Shared, state => state.bench.next_step()) }

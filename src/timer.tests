@@ -74,3 +74,24 @@ test "a walk that replaces a stopped one keeps its own time" {
       "370 * END phone arrived",
     ]
 }
+
+test "requests wait for the steps that are overdue, and go on if the walk is stopped instead" {
+  is_stopped = each(false, true)
+  with Shared = state.new(Rack.new(samples.house())) {
+    client = shared_state.change(Shared, (state, _) => state.clients.join())
+    ask(client, "WALK phone lounge 60 hall")
+    _ = tasks.sleep(350ms)  // The timer isn't running yet, so three steps are overdue.
+    simulate(
+      only: [],
+      () => tasks.cancel_when(
+        () => tasks.each_index(3, task => {
+          if task == 2 and is_stopped { return ask(client, "STOP phone") }
+          asked_at = Clock.monotonic()
+          wait_for_due_steps()
+          expect if next_step() is some(step) { step.due > asked_at } else { is_stopped }
+        }),
+        () => run(),
+      ),
+    )
+  }
+}
