@@ -287,6 +287,13 @@ test "only a line that isn't a command closes the connection" with scenarios {
   })
 }
 
+test "a comment that isn't UTF-8 is ignored like any other" with scenarios {
+  with_server(() => {
+    reply = write_bytes("a", concat(["WATCH # 10 ", [0xb5], "W\n"]), 1s)  // That's Latin-1's µ.
+    expect reply.bytes() == "OK\n" and not reply.is_closed()
+  })
+}
+
 test "a shutdown ends a WAIT without saying that the walk arrived" with scenarios {
   with_server(() => {
     _ = send("a", "WALK phone lounge 60 bedroom\nWAIT phone\n")
