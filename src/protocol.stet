@@ -30,8 +30,8 @@ pub type Request = query(Query) | action(Action) | stop(radio: Name) | wait(radi
 
 // Returns none for a blank line or a comment.
 pub fn parse(line: [u8]) -> Request? {
-  text = line.utf8() else fail Refusal.unknown_command
-  words = text.cut('#').0.words().list()
+  text = line.cut('#').0.utf8() else fail Refusal.unknown_command
+  words = text.words().list()
   command = Command.from_name((try words.first()).lower_ascii()) else fail Refusal.unknown_command
   request = parse_arguments(command, words[1..]) else fail Refusal.usage(command.form)
   request
