@@ -1,4 +1,6 @@
+import sim
 import ./samples
+import ./timer
 
 fn new_house() -> State { State { bench: Bench.new(Rack.new(samples.house())) } }
 
@@ -43,4 +45,21 @@ test "however far behind a watcher is, its request takes effect exactly if it's 
   mail = house.clients.take_mail(watcher)
   expect mail.text.lines().last() == if has_changed { "OK" } else { "ERR too_slow" }
   expect (mail.next is :close) != has_changed
+}
+
+test "a step that panics ends its walk as failed, and not the server" {
+  sim.allow_panics(1)
+  var house = new_house()
+  client = house.clients.join()
+  house.ask(client, "WALK phone hall 0.1 lounge")
+  house.ask(client, "WAIT phone")
+
+  // This stands in for a bug. The walk has arrived without being ended, so it has no next step.
+  _ = house.bench.step_walk("phone")
+  with Shared = shared_state.new(house, State.visit_tables) {
+    _ = tasks.within(1s, timer.run)
+    mail = shared_state.change(Shared, (state, _) => state.clients.take_mail(client))
+    expect mail.text.ends_with("OK\nERR failed\n")
+    expect shared_state.read(Shared, state => state.bench.next_step()) is none
+  }
 }
