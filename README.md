@@ -105,6 +105,7 @@ rounded up no further than the next billionth of the limit is tested, for every 
 - On any path that a `LOSS`, a `PLACE` or a walk asks for, its own attenuators end on the nearest
   setting to what the rest of the path leaves. **How far a shared attenuator moves is only tested.**
 - Only relays on those paths move, and none does unless one of those paths gets a different loss.
+  No relay switches there and back on the way.
 - Another path changes only if one of those paths ends nearer than its own attenuators could have
   brought it, or as near with more loss.
 

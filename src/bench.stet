@@ -11,7 +11,7 @@ import ./route { Leg, Route, Seconds, follow }
 import ./sharing {
   changes, has_relay, is_asked_for, is_ideal, is_nearest, is_unshared, meets, spares_others,
 }
-import ./switching { leads_to }
+import ./switching { has_no_detour, leads_to }
 import ./units { Loss }
 
 // `at` is how far along its route the walk has got.
@@ -98,6 +98,7 @@ pub spec fn is_done(before: Rack, after: Rack, targets: [Target], made: Change) 
     and spares_others(paths, targets, before.inserted, after.inserted)
     and are_effects(made.effects, paths, targets, before.inserted, after.inserted)
     and leads_to(before.inserted, made.switches, after.inserted)
+    and has_no_detour(before.inserted, made.switches, after.inserted)
     and is_safe_throughout(before.hardware.value, before.inserted, made.switches)
 }
 

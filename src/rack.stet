@@ -2,7 +2,7 @@
 import ./layout { Layout }
 import ./power { is_safe, overloads }
 import ./refusal { Refusal }
-import ./switching { Switch, leads_to }
+import ./switching { Switch, has_no_detour, leads_to }
 
 pub type Rack { pub readonly hardware: Frozen<Layout>, pub readonly inserted: Set<Int> }
   // No receiver is overloaded.
@@ -42,6 +42,7 @@ pub fn Rack.move_to(edit self, target: Set<Int>) -> List<Switch> {
     identical(@inserted, target) and leads_to(old @inserted, result, target)
   }
 
+  claim if succeeds { has_no_detour(old @inserted, result, target) }
   claim if succeeds { is_safe_throughout(@hardware.value, old @inserted, result) }
 
   if power.first_overloaded(@hardware.value, target) is some(radio) {

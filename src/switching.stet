@@ -13,6 +13,13 @@ pub spec fn leads_to(start: Set<Int>, switches: [Switch], end: Set<Int>) -> Bool
   every relay: Int { end.has(relay) == is_in_after(start, switches, relay) }
 }
 
+// Each switch takes a relay from where it was to where it ends up, so none goes there and back.
+pub spec fn has_no_detour(start: Set<Int>, switches: [Switch], end: Set<Int>) -> Bool {
+  every switch in switches {
+    start.has(switch.relay) != switch.goes_in and end.has(switch.relay) == switch.goes_in
+  }
+}
+
 pub spec fn leaves_in(start: Set<Int>, switches: [Switch], kept: Set<Int>) -> Bool {
   every relay in kept { is_in_after(start, switches, relay) }
 }
@@ -21,7 +28,7 @@ pub spec fn leaves_in(start: Set<Int>, switches: [Switch], kept: Set<Int>) -> Bo
 // loss or all of its new loss. It's not enough to do this for each attenuator in turn, since two of
 // them can be on one path.
 pub fn order(start: Set<Int>, end: Set<Int>) -> List<Switch> {
-  claim leads_to(start, result, end)
+  claim leads_to(start, result, end) and has_no_detour(start, result, end)
   claim every done in 0..=result.size {
     leaves_in(start, result[..done], start) or leaves_in(start, result[..done], end)
   }
