@@ -6,14 +6,22 @@
   under the limit are an overload.
 - **What if the nearest setting would overload a receiver?** Both rules are kept: the request is
   refused and no relay moves. The rack doesn't quietly pick a setting that's further away.
-- **Which attenuator moves when a path has several?** A shared one moves only when the less shared
-  ones can't reach the loss, even if moving it would get a little nearer.
+- **Which attenuator moves when a path has several?** A shared one moves only when the loss is
+  outside the range of the less shared ones. So a path can miss a loss that the rack could make, by
+  up to half of its own widest gap. With a shared 1, 2, 4 and 8 all in and its own 16 and 32, asking
+  for 39 gives 47. The alternative is the nearest setting of the whole path, which would change other
+  paths on most requests and steps.
+- **Should a script see what its walk's later steps do to other paths?** It only does if it has sent
+  `WATCH`. The alternative is to list those paths in the reply to `WAIT`.
+- **May checking a `WALK` make steps late?** Its rooms are checked in one go, while the steps of
+  every walk wait, including its own first ones. README.md has the times. The alternative is to check
+  them in the background, against a rack that may have changed by the time that the walk starts.
 
 ## Rules that must always hold
 1. My receivers are never overloaded, not even between two relay clicks.
 2. An attenuator uses the nearest setting that it can make, and a tie goes to more loss.
 3. The loss that I'm told is the exact sum of the path's parts, with the relays as they really are.
-4. When my request changes another path, I'm shown that path.
+4. When my request changes another path, I'm shown that path. For a walk's steps, I have to watch.
 5. A request that's refused moves no relay.
 6. My walk passes through each room on time, and nobody else's request changes its paths meanwhile.
 
@@ -26,7 +34,7 @@
 - A shared attenuator stops short of that move, or stays put, if every path that's asked for then
   ends as near. A tie that goes to more loss counts as nearer.
 - A loss that's out of a path's range isn't an error. It gets the nearer end of the range.
-- If a room's losses pull a shared attenuator both ways, it's set to make the worst miss smallest.
+- If a room's losses pull a shared attenuator both ways, it's aimed midway between them.
 - Other paths aren't corrected when a shared attenuator moves. They're only reported.
 - If the relays already make the chosen loss, none switches. Switching takes no time.
 - Between rooms, each loss changes evenly in dB, rounded to 0.01 dB with a tie going to more loss.
@@ -48,5 +56,7 @@
 - Commands ignore case and names don't. Blank lines, and anything after `#`, are ignored.
 - A connection may be silent for an hour, or forever if it watches or waits. A watcher that falls
   4 MiB behind is disconnected, and its unanswered requests aren't carried out.
+- A client that reads nothing for a minute while output is waiting for it is disconnected.
+- A refusal may reach a watcher ahead of the notices of changes that came just before it.
 - A script that closes only its sending side still gets its replies. One that leaves during a `WAIT`
   is dropped within a few minutes, with any requests that it sent after the `WAIT`.

@@ -111,9 +111,10 @@ rounded up no further than the next billionth of the limit is tested, for every 
 
 **Refusals.** A request or a step that's refused moves no relay and starts nothing. A `LOSS` or a
 `PLACE` that has a path is accepted exactly when the setting that's chosen for it is safe and
-disturbs no walk. A `WALK` through known rooms is refused only if another walk has its radio, a path
-or an attenuator, or if a room's losses overload a receiver, and a step only for an overload. For a
-walk, that's proved for some setting of the shared attenuators, and tested for the chosen one.
+disturbs no walk. A `WALK` that has a path and known rooms is refused only if another walk has its
+radio, a path or an attenuator, or if a room's losses overload a receiver, and a step only for an
+overload. For a walk, that's proved for some setting of the shared attenuators, and tested for the
+chosen one. The exception is a client that's `too_slow`, whose request changes nothing.
 
 **Reports.** In the replies to `PATHS`, `PARTS`, `LOSS`, `PLACE` and `WALK`, and in a step's notice,
 each loss is the exact sum of the path's parts, and each strength is the sender's power less that
@@ -124,20 +125,22 @@ it and writing it to a connection are only tested.
 **Walks.** A walk asks for each room's losses at that room's time, and between rooms for those on the
 straight line, to the nearest hundredth. Its steps fall due every 0.1 s from its start, and a step
 ends it only by arriving or being refused. No other request or walk changes the loss of its paths.
-That the timer takes each step when it's due is only tested.
+That the timer takes each step when it's due, and ahead of requests, is only tested.
 
 These proofs are about calls that return. Sums and indexes that aren't proved safe are checked at run
 time, and a failed check undoes that request or step.
 
 ## What's only tested
 Besides what's named above: reading requests, `RADIOS`, `ROOMS`, `STOP`, `WAIT`, `WATCH`, the words of
-a refusal, and shutting down. Three scripts run the built server:
+a refusal, and shutting down. Four scripts run the built server:
 - test/any_shape.py cables racks at random, with cascades, loops and dead ends. A plain model traces
   the cables itself, and predicts each reply, each step of a walk and which files are refused.
 - test/model.py replays the replies switch by switch, also with several scripts at once.
 - test/large.py walks 16 devices among 16 access points with 100 watchers, sends the longest request,
-  and leaves a watcher behind.
+  leaves a watcher behind, and checks that busy scripts don't get ahead of steps that are due.
+- test/slots.py fills the server, and checks that scripts that have gone give up their connections.
 
 With 32 access points and 32 devices (1,024 attenuators), a change takes about 1 ms, and every device
-can walk at once. There the longest `WALK`, of 509 rooms, takes 0.4 s to check, and other walks'
-steps are late by that much.
+can walk at once. There the longest `WALK`, of 509 rooms, takes 0.4 to 1 s to check. Steps are
+late by that much for each connection that sends one at that moment, and then catch up. Fine
+attenuators in a row are costly: 256 paths with 27 relays each take 12 s to start, and 1.2 GB.
