@@ -82,6 +82,7 @@ pub proof fn covers_weaker(share: Int, headroom: Int, more: Int) {
   require covers(share, full_load, headroom), headroom <= more
   claim covers(share, full_load, more)
 
+  // A factor of 1 covers any extra headroom.
   multiplies(share, full_load, headroom, 1, 1, more - headroom, ten_db)
 }
 
