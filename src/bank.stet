@@ -3,14 +3,20 @@
 // keeps a table of every loss that it can make.
 import ./layout { Relay }
 import ./loss { steps_in }
+import ./sharing { beats }
 import ./units { Db }
 
 // Says for each relay of a bank whether it's in.
 type Pattern = List<Bool>
 
-pub type Bank { pub readonly relays: List<Relay>, settings: Map<Db, Pattern> }
+pub type Bank {
+  pub readonly relays: List<Relay>,
+  pub readonly losses: List<Db>,  // Each loss that it can make, from the least to the most.
+  settings: Map<Db, Pattern>,
+}
   claim have_distinct_ids(@relays)
   claim is_table_for(@relays, @settings)
+  claim @losses.is_sorted() and every made: Db { @losses.has(made) == @settings.has(made) }
 
 spec fn have_distinct_ids(relays: [Relay]) -> Bool {
   every later in 0..relays.size {
@@ -52,7 +58,7 @@ pub fn Bank.new(relays: [Relay]) -> Bank {
     settings = with_step(settings, relay.step)
   }
 
-  Bank { relays: copy relays, settings }
+  Bank { relays: copy relays, losses: settings.keys().sorted(), settings }
 }
 
 // Returns the table for one more relay.
@@ -75,6 +81,57 @@ fn with_step(settings: Map<Db, Pattern>, step: Db) -> Map<Db, Pattern> {
   }
 
   next
+}
+
+// The nearest loss that the relays can make, with a tie going to more loss.
+pub fn Bank.nearest(self, wanted: Db) -> Db {
+  claim @losses.has(result)
+  claim every other: Set<Int> { beats(wanted.units, result.units, steps_in(@relays, other)) }
+
+  next = @losses.partition_point(made => made < wanted)
+  above = @losses.get(next) else return @losses[next - 1]
+  below = @losses.get(next - 1) else return above
+  if wanted - below < above - wanted { below } else { above }
+}
+
+// Sets this bank's relays in `inserted` to make this loss.
+pub fn Bank.set_to(self, made: Db, edit inserted: Set<Int>) {
+  proved require @losses.has(made)
+  claim steps_in(@relays, inserted) == made.units
+
+  // Other banks' relays are left alone.
+  claim every id: Int {
+    @relays.any(relay => relay.id == id) or inserted.has(id) == (old inserted).has(id)
+  }
+
+  // Two patterns may make the same loss, and changing between them would only wear the relays.
+  claim identical(inserted, old inserted) or made.units != steps_in(@relays, old inserted)
+
+  if made == loss.of_relays(@relays, inserted) { return }
+  pattern = @settings[made]
+  for at, relay in @relays {
+    invariant agrees(@relays[..at], pattern[..at], inserted)
+
+    if pattern[at] { inserted.add(relay.id) } else { inserted.swap_remove(relay.id) }
+  }
+}
+
+// Returns `inserted` with this bank on this loss. Another pattern may make the loss that it has in
+// `start`, so it's set again from there.
+pub fn Bank.set_afresh(self, made: Db, start: Set<Int>, inserted: Set<Int>) -> Set<Int> {
+  proved require @losses.has(made)
+  claim steps_in(@relays, result) == made.units
+  claim every id: Int {
+    @relays.any(relay => relay.id == id) or result.has(id) == inserted.has(id)
+  }
+
+  var changed = copy inserted
+  for relay in @relays {
+    if start.has(relay.id) { changed.add(relay.id) } else { changed.swap_remove(relay.id) }
+  }
+
+  @set_to(made, edit changed)
+  changed
 }
 
 // The losses that would serve. To ask for one loss, make both ends the same. If `low` is above
@@ -137,14 +194,7 @@ pub fn Bank.set_nearest(self, window: Window, edit inserted: Set<Int>) {
     if window.rank(made, present) < window.rank(best, present) { best = made }
   }
 
-  // Two patterns may make the same loss, and changing between them would only wear the relays.
-  if best == present { return }
-  pattern = @settings[best]
-  for at, relay in @relays {
-    invariant agrees(@relays[..at], pattern[..at], inserted)
-
-    if pattern[at] { inserted.add(relay.id) } else { inserted.swap_remove(relay.id) }
-  }
+  @set_to(best, edit inserted)
 }
 
 // Returns `inserted` with this bank one setting nearer to its loss in `start`, unless it's there.
@@ -158,15 +208,7 @@ pub fn Bank.step_back(self, start: Set<Int>, inserted: Set<Int>) -> Set<Int>? {
   was = loss.of_relays(@relays, start)
   now = loss.of_relays(@relays, inserted)
   if now == was { return none }
-  passed = @settings.keys().filter(made => was <= made < now or now < made <= was)
+  passed = @losses.filter(made => was <= made < now or now < made <= was)
   previous = passed.min_by(made => (made - now).abs()) else panic("`was` is a setting")
-
-  // Another pattern may make the loss that it began with, so it's set again from the start.
-  var back = copy inserted
-  for relay in @relays {
-    if start.has(relay.id) { back.add(relay.id) } else { back.swap_remove(relay.id) }
-  }
-
-  @set_nearest(Window { low: previous, high: previous }, edit back)
-  back
+  @set_afresh(previous, start, inserted)
 }

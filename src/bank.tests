@@ -16,7 +16,12 @@ fn settle(steps: [Step], start: [Int], low: Db, high: Db) -> Db {
   loss.of_relays(bank.relays, inserted)
 }
 
-fn nearest(steps: [Step], wanted: Db) -> Db { settle(steps, [], wanted, wanted) }
+// Looking the loss up and setting the relays have to agree.
+fn nearest(steps: [Step], wanted: Db) -> Db {
+  made = bank_of(steps).nearest(wanted)
+  expect made == settle(steps, [], wanted, wanted)
+  made
+}
 
 test "the nearest setting may leave out the largest step that fits" {
   expect nearest([6, 5, 4], 9) == 9
@@ -30,6 +35,10 @@ test "a tie goes to more loss, wherever the relays were" {
 
 test "a loss that's out of range gets the nearer end" {
   expect nearest([10, 20], -5) == 0 and nearest([10, 20], 500) == 30 and nearest([], 5) == 0
+}
+
+test "the nearest loss is found on, between and beyond the settings" {
+  for halves in -2..=50 { _ = nearest([6, 1, 4, 4, 9], Db.units(50 * halves)) }
 }
 
 test "in a window, the bank changes as little as it can" {

@@ -153,19 +153,11 @@ pub fn Planner.choose(self, paths: [Path], inserted: Set<Int>, targets: [Target]
   claim spares_others(paths, targets, inserted, result)
 
   in_reach = @set_shared(paths, inserted, targets)
-  moved = @set_own(paths, @ease_back(paths, inserted, in_reach, targets), targets)
-  stayed = @set_own(paths, inserted, targets)
-  proof own_relays_keep_others(paths, targets, inserted, stayed)
-  prove every target in targets {
-    if have_distinct_paths(targets) and not serves_as_well(paths, target, stayed, moved) {
-      gains(paths, target, inserted, moved) and changes(paths, target.path, inserted, moved)
-    }
-  } by {
-    beating_own_relays_is_a_gain(paths, targets, target, inserted, stayed, moved)
-  }
+  moved = @ease_back(paths, inserted, in_reach, targets)
 
   // Moving a shared bank only to get no nearer would disturb other paths for nothing.
-  if is_as_near(paths, targets, stayed, moved) { stayed } else { moved }
+  shared = if @is_as_near(paths, targets, inserted, moved) { inserted } else { moved }
+  @set_own(paths, shared, targets)
 }
 
 proof fn own_relays_keep_others(
@@ -204,17 +196,31 @@ spec fn serves_as_well(paths: [Path], target: Target, setting: Set<Int>, rival: 
   beats(target.wanted.units, path_total(path, setting), path_total(path, rival))
 }
 
-// Whether no target would be better off with the rival setting.
-fn is_as_near(paths: [Path], targets: [Target], setting: Set<Int>, rival: Set<Int>) -> Bool {
-  claim result == every target in targets { serves_as_well(paths, target, setting, rival) }
-
-  targets.all(target => rank(paths, target, setting) <= rank(paths, target, rival))
+// Whether no target would be better off with the rival's setting of the shared banks.
+fn Planner.is_as_near(
+  self,
+  paths: [Path],
+  targets: [Target],
+  shared: Set<Int>,
+  rival: Set<Int>,
+) -> Bool {
+  targets.all(target => {
+    rank(target, @ends_on(paths, target, shared)) <= rank(target, @ends_on(paths, target, rival))
+  })
 }
 
 // The lowest rank is best, so a tie goes to more loss.
-fn rank(paths: [Path], target: Target, setting: Set<Int>) -> (Db, Db) {
-  made = loss.of_path(paths[target.path], setting)
-  ((made - target.wanted).abs(), -made)
+fn rank(target: Target, made: Db) -> (Db, Db) { ((made - target.wanted).abs(), -made) }
+
+// The loss that the path would have with these shared banks, and its own on its nearest setting.
+fn Planner.ends_on(self, paths: [Path], target: Target, shared: Set<Int>) -> Db {
+  own = @own_banks[target.path]
+  rest = loss_without(own, paths[target.path], shared)
+  rest + own.nearest(target.wanted - rest)
+}
+
+fn loss_without(bank: Bank, path: Path, inserted: Set<Int>) -> Db {
+  loss.of_path(path, inserted) - loss.of_relays(bank.relays, inserted)
 }
 
 // What the banks that are still to be set have to add to a path, and the most that they can add.
@@ -271,7 +277,7 @@ fn Planner.ease_back(
       asked = targets.filter(target => stage.paths.has(target.path))
       if asked.is_empty() { continue }
       back = stage.bank.step_back(start, chosen) else continue
-      if is_as_near(paths, asked, @set_own(paths, back, asked), @set_own(paths, chosen, asked)) {
+      if @is_as_near(paths, asked, back, chosen) {
         chosen = back
         has_eased = true
       }
@@ -333,9 +339,8 @@ fn set_nearest(paths: [Path], own: Bank, target: Target, edit chosen: Set<Int>) 
 
   claim chosen == old chosen or changes(paths, target.path, old chosen, chosen)
 
-  rest = loss.of_path(paths[target.path], chosen) - loss.of_relays(own.relays, chosen)
-  needed = target.wanted - rest
-  own.set_nearest(Window { low: needed, high: needed }, edit chosen)
+  rest = loss_without(own, paths[target.path], chosen)
+  own.set_to(own.nearest(target.wanted - rest), edit chosen)
   proof sharing.loss_follows_own_relays(paths, target.path, old chosen, chosen)
 }
 
