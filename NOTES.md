@@ -1,7 +1,11 @@
 # Notes
 
 ## Open questions about the spec
-None.
+- **Should a second look undo a move that a later one has made needless?** Each shared attenuator gets
+  one look, as the ticket says. Take a path with its own 30, a shared 10, and a 2 and 4 that it shares
+  with another path, all in. Asking for 34 takes the 2 and 4 out, for 40, and then the 10, for 30. The
+  path gains, as rule 8 asks, but leaving the 4 in would make 34 and disturb the other path less. The
+  alternative is to look again until nothing improves.
 
 ## Rules that must always hold
 1. My receivers are never overloaded, not even between two relay clicks.
@@ -13,7 +17,8 @@ None.
 6. My walk passes through each room on time, and nobody else's request changes its paths meanwhile.
 7. An accepted `LOSS` on a path with one shared attenuator ends within 1.00 dB of what I asked for,
    or else on the nearest loss that any setting of the rack could give it, with a tie going to more.
-8. Another path changes only if one that I asked for gains by it.
+8. Another path changes only if one that I asked for gains by it, which means that it ends nearer
+   than its own attenuators could have brought it, or as near with more loss.
 
 ## Other rules
 - An overload is the combined power of every radio that a receiver hears, all sending at once. So two

@@ -1,4 +1,4 @@
-// These tests run the real main on a simulated network and clock, with the sample house.
+// These tests run the real main on a simulated network and clock, with the sample racks.
 import tasks
 import server/scenarios { checkpoint, close, send_sigterm, wait, write_bytes }
 import ./samples
@@ -127,6 +127,62 @@ test "a loss has to be from 0 to 1000 dB, in hundredths" with scenarios {
 
 fn path_lines(reply: Str) -> List<Text> {
   reply.lines().filter(line => line.starts_with("PATH ")).map(line => "{line}")
+}
+
+test "a miss of more than 1 dB moves a fine shared attenuator" with scenarios {
+  // 48.5 is a tie between 48 and 49.
+  wanted = each("49.00", "48.50")
+  with_rack(samples.fork_json, () => {
+    expect path_lines(send("a", "LOSS ap p {wanted}\n"))
+      == ["PATH ap p 49.00 was 94.00 wanted {wanted}", "PATH ap q 79.00 was 94.00 shared"]
+  })
+}
+
+test "a miss of exactly 1 dB disturbs no other path" with scenarios {
+  with_rack(samples.fork_json, () => {
+    expect path_lines(send("a", "LOSS ap p 63\n")) == ["PATH ap p 64.00 was 94.00 wanted 63.00"]
+    expect path_lines(send("a", "LOSS ap p 62.99\n"))
+      == ["PATH ap p 63.00 was 64.00 wanted 62.99", "PATH ap q 93.00 was 94.00 shared"]
+  })
+}
+
+test "a second look that would change a walk's path is refused as busy" with scenarios {
+  with_rack(samples.fork_json, () => {
+    expect path_lines(send("a", "WALK q far 60 far\n"))
+      == ["PATH ap p 90.00 was 94.00 shared", "PATH ap q 90.00 was 94.00 wanted 90.00"]
+    before = send("a", "RELAYS\n")
+    expect send("a", "LOSS ap p 49\n") == "ERR busy q\n"
+    expect send("a", "RELAYS\n") == before
+    expect path_lines(send("a", "LOSS ap p 60.5\n")) == ["PATH ap p 60.00 was 90.00 wanted 60.50"]
+    expect send("a", "STOP q\nWAIT q\n") == "OK\nERR stopped\n"
+  })
+}
+
+test "a second look that would overload is refused, though the first choice was safe"
+    with scenarios {
+  // With the shared attenuator on 7 in place of 31, p would be at 40 and q at 10.
+  with_rack(samples.fork_json, () => {
+    expect send("a", "LOSS ap q 34\n").ends_with("OK\n")
+    before = send("a", "RELAYS\n")
+    for request in ["LOSS ap p 40", "PLACE p near", "WALK p far 1 near"] {
+      expect send("a", "{request}\n") == "ERR overload ap\n"
+    }
+
+    expect send("a", "RELAYS\n") == before
+  })
+}
+
+test "each step of a walk gets a second look" with scenarios {
+  with_rack(samples.fork_json, () => {
+    _ = send("watcher", "WATCH\n")
+    expect path_lines(send("a", "WALK p near 1 far 1 near\n"))
+      == ["PATH ap p 40.00 was 94.00 wanted 40.00", "PATH ap q 70.00 was 94.00 shared"]
+    wait(2s)
+    made = send("watcher", "").lines().filter_map(line => line.strip_prefix("* PATH ap p "))
+    expect made.map(line => "{line.cut(' ').0}")
+      == List.filled_by(21, step => "{90 - 5 * (step - 10).abs()}.00")
+    expect path_lines(send("a", "PATHS\n")) == ["PATH ap p 40.00", "PATH ap q 70.00"]
+  })
 }
 
 test "PLACE sets a radio's path to each access point" with scenarios {

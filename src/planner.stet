@@ -9,6 +9,9 @@ import ./sharing {
 }
 import ./units { Db }
 
+// A path that misses by no more than this isn't worth a second look at the shared banks.
+const close_enough: Db = 1
+
 // A bank, and the two or more paths that go through it.
 data Stage { bank: Bank, paths: List<Int> }
 
@@ -153,11 +156,21 @@ pub fn Planner.choose(self, paths: [Path], inserted: Set<Int>, targets: [Target]
   claim spares_others(paths, targets, inserted, result)
 
   in_reach = @set_shared(paths, inserted, targets)
-  moved = @ease_back(paths, inserted, in_reach, targets)
+  eased = @ease_back(paths, inserted, in_reach, targets)
+  first = @stay_if_as_near(paths, inserted, eased, targets)
+  second = @look_again(paths, inserted, first, targets)
+  @set_own(paths, @stay_if_as_near(paths, inserted, second, targets), targets)
+}
 
-  // Moving a shared bank only to get no nearer would disturb other paths for nothing.
-  shared = if @is_as_near(paths, targets, inserted, moved) { inserted } else { moved }
-  @set_own(paths, shared, targets)
+// Moving a shared bank only to get no nearer would disturb other paths for nothing.
+fn Planner.stay_if_as_near(
+  self,
+  paths: [Path],
+  start: Set<Int>,
+  moved: Set<Int>,
+  targets: [Target],
+) -> Set<Int> {
+  if @is_as_near(paths, targets, start, moved) { start } else { moved }
 }
 
 proof fn own_relays_keep_others(
@@ -285,6 +298,68 @@ fn Planner.ease_back(
   }
 
   chosen
+}
+
+// A loss can be inside the range of a path's own bank, and yet in a wide gap. Each stage with a
+// target that's still not close enough takes its best setting, from the least shared to the most.
+fn Planner.look_again(
+  self,
+  paths: [Path],
+  start: Set<Int>,
+  first: Set<Int>,
+  targets: [Target],
+) -> Set<Int> {
+  proved require @is_for(paths)
+  claim moves_only_asked(paths, targets, first, result)
+
+  var chosen = copy first
+  for stage in reverse @stages {
+    asked = targets.filter(target => stage.paths.has(target.path))
+    if asked.all(target => @is_close(paths, target, chosen)) { continue }
+    best = @best_loss(paths, stage.bank, start, chosen, asked)
+    chosen = stage.bank.set_afresh(best, start, chosen)
+  }
+
+  chosen
+}
+
+fn Planner.is_close(self, paths: [Path], target: Target, shared: Set<Int>) -> Bool {
+  (@ends_on(paths, target, shared) - target.wanted).abs() <= close_enough
+}
+
+// What a shared bank and a path's own have to add to that path between them.
+data Need { own: read Bank, total: Db }
+
+// Weighs each loss of a shared bank, with the others as they are in `chosen`.
+fn Planner.best_loss(
+  self,
+  paths: [Path],
+  bank: Bank,
+  start: Set<Int>,
+  chosen: Set<Int>,
+  asked: [Target],
+) -> Db {
+  needs = asked.map(target => {
+    own = @own_banks[target.path]
+    rest = loss_without(own, paths[target.path], chosen) - loss.of_relays(bank.relays, chosen)
+    Need { own, total: target.wanted - rest }
+  })
+
+  was = loss.of_relays(bank.relays, start)
+  bank.losses.min_by(made => weigh(needs, made, was)) else panic("a bank can make 0")
+}
+
+// The lowest is best: the smallest worst miss, then the most loss over all of the paths, then the
+// least move, and then the most loss in the shared bank.
+fn weigh(needs: [Need], made: Db, was: Db) -> (Db, Db, Db, Db) {
+  var worst_miss: Db = 0, excess: Db = 0
+  for need in needs {
+    over = made + need.own.nearest(need.total - made) - need.total
+    worst_miss = max(worst_miss, over.abs())
+    excess += over
+  }
+
+  (worst_miss, -excess, (made - was).abs(), -made)
 }
 
 // Each path's own bank takes the setting that's nearest to what the rest of the path leaves.

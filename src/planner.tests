@@ -7,13 +7,14 @@ const router_laptop = 1  // 10.90, through the trunk and a2
 const mesh_laptop = 3    // 9.85, through a4 and a5
 
 // Starts with every relay in, and returns each path's loss after these requests in turn.
-fn losses_after(requests: [List<Target>]) -> List<Db> {
-  house = samples.house()
-  planner = Planner.new(house)
-  var inserted = Set.of(house.relays.map(relay => relay.id))
-  for targets in requests { inserted = planner.choose(house.paths, inserted, targets) }
-  house.paths.map(path => loss.of_path(path, inserted))
+fn losses_on(hardware: Layout, requests: [List<Target>]) -> List<Db> {
+  planner = Planner.new(hardware)
+  var inserted = Set.of(hardware.relays.map(relay => relay.id))
+  for targets in requests { inserted = planner.choose(hardware.paths, inserted, targets) }
+  hardware.paths.map(path => loss.of_path(path, inserted))
 }
+
+fn losses_after(requests: [List<Target>]) -> List<Db> { losses_on(samples.house(), requests) }
 
 fn ask(path: Int, wanted: Loss) -> List<Target> { [Target { path, wanted }] }
 
@@ -85,4 +86,73 @@ test "any loss in a path's range is met to half of its widest gap, whatever came
   least = loss.of_path(samples.house().paths[last.path], Set())
   most = losses_after([])[last.path]
   expect (made - wanted.clamp(least, most)).abs() <= 0.5
+}
+
+// The fork rack with other steps. Each of its two paths loses 3 with every relay out.
+fn fork(shared: Str, own: Str) -> Layout {
+  samples.rack(samples.fork_json.replace("[30, 30]", own).replace("[1, 2, 4, 8, 16]", shared))
+}
+
+test "a second look takes the smallest worst miss, though another path ends further off" {
+  // Left alone, these would be 64 and 34.
+  expect losses_on(samples.rack(samples.fork_json), [ask(0, 64) + ask(1, 28)]) == [61, 31]
+}
+
+test "of two settings with the same worst miss, a second look takes more loss over the paths" {
+  expect losses_on(samples.rack(samples.fork_json), [ask(0, 50) + ask(1, 53)]) == [52, 52]
+}
+
+test "of two settings that make the same loss, a second look moves least from before the request" {
+  // The shared 0 and 30 both make 33.
+  hardware = fork("[10, 20, 4]", "[30, 30]")
+  expect losses_on(hardware, [ask(0, 33)]) == [33, 93]
+  expect losses_on(hardware, [ask(0, 13), ask(0, 33)]) == [33, 63]
+}
+
+test "of two settings that are as far from where it was, a second look takes more loss" {
+  // From the shared 15, its 0 and its 30 both make 33.
+  expect losses_on(fork("[15, 15]", "[30, 30]"), [ask(0, 18), ask(0, 33)]) == [33, 93]
+}
+
+// Its paths are ap to p, ap to q and p to mesh. The first has its own 30, and shares a 10 with the
+// second and a 2 and a 4 with the third.
+fn bridge() -> Layout {
+  samples.rack("""
+    \{"radios": [\{"name": "ap", "transmit_dbm": 0, "max_input_dbm": 10},
+                \{"name": "p", "transmit_dbm": 0, "max_input_dbm": 10},
+                \{"name": "q", "transmit_dbm": 0, "max_input_dbm": 10},
+                \{"name": "mesh", "transmit_dbm": 0, "max_input_dbm": 10}],
+     "splitters": [\{"name": "left", "leg_loss_db": [0, 0]},
+                   \{"name": "right", "leg_loss_db": [0, 0]}],
+     "attenuators": [\{"name": "coarse", "insertion_loss_db": 0, "steps_db": [10]},
+                     \{"name": "own", "insertion_loss_db": 0, "steps_db": [30]},
+                     \{"name": "fine", "insertion_loss_db": 0, "steps_db": [2, 4]}],
+     "cables": [\{"from": "ap", "to": "coarse.a", "loss_db": 0},
+                \{"from": "coarse.b", "to": "left.common", "loss_db": 0},
+                \{"from": "left.1", "to": "own.a", "loss_db": 0},
+                \{"from": "left.2", "to": "q", "loss_db": 0},
+                \{"from": "own.b", "to": "right.1", "loss_db": 0},
+                \{"from": "mesh", "to": "right.2", "loss_db": 0},
+                \{"from": "right.common", "to": "fine.a", "loss_db": 0},
+                \{"from": "fine.b", "to": "p", "loss_db": 0}]}
+    """)
+}
+
+test "a second look moves as many shared attenuators as it takes" {
+  expect losses_on(bridge(), [ask(0, 42)]) == [42, 10, 2]
+  expect losses_on(bridge(), [ask(0, 30)]) == [30, 0, 0]
+}
+
+test "each shared attenuator gets just one second look, and the last to be set is first" {
+  // The fine one goes out, for 40, and then the coarse one does. Its 4 would now make 34.
+  expect losses_on(bridge(), [ask(0, 34)]) == [30, 0, 0]
+}
+
+test "on the fork rack, any loss in range is met to 1 dB, whatever came before" (
+  requests: List<Request>,
+  last: Request,
+) {
+  history = (requests + [last]).map(it => ask(it.path % 2, Loss(Db.units(it.wanted))))
+  made = losses_on(samples.rack(samples.fork_json), history)[last.path % 2]
+  expect (made - Db.units(last.wanted).clamp(3, 94)).abs() <= 1
 }

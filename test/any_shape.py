@@ -6,7 +6,7 @@ import random
 from decimal import ROUND_HALF_UP, Decimal
 
 from support.harness import Client, exit_code_for, relays_in, running_server
-from support.shapes import Model, TwoRoutes, random_file
+from support.shapes import Model, TwoRoutes, coarse_file, random_file
 
 seen = collections.Counter()
 
@@ -34,6 +34,17 @@ def check_queries(rack, client, inserted):
                      for part in rack.routes[a, b]]
             expected = parts + path_lines(rack, (a, b) if (a, b) in rack.paths else (b, a), inserted), "OK"
         assert ask(client, f"PARTS {a} {b}") == expected, (a, b)
+
+
+def shared_groups(rack, ends):
+    return sum(len(paths) > 1 and ends in paths for paths, _ in rack.groups)
+
+
+def check_is_close_or_nearest(rack, after, ends, wanted):
+    """This tries every setting of the path's relays, and uses no plan."""
+    made = rack.loss(ends, after)
+    losses = [rack.loss(ends, set()) + added for added in rack.settings(rack.relays_on[ends])]
+    assert abs(made - wanted) <= 1 or made == min(losses, key=lambda it: (abs(it - wanted), -it))
 
 
 def check_moves_were_needed(rack, before, after, ends, wanted):
@@ -69,8 +80,21 @@ def check_change(rack, before, targets, lines):
         assert now == was or rack.added(now) != rack.added(was), lines
         seen["a shared attenuator moves"] += now != was and len(paths) > 1
     assert not switches or any(rack.loss(ends, inserted) != rack.loss(ends, before) for ends in targets)
+
+    first = rack.first_choice(before, targets)
+    first_stands = all(rack.added(first & set(relays)) == rack.added(inserted & set(relays))
+                       for _, relays in rack.groups)
+    most_shared = max(shared_groups(rack, ends) for ends in targets)
+    if not first_stands:
+        seen[f"a second look for {'several paths' if len(targets) > 1 else 'one path'}"] += 1
+        seen[f"a second look at {'several groups' if most_shared > 1 else 'one group'}"] += 1
     if len(targets) == 1:
-        check_moves_were_needed(rack, before, inserted, *next(iter(targets.items())))
+        [(ends, wanted)] = targets.items()
+        if most_shared <= 1:
+            check_is_close_or_nearest(rack, inserted, ends, wanted)
+        # Each group gets one second look, so a later one can make an earlier one's move needless.
+        if most_shared <= 1 or first_stands:
+            check_moves_were_needed(rack, before, inserted, ends, wanted)
 
     expected = []
     for ends in rack.paths:
@@ -135,8 +159,8 @@ def check_walk(rack, client, inserted, radio, rooms):
     return inserted
 
 
-def check_rack(rng, has_walk):
-    file = random_file(rng)
+def check_rack(rng, make_file, has_walk):
+    file = make_file(rng)
     try:
         rack = Model(file)
         problem = "overloaded at rest" if rack.overloaded(set(rack.steps)) else None
@@ -167,14 +191,17 @@ def check_rack(rng, has_walk):
         check_queries(rack, client, inserted)
 
 
-for seed in range(160):
-    try:
-        check_rack(random.Random(seed), has_walk=seed < 100)
-    except AssertionError as error:
-        raise AssertionError(f"with seed {seed}") from error
+for make_file, racks, walks in (random_file, 160, 100), (coarse_file, 12, 8):
+    for seed in range(racks):
+        try:
+            check_rack(random.Random(seed), make_file, has_walk=seed < walks)
+        except AssertionError as error:
+            raise AssertionError(f"with {make_file.__name__} and seed {seed}") from error
 
 print(dict(seen))
 for outcome in ["two routes", "overloaded at rest", "a shared attenuator moves", "LOSS OK",
                 "LOSS overload", "PLACE OK", "PLACE overload", "PLACE no_path", "WALK OK",
-                "WALK overload", "WALK no_path"]:
+                "WALK overload", "WALK no_path", "a second look for one path",
+                "a second look for several paths", "a second look at one group",
+                "a second look at several groups"]:
     assert seen[outcome] >= 3, f"{outcome} was hardly tried"

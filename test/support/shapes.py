@@ -2,7 +2,7 @@
 import itertools
 from decimal import Decimal
 
-from .harness import hundredths
+from .harness import Rack, hundredths
 
 
 def random_file(rng):
@@ -51,6 +51,19 @@ def random_file(rng):
     return file
 
 
+def coarse_file(rng):
+    """Puts fine shared attenuators at the ends of coarse paths, so that first choices often miss.
+
+    All of the steps are round, so that settings tie.
+    """
+    def steps(sizes, count):
+        return [[Decimal(size) for size in rng.choices(sizes, k=count)]]
+
+    return Rack(rng, rng.randint(1, 3), rng.randint(2, 3),
+                own_steps=lambda: steps([8, 16, 24], 2) + steps([24], 1),
+                shared_steps=lambda: steps([1, 2, 4, 8], rng.choice([0, 2, 3, 4]))).file
+
+
 class TwoRoutes(Exception):
     pass
 
@@ -69,6 +82,9 @@ class Model:
         self.paths = [ends for ends in itertools.combinations(self.radios, 2) if ends in self.routes]
         self.relays_on = {ends: {relay for relay in self.steps for part in parts if part[1] == relay[0]}
                           for ends, parts in self.routes.items()}
+
+        self.fixed = {ends: sum(part[2] for part in parts) for ends, parts in self.routes.items()}
+        self.tables = {}
 
         # Attenuators that are on exactly the same paths act as one.
         groups = {}
@@ -108,16 +124,19 @@ class Model:
 
     def settings(self, relays):
         """Each loss that these relays can make, with the ones that are in for it."""
-        settings = {0: set()}
-        for relay in relays:
-            settings |= {made + self.steps[relay]: it | {relay} for made, it in settings.items()}
-        return settings
+        key = tuple(relays)
+        if key not in self.tables:
+            settings = {0: set()}
+            for relay in relays:
+                settings |= {made + self.steps[relay]: it | {relay} for made, it in settings.items()}
+            self.tables[key] = settings
+        return self.tables[key]
 
     def part_loss(self, part, inserted):
         return part[2] + self.added(relay for relay in inserted if relay[0] == part[1])
 
     def loss(self, ends, inserted):
-        return sum(part[2] for part in self.routes[ends]) + self.added(inserted & self.relays_on[ends])
+        return self.fixed[ends] + self.added(inserted & self.relays_on[ends])
 
     def strength(self, receiver, sender, inserted):
         return self.radios[sender]["transmit_dbm"] - self.loss((sender, receiver), inserted)
@@ -133,6 +152,29 @@ class Model:
                 if set(ends) == {radio, name}}
 
     def plan(self, before, targets):
+        first = self.first_choice(before, targets)
+        if self.is_close(first, targets):
+            return first
+        after = first
+        for paths, relays in reversed(self.groups):
+            asked = {ends: targets[ends] for ends in paths if ends in targets}
+            if len(paths) > 1 and not self.is_close(after, asked):
+                after = self.second_look(before, after, relays, asked)
+        return self.unless_worse(before, after, targets)
+
+    def is_close(self, inserted, targets):
+        return all(abs(self.loss(ends, inserted) - wanted) <= 1 for ends, wanted in targets.items())
+
+    def second_look(self, before, after, relays, asked):
+        def rank(setting):
+            made, was = self.added(setting & set(relays)), self.added(before & set(relays))
+            return (max(abs(self.loss(ends, setting) - wanted) for ends, wanted in asked.items()),
+                    -sum(self.loss(ends, setting) for ends in asked), abs(made - was), -made)
+
+        return min((self.set_own(after - set(relays) | setting, asked)
+                    for setting in self.settings(relays).values()), key=rank)
+
+    def first_choice(self, before, targets):
         after = self.set_groups(before, targets, self.groups)
         while (eased := self.ease_back(before, after, targets)) != after:
             after = eased
@@ -151,12 +193,15 @@ class Model:
 
     def unless_worse(self, shared, rival, targets):
         """Sets the paths' own groups to suit `shared`, but returns the rival if a target prefers it."""
-        setting = self.set_groups(shared, targets, [it for it in self.groups if len(it[0]) == 1])
+        setting = self.set_own(shared, targets)
         for ends, wanted in targets.items():
             made, other = self.loss(ends, setting), self.loss(ends, rival)
             if (abs(other - wanted), -other) < (abs(made - wanted), -made):
                 return rival
         return setting
+
+    def set_own(self, shared, targets):
+        return self.set_groups(shared, targets, [it for it in self.groups if len(it[0]) == 1])
 
     def set_groups(self, before, targets, groups):
         """Sets each group in turn, from the most shared, by trying every loss that it can make."""
