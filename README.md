@@ -46,7 +46,7 @@ in dB and strengths in dBm, to two places.
 | `LOSS radio radio dB` | Sets the loss between two radios, as nearly as the steps allow. |
 | `PLACE radio room` | Sets the radio's loss to each access point to that of the room. |
 | `WALK radio room seconds room [seconds room]...` | Places the radio in the first room and replies. The walk then goes on by itself, with a step every 0.1 s. Name a room twice to linger in it. |
-| `WAIT radio` | Replies when the radio's walk ends: `OK` if it arrived, or else `ERR stopped` or `ERR overload receiver`. |
+| `WAIT radio` | Replies when the radio's walk ends: `OK` if it arrived, or else `ERR stopped` or `ERR overload receiver`. Before that, it lists the other paths that the walk's steps changed. |
 | `STOP radio` | Ends the radio's walk where it has got to. |
 | `WATCH` | From now on, sends this connection the notices below. |
 | `PATHS` | Each path's `PATH a b loss`, with a `SIGNAL receiver dBm from sender` for each end. |
@@ -55,9 +55,18 @@ in dB and strengths in dBm, to two places.
 | `RADIOS`, `ROOMS` | The radios and the rooms in the rack file. |
 
 `LOSS`, `PLACE` and `WALK` reply with each `SWITCH` in the order that it was made, and then each path
-that was asked for (`wanted`) or that changed with it (`shared`). A notice begins with `* `, and is
-`CHANGE` (another connection's request) or `STEP radio seconds`, followed by those same lines, or
-`END radio arrived`, which has the reason in place of `arrived` if the walk was cut short.
+that was asked for (`wanted`) or that changed with it (`shared`). In the reply to `WAIT`, each such path is
+`PATH a b now was then shared`, where `then` is its loss just before the first step that changed it.
+
+A notice begins with `* `, and is `CHANGE` (another connection's request) or `STEP radio seconds`,
+followed by the lines of that change, or `END radio arrived`, which has the reason in place of
+`arrived` if the walk was cut short.
+
+A shared attenuator is moved as little as possible, but gets a second look if a path would miss by
+more than 1.00 dB. So a `LOSS` on a path with one shared attenuator ends within 1.00 dB, or else on
+the nearest loss that the rack can make. **A path through several shared attenuators may still miss a
+loss that needs them to move together.** Each gets just one look, so it may also miss a loss that needs
+one of them to go back after another has moved. NOTES.md has the rules.
 
 A request can be refused with `overload receiver`, `busy radio` (that radio's walk is in the way),
 `unknown_radio`, `unknown_room`, `no_path`, `not_walking` or `usage`. The connection is closed after

@@ -60,3 +60,14 @@ pub fn effects(
 
   listed
 }
+
+// The other paths that a walk's steps have changed, each with its loss before the first that did.
+pub type Disturbed = Map<Int, Db>
+
+pub fn note_disturbed(edit disturbed: Disturbed, step: Change) {
+  for effect in step.effects {
+    if effect.wanted is none and not disturbed.has(effect.path) {
+      disturbed[effect.path] = effect.was
+    }
+  }
+}

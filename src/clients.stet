@@ -76,9 +76,10 @@ pub fn Clients.await_walk(edit self, id: ClientId, radio: Str) {
 
 // The reply goes in each outbox at once, since another walk may begin before a client's task runs.
 pub fn Clients.answer_waiters(edit self, edit tx: Tx, radio: Str, reply: Str) {
+  text: Frozen<Text> = Frozen.of(reply)  // It can be long, so the waiters share one copy.
   for id in @rows.keys_where((_, client) => client.awaited == radio) {
     @rows.at_to_edit(id).awaited = none
-    @send(edit tx, id, reply)
+    @post(edit tx, id, text)
   }
 }
 

@@ -269,6 +269,88 @@ test "each waiter hears how its own walk ended, even if another starts at once" 
   })
 }
 
+const laptop_disturbed = """
+  PATH router laptop 50.10 was 40.10 shared
+  SIGNAL router -32.10 from laptop
+  SIGNAL laptop -30.10 from router
+
+  """
+
+test "WAIT lists the other paths that the steps changed, until the next walk" with scenarios {
+  with_server(() => {
+    _ = send("a", "LOSS router laptop 40.2\nWALK phone hall 1 garden\n")
+    wait(1s)
+    expect send("a", "WAIT phone\n") == laptop_disturbed + "OK\n"
+
+    // Neither a walk that's refused nor another radio's begins a new list.
+    expect send("a", "WALK phone hall 1 cupboard\n") == "ERR overload router\n"
+    _ = send("a", "WALK laptop hall 0.1 hall\n")
+    expect send("a", "WAIT laptop\n") == "OK\n"
+    _ = send("a", "LOSS router laptop 60.1\n")
+    expect send("b", "WAIT phone\n") == """
+      PATH router laptop 60.10 was 40.10 shared
+      SIGNAL router -42.10 from laptop
+      SIGNAL laptop -40.10 from router
+      OK
+
+      """
+
+    _ = send("a", "WALK phone garden 1 hall\n")
+    wait(1s)
+    expect send("a", "WAIT phone\n") == "OK\n"
+  })
+}
+
+test "WAIT lists a path once, even if it's back where the first placing left it" with scenarios {
+  with_rack(samples.fork_json, () => {
+    _ = send("a", "WALK p near 1 far 1 near\n")
+    var reply = send("a", "WAIT p\n")
+    wait(2s)
+    reply += send("a", "")
+    expect reply == """
+      PATH ap q 70.00 was 70.00 shared
+      SIGNAL ap -60.00 from q
+      SIGNAL q -60.00 from ap
+      OK
+
+      """
+  })
+}
+
+test "WAIT gives a path's loss from just before the first step that changed it" with scenarios {
+  with_server(() => {
+    _ = send("a", "LOSS router laptop 40.2\nWALK phone hall 5 hall 1 garden\n")
+    expect send("a", "LOSS router laptop 45.1\n").ends_with("OK\n")
+    wait(6s)
+    expect path_lines(send("a", "WAIT phone\n")) == ["PATH router laptop 55.10 was 45.10 shared"]
+  })
+}
+
+test "each waiter gets a stopped walk's list, even if another starts at once" with scenarios {
+  requests = each("STOP phone\n", "STOP phone\nWALK phone lounge 0.1 hall\n")
+  with_server(() => {
+    _ = send("a", "LOSS router laptop 40.2\nWALK phone hall 1 garden 60 garden\n")
+    expect send("b", "WAIT phone\n") == "" and send("c", "WAIT phone\n") == ""
+    wait(2s)
+    _ = simulate(only: [], () => send("a", requests))
+    for waiter in ["b", "c"] {
+      expect send(waiter, "") == laptop_disturbed + "ERR stopped\n"
+    }
+  })
+}
+
+test "WAIT lists what the steps changed before one was refused, and not that one" with scenarios {
+  with_rack(samples.fork_json, () => {
+    _ = send("a", "WALK p far 5 far 1 near\nLOSS ap q 30\n")
+    wait(6s)
+
+    // The steps take q to 25 and then toward 20, where ap would be overloaded.
+    reply = send("a", "WAIT p\n")
+    expect path_lines(reply) == ["PATH ap q 25.00 was 30.00 shared"]
+    expect reply.ends_with("ERR overload ap\n")
+  })
+}
+
 test "a walk stops short of an overload that came about after it started" with scenarios {
   with_rack(samples.house_json.replace(`"transmit_dbm": 18`, `"transmit_dbm": 21`), () => {
     // This louder laptop leaves the router almost no room for the phone's signal in the lounge.

@@ -1,5 +1,5 @@
 // The lines that the rack sends.
-import ./change { Change, Effect }
+import ./change { Change, Disturbed, Effect }
 import ./layout { Layout, Path, Radio, Relay, Room }
 import ./loss
 import ./protocol { Query }
@@ -102,6 +102,19 @@ pub fn change_lines(hardware: Layout, made: Change) -> Text {
         + made.effects[..at].flat_map(done => wording.effect_text(hardware.paths, done))
 
     lines.add(effect_lines(hardware.paths, effect))
+  }
+
+  lines
+}
+
+// What a walk's steps did to other paths, with the losses that those have now.
+pub fn disturbed_lines(current: Rack, disturbed: Disturbed) -> Text {
+  paths = current.hardware.paths
+  var lines = ""
+  for index, path in paths {
+    was = disturbed.get(index) else continue
+    now = loss.of_path(path, current.inserted)
+    lines.add(effect_lines(paths, Effect { path: index, was, now, wanted: none }))
   }
 
   lines

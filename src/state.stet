@@ -1,9 +1,9 @@
 // The state that all connections share. A change runs on a draft, so if it's refused or panics, the
 // state stays as it was and the other connections carry on.
-import shared_state { SharedState, Tx, Visitor }
+import shared_state { SharedState, Table, Tx, Visitor }
 import tasks
 import ./bench { Bench, is_done }
-import ./change { Change }
+import ./change { Change, Disturbed }
 import ./clients { ClientId, Clients }
 import ./layout { Target }
 import ./protocol { Action, Request }
@@ -28,18 +28,22 @@ fn Ending.words(self) -> Text {
   }
 }
 
-// The reply to a WAIT.
-fn Ending.reply(self) -> Text {
+// The last line of the reply to a WAIT.
+fn Ending.last_line(self) -> Text {
   if self is :arrived { "OK\n" } else { "ERR {@words()}\n" }
 }
 
 pub type State {
   pub readonly bench: Bench,
   pub clients: Clients = Clients.new(),
-  endings: Map<Text, Ending> = Map(),  // How each radio's last walk ended.
+  endings: Map<Text, Ending> = Map(),           // How each radio's last walk ended.
+  disturbed: Table<Text, Disturbed> = Table(),  // By each radio's latest walk.
 }
 
-fn State.visit_tables(edit self, edit visitor: Visitor) { @clients.visit_tables(edit visitor) }
+fn State.visit_tables(edit self, edit visitor: Visitor) {
+  @clients.visit_tables(edit visitor)
+  @disturbed.visit(edit visitor)
+}
 
 pub fn new(take rack: Rack) -> SharedState<State> {
   shared_state.new(State { bench: Bench.new(rack) }, State.visit_tables)
@@ -91,7 +95,7 @@ pub fn State.carry_out(
     :wait(radio) => {
       if @is_walking(radio) { return @clients.await_walk(client, radio) }
       ending = @endings.get(radio) else fail Refusal.not_walking(radio)
-      ending.reply()
+      @wait_reply(radio, ending)
     }
     :watch => {
       @clients.watch(client)
@@ -100,6 +104,10 @@ pub fn State.carry_out(
   }
 
   @clients.send(edit tx, client, reply)
+}
+
+fn State.wait_reply(self, radio: Str, ending: Ending) -> Text {
+  report.disturbed_lines(@bench.rack, @disturbed.at(radio)) + ending.last_line()
 }
 
 // Fails if there's no such radio.
@@ -138,7 +146,9 @@ fn State.act(edit self, edit tx: Tx, action: Action, now: MonotonicTime) -> Text
     :place(radio, room) => @bench.place(radio, room)
     :walk(radio, room, legs) => {
       tx.wake_all(walk_started)
-      @bench.start_walk(radio, room, legs, now)
+      placing = @bench.start_walk(radio, room, legs, now)
+      @disturbed.put(radio, Map())
+      placing
     }
   }
 
@@ -163,6 +173,7 @@ pub fn State.step_walk(edit self, edit tx: Tx, radio: Str) {
     return @end_walk(edit tx, radio, :refused(reason))
   }
 
+  change.note_disturbed(edit @disturbed.at_to_edit(radio), progress.made)
   lines = report.change_lines(@bench.rack.hardware.value, progress.made)
   @clients.announce(edit tx, "STEP {radio} {progress.at}\n" + lines)
   if progress.has_arrived { @end_walk(edit tx, radio, :arrived) }
@@ -172,5 +183,5 @@ pub fn State.end_walk(edit self, edit tx: Tx, radio: Str, ending: Ending) {
   @bench.end_walk(radio)
   @endings[radio] = ending
   @clients.announce(edit tx, "END {radio} {ending.words()}\n")
-  @clients.answer_waiters(edit tx, radio, ending.reply())
+  @clients.answer_waiters(edit tx, radio, @wait_reply(radio, ending))
 }

@@ -63,3 +63,18 @@ test "a step that panics ends its walk as failed, and not the server" {
     expect shared_state.read(Shared, state => state.bench.next_step()) is none
   }
 }
+
+test "a walk that fails still lists what its steps changed" {
+  var house = new_house(), tx = Tx.for_test()
+  client = house.clients.join()
+  house.ask(client, "LOSS router laptop 40.2")
+  house.ask(client, "WALK phone hall 0.1 garden 60 garden")
+  house.ask(client, "WAIT phone")
+  house.step_walk(edit tx, "phone")
+  _ = house.clients.take_mail(client)
+
+  house.end_walk(edit tx, "phone", :failed)
+  reply = house.clients.take_mail(client).text
+  expect reply.starts_with("PATH router laptop 50.10 was 40.10 shared\n")
+  expect reply.ends_with("from router\nERR failed\n")
+}

@@ -137,7 +137,7 @@ def check_walk(rack, client, inserted, radio, rooms):
     if not has_started:
         return inserted
 
-    status = ask(client, f"WAIT {radio}")[1]
+    listed, status = ask(client, f"WAIT {radio}")
     notices = []
     for line in ask(watcher, "WATCH")[0]:
         if line.split()[1] in ("CHANGE", "STEP", "END"):
@@ -145,6 +145,7 @@ def check_walk(rack, client, inserted, radio, rooms):
         notices[-1].append(line.removeprefix("* "))
     assert notices.pop(0)[0] == "CHANGE"
 
+    disturbed = {}
     for step in range(1, 2 * len(rooms) - 1):
         start, end = stops[step // 2], stops[(step + 1) // 2]
         targets = {ends: ((start[ends] + end[ends]) / 2).quantize(Decimal("0.01"), ROUND_HALF_UP)
@@ -153,9 +154,16 @@ def check_walk(rack, client, inserted, radio, rooms):
             break
         heading, *lines = notices.pop(0)
         assert heading == f"STEP {radio} {step / 10}"
-        inserted = check_change(rack, inserted, targets, lines)
+        before, inserted = inserted, check_change(rack, inserted, targets, lines)
+        for ends in rack.paths:
+            if ends not in targets and rack.loss(ends, before) != rack.loss(ends, inserted):
+                disturbed.setdefault(ends, rack.loss(ends, before))
     assert notices == [[f"END {radio} {reason or 'arrived'}"]]
     assert status == (f"ERR {reason}" if reason else "OK")
+    assert listed == [line for ends in rack.paths if ends in disturbed
+                      for line in path_lines(rack, ends, inserted, f" was {disturbed[ends]:.2f} shared")]
+    assert ask(client, f"WAIT {radio}") == (listed, status)
+    seen["WAIT lists several paths"] += len(disturbed) > 1
     return inserted
 
 
@@ -203,5 +211,5 @@ for outcome in ["two routes", "overloaded at rest", "a shared attenuator moves",
                 "LOSS overload", "PLACE OK", "PLACE overload", "PLACE no_path", "WALK OK",
                 "WALK overload", "WALK no_path", "a second look for one path",
                 "a second look for several paths", "a second look at one group",
-                "a second look at several groups"]:
+                "a second look at several groups", "WAIT lists several paths"]:
     assert seen[outcome] >= 3, f"{outcome} was hardly tried"
