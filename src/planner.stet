@@ -346,7 +346,21 @@ fn Planner.best_loss(
   })
 
   was = loss.of_relays(bank.relays, start)
-  bank.losses.min_by(made => weigh(needs, made, was)) else panic("a bank can make 0")
+  var best = loss.of_relays(bank.relays, chosen), worth_weighing: Db = 0
+  var lowest = weigh(needs, best, was)
+  for made in bank.losses {
+    if made < worth_weighing { continue }
+    weight = weigh(needs, made, was)
+    if weight < lowest {
+      best = made
+      lowest = weight
+    }
+
+    // A miss shrinks by no more than the bank moves, so the losses before this can't even tie.
+    worth_weighing = made + weight.0 - lowest.0
+  }
+
+  best
 }
 
 // The lowest is best: the smallest worst miss, then the most loss over all of the paths, then the

@@ -97,6 +97,24 @@ def leave_a_watcher_behind():
     assert len(heard) > 4 << 20
 
 
+def look_again_at_every_room(rack):
+    """Each shared attenuator has thousands of settings, and each of the paths' own has three."""
+    client, waiters = Client(), [Client() for _ in range(300)]
+    assert timed("the longest WALK with second looks", lambda: client.ask(LONGEST))[1] == "OK"
+    for waiter in waiters:
+        waiter.socket.sendall(b"WAIT device0\n")
+    time.sleep(1)
+    client.ask("RADIOS")  # This waits for the steps that are due, which STOP doesn't.
+    assert client.ask("STOP device0")[1] == "OK"
+
+    inserted = relays_in(client)
+    lines, status = client.ask("WAIT device0")
+    assert status == "ERR stopped" and all(waiter.reply() == (lines, status) for waiter in waiters)
+    listed = {tuple(words[1:3]): Decimal(words[3]) for words in lines if words[0] == "PATH"}
+    assert len(listed) > 100
+    assert all(loss == rack.loss(ends, inserted) for ends, loss in listed.items())
+
+
 rack = Rack(rng, SIZE, SIZE, own_steps=unequal_steps, shared_steps=list)
 with running_server(rack):
     client = Client()
@@ -122,3 +140,10 @@ with running_server(rack):
 check_steps_go_first(rack)
 with running_server(rack):
     walk_beside_busy_scripts(rack)
+
+rack = Rack(rng, SIZE, SIZE, own_steps=lambda: [[Decimal(30)] * 2],
+            shared_steps=lambda: [[hundredths(rng, 0.1, 5) for _ in range(16)]])
+for radio in rack.radios.values():
+    radio["max_input_dbm"] = 20  # No setting is an overload.
+with running_server(rack):
+    look_again_at_every_room(rack)
