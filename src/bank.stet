@@ -84,9 +84,25 @@ fn with_step(settings: Map<Db, Pattern>, step: Db) -> Map<Db, Pattern> {
 }
 
 // The nearest loss that the relays can make, with a tie going to more loss.
+pub spec fn Bank.nearest_to(self, wanted: Int) -> Int {
+  claim any made in @losses { made.units == result }
+  claim every made in @losses { beats(wanted, result, made.units) }
+  claim every other: Set<Int> { beats(wanted, result, steps_in(@relays, other)) }
+
+  nearest_of(@losses, wanted)
+}
+
+spec fn nearest_of(losses: [Db], wanted: Int) -> Int {
+  claim losses.size == 0 or any made in losses { made.units == result }
+  claim every made in losses { beats(wanted, result, made.units) }
+
+  last = losses.last() else return 0
+  earlier = nearest_of(losses[..losses.size - 1], wanted)
+  if losses.size > 1 and beats(wanted, earlier, last.units) { earlier } else { last.units }
+}
+
 pub fn Bank.nearest(self, wanted: Db) -> Db {
-  claim @losses.has(result)
-  claim every other: Set<Int> { beats(wanted.units, result.units, steps_in(@relays, other)) }
+  claim @losses.has(result) and result.units == @nearest_to(wanted.units)
 
   next = @losses.partition_point(made => made < wanted)
   above = @losses.get(next) else return @losses[next - 1]

@@ -159,7 +159,18 @@ pub fn Planner.choose(self, paths: [Path], inserted: Set<Int>, targets: [Target]
   eased = @ease_back(paths, inserted, in_reach, targets)
   first = @stay_if_as_near(paths, inserted, eased, targets)
   second = @look_again(paths, inserted, first, targets)
-  @set_own(paths, @stay_if_as_near(paths, inserted, second, targets), targets)
+  shared = @stay_if_as_near(paths, inserted, second, targets)
+  chosen = @set_own(paths, shared, targets)
+  proof if identical(shared, inserted) { own_relays_keep_others(paths, targets, inserted, chosen) }
+  prove every target in targets {
+    if have_distinct_paths(targets) and not @serves_as_well(paths, target, inserted, shared) {
+      gains(paths, target, inserted, chosen) and changes(paths, target.path, inserted, chosen)
+    }
+  } by {
+    beating_own_relays_is_a_gain(self, paths, target, inserted, chosen)
+  }
+
+  chosen
 }
 
 // Moving a shared bank only to get no nearer would disturb other paths for nothing.
@@ -190,23 +201,37 @@ proof fn own_relays_keep_others(
 }
 
 proof fn beating_own_relays_is_a_gain(
+  planner: Planner,
   paths: [Path],
-  targets: [Target],
   target: Target,
   before: Set<Int>,
-  stayed: Set<Int>,
-  moved: Set<Int>,
+  after: Set<Int>,
 ) {
-  require moves_only_own(paths, targets, before, stayed), is_nearest(paths, target, stayed)
-  require not serves_as_well(paths, target, stayed, moved)
-  claim gains(paths, target, before, moved) and changes(paths, target.path, before, moved)
-
-  sharing.loss_follows_own_relays(paths, target.path, before, stayed)
+  require planner.is_for(paths), 0 <= target.path < paths.size
+  require not beats(
+    target.wanted.units,
+    planner.outcome(paths, target, before),
+    path_total(paths[target.path], after),
+  )
+  claim gains(paths, target, before, after) and changes(paths, target.path, before, after)
 }
 
-spec fn serves_as_well(paths: [Path], target: Target, setting: Set<Int>, rival: Set<Int>) -> Bool {
-  path = paths.get(target.path) else return false
-  beats(target.wanted.units, path_total(path, setting), path_total(path, rival))
+// The loss that the path would have with these shared banks, and its own on its nearest setting.
+spec fn Planner.outcome(self, paths: [Path], target: Target, shared: Set<Int>) -> Int {
+  path = paths.get(target.path) else return 0
+  own = @own_banks.get(target.path) else return 0
+  rest = path_total(path, shared) - steps_in(own.relays, shared)
+  rest + own.nearest_to(target.wanted.units - rest)
+}
+
+spec fn Planner.serves_as_well(
+  self,
+  paths: [Path],
+  target: Target,
+  shared: Set<Int>,
+  rival: Set<Int>,
+) -> Bool {
+  beats(target.wanted.units, @outcome(paths, target, shared), @outcome(paths, target, rival))
 }
 
 // Whether no target would be better off with the rival's setting of the shared banks.
@@ -217,6 +242,8 @@ fn Planner.is_as_near(
   shared: Set<Int>,
   rival: Set<Int>,
 ) -> Bool {
+  claim result == every target in targets { @serves_as_well(paths, target, shared, rival) }
+
   targets.all(target => {
     rank(target, @ends_on(paths, target, shared)) <= rank(target, @ends_on(paths, target, rival))
   })
@@ -225,8 +252,9 @@ fn Planner.is_as_near(
 // The lowest rank is best, so a tie goes to more loss.
 fn rank(target: Target, made: Db) -> (Db, Db) { ((made - target.wanted).abs(), -made) }
 
-// The loss that the path would have with these shared banks, and its own on its nearest setting.
 fn Planner.ends_on(self, paths: [Path], target: Target, shared: Set<Int>) -> Db {
+  claim result.units == @outcome(paths, target, shared)
+
   own = @own_banks[target.path]
   rest = loss_without(own, paths[target.path], shared)
   rest + own.nearest(target.wanted - rest)
@@ -339,6 +367,8 @@ fn Planner.best_loss(
   chosen: Set<Int>,
   asked: [Target],
 ) -> Db {
+  claim bank.losses.has(result)
+
   needs = asked.map(target => {
     own = @own_banks[target.path]
     rest = loss_without(own, paths[target.path], chosen) - loss.of_relays(bank.relays, chosen)
@@ -383,6 +413,11 @@ fn Planner.set_own(self, paths: [Path], inserted: Set<Int>, targets: [Target]) -
   claim moves_only_asked(paths, targets, inserted, result)
   claim moves_only_for_a_change(paths, targets, inserted, result)
   claim moves_only_own(paths, targets, inserted, result)
+  claim if have_distinct_paths(targets) {
+    every target in targets {
+      path_total(paths[target.path], result) == @outcome(paths, target, inserted)
+    }
+  }
 
   var chosen = copy inserted
   for at, target in targets {
@@ -396,7 +431,17 @@ fn Planner.set_own(self, paths: [Path], inserted: Set<Int>, targets: [Target]) -
       every done in targets[..at] { is_nearest(paths, done, chosen) }
     }
 
+    invariant if have_distinct_paths(targets) {
+      every done in targets[..at] {
+        path_total(paths[done.path], chosen) == @outcome(paths, done, inserted)
+      }
+    }
+
     spec before = chosen
+    proof if 0 <= target.path < paths.size {
+      sharing.loss_follows_own_relays(paths, target.path, inserted, chosen)
+    }
+
     set_nearest(paths, @own_banks[target.path], target, edit chosen)
     prove every done in targets[..at] {
       if done.path != target.path and is_nearest(paths, done, before) {
@@ -427,6 +472,9 @@ fn set_nearest(paths: [Path], own: Bank, target: Target, edit chosen: Set<Int>) 
   }
 
   claim chosen == old chosen or changes(paths, target.path, old chosen, chosen)
+  spec others = path_total(paths[target.path], old chosen) - steps_in(own.relays, old chosen)
+  claim path_total(paths[target.path], chosen)
+    == others + own.nearest_to(target.wanted.units - others)
 
   rest = loss_without(own, paths[target.path], chosen)
   own.set_to(own.nearest(target.wanted - rest), edit chosen)
