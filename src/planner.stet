@@ -8,6 +8,7 @@ import ./sharing {
   own_relays, relays_of, spares_others,
 }
 import ./units { Db }
+import ./weighing { Need }
 
 // A path that misses by no more than this isn't worth a second look at the shared banks.
 const close_enough: Db = 1
@@ -344,8 +345,7 @@ fn Planner.look_again(
   for stage in reverse @stages {
     asked = targets.filter(target => stage.paths.has(target.path))
     if asked.all(target => @is_close(paths, target, chosen)) { continue }
-    best = @best_loss(paths, stage.bank, start, chosen, asked)
-    chosen = stage.bank.set_afresh(best, start, chosen)
+    chosen = @set_best(paths, stage.bank, start, chosen, asked)
   }
 
   chosen
@@ -355,19 +355,18 @@ fn Planner.is_close(self, paths: [Path], target: Target, shared: Set<Int>) -> Bo
   (@ends_on(paths, target, shared) - target.wanted).abs() <= close_enough
 }
 
-// What a shared bank and a path's own have to add to that path between them.
-data Need { own: read Bank, total: Db }
-
-// Weighs each loss of a shared bank, with the others as they are in `chosen`.
-fn Planner.best_loss(
+// Returns `chosen` with this shared bank on its best setting for the paths that are asked for.
+fn Planner.set_best(
   self,
   paths: [Path],
   bank: Bank,
   start: Set<Int>,
   chosen: Set<Int>,
   asked: [Target],
-) -> Db {
-  claim bank.losses.has(result)
+) -> Set<Int> {
+  claim every id: Int {
+    bank.relays.any(relay => relay.id == id) or result.has(id) == chosen.has(id)
+  }
 
   needs = asked.map(target => {
     own = @own_banks[target.path]
@@ -376,34 +375,8 @@ fn Planner.best_loss(
   })
 
   was = loss.of_relays(bank.relays, start)
-  var best = loss.of_relays(bank.relays, chosen), worth_weighing: Db = 0
-  var lowest = weigh(needs, best, was)
-  for made in bank.losses {
-    if made < worth_weighing { continue }
-    weight = weigh(needs, made, was)
-    if weight < lowest {
-      best = made
-      lowest = weight
-    }
-
-    // A miss shrinks by no more than the bank moves, so the losses before this can't even tie.
-    worth_weighing = made + weight.0 - lowest.0
-  }
-
-  best
-}
-
-// The lowest is best: the smallest worst miss, then the most loss over all of the paths, then the
-// least move, and then the most loss in the shared bank.
-fn weigh(needs: [Need], made: Db, was: Db) -> (Db, Db, Db, Db) {
-  var worst_miss: Db = 0, excess: Db = 0
-  for need in needs {
-    over = made + need.own.nearest(need.total - made) - need.total
-    worst_miss = max(worst_miss, over.abs())
-    excess += over
-  }
-
-  (worst_miss, -excess, (made - was).abs(), -made)
+  best = weighing.best_loss(bank, needs, was, loss.of_relays(bank.relays, chosen))
+  bank.set_afresh(best, start, chosen)
 }
 
 // Each path's own bank takes the setting that's nearest to what the rest of the path leaves.
