@@ -9,7 +9,8 @@ import ./rack { Rack, is_safe_throughout }
 import ./refusal { Refusal }
 import ./route { Leg, Route, Seconds, follow }
 import ./sharing {
-  changes, has_relay, is_asked_for, is_ideal, is_nearest, is_unshared, meets, spares_others,
+  changes, has_relay, is_asked_for, is_close_or_best, is_ideal, is_nearest, is_unshared, meets,
+  shares_one, spares_others,
 }
 import ./switching { has_no_detour, leads_to }
 import ./units { Loss }
@@ -127,6 +128,14 @@ pub fn Bench.set_loss(edit self, from: Str, to: Str, wanted: Loss) -> Change {
               == (is_safe(hardware.value, ideal)
                 and not (old @walks).any(walk => walk.paths.has(path)))
         })
+  }
+
+  // If it shares just one, it ends within 1 dB, or else no setting of the rack is nearer.
+  claim if hardware.path_between(from, to) returns index {
+    path = hardware.paths[index]
+    fails
+      or not shares_one(hardware.paths, index)
+      or is_close_or_best(path, wanted.units, path_total(path, @rack.inserted))
   }
 
   target = Target { path: @rack.hardware.path_between(from, to), wanted }

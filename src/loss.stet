@@ -42,3 +42,12 @@ pub proof fn grows_with_relays(path: Path, fewer: Set<Int>, more: Set<Int>) {
   require every id in fewer { more.has(id) }
   claim path_total(path, fewer) <= path_total(path, more)
 }
+
+// The order in which relays are listed doesn't matter.
+pub proof fn same_relays_add_the_same(relays: [Relay], others: [Relay]) {
+  require relays.all_distinct(relay => relay.id), others.all_distinct(relay => relay.id)
+  require every relay: Relay { relays.has(relay) == others.has(relay) }
+  claim every inserted: Set<Int> { steps_in(relays, inserted) == steps_in(others, inserted) }
+
+  prove is_permutation(relays, others)
+}

@@ -4,8 +4,8 @@ import ./bank { Bank, Window }
 import ./layout { Layout, Path, Relay, Target, have_distinct_paths }
 import ./loss { path_total, steps_in }
 import ./sharing {
-  beats, changes, gains, has_relay, is_asked_for, is_nearest, is_own, keeps_others, meets,
-  own_relays, relays_of, spares_others,
+  beats, changes, gains, has_relay, is_asked_for, is_close_or_best, is_nearest, is_own,
+  keeps_others, meets, own_relays, relays_of, shared_relays, shares_one, spares_others,
 }
 import ./units { Db }
 import ./weighing { Need }
@@ -26,7 +26,24 @@ pub type Planner {
 pub spec fn Planner.is_for(self, paths: [Path]) -> Bool {
   @own_banks.size == paths.size
     and (every index, bank in @own_banks { is_own_bank(paths, index, bank) })
-    and every stage in @stages { is_on_all(paths, stage.paths, stage.bank.relays) }
+    and (every stage in @stages { is_on_all(paths, stage.paths, stage.bank.relays) })
+    and every index in 0..paths.size {
+      if shares_one(paths, index) { has_whole_stage(paths, index, @stages) }
+    }
+}
+
+// Whether all that the path shares is in one bank, and that's the bank of any stage that it's on.
+spec fn has_whole_stage(paths: [Path], index: Int, stages: [Stage]) -> Bool {
+  (shared_relays(paths, index).size == 0 or any stage in stages { stage.paths.has(index) })
+    and every stage in stages {
+      if stage.paths.has(index) { is_shared_bank(paths, index, stage.bank) }
+    }
+}
+
+spec fn is_shared_bank(paths: [Path], index: Int, bank: Bank) -> Bool {
+  every inserted: Set<Int> {
+    steps_in(bank.relays, inserted) == steps_in(shared_relays(paths, index), inserted)
+  }
 }
 
 spec fn is_own_bank(paths: [Path], index: Int, bank: Bank) -> Bool {
@@ -42,24 +59,121 @@ spec fn is_on_all(paths: [Path], indexes: [Int], relays: [Relay]) -> Bool {
 }
 
 pub fn Planner.new(hardware: Layout) -> Planner {
+  require every id, relay in hardware.relays { relay.id == id }
   claim result.is_for(hardware.paths)
 
-  through = paths_through(hardware.paths, hardware.relays.size)
+  through = paths_through(hardware.paths, hardware.relays)
+  stages = stages_of(hardware.relays, through)
+  prove every index in 0..hardware.paths.size {
+    if shares_one(hardware.paths, index) { has_whole_stage(hardware.paths, index, stages) }
+  } by {
+    one_stage_is_whole(hardware, through, stages, index)
+  }
+
+  Planner {
+    stages,
+    own_banks: List.filled_by(
+      hardware.paths.size,
+      index => own_bank(hardware.paths, through, index),
+    ),
+  }
+}
+
+// Whether there's a stage for each list of paths that share a relay, with all such relays.
+spec fn are_stages(relays: [Relay], through: [List<Int>], stages: [Stage]) -> Bool {
+  (every stage in stages { is_group(relays, through, stage.paths, stage.bank.relays) })
+    and every relay in relays {
+      if through.get(relay.id) is some(paths) and paths.size > 1 {
+        any stage in stages { stage.paths == paths }
+      }
+    }
+}
+
+spec fn is_group(relays: [Relay], through: [List<Int>], paths: [Int], group: [Relay]) -> Bool {
+  paths.size > 1
+    and group.size > 0
+    and group == relays.filter(relay => through.get(relay.id) == paths)
+}
+
+fn stages_of(relays: [Relay], through: [List<Int>]) -> List<Stage> {
+  claim are_stages(relays, through, result)
+
   var groups = Map<List<Int>, List<Relay>>()
-  for relay in hardware.relays {
-    invariant every paths, relays in groups { is_on_all(hardware.paths, paths, relays) }
+  for at, relay in relays {
+    invariant every paths, group in groups { is_group(relays[..at], through, paths, group) }
+    invariant every done in relays[..at] {
+      through.get(done.id) is some(paths) and (paths.size <= 1 or groups.has(paths))
+    }
 
     paths = through[relay.id]
     if paths.size > 1 { groups.get_or_insert(paths, []).push(relay) }
   }
 
-  stages = groups.map((paths, relays) => Stage { bank: Bank.new(relays), paths })
-  Planner {
-    stages: stages.sorted_by(stage => (-stage.paths.size, -stage.finest_step())),
-    own_banks: List.filled_by(
-      hardware.paths.size,
-      index => own_bank(hardware.paths, through, index),
-    ),
+  stages = groups.map((paths, group) => Stage { bank: Bank.new(group), paths })
+  stages.sorted_by(stage => (-stage.paths.size, -stage.finest_step()))
+}
+
+proof fn one_stage_is_whole(hardware: Layout, through: [List<Int>], stages: [Stage], index: Int) {
+  spec paths = hardware.paths
+
+  require every id, relay in hardware.relays { relay.id == id }
+  require shares_one(paths, index), lists_once(hardware.relays, relays_of(paths[index]))
+  require lists_paths(paths, through), every indexes in through { is_ascending(indexes) }
+  require are_stages(hardware.relays, through, stages)
+
+  claim has_whole_stage(paths, index, stages)
+
+  shared = shared_relays(paths, index)
+  prove every relay in shared {
+    hardware.relays.has(relay) and through[relay.id].has(index) and through[relay.id].size > 1
+  }
+
+  prove every one in shared {
+    every other in shared { through[one.id] == through[other.id] }
+  } by {
+    same_indexes_are_equal(through[one.id], through[other.id])
+  }
+
+  prove every stage in stages {
+    if stage.paths.has(index) { is_shared_bank(paths, index, stage.bank) }
+  } by {
+    prove is_group(hardware.relays, through, stage.paths, stage.bank.relays)
+    prove every relay in stage.bank.relays {
+      through[relay.id] == stage.paths and hardware.relays[relay.id] == relay
+    }
+
+    prove stage.paths[0] != stage.paths[1]
+    prove every relay in stage.bank.relays {
+      has_relay(paths[index], relay.id) and not is_own(paths, index, relay.id)
+    }
+
+    prove every relay in stage.bank.relays { shared.has(relay) }
+    prove shared.has(stage.bank.relays[0])
+    prove every relay in shared { stage.bank.relays.has(relay) }
+    loss.same_relays_add_the_same(stage.bank.relays, shared)
+  }
+}
+
+spec fn is_ascending(indexes: [Int]) -> Bool { indexes.strictly_sorted((a, b) => a < b) }
+
+proof fn same_indexes_are_equal(some_paths: [Int], others: [Int]) {
+  require is_ascending(some_paths), is_ascending(others)
+  require every index: Int { some_paths.has(index) == others.has(index) }
+  claim some_paths == others
+
+  same_members_sorted(some_paths, others, (a, b) => a < b)
+}
+
+spec fn lists_once(all: [Relay], relays: [Relay]) -> Bool {
+  relays.all_distinct(relay => relay.id) and every relay in relays { all.get(relay.id) == relay }
+}
+
+// Whether each of the relays is one of the rack's, and none comes twice.
+fn are_drawn_from(all: [Relay], relays: [Relay]) -> Bool {
+  claim result == lists_once(all, relays)
+
+  every at, relay in relays {
+    all.get(relay.id) == relay and relays[..at].all(earlier => earlier.id != relay.id)
   }
 }
 
@@ -75,13 +189,19 @@ spec fn lists_paths(paths: [Path], through: [List<Int>]) -> Bool {
 }
 
 // For each relay, the paths that it's on.
-fn paths_through(paths: [Path], relay_count: Size) -> List<List<Int>> {
-  claim lists_paths(paths, result)
+fn paths_through(paths: [Path], all: [Relay]) -> List<List<Int>> {
+  claim every path in paths { lists_once(all, relays_of(path)) }
+  claim lists_paths(paths, result) and every indexes in result { is_ascending(indexes) }
 
-  var through = List.filled(relay_count, List<Int>())
+  var through = List.filled(all.size, List<Int>())
   for index, path in paths {
     relays = path.relays()
+    if not are_drawn_from(all, relays) {
+      panic("a path has each of the rack's relays once at most")
+    }
+
     for at, relay in relays {
+      invariant every indexes in through { is_ascending(indexes) }
       invariant every done in relays[..at] { 0 <= done.id < through.size }
       invariant every id, indexes in through {
         every other: Int {
@@ -155,6 +275,10 @@ pub fn Planner.choose(self, paths: [Path], inserted: Set<Int>, targets: [Target]
   claim moves_only_asked(paths, targets, inserted, result)
   claim moves_only_for_a_change(paths, targets, inserted, result)
   claim spares_others(paths, targets, inserted, result)
+  claim if targets is [target] and shares_one(paths, target.path) {
+    path = paths[target.path]
+    is_close_or_best(path, target.wanted.units, path_total(path, result))
+  }
 
   in_reach = @set_shared(paths, inserted, targets)
   eased = @ease_back(paths, inserted, in_reach, targets)
@@ -340,15 +464,32 @@ fn Planner.look_again(
 ) -> Set<Int> {
   proved require @is_for(paths)
   claim moves_only_asked(paths, targets, first, result)
+  claim if targets is [target] and shares_one(paths, target.path) {
+    @is_settled(paths, target, result)
+  }
 
   var chosen = copy first
-  for stage in reverse @stages {
+  for at, stage in reverse @stages {
+    invariant if targets is [target] and shares_one(paths, target.path) {
+      @is_settled(paths, target, chosen)
+        or not any done in @stages[at..] { done.paths.has(target.path) }
+    }
+
     asked = targets.filter(target => stage.paths.has(target.path))
     if asked.all(target => @is_close(paths, target, chosen)) { continue }
     chosen = @set_best(paths, stage.bank, start, chosen, asked)
   }
 
+  proof if targets is [target] and shares_one(paths, target.path) {
+    sharing.own_and_shared_add_up(paths, target.path)
+  }
+
   chosen
+}
+
+spec fn Planner.is_settled(self, paths: [Path], target: Target, shared: Set<Int>) -> Bool {
+  path = paths.get(target.path) else return false
+  is_close_or_best(path, target.wanted.units, @outcome(paths, target, shared))
 }
 
 fn Planner.is_close(self, paths: [Path], target: Target, shared: Set<Int>) -> Bool {
@@ -364,8 +505,13 @@ fn Planner.set_best(
   chosen: Set<Int>,
   asked: [Target],
 ) -> Set<Int> {
+  proved require @is_for(paths)
   claim every id: Int {
     bank.relays.any(relay => relay.id == id) or result.has(id) == chosen.has(id)
+  }
+
+  claim if asked is [target] and is_shared_bank(paths, target.path, bank) {
+    @is_settled(paths, target, result)
   }
 
   needs = asked.map(target => {
@@ -376,6 +522,11 @@ fn Planner.set_best(
 
   was = loss.of_relays(bank.relays, start)
   best = weighing.best_loss(bank, needs, was, loss.of_relays(bank.relays, chosen))
+  proof if asked is [target] {
+    sharing.own_and_shared_add_up(paths, target.path)
+    weighing.best_for_one_is_nearest(bank, needs, was.units, best.units)
+  }
+
   bank.set_afresh(best, start, chosen)
 }
 

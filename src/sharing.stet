@@ -97,6 +97,26 @@ pub spec fn is_best(path: Path, wanted: Int, inserted: Set<Int>) -> Bool {
   }
 }
 
+pub spec fn shared_relays(paths: [Path], index: Int) -> [Relay] {
+  path = paths.get(index) else return []
+  relays_of(path).filter(relay => not is_own(paths, index, relay.id))
+}
+
+// Whether the path shares one attenuator at most. Those on exactly the same paths count as one.
+pub spec fn shares_one(paths: [Path], index: Int) -> Bool {
+  0 <= index < paths.size and every one in shared_relays(paths, index) {
+    every other in shared_relays(paths, index) {
+      every path in paths { has_relay(path, one.id) == has_relay(path, other.id) }
+    }
+  }
+}
+
+// The loss is within 1.00 dB of the one that's wanted, or no setting of the rack would be nearer.
+pub spec fn is_close_or_best(path: Path, wanted: Int, made: Int) -> Bool {
+  (made - wanted).abs() <= 100
+    or every rival: Set<Int> { beats(wanted, made, path_total(path, rival)) }
+}
+
 // The path is at its best in `after`, and every other path has the loss that it had before.
 pub spec fn is_ideal(
   paths: [Path],
@@ -133,6 +153,21 @@ proof fn loss_follows_relays(path: Path, before: Set<Int>, after: Set<Int>) {
     == steps_in(relays_of(path), after) - steps_in(relays_of(path), before)
 
   parts_add_up(path.parts, before)
+}
+
+// What a path loses with every relay out.
+pub spec fn least_total(path: Path) -> Int { path.parts.sum(part => part.fixed_loss.units) }
+
+pub proof fn own_and_shared_add_up(paths: [Path], index: Int) {
+  require 0 <= index < paths.size
+  claim every inserted: Set<Int> {
+    path_total(paths[index], inserted)
+      == least_total(paths[index])
+        + steps_in(own_relays(paths, index), inserted)
+        + steps_in(shared_relays(paths, index), inserted)
+  } by {
+    parts_add_up(paths[index].parts, inserted)
+  }
 }
 
 proof fn parts_add_up(parts: [Part], inserted: Set<Int>) {

@@ -1,5 +1,7 @@
 // Finds the best setting of one shared bank, for a second look.
 import ./bank { Bank }
+import ./loss { steps_in }
+import ./sharing { beats }
 import ./units { Db }
 
 // What the shared bank and a path's own have to add to that path between them.
@@ -71,6 +73,18 @@ proof fn misses_shrink_slowly(needs: [Need], from: Int, to: Int) {
 
   prove every need in needs {
     need.excess(to).abs() >= need.excess(from).abs() - (to - from).abs()
+  }
+}
+
+// For one path, no setting of the two banks is nearer than the one that wins.
+pub proof fn best_for_one_is_nearest(bank: Bank, needs: [Need], was: Int, best: Int) {
+  require needs.size == 1, every rival in bank.losses { wins(needs, was, best, rival.units) }
+  claim every rival: Set<Int> {
+    beats(
+      needs[0].total.units,
+      needs[0].total.units + needs[0].excess(best),
+      steps_in(bank.relays, rival) + steps_in(needs[0].own.relays, rival),
+    )
   }
 }
 
