@@ -1,6 +1,7 @@
 // Chooses relay settings for the losses that are asked for. It only proposes them, and
 // `Rack.move_to` decides whether they're safe.
 import ./bank { Bank, Window }
+import ./grouping { Stage, has_whole_stage, is_on_all, is_shared_bank, lists_paths }
 import ./layout { Layout, Path, Relay, Target, have_distinct_paths }
 import ./loss { path_total, steps_in }
 import ./sharing {
@@ -12,9 +13,6 @@ import ./weighing { Need }
 
 // A path that misses by no more than this isn't worth a second look at the shared banks.
 const close_enough: Db = 1
-
-// A bank, and the two or more paths that go through it.
-data Stage { bank: Bank, paths: List<Int> }
 
 pub type Planner {
   // The most shared stage is first. Of two that are equally shared, the coarser is first.
@@ -32,29 +30,9 @@ pub spec fn Planner.is_for(self, paths: [Path]) -> Bool {
     }
 }
 
-// Whether all that the path shares is in one bank, and that's the bank of any stage that it's on.
-spec fn has_whole_stage(paths: [Path], index: Int, stages: [Stage]) -> Bool {
-  (shared_relays(paths, index).size == 0 or any stage in stages { stage.paths.has(index) })
-    and every stage in stages {
-      if stage.paths.has(index) { is_shared_bank(paths, index, stage.bank) }
-    }
-}
-
-spec fn is_shared_bank(paths: [Path], index: Int, bank: Bank) -> Bool {
-  every inserted: Set<Int> {
-    steps_in(bank.relays, inserted) == steps_in(shared_relays(paths, index), inserted)
-  }
-}
-
 spec fn is_own_bank(paths: [Path], index: Int, bank: Bank) -> Bool {
   (every relay in bank.relays { is_own(paths, index, relay.id) }) and every inserted: Set<Int> {
     steps_in(bank.relays, inserted) == steps_in(own_relays(paths, index), inserted)
-  }
-}
-
-spec fn is_on_all(paths: [Path], indexes: [Int], relays: [Relay]) -> Bool {
-  every index in indexes {
-    0 <= index < paths.size and every relay in relays { has_relay(paths[index], relay.id) }
   }
 }
 
@@ -62,12 +40,12 @@ pub fn Planner.new(hardware: Layout) -> Planner {
   require every id, relay in hardware.relays { relay.id == id }
   claim result.is_for(hardware.paths)
 
-  through = paths_through(hardware.paths, hardware.relays)
-  stages = stages_of(hardware.relays, through)
+  through = grouping.paths_through(hardware.paths, hardware.relays)
+  stages = grouping.stages_of(hardware.relays, through)
   prove every index in 0..hardware.paths.size {
     if shares_one(hardware.paths, index) { has_whole_stage(hardware.paths, index, stages) }
   } by {
-    one_stage_is_whole(hardware, through, stages, index)
+    grouping.one_stage_is_whole(hardware, through, stages, index)
   }
 
   Planner {
@@ -79,145 +57,6 @@ pub fn Planner.new(hardware: Layout) -> Planner {
   }
 }
 
-// Whether there's a stage for each list of paths that share a relay, with all such relays.
-spec fn are_stages(relays: [Relay], through: [List<Int>], stages: [Stage]) -> Bool {
-  (every stage in stages { is_group(relays, through, stage.paths, stage.bank.relays) })
-    and every relay in relays {
-      if through.get(relay.id) is some(paths) and paths.size > 1 {
-        any stage in stages { stage.paths == paths }
-      }
-    }
-}
-
-spec fn is_group(relays: [Relay], through: [List<Int>], paths: [Int], group: [Relay]) -> Bool {
-  paths.size > 1
-    and group.size > 0
-    and group == relays.filter(relay => through.get(relay.id) == paths)
-}
-
-fn stages_of(relays: [Relay], through: [List<Int>]) -> List<Stage> {
-  claim are_stages(relays, through, result)
-
-  var groups = Map<List<Int>, List<Relay>>()
-  for at, relay in relays {
-    invariant every paths, group in groups { is_group(relays[..at], through, paths, group) }
-    invariant every done in relays[..at] {
-      through.get(done.id) is some(paths) and (paths.size <= 1 or groups.has(paths))
-    }
-
-    paths = through[relay.id]
-    if paths.size > 1 { groups.get_or_insert(paths, []).push(relay) }
-  }
-
-  stages = groups.map((paths, group) => Stage { bank: Bank.new(group), paths })
-  stages.sorted_by(stage => (-stage.paths.size, -stage.finest_step()))
-}
-
-proof fn one_stage_is_whole(hardware: Layout, through: [List<Int>], stages: [Stage], index: Int) {
-  spec paths = hardware.paths
-
-  require every id, relay in hardware.relays { relay.id == id }
-  require shares_one(paths, index), lists_once(hardware.relays, relays_of(paths[index]))
-  require lists_paths(paths, through), every indexes in through { is_ascending(indexes) }
-  require are_stages(hardware.relays, through, stages)
-
-  claim has_whole_stage(paths, index, stages)
-
-  shared = shared_relays(paths, index)
-  prove every relay in shared {
-    hardware.relays.has(relay) and through[relay.id].has(index) and through[relay.id].size > 1
-  }
-
-  prove every one in shared {
-    every other in shared { through[one.id] == through[other.id] }
-  } by {
-    same_indexes_are_equal(through[one.id], through[other.id])
-  }
-
-  prove every stage in stages {
-    if stage.paths.has(index) { is_shared_bank(paths, index, stage.bank) }
-  } by {
-    prove is_group(hardware.relays, through, stage.paths, stage.bank.relays)
-    prove every relay in stage.bank.relays {
-      through[relay.id] == stage.paths and hardware.relays[relay.id] == relay
-    }
-
-    prove stage.paths[0] != stage.paths[1]
-    prove every relay in stage.bank.relays {
-      has_relay(paths[index], relay.id) and not is_own(paths, index, relay.id)
-    }
-
-    prove every relay in stage.bank.relays { shared.has(relay) }
-    prove shared.has(stage.bank.relays[0])
-    prove every relay in shared { stage.bank.relays.has(relay) }
-    loss.same_relays_add_the_same(stage.bank.relays, shared)
-  }
-}
-
-spec fn is_ascending(indexes: [Int]) -> Bool { indexes.strictly_sorted((a, b) => a < b) }
-
-proof fn same_indexes_are_equal(some_paths: [Int], others: [Int]) {
-  require is_ascending(some_paths), is_ascending(others)
-  require every index: Int { some_paths.has(index) == others.has(index) }
-  claim some_paths == others
-
-  same_members_sorted(some_paths, others, (a, b) => a < b)
-}
-
-spec fn lists_once(all: [Relay], relays: [Relay]) -> Bool {
-  relays.all_distinct(relay => relay.id) and every relay in relays { all.get(relay.id) == relay }
-}
-
-// Whether each of the relays is one of the rack's, and none comes twice.
-fn are_drawn_from(all: [Relay], relays: [Relay]) -> Bool {
-  claim result == lists_once(all, relays)
-
-  every at, relay in relays {
-    all.get(relay.id) == relay and relays[..at].all(earlier => earlier.id != relay.id)
-  }
-}
-
-spec fn lists_paths(paths: [Path], through: [List<Int>]) -> Bool {
-  (every path in paths {
-    every relay in relays_of(path) { 0 <= relay.id < through.size }
-  })
-    and every id, indexes in through {
-      every index: Int {
-        indexes.has(index) == (0 <= index < paths.size and has_relay(paths[index], id))
-      }
-    }
-}
-
-// For each relay, the paths that it's on.
-fn paths_through(paths: [Path], all: [Relay]) -> List<List<Int>> {
-  claim every path in paths { lists_once(all, relays_of(path)) }
-  claim lists_paths(paths, result) and every indexes in result { is_ascending(indexes) }
-
-  var through = List.filled(all.size, List<Int>())
-  for index, path in paths {
-    relays = path.relays()
-    if not are_drawn_from(all, relays) {
-      panic("a path has each of the rack's relays once at most")
-    }
-
-    for at, relay in relays {
-      invariant every indexes in through { is_ascending(indexes) }
-      invariant every done in relays[..at] { 0 <= done.id < through.size }
-      invariant every id, indexes in through {
-        every other: Int {
-          indexes.has(other)
-            == ((0 <= other < index and has_relay(paths[other], id))
-              or (other == index and any done in relays[..at] { done.id == id }))
-        }
-      }
-
-      through[relay.id].push(index)
-    }
-  }
-
-  through
-}
-
 fn own_bank(paths: [Path], through: [List<Int>], index: Int) -> Bank {
   proved require lists_paths(paths, through)
   claim is_own_bank(paths, index, result)
@@ -225,10 +64,6 @@ fn own_bank(paths: [Path], through: [List<Int>], index: Int) -> Bank {
   own = paths[index].relays().filter(relay => through[relay.id].all(other => other == index))
   prove own == own_relays(paths, index)
   Bank.new(own.sorted_by(relay => relay.id))
-}
-
-fn Stage.finest_step(self) -> Db {
-  @bank.relays.map(relay => Db(relay.step)).min() else panic("a stage has a relay")
 }
 
 pub spec fn moves_only_asked(
