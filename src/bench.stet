@@ -381,6 +381,11 @@ fn Bench.relays_on(self, paths: [Int]) -> Set<Int> {
 
 pub fn Bench.is_walking(self, radio: Str) -> Bool { @walks.any(walk => walk.radio == radio) }
 
+// Whether the radio is on a walk that asks for this path.
+pub spec fn Bench.walk_asks_for(self, radio: Str, path: Int) -> Bool {
+  any walk in @walks { walk.radio == radio and walk.paths.has(path) }
+}
+
 // The radio stays where it has got to.
 pub fn Bench.end_walk(edit self, radio: Str) {
   claim identical(@rack, old @rack)
@@ -442,10 +447,26 @@ pub fn Bench.step_walk(edit self, radio: Str) -> Progress {
     }
   }
 
+  // The paths that it lists as shared are those that changed and aren't the walk's.
+  claim if succeeds {
+    every other, path in @rack.hardware.paths {
+      is_disturbed = not (old self).walk_asks_for(radio, other)
+        and changes(@rack.hardware.paths, other, old @rack.inserted, @rack.inserted)
+      match result.made.shared_was(other) {
+        some(was) => is_disturbed and was.units == path_total(path, old @rack.inserted)
+        none => not is_disturbed
+      }
+    }
+  }
+
   index = @walks.find_where(walk => walk.radio == radio) else panic("the radio is walking")
   way = copy @walks[index].route
   at = @walks[index].at + Seconds.units(1)
   targets = way.targets_at(at)
+  prove every other: Int {
+    @walk_asks_for(radio, other) == targets.any(target => target.path == other)
+  }
+
   made = @apply(targets, radio)
   @walks[index].at = at
   Progress { at, made, has_arrived: at == way.length() }

@@ -61,10 +61,19 @@ pub fn effects(
   listed
 }
 
+// The path's loss before the change, if it's listed without having been asked for.
+pub spec fn Change.shared_was(self, index: Int) -> Db? {
+  @effects.first_where(effect => effect.path == index and effect.wanted is none)?.was
+}
+
 // The other paths that a walk's steps have changed, each with its loss before the first that did.
 pub type Disturbed = Map<Int, Db>
 
 pub fn note_disturbed(edit disturbed: Disturbed, step: Change) {
+  claim every index: Int {
+    disturbed.get(index) == ((old disturbed).get(index) else step.shared_was(index))
+  }
+
   for effect in step.effects {
     if effect.wanted is none and not disturbed.has(effect.path) {
       disturbed[effect.path] = effect.was

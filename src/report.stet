@@ -109,9 +109,14 @@ pub fn change_lines(hardware: Layout, made: Change) -> Text {
 
 // What a walk's steps did to other paths, with the losses that those have now.
 pub fn disturbed_lines(current: Rack, disturbed: Disturbed) -> Text {
+  claim result == wording.disturbed_text(current.hardware.paths, disturbed, current.inserted)
+
   paths = current.hardware.paths
   var lines = ""
   for index, path in paths {
+    invariant lines == range_list(0, index)
+      .flat_map(done => wording.disturbed_path_text(paths, done, disturbed, current.inserted))
+
     was = disturbed.get(index) else continue
     now = loss.of_path(path, current.inserted)
     lines.add(effect_lines(paths, Effect { path: index, was, now, wanted: none }))

@@ -6,10 +6,12 @@ import ./bench { Bench, is_done }
 import ./change { Change, Disturbed }
 import ./clients { ClientId, Clients }
 import ./layout { Target }
+import ./loss { path_total }
 import ./protocol { Action, Request }
 import ./rack { Rack }
 import ./refusal { Refusal }
 import ./report
+import ./sharing { changes }
 import ./wording
 
 pub const walk_started = tasks.Notify.new()
@@ -79,6 +81,22 @@ pub fn State.carry_out(
     }
   }
 
+  // A WAIT after a walk's end gets its list, and only the radio's next accepted WALK clears that.
+  claim if succeeds and not is_too_slow and request is :wait(radio) {
+    @bench.is_walking(radio)
+      or any Clients.send(_, _, to, text) returned _ {
+        to == client and @endings.get(radio) is some(ending) and @answers_wait(radio, ending, text)
+      }
+  }
+
+  claim every radio: Text {
+    if succeeds and not is_too_slow and request is :action(action) and starts_walk(action, radio) {
+      @disturbed.get(radio) is some(listed) and listed.is_empty()
+    } else {
+      identical(@disturbed.get(radio), (old @disturbed).get(radio))
+    }
+  }
+
   if @clients.is_too_slow(client) { return @clients.cut_off(edit tx, client) }
   reply = match request {
     :query(query) => report.answer(@bench.rack, query) + "OK\n"
@@ -106,7 +124,20 @@ pub fn State.carry_out(
   @clients.send(edit tx, client, reply)
 }
 
+spec fn starts_walk(action: Action, radio: Str) -> Bool {
+  action is :walk(walker, _, _) and walker == radio
+}
+
+spec fn State.answers_wait(self, radio: Str, ending: Ending, reply: [u8]) -> Bool {
+  listed = @disturbed.get(radio) else return false
+  reply
+    == wording.disturbed_text(@bench.rack.hardware.paths, listed, @bench.rack.inserted)
+      + ending.last_line().bytes
+}
+
 fn State.wait_reply(self, radio: Str, ending: Ending) -> Text {
+  claim @answers_wait(radio, ending, result)
+
   report.disturbed_lines(@bench.rack, @disturbed.at(radio)) + ending.last_line()
 }
 
@@ -169,6 +200,24 @@ pub fn State.step_walk(edit self, edit tx: Tx, radio: Str) {
     }
   }
 
+  // Each other path that it changes is listed, with its loss before the first step that did.
+  spec paths = old @bench.rack.hardware.paths
+  spec before = old @bench
+  claim every index, path in paths {
+    earlier = (old @disturbed).get(radio)?.get(index)
+    listed = @disturbed.get(radio)?.get(index)
+    has_changed = changes(paths, index, before.rack.inserted, @bench.rack.inserted)
+    if earlier is none and has_changed and not before.walk_asks_for(radio, index) {
+      listed?.units == path_total(path, before.rack.inserted)
+    } else {
+      listed == earlier
+    }
+  }
+
+  claim every other: Text {
+    other == radio or identical(@disturbed.get(other), (old @disturbed).get(other))
+  }
+
   progress = @bench.step_walk(radio) catch reason {
     return @end_walk(edit tx, radio, :refused(reason))
   }
@@ -180,6 +229,12 @@ pub fn State.step_walk(edit self, edit tx: Tx, radio: Str) {
 }
 
 pub fn State.end_walk(edit self, edit tx: Tx, radio: Str, ending: Ending) {
+  // However it ends, the waiters get its list, which is kept for a later WAIT.
+  claim identical(@disturbed, old @disturbed)
+  claim any Clients.answer_waiters(_, _, walker, reply) returned _ {
+    walker == radio and @answers_wait(radio, ending, reply)
+  }
+
   @bench.end_walk(radio)
   @endings[radio] = ending
   @clients.announce(edit tx, "END {radio} {ending.words()}\n")

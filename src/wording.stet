@@ -1,6 +1,6 @@
 // What the replies that carry a loss or a strength have to say, byte for byte. This is only for the
 // claims, and is kept apart from report.stet so that one slip can't change both.
-import ./change { Change, Effect }
+import ./change { Change, Disturbed, Effect }
 import ./layout { Layout, Part, Path, Radio, Relay }
 import ./loss { part_total, path_total }
 import ./switching { Switch }
@@ -69,4 +69,21 @@ pub spec fn effect_text(paths: [Path], effect: Effect) -> [u8] {
 pub spec fn change_text(hardware: Layout, made: Change) -> [u8] {
   made.switches.flat_map(switch => switch_text(hardware.relays, switch))
     + made.effects.flat_map(effect => effect_text(hardware.paths, effect))
+}
+
+pub spec fn disturbed_path_text(
+  paths: [Path],
+  index: Int,
+  disturbed: Disturbed,
+  inserted: Set<Int>,
+) -> [u8] {
+  path = paths.get(index) else return []
+  was = disturbed.get(index) else return []
+  path_text(path, path_total(path, inserted), " was ".bytes + decibels(was.units) + " shared".bytes)
+}
+
+// Each path that's listed comes once, in the order of the paths, with the loss that it has now.
+pub spec fn disturbed_text(paths: [Path], disturbed: Disturbed, inserted: Set<Int>) -> [u8] {
+  range_list(0, paths.size)
+    .flat_map(index => disturbed_path_text(paths, index, disturbed, inserted))
 }
