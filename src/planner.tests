@@ -88,6 +88,20 @@ test "any loss in a path's range is met to half of its widest gap, whatever came
   expect (made - wanted.clamp(least, most)).abs() <= 0.5
 }
 
+test "a second look changes no choice in the sample house" (requests: List<Request>) {
+  house = samples.house()
+  planner = Planner.new(house)
+  var inserted = Set.of(house.relays.map(relay => relay.id))
+  for request in requests {
+    targets = ask(request.path, Loss(Db.units(request.wanted)))
+    in_reach = planner.set_shared(house.paths, inserted, targets)
+    eased = planner.ease_back(house.paths, inserted, in_reach, targets)
+    first = planner.stay_if_as_near(house.paths, inserted, eased, targets)
+    inserted = planner.choose(house.paths, inserted, targets)
+    expect inserted == planner.set_own(house.paths, first, targets)
+  }
+}
+
 // The fork rack with other steps. Each of its two paths loses 3 with every relay out.
 fn fork(shared: Str, own: Str) -> Layout {
   samples.rack(samples.fork_json.replace("[30, 30]", own).replace("[1, 2, 4, 8, 16]", shared))
