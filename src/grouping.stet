@@ -114,8 +114,6 @@ proof fn same_indexes_are_equal(some_paths: [Int], others: [Int]) {
   require is_ascending(some_paths), is_ascending(others)
   require every index: Int { some_paths.has(index) == others.has(index) }
   claim some_paths == others
-
-  same_members_sorted(some_paths, others, (a, b) => a < b)
 }
 
 spec fn lists_once(all: [Relay], relays: [Relay]) -> Bool {
@@ -156,7 +154,6 @@ pub fn paths_through(paths: [Path], all: [Relay]) -> List<List<Int>> {
 
     for at, relay in relays {
       invariant every indexes in through { is_ascending(indexes) }
-      invariant every done in relays[..at] { 0 <= done.id < through.size }
       invariant every id, indexes in through {
         every other: Int {
           indexes.has(other)

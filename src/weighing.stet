@@ -42,6 +42,8 @@ pub fn best_loss(bank: Bank, needs: [Need], was: Db, guess: Db) -> Db {
   var best = guess, lowest = weigh(needs, guess, was), worth_weighing: Db? = none
   for at, made in bank.losses {
     invariant bank.losses.has(best) and is_weight(lowest, needs, best.units, was.units)
+
+    // The best so far beats every loss that's been passed, whether it was weighed or skipped.
     invariant every rival in bank.losses[..at] { wins(needs, was.units, best.units, rival.units) }
     invariant every rival in bank.losses[at..] {
       if worth_weighing is some(least) and rival < least {
