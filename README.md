@@ -62,11 +62,11 @@ A notice begins with `* `, and is `CHANGE` (another connection's request) or `ST
 followed by the lines of that change, or `END radio arrived`, which has the reason in place of
 `arrived` if the walk was cut short.
 
-A shared attenuator is moved as little as possible, but gets a second look if a path would miss by
-more than 1.00 dB. So a `LOSS` on a path with one shared attenuator ends within 1.00 dB, or else on
-the nearest loss that the rack can make. **A path through several shared attenuators may still miss a
-loss that needs them to move together.** Each gets just one look, so it may also miss a loss that needs
-one of them to go back after another has moved. NOTES.md has the rules.
+A shared attenuator stays put while the loss is in the range of the path's own, but gets a second look
+if a path would then miss by more than 1.00 dB. So a `LOSS` on a path with one shared attenuator ends
+within 1.00 dB, or else on the nearest loss that the rack can make. **A path through several shared
+attenuators may still miss a loss that needs them to move together.** Each gets just one look, so it
+may also miss a loss that needs one of them to go back after another has moved. NOTES.md has the rules.
 
 A request can be refused with `overload receiver`, `busy radio` (that radio's walk is in the way),
 `unknown_radio`, `unknown_room`, `no_path`, `not_walking` or `usage`. The connection is closed after
@@ -111,12 +111,17 @@ rounded up no further than the next billionth of the limit is tested, for every 
 - A `LOSS` on a path that shares no attenuator ends on the nearest loss that any setting of the rack
   could give it, with a tie going to more, and changes no other path. It's refused only if that loss
   is an overload or the path is a walk's.
+- An accepted `LOSS` on a path with one shared attenuator ends within 1.00 dB, or else on the nearest
+  loss that any setting of the rack could give it, with a tie going to more. Attenuators that are on
+  exactly the same paths count as one. This rests on no path going through a relay twice, which is
+  checked as the server starts.
 - On any path that a `LOSS`, a `PLACE` or a walk asks for, its own attenuators end on the nearest
-  setting to what the rest of the path leaves. **How far a shared attenuator moves is only tested.**
+  setting to what the rest of the path leaves. **Beyond that, how far a shared attenuator moves, and
+  when it gets a second look, are only tested.**
 - Only relays on those paths move, and none does unless one of those paths gets a different loss.
   No relay switches there and back on the way.
 - Another path changes only if one of those paths ends nearer than its own attenuators could have
-  brought it, or as near with more loss.
+  brought it, or as near with more loss. That's said of the whole change, and not of each attenuator.
 
 **Refusals.** A request or a step that's refused moves no relay and starts nothing. A `LOSS` or a
 `PLACE` that has a path is accepted exactly when the setting that's chosen for it is safe and
@@ -131,6 +136,11 @@ loss. A change lists every path whose loss it changed, and its switches lead to 
 positions, which `RELAYS` shows. This is proved of the text that's handed over for sending. Queuing
 it and writing it to a connection are only tested.
 
+The reply to `WAIT` lists just the paths that the walk didn't ask for and that one of its steps
+changed, once each and in order. Each has its exact loss and strengths now, and its loss before the
+first such step. Only the radio's next accepted `WALK` clears the list. Which connections are waiting,
+and the reply's last line, are only tested.
+
 **Walks.** A walk asks for each room's losses at that room's time, and between rooms for those on the
 straight line, to the nearest hundredth. Its steps fall due every 0.1 s from its start, and a step
 ends it only by arriving or being refused. No other request or walk changes the loss of its paths.
@@ -140,16 +150,20 @@ These proofs are about calls that return. Sums and indexes that aren't proved sa
 time, and a failed check undoes that request or step.
 
 ## What's only tested
-Besides what's named above: reading requests, `RADIOS`, `ROOMS`, `STOP`, `WAIT`, `WATCH`, the words of
+Besides what's named above: reading requests, `RADIOS`, `ROOMS`, `STOP`, `WATCH`, the words of
 a refusal, and shutting down. Four scripts run the built server:
-- test/any_shape.py cables racks at random, with cascades, loops and dead ends. A plain model traces
-  the cables itself, and predicts each reply, each step of a walk and which files are refused.
+- test/any_shape.py cables racks at random, with cascades, loops and dead ends, and others that
+  need many second looks. A plain model traces the cables itself, and predicts each reply, each step
+  of a walk and which files are refused.
 - test/model.py replays the replies switch by switch, also with several scripts at once.
 - test/large.py walks 16 devices among 16 access points with 100 watchers, sends the longest request,
-  leaves a watcher behind, and checks that busy scripts don't get ahead of steps that are due.
+  leaves a watcher behind, and checks that busy scripts don't get ahead of steps that are due. It
+  also stops a walk that has 300 waiters, on a rack with thousands of settings in each shared attenuator.
 - test/slots.py fills the server, and checks that scripts that have gone give up their connections.
 
 With 32 access points and 32 devices (1,024 attenuators), a change takes about 1 ms, and every device
 can walk at once. There the longest `WALK`, of 509 rooms, takes 0.4 to 1 s to check. Steps are
-late by that much for each connection that sends one at that moment, and then catch up. Fine
-attenuators in a row are costly: 256 paths with 27 relays each take 12 s to start, and 1.2 GB.
+late by that much for each connection that sends one at that moment, and then catch up. If each radio
+also has a fine shared attenuator, that check takes 1 to 1.5 s with 9 relays in each, and 6 s with 18.
+A request that takes over 10 s changes nothing, and its connection is closed. Fine attenuators in a
+row are costly: 256 paths with 27 relays each take 12 s to start, and 1.3 GB.
