@@ -55,8 +55,9 @@ in dB and strengths in dBm, to two places.
 | `RADIOS`, `ROOMS` | The radios and the rooms in the rack file. |
 
 `LOSS`, `PLACE` and `WALK` reply with each `SWITCH` in the order that it was made, and then each path
-that was asked for (`wanted`) or that changed with it (`shared`). In the reply to `WAIT`, each such path is
-`PATH a b now was then shared`, where `then` is its loss just before the first step that changed it.
+that was asked for (`wanted`) or that changed with it (`shared`). `WAIT` gives each other path that a
+step changed as `PATH a b NOW was THEN shared`, with its `SIGNAL` lines. NOW is its loss when the reply
+is made, and THEN is its loss just before the first step that changed it.
 
 A notice begins with `* `, and is `CHANGE` (another connection's request) or `STEP radio seconds`,
 followed by the lines of that change, or `END radio arrived`, which has the reason in place of
@@ -158,7 +159,7 @@ a refusal, and shutting down. Four scripts run the built server:
 - test/model.py replays the replies switch by switch, also with several scripts at once.
 - test/large.py walks 16 devices among 16 access points with 100 watchers, sends the longest request,
   leaves a watcher behind, and checks that busy scripts don't get ahead of steps that are due. It
-  also stops a walk that has 300 waiters, on a rack with thousands of settings in each shared attenuator.
+  also stops a walk that has 300 waiters, where each shared attenuator has thousands of settings.
 - test/slots.py fills the server, and checks that scripts that have gone give up their connections.
 
 With 32 access points and 32 devices (1,024 attenuators), a change takes about 1 ms, and every device
