@@ -1,11 +1,10 @@
 # Notes
 
 ## Open questions about the spec
-- **Should a second look undo a move that a later one has made needless?** Each shared attenuator gets
-  one look, as the ticket says. Take a path with its own 30, a shared 10, and a 2 and 4 that it shares
-  with another path, all in. Asking for 34 takes the 2 and 4 out, for 40, and then the 10, for 30. The
-  path gains, as rule 8 asks, but leaving the 4 in would make 34 and disturb the other path less. The
-  alternative is to look again until nothing improves.
+- **Should rule 7 hold for each part of a joined `LOSS` too?** It was written for one path, and the
+  ticket gives joined parts a bound of their own, which is rule 9. So on the ticket's three-way rack,
+  `LOSS ap p 42.4 & ap q 40` is accepted and leaves p on 41, which is 1.40 off, though p alone would get
+  42. The alternative is to call that a conflict, but the ticket allows exactly 1.00 more.
 
 ## Rules that must always hold
 1. My receivers are never overloaded, not even between two relay clicks.
@@ -15,10 +14,16 @@
    is shown in the reply to `WALK` or to `WAIT`, with its exact loss.
 5. A request that's refused moves no relay.
 6. My walk passes through each room on time, and nobody else's request changes its paths meanwhile.
-7. An accepted `LOSS` on a path with one shared attenuator ends within 1.00 dB of what I asked for,
-   or else on the nearest loss that any setting of the rack could give it, with a tie going to more.
+7. An accepted `LOSS` for just one path, with one shared attenuator, ends within 1.00 dB of what I
+   asked for, or else on the nearest loss that any setting of the rack could give it, with a tie going
+   to more.
 8. Another path changes only if one that I asked for gains by it, which means that it ends nearer
    than its own attenuators could have brought it, or as near with more loss.
+9. In an accepted request or step, no path ends over 1.00 dB further from what I wanted than its part
+   alone would have brought it.
+10. A joined request is carried out whole or not at all, and overloads no receiver, even between two
+    relay clicks.
+11. A walk's radios take every step together, and nobody else's request changes their paths meanwhile.
 
 ## Other rules
 - An overload is the combined power of every radio that a receiver hears, all sending at once. So two
@@ -29,7 +34,8 @@
 - Attenuators that are on exactly the same paths act as one, and are set together.
 - A path's attenuators are set from the most shared to the least. Each moves as little as it can
   while leaving the loss in reach of the rest, and the last takes the nearest setting to what's left.
-- If a room's losses pull a shared attenuator both ways, it's first aimed midway between them.
+- All the paths of a request or a step are chosen together, whichever parts ask for them. If they pull
+  a shared attenuator both ways, it's first aimed midway between them.
 - A shared attenuator stops short of that move, or stays put, if every path that's asked for then
   ends as near. A tie that goes to more loss counts as nearer.
 - That first choice stands if every path that's asked for ends within 1.00 dB, exactly 1.00 included.
@@ -40,25 +46,36 @@
   own on their nearest. It takes the smallest worst miss among the asked-for paths through it, then
   the most loss summed over them, then the least move in dB from before this request or step, and then
   the most loss of its own.
+- There's no third look, even if a later move has made an earlier one needless.
 - Last, all shared attenuators stay put if every path that's asked for then ends as near.
+- A path is in `conflict` if it would miss by over 1.00 dB more than if its part were asked alone, from
+  the same relay positions and ignoring overloads and walks. No other setting is tried.
+- The first refusal that applies is given: `usage` for any part; `unknown_radio`, `unknown_room` or
+  `no_path` for the leftmost part that has one; `twice`; `busy`; `conflict`; and `overload`. `twice`
+  and `conflict` name the first such path, in the order and spelling of `PATHS`.
 - A loss that's out of a path's range isn't an error. It gets the nearer end of the range.
 - Other paths aren't corrected when a shared attenuator moves. They're only reported.
 - If the relays already make the chosen loss, none switches. Switching takes no time.
 - Between rooms, each loss changes evenly in dB, rounded to 0.01 dB with a tie going to more loss.
-- A walk is refused if it would overload a receiver in any of its rooms. If a later step would
-  overload one all the same, the walk ends before that step.
+- A joined walk lasts as long as its longest route. A radio that has finished, or that stands still,
+  counts as walking until then, and every step asks for its last room's losses.
+- A walk is checked at time 0, and then once at each time that any of its radios reaches a room, each
+  time from the setting that the check before chose. The earliest conflict or overload refuses it, a
+  conflict first. If a step has one all the same, the walk ends before that step.
 - A `WALK`'s rooms are checked in one go, while the steps of every walk wait, even its own first ones.
 - A late step is still taken, and doesn't delay the later ones. A walk outlives its connection.
 - Steps that are due go before any request but `STOP`, `WAIT` and `WATCH`. So if the walks alone are
   more than the server can keep up with, replies get slow too.
 - Two walks can't run at once if their paths share an attenuator. Any other request is `busy` only
-  if it names or would change a walking radio's path.
+  if it names or would change a walking radio's path. `busy` names the first radio of the oldest walk
+  that's in the way.
 - `WAIT` on a radio that has finished gives the ending of its last walk. It gives `ERR failed` if a
   step hit a bug, and a shutdown closes the connection with no reply.
 - However a walk ended, each `WAIT` first lists the paths that it didn't ask for and that any of its
   steps changed, once each and in the order of `PATHS`. Each has its loss when the reply is made, and
   its loss just before the first step that changed it, even if they're equal. The first placing isn't
-  a step. The radio's next accepted `WALK` begins a new list.
+  a step. All of a walk's radios get the same ending and list, and each keeps them until its own next
+  accepted `WALK`.
 - `PLACE` and `WALK` skip an access point that the radio has no path to, and need at least one.
 - Nothing passes between a splitter's legs, and a port with no cable is terminated.
 - A rack file is refused if a signal can reach a port by two routes, if a receiver is overloaded with
