@@ -1,6 +1,7 @@
 // The rack as scripts use it, and the walks that are under way. Nothing here waits or reads the
 // clock.
 import ./change { Change, are_effects, touches }
+import ./joining { LossPart, PlacePart, all_of }
 import ./layout { Layout, Path, Target, have_distinct_paths, paths_of }
 import ./loss { path_total }
 import ./planner { Planner, moves_only_asked, moves_only_for_a_change }
@@ -13,7 +14,6 @@ import ./sharing {
   shares_one, spares_others,
 }
 import ./switching { has_no_detour, leads_to }
-import ./units { Loss }
 
 // `at` is how far along its route the walk has got.
 data Walk {
@@ -84,6 +84,11 @@ spec fn Bench.allows(self, targets: [Target], plan: Set<Int>, walker: Str?) -> B
   }
 }
 
+// Whether a LOSS or a PLACE with these parts has to be carried out.
+spec fn Bench.accepts(self, parts: [List<Target>]) -> Bool {
+  have_distinct_paths(all_of(parts)) and @allows(all_of(parts), @plan(all_of(parts)), none)
+}
+
 // Whether the setting meets the targets, and differs from the rack's only on their paths.
 spec fn serves(rack: Rack, targets: [Target], setting: Set<Int>) -> Bool {
   meets(rack.hardware.paths, targets, setting)
@@ -105,25 +110,24 @@ pub spec fn is_done(before: Rack, after: Rack, targets: [Target], made: Change) 
 
 // ## Requests
 
-pub fn Bench.set_loss(edit self, from: Str, to: Str, wanted: Loss) -> Change {
+pub fn Bench.set_loss(edit self, asked: [LossPart]) -> Change {
   spec hardware = old @rack.hardware
   claim if fails { identical(self, old self) }
-  claim if hardware.path_between(from, to) fails _ { fails }
-  claim if hardware.path_between(from, to) returns path {
-    targets = [Target { path, wanted }]
-    succeeds == (old self).allows(targets, (old self).plan(targets), none)
-      and (fails or is_done(old @rack, @rack, targets, result))
+  claim if joining.loss_targets(hardware.value, asked) fails _ { fails }
+  claim if joining.loss_targets(hardware.value, asked) returns parts {
+    succeeds == (old self).accepts(parts)
+      and (fails or is_done(old @rack, @rack, all_of(parts), result))
   }
 
   // If a path shares no attenuator, the planner needn't be taken on trust. No setting of the rack
   // is nearer than the one that it gets. It's only refused if it's a walk's, or that loss is an
   // overload.
-  claim if hardware.path_between(from, to) returns path {
+  claim if asked is [part] and hardware.path_between(part.from, part.to) returns path {
     not is_unshared(hardware.paths, path)
       or ((fails
-          or is_ideal(hardware.paths, path, wanted.units, old @rack.inserted, @rack.inserted))
+          or is_ideal(hardware.paths, path, part.wanted.units, old @rack.inserted, @rack.inserted))
         and every ideal: Set<Int> {
-          not is_ideal(hardware.paths, path, wanted.units, old @rack.inserted, ideal)
+          not is_ideal(hardware.paths, path, part.wanted.units, old @rack.inserted, ideal)
             or succeeds
               == (is_safe(hardware.value, ideal)
                 and not (old @walks).any(walk => walk.paths.has(path)))
@@ -131,19 +135,20 @@ pub fn Bench.set_loss(edit self, from: Str, to: Str, wanted: Loss) -> Change {
   }
 
   // If it shares just one, it ends within 1 dB, or else no setting of the rack is nearer.
-  claim if hardware.path_between(from, to) returns index {
+  claim if asked is [part] and hardware.path_between(part.from, part.to) returns index {
     path = hardware.paths[index]
     fails
       or not shares_one(hardware.paths, index)
-      or is_close_or_best(path, wanted.units, path_total(path, @rack.inserted))
+      or is_close_or_best(path, part.wanted.units, path_total(path, @rack.inserted))
   }
 
-  target = Target { path: @rack.hardware.path_between(from, to), wanted }
-  proof if is_unshared(hardware.paths, target.path) {
+  parts = joining.loss_targets(@rack.hardware.value, asked)
+  proof if parts is [[target]] and is_unshared(hardware.paths, target.path) {
     plan_is_ideal(hardware.value, target, @rack.inserted, @plan([target]))
   }
 
-  @apply([target])
+  joining.refuse_repeats(@rack.hardware.paths, parts)
+  @apply(parts.flat_map(part => part))
 }
 
 proof fn plan_is_ideal(hardware: Layout, target: Target, before: Set<Int>, plan: Set<Int>) {
@@ -166,18 +171,18 @@ proof fn plan_is_ideal(hardware: Layout, target: Target, before: Set<Int>, plan:
   }
 }
 
-pub fn Bench.place(edit self, radio: Str, room: Str) -> Change {
+pub fn Bench.place(edit self, asked: [PlacePart]) -> Change {
+  spec hardware = old @rack.hardware
   claim if fails { identical(self, old self) }
-  claim if @rack.hardware.paths_in(radio, room).size == 0 { fails }
-  claim if (old @rack).hardware.targets_in(radio, room) returns targets {
-    succeeds == (old self).allows(targets, (old self).plan(targets), none)
-      and (fails
-        or (@rack.hardware.places(radio, room, targets)
-          and have_distinct_paths(targets)
-          and is_done(old @rack, @rack, targets, result)))
+  claim if joining.room_targets(hardware.value, asked) fails _ { fails }
+  claim if joining.room_targets(hardware.value, asked) returns parts {
+    succeeds == (old self).accepts(parts)
+      and (fails or is_done(old @rack, @rack, all_of(parts), result))
   }
 
-  @apply(@rack.hardware.targets_in(radio, room))
+  parts = joining.room_targets(@rack.hardware.value, asked)
+  joining.refuse_repeats(@rack.hardware.paths, parts)
+  @apply(parts.flat_map(part => part))
 }
 
 fn Bench.plan(self, targets: [Target]) -> Set<Int> {

@@ -1,4 +1,5 @@
 import ./samples
+import ./units
 
 const start = MonotonicTime.distant_past()
 
@@ -34,12 +35,14 @@ test "while a radio walks, only requests that leave its paths alone are allowed"
   var house = new_house()
   house.walk("phone", "lounge", "bedroom")
   busy = Refusal.busy("phone")
-  expect house.set_loss("router", "phone", 48) fails busy
-  expect house.place("phone", "hall") fails busy
+  expect house.set_loss([LossPart { from: "router", to: "phone", wanted: 48 }]) fails busy
+  expect house.place([PlacePart { radio: "phone", room: "hall" }]) fails busy
   expect house.walk("phone", "hall", "lounge") fails busy
-  expect house.walk("laptop", "hall", "garden") fails busy    // They share the trunk.
-  expect house.set_loss("router", "laptop", 40.5) fails busy  // The trunk would have to move.
-  _ = house.set_loss("router", "laptop", 70)
+  expect house.walk("laptop", "hall", "garden") fails busy  // They share the trunk.
+
+  // The trunk would have to move for the first of these.
+  expect house.set_loss([LossPart { from: "router", to: "laptop", wanted: 40.5 }]) fails busy
+  _ = house.set_loss([LossPart { from: "router", to: "laptop", wanted: 70 }])
 
   house.end_walk("phone")
   house.walk("laptop", "hall", "garden")

@@ -469,3 +469,71 @@ test "a bad rack file stops the server from starting" with scenarios {
     expect since.exit_codes() == [2]
   })
 }
+
+// ## Joined requests
+
+// The lines of a reply or of some notices, without those of switches and signals.
+fn brief(text: Str) -> List<Text> {
+  kept = text.lines().filter(line => not line.contains("SWITCH ") and not line.contains("SIGNAL "))
+  kept.map(line => "{line}")
+}
+
+fn ask(request: Str) -> List<Text> { brief(send("a", "{request}\n")) }
+
+// The refusal is the whole reply, no relay moves, and the connection stays open.
+fn expect_refusal(request: Str, reason: Str) {
+  before = send("a", "RELAYS\n")
+  expect send("a", "{request}\n") == "ERR {reason}\n"
+  expect send("a", "RELAYS\n") == before
+}
+
+test "a joined LOSS holds one path in place while the trunk moves for another" with scenarios {
+  with_server(() => {
+    _ = ask("PLACE phone lounge")
+    expect_refusal("LOSS router laptop 40.2", "overload router")
+    expect ask("LOSS router laptop 40.2 & phone router 48") == [
+      "PATH router phone 48.20 was 48.00 wanted 48.00",
+      "PATH router laptop 40.10 was 102.10 wanted 40.20",
+      "OK",
+    ]
+  })
+}
+
+test "a joined PLACE is one change, with its paths in the order of PATHS" with scenarios {
+  with_server(() => {
+    _ = send("watcher", "WATCH\n")
+    lines: List<Text> = [
+      "PATH router phone 62.10 was 104.20 wanted 62.00",
+      "PATH router laptop 48.10 was 102.10 wanted 48.00",
+      "PATH mesh phone 62.95 was 104.45 wanted 63.00",
+      "PATH mesh laptop 78.05 was 90.05 wanted 78.00",
+    ]
+    expect ask("PLACE laptop lounge & phone hall") == lines + ["OK"]
+    expect brief(send("watcher", "")) == ["* CHANGE"] + lines.map(line => "* {line}")
+  })
+}
+
+test "a joined LOSS or PLACE gets the first refusal that applies" with scenarios {
+  with_server(() => {
+    for parts in ["phone hall &", "& phone hall", "phone hall & & laptop hall", "tv hall & phone"] {
+      expect_refusal("PLACE {parts}", "usage PLACE radio room")
+    }
+
+    expect_refusal("PLACE phone hall &laptop hall", "usage PLACE radio room")
+    expect_refusal("LOSS tv phone 60 & mesh phone -1", "usage LOSS radio radio dB")
+    expect_refusal("PARTS router phone & mesh phone", "usage PARTS radio radio")
+    expect_refusal("PLACE phone hall & phone attic & tablet hall", "unknown_room attic")
+    expect_refusal("LOSS phone laptop 60 & tv phone 60", "no_path phone laptop")
+    expect_refusal("PLACE phone hall & phone hall & tv hall", "unknown_radio tv")
+    expect_refusal("PLACE phone hall & laptop cupboard", "overload router")
+
+    _ = ask("WALK phone hall 60 hall")
+    expect_refusal("LOSS phone mesh 60 & mesh phone 60", "twice mesh phone")
+    expect_refusal("PLACE phone hall & laptop hall & phone garden", "twice router phone")
+    expect_refusal(
+      "PLACE laptop hall & laptop hall & phone hall & phone hall",
+      "twice router phone",
+    )
+    expect_refusal("PLACE laptop cupboard & phone hall", "busy phone")
+  })
+}

@@ -1,4 +1,5 @@
 // The requests that a script can send.
+import ./joining { LossPart, PlacePart }
 import ./refusal { Refusal }
 import ./route { Leg, LegTime, Seconds }
 import ./units { Db, Loss, Name }
@@ -22,8 +23,8 @@ pub type Query = radios | relays | paths | rooms | parts(from: Name, to: Name)
 
 // A request that moves relays.
 pub type Action =
-  | loss(from: Name, to: Name, wanted: Loss)
-  | place(radio: Name, room: Name)
+  | loss(List<LossPart>)
+  | place(List<PlacePart>)
   | walk(radio: Name, first_room: Name, legs: List<Leg>)
 
 pub type Request = query(Query) | action(Action) | stop(radio: Name) | wait(radio: Name) | watch
@@ -44,10 +45,8 @@ fn parse_arguments(command: Command, words: [Str]) -> Request? {
     (:paths, []) => :query(:paths)
     (:rooms, []) => :query(:rooms)
     (:parts, [from, to]) => :query(:parts(try Name.of(from), try Name.of(to)))
-    (:loss, [from, to, wanted]) => {
-      :action(:loss(try Name.of(from), try Name.of(to), try Loss.of(try Db.read(wanted))))
-    }
-    (:place, [radio, room]) => :action(:place(try Name.of(radio), try Name.of(room)))
+    (:loss, _) => :action(:loss(try parse_parts(words, parse_loss)))
+    (:place, _) => :action(:place(try parse_parts(words, parse_place)))
     (:walk, [radio, room, _, _, ..]) => {
       :action(:walk(try Name.of(radio), try Name.of(room), try parse_legs(words[2..])))
     }
@@ -56,6 +55,28 @@ fn parse_arguments(command: Command, words: [Str]) -> Request? {
     (:watch, []) => :watch
     else => none
   }
+}
+
+// Returns none if any part is empty or malformed.
+fn parse_parts<T>(words: [Str], parse_part: fn([Str]) -> T?) -> List<T>? {
+  var parts = List<T>()
+  for part in words.split_where(word => word == "&") { parts.push(try parse_part(part)) }
+
+  parts
+}
+
+fn parse_loss(words: [Str]) -> LossPart? {
+  [from, to, wanted] = words else return none
+  LossPart {
+    from: try Name.of(from),
+    to: try Name.of(to),
+    wanted: try Loss.of(try Db.read(wanted)),
+  }
+}
+
+fn parse_place(words: [Str]) -> PlacePart? {
+  [radio, room] = words else return none
+  PlacePart { radio: try Name.of(radio), room: try Name.of(room) }
 }
 
 fn parse_legs(words: [Str]) -> List<Leg>? {

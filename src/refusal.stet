@@ -6,6 +6,7 @@ pub type Refusal =
   | unknown_radio(name: Text)
   | unknown_room(name: Text)
   | no_path(from: Text, to: Text)
+  | twice(a: Text, b: Text)
   | overload(receiver: Text)
   | busy(walker: Text)
   | not_walking(radio: Text)
@@ -18,6 +19,7 @@ pub fn Refusal.words(self) -> Text {
     :unknown_radio(name) => "unknown_radio {name}"
     :unknown_room(name) => "unknown_room {name}"
     :no_path(from, to) => "no_path {from} {to}"
+    :twice(a, b) => "twice {a} {b}"
     :overload(receiver) => "overload {receiver}"
     :busy(walker) => "busy {walker}"
     :not_walking(radio) => "not_walking {radio}"

@@ -160,12 +160,8 @@ fn State.act(edit self, edit tx: Tx, action: Action, now: MonotonicTime) -> Text
 
   // The bench is asked for just what the script asked for, and only the bench can refuse it.
   claim match action {
-    :loss(from, to, wanted) => succeeds
-      == any Bench.set_loss(_, one, other, asked) returned _ {
-        one == from and other == to and asked == wanted
-      }
-    :place(radio, room) => succeeds
-      == any Bench.place(_, placed, asked) returned _ { placed == radio and asked == room }
+    :loss(parts) => succeeds == any Bench.set_loss(_, asked) returned _ { asked == parts }
+    :place(parts) => succeeds == any Bench.place(_, asked) returned _ { asked == parts }
     :walk(radio, room, legs) => succeeds
       == any Bench.start_walk(_, walker, first, rest, start) returned _ {
         walker == radio and first == room and rest == legs and start == now
@@ -173,8 +169,8 @@ fn State.act(edit self, edit tx: Tx, action: Action, now: MonotonicTime) -> Text
   }
 
   made = match action {
-    :loss(from, to, wanted) => @bench.set_loss(from, to, wanted)
-    :place(radio, room) => @bench.place(radio, room)
+    :loss(parts) => @bench.set_loss(parts)
+    :place(parts) => @bench.place(parts)
     :walk(radio, room, legs) => {
       tx.wake_all(walk_started)
       placing = @bench.start_walk(radio, room, legs, now)
