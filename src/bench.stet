@@ -1,6 +1,7 @@
 // The rack as scripts use it, and the walks that are under way. Nothing here waits or reads the
 // clock.
 import ./change { Change, are_effects, touches }
+import ./conflicts { is_conflict }
 import ./joining { LossPart, PlacePart, all_of }
 import ./layout { Layout, Path, Target, have_distinct_paths, paths_of }
 import ./loss { path_total }
@@ -77,16 +78,21 @@ spec fn Bench.disturbs(self, radio: Str, targets: [Target], plan: Set<Int>) -> B
   }
 }
 
-// A plan has to be carried out if it's safe, and disturbs no walk but that of `walker`.
-spec fn Bench.allows(self, targets: [Target], plan: Set<Int>, walker: Str?) -> Bool {
-  is_safe(@rack.hardware.value, plan) and every walk in @walks {
-    walk.radio == walker or not @disturbs(walk.radio, targets, plan)
-  }
+// Whether this path ends over 1.00 dB further off in `plan` than its part alone would bring it.
+spec fn Bench.drags(self, parts: [List<Target>], plan: Set<Int>, index: Int) -> Bool {
+  is_conflict(@planner.value, @rack.hardware.paths, @rack.inserted, parts, plan, index)
 }
 
-// Whether a LOSS or a PLACE with these parts has to be carried out.
-spec fn Bench.accepts(self, parts: [List<Target>]) -> Bool {
-  have_distinct_paths(all_of(parts)) and @allows(all_of(parts), @plan(all_of(parts)), none)
+spec fn Bench.is_fair(self, parts: [List<Target>], plan: Set<Int>) -> Bool {
+  every index: Int { not @drags(parts, plan, index) }
+}
+
+// A plan has to be carried out if it's safe, has no conflict, and disturbs no walk but that of
+// `walker`.
+spec fn Bench.allows(self, parts: [List<Target>], plan: Set<Int>, walker: Str?) -> Bool {
+  is_safe(@rack.hardware.value, plan) and @is_fair(parts, plan) and every walk in @walks {
+    walk.radio == walker or not @disturbs(walk.radio, all_of(parts), plan)
+  }
 }
 
 // Whether the setting meets the targets, and differs from the rack's only on their paths.
@@ -108,6 +114,11 @@ pub spec fn is_done(before: Rack, after: Rack, targets: [Target], made: Change) 
     and is_safe_throughout(before.hardware.value, before.inserted, made.switches)
 }
 
+// The same for all the parts of a request, none of which is in conflict.
+spec fn Bench.is_met(self, after: Rack, parts: [List<Target>], made: Change) -> Bool {
+  is_done(@rack, after, all_of(parts), made) and @is_fair(parts, after.inserted)
+}
+
 // ## Requests
 
 pub fn Bench.set_loss(edit self, asked: [LossPart]) -> Change {
@@ -115,8 +126,10 @@ pub fn Bench.set_loss(edit self, asked: [LossPart]) -> Change {
   claim if fails { identical(self, old self) }
   claim if joining.loss_targets(hardware.value, asked) fails _ { fails }
   claim if joining.loss_targets(hardware.value, asked) returns parts {
-    succeeds == (old self).accepts(parts)
-      and (fails or is_done(old @rack, @rack, all_of(parts), result))
+    succeeds
+        == (have_distinct_paths(all_of(parts))
+          and (old self).allows(parts, (old self).plan(all_of(parts)), none))
+      and (fails or (old self).is_met(@rack, parts, result))
   }
 
   // If a path shares no attenuator, the planner needn't be taken on trust. No setting of the rack
@@ -148,7 +161,7 @@ pub fn Bench.set_loss(edit self, asked: [LossPart]) -> Change {
   }
 
   joining.refuse_repeats(@rack.hardware.paths, parts)
-  @apply(parts.flat_map(part => part))
+  @apply(parts)
 }
 
 proof fn plan_is_ideal(hardware: Layout, target: Target, before: Set<Int>, plan: Set<Int>) {
@@ -176,13 +189,15 @@ pub fn Bench.place(edit self, asked: [PlacePart]) -> Change {
   claim if fails { identical(self, old self) }
   claim if joining.room_targets(hardware.value, asked) fails _ { fails }
   claim if joining.room_targets(hardware.value, asked) returns parts {
-    succeeds == (old self).accepts(parts)
-      and (fails or is_done(old @rack, @rack, all_of(parts), result))
+    succeeds
+        == (have_distinct_paths(all_of(parts))
+          and (old self).allows(parts, (old self).plan(all_of(parts)), none))
+      and (fails or (old self).is_met(@rack, parts, result))
   }
 
   parts = joining.room_targets(@rack.hardware.value, asked)
   joining.refuse_repeats(@rack.hardware.paths, parts)
-  @apply(parts.flat_map(part => part))
+  @apply(parts)
 }
 
 fn Bench.plan(self, targets: [Target]) -> Set<Int> {
@@ -190,11 +205,12 @@ fn Bench.plan(self, targets: [Target]) -> Set<Int> {
 }
 
 // Every relay that moves is moved here. `walker` is the radio whose walk this is a step of.
-fn Bench.apply(edit self, targets: [Target], walker: Str? = none) -> Change {
-  spec plan = (old self).plan(targets)
-  claim succeeds == (old self).allows(targets, plan, walker)
+fn Bench.apply(edit self, parts: [List<Target>], walker: Str? = none) -> Change {
+  spec asked = all_of(parts)
+  spec plan = (old self).plan(asked)
+  claim succeeds == (old self).allows(parts, plan, walker)
   claim if succeeds {
-    identical(@rack.inserted, plan) and is_done(old @rack, @rack, targets, result)
+    identical(@rack.inserted, plan) and (old self).is_met(@rack, parts, result)
   }
 
   claim identical(@rack.hardware, old @rack.hardware) and identical(@walks, old @walks)
@@ -203,11 +219,14 @@ fn Bench.apply(edit self, targets: [Target], walker: Str? = none) -> Change {
   claim if fails { identical(self, old self) }
   claim if fails reason {
     match reason {
-      :busy(radio) => radio != walker and @disturbs(radio, targets, plan) and any walk in @walks {
-        walk.radio == radio and overlap(@rack.hardware.paths, walk.paths, paths_of(targets))
+      :busy(radio) => radio != walker and @disturbs(radio, asked, plan) and any walk in @walks {
+        walk.radio == radio and overlap(@rack.hardware.paths, walk.paths, paths_of(asked))
+      }
+      :conflict(a, b) => parts.size > 1 and any index, path in @rack.hardware.paths {
+        path.a.name == a and path.b.name == b and @drags(parts, plan, index)
       }
       :overload(receiver) => overloads(@rack.hardware.value, plan, receiver)
-        and would_overload(old @rack, targets, receiver)
+        and would_overload(old @rack, asked, receiver)
       else => false
     }
   }
@@ -215,6 +234,7 @@ fn Bench.apply(edit self, targets: [Target], walker: Str? = none) -> Change {
   // A walk's paths are only changed by its own steps.
   claim every walk in @walks { walk.radio == walker or walk.is_left_alone(old @rack, @rack) }
 
+  targets = parts.flat_map(part => part)
   chosen = @plan(targets)
   prove every walk in @walks {
     if not overlap(@rack.hardware.paths, walk.paths, paths_of(targets)) {
@@ -231,6 +251,13 @@ fn Bench.apply(edit self, targets: [Target], walker: Str? = none) -> Change {
     if walk.radio != walker and effects.any(effect => walk.paths.has(effect.path)) {
       fail Refusal.busy(walk.radio)
     }
+  }
+
+  // If there's only one part, it has just been planned alone.
+  paths = @rack.hardware.paths
+  if parts.size > 1
+      and conflicts.first(@planner.value, paths, @rack.inserted, parts, chosen) is some(index) {
+    fail Refusal.conflict(paths[index].a.name, paths[index].b.name)
   }
 
   Change { switches: @rack.move_to(chosen), effects }
@@ -301,7 +328,7 @@ pub fn Bench.start_walk(
   if @walk_in_the_way(radio, way) is some(other) { fail Refusal.busy(other) }
   @rehearse(way)
 
-  made = @apply(way.waypoints[0].targets)
+  made = @apply([way.waypoints[0].targets])
   @walks.push(Walk { radio, paths: way.paths(), route: Frozen.of(way), started: now })
   made
 }
@@ -353,7 +380,7 @@ fn Bench.rehearse(self, way: Route) {
       if serves(rehearsal.rack, room.targets, setting) { serves(@rack, room.targets, setting) }
     }
 
-    _ = rehearsal.apply(room.targets)
+    _ = rehearsal.apply([room.targets])
   }
 }
 
@@ -472,7 +499,7 @@ pub fn Bench.step_walk(edit self, radio: Str) -> Progress {
     @walk_asks_for(radio, other) == targets.any(target => target.path == other)
   }
 
-  made = @apply(targets, radio)
+  made = @apply([targets], radio)
   @walks[index].at = at
   Progress { at, made, has_arrived: at == way.length() }
 }

@@ -537,3 +537,38 @@ test "a joined LOSS or PLACE gets the first refusal that applies" with scenarios
     expect_refusal("PLACE laptop cupboard & phone hall", "busy phone")
   })
 }
+
+fn with_three_way(scenario: fn()) { with_rack(samples.three_way_json, scenario) }
+
+test "parts are in conflict only if one misses by over 1 dB more than alone" with scenarios {
+  with_three_way(() => {
+    expect_refusal("LOSS ap p 43 & ap q 40", "conflict ap q")
+    expect_refusal("PLACE p desk & q desk", "overload ap")
+    expect ask("LOSS ap p 200 & ap q 64")
+      == ["PATH ap p 94.00 was 94.00 wanted 200.00", "PATH ap q 64.00 was 94.00 wanted 64.00", "OK"]
+    expect ask("LOSS ap p 42 & ap q 40") == [
+      "PATH ap p 41.00 was 94.00 wanted 42.00",
+      "PATH ap q 41.00 was 64.00 wanted 40.00",
+      "PATH ap r 71.00 was 94.00 shared",
+      "OK",
+    ]
+  })
+}
+
+test "the miss that a part would have alone isn't held against it" with scenarios {
+  with_three_way(() => {
+    // Both would get 41, and p alone would get 42 for the first and 43 for the second.
+    expect ask("LOSS ap p 42.4 & ap q 40").first() == "PATH ap p 41.00 was 94.00 wanted 42.40"
+    expect_refusal("LOSS ap p 42.51 & ap q 39.6", "conflict ap p")
+  })
+}
+
+test "a conflict names the first such path, and comes after busy and before overload"
+    with scenarios {
+  with_three_way(() => {
+    expect_refusal("LOSS r ap 46 & q ap 40 & p ap 43", "conflict ap q")
+    expect_refusal("LOSS ap p 20 & ap q 10", "conflict ap p")
+    _ = ask("WALK r far 60 far")
+    expect_refusal("LOSS ap p 43 & ap q 40", "busy r")
+  })
+}

@@ -7,6 +7,7 @@ pub type Refusal =
   | unknown_room(name: Text)
   | no_path(from: Text, to: Text)
   | twice(a: Text, b: Text)
+  | conflict(a: Text, b: Text)
   | overload(receiver: Text)
   | busy(walker: Text)
   | not_walking(radio: Text)
@@ -20,6 +21,7 @@ pub fn Refusal.words(self) -> Text {
     :unknown_room(name) => "unknown_room {name}"
     :no_path(from, to) => "no_path {from} {to}"
     :twice(a, b) => "twice {a} {b}"
+    :conflict(a, b) => "conflict {a} {b}"
     :overload(receiver) => "overload {receiver}"
     :busy(walker) => "busy {walker}"
     :not_walking(radio) => "not_walking {radio}"

@@ -23,6 +23,29 @@ pub const fork_json = """
    "rooms": [\{"name": "near", "loss_db": \{"ap": 40}}, \{"name": "far", "loss_db": \{"ap": 90}}]}
   """
 
+// The same with three legs, and two more rooms.
+pub const three_way_json = """
+  \{"radios": [\{"name": "ap", "transmit_dbm": 10, "max_input_dbm": -10},
+              \{"name": "p", "transmit_dbm": 10, "max_input_dbm": -10},
+              \{"name": "q", "transmit_dbm": 10, "max_input_dbm": -10},
+              \{"name": "r", "transmit_dbm": 10, "max_input_dbm": -10}],
+   "splitters": [\{"name": "split", "leg_loss_db": [3, 3, 3]}],
+   "attenuators": [\{"name": "fine", "insertion_loss_db": 0, "steps_db": [1, 2, 4, 8, 16]},
+                   \{"name": "to-p", "insertion_loss_db": 0, "steps_db": [30, 30]},
+                   \{"name": "to-q", "insertion_loss_db": 0, "steps_db": [30, 30]},
+                   \{"name": "to-r", "insertion_loss_db": 0, "steps_db": [30, 30]}],
+   "cables": [\{"from": "ap", "to": "fine.a", "loss_db": 0},
+              \{"from": "fine.b", "to": "split.common", "loss_db": 0},
+              \{"from": "split.1", "to": "to-p.a", "loss_db": 0},
+              \{"from": "to-p.b", "to": "p", "loss_db": 0},
+              \{"from": "split.2", "to": "to-q.a", "loss_db": 0},
+              \{"from": "to-q.b", "to": "q", "loss_db": 0},
+              \{"from": "split.3", "to": "to-r.a", "loss_db": 0},
+              \{"from": "to-r.b", "to": "r", "loss_db": 0}],
+   "rooms": [\{"name": "desk", "loss_db": \{"ap": 22}}, \{"name": "near", "loss_db": \{"ap": 40}},
+             \{"name": "mid", "loss_db": \{"ap": 70}}, \{"name": "far", "loss_db": \{"ap": 90}}]}
+  """
+
 pub fn house_file() -> RackFile {
   json.try_decode<RackFile>(house_json) else panic("the sample is a rack file")
 }
