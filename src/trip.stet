@@ -1,0 +1,76 @@
+// The routes of the radios that walk together, on one clock.
+import ./joining { all_of }
+import ./layout { Layout, Target, have_distinct_paths, paths_of }
+import ./route { Leg, Route, Seconds, follow }
+import ./units { Name }
+
+// A radio with no legs stands still.
+pub data WalkPart { radio: Name, first_room: Name, legs: List<Leg> }
+
+pub type Trip { pub readonly routes: List<Route> } where routes.size > 0
+  claim have_distinct_paths(all_of(first_rooms(@routes)))
+
+spec fn first_rooms(routes: [Route]) -> [List<Target>] {
+  routes.map(way => way.waypoints[0].targets)
+}
+
+// Whether there's a route for each part, through its rooms and at its times.
+pub spec fn Trip.follows(self, hardware: Layout, asked: [WalkPart]) -> Bool {
+  @routes.size == asked.size and every index, part in asked {
+    follow(@routes[index].waypoints, hardware, part.radio, part.first_room, part.legs)
+  }
+}
+
+pub fn Trip.new(hardware: Layout, asked: [WalkPart]) -> Trip {
+  require not asked.is_empty()
+  claim if succeeds { result.follows(hardware, asked) }
+
+  routes = asked.map(part => Route.new(hardware, part.radio, part.first_room, part.legs))
+  joining.refuse_repeats(hardware.paths, routes.map(way => way.waypoints[0].targets))
+  Trip { routes }
+}
+
+pub fn Trip.length(self) -> Seconds {
+  claim @routes.any(way => way.length() == result) and @routes.all(way => way.length() <= result)
+
+  @routes.map(way => way.length()).max() else panic("a trip has a route")
+}
+
+pub fn Trip.paths(self) -> List<Int> {
+  claim result == @all_paths()
+
+  @routes.flat_map(way => way.paths())
+}
+
+pub spec fn Trip.all_paths(self) -> [Int] { paths_of(all_of(first_rooms(@routes))) }
+
+// Whether some radio is in one of its rooms at this time.
+pub spec fn Trip.reaches_a_room(self, at: Seconds) -> Bool {
+  any way in @routes {
+    any waypoint in way.waypoints { waypoint.at == at }
+  }
+}
+
+// Each such time, once and in order.
+pub fn Trip.room_times(self) -> List<Seconds> {
+  claim every at: Seconds { result.has(at) == @reaches_a_room(at) }
+  claim result.strictly_sorted((earlier, later) => earlier < later)
+
+  var times = @routes.flat_map(way => way.waypoints.map(waypoint => waypoint.at)).sorted()
+  times.dedup()
+  times
+}
+
+// Each radio is where its own route has it by then, or in its last room if it has finished.
+pub spec fn Trip.asks_for(self, at: Seconds, parts: [List<Target>]) -> Bool {
+  parts.size == @routes.size
+    and every index, way in @routes { way.asks_for(min(at, way.length()), parts[index]) }
+}
+
+pub fn Trip.parts_at(self, at: Seconds) -> List<List<Target>> {
+  require 0 <= at <= @length()
+  claim @asks_for(at, result)
+  claim paths_of(all_of(result)) == @all_paths() and have_distinct_paths(all_of(result))
+
+  @routes.map(way => way.targets_at(min(at, way.length())))
+}
