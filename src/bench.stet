@@ -9,25 +9,29 @@ import ./planner { Planner, moves_only_asked, moves_only_for_a_change }
 import ./power { is_safe, overloads }
 import ./rack { Rack, is_safe_throughout }
 import ./refusal { Refusal }
-import ./route { Leg, Route, Seconds, follow }
+import ./route { Seconds }
 import ./sharing {
   changes, has_relay, is_asked_for, is_close_or_best, is_ideal, is_nearest, is_unshared, meets,
   shares_one, spares_others,
 }
 import ./switching { has_no_detour, leads_to }
+import ./trip { Trip, WalkPart }
 
-// `at` is how far along its route the walk has got.
+// Any of its radios stands for a walk, and a refusal names the first. `at` is how far it has got.
 data Walk {
-  radio: Text,
-  route: Frozen<Route>,
+  radios: List<Text>,
+  trip: Frozen<Trip>,
   paths: List<Int>,
   started: MonotonicTime,
   at: Seconds = 0,
-}
+} where radios.size > 0
+
+// Whether a change is one of this walk's own steps. `walker` is none for a request.
+fn Walk.is_stepping(self, walker: Str?) -> Bool { walker is some(radio) and @radios.has(radio) }
 
 pub type Bench { pub readonly rack: Rack, planner: Frozen<Planner>, walks: List<Walk> = [] }
   claim @planner.is_for(@rack.hardware.paths)
-  claim every walk in @walks { walk.paths == paths_of(walk.route.waypoints[0].targets) }
+  claim every walk in @walks { walk.paths == walk.trip.all_paths() }
   claim every later in 0..@walks.size {
     every earlier in 0..later {
       are_apart(@rack.hardware.paths, @walks[earlier], @walks[later])
@@ -60,7 +64,8 @@ spec fn is_on(paths: [Path], indexes: [Int], id: Int) -> Bool {
 }
 
 spec fn are_apart(paths: [Path], one: Walk, other: Walk) -> Bool {
-  one.radio != other.radio and not overlap(paths, one.paths, other.paths)
+  not one.radios.any(radio => other.radios.has(radio))
+    and not overlap(paths, one.paths, other.paths)
 }
 
 spec fn Walk.is_left_alone(self, before: Rack, after: Rack) -> Bool {
@@ -69,12 +74,10 @@ spec fn Walk.is_left_alone(self, before: Rack, after: Rack) -> Bool {
   }
 }
 
-// Whether moving the relays to `plan` would get in the way of this radio's walk.
-spec fn Bench.disturbs(self, radio: Str, targets: [Target], plan: Set<Int>) -> Bool {
-  any walk in @walks {
-    walk.radio == radio and any index in walk.paths {
-      touches(@rack.hardware.paths, targets, @rack.inserted, plan, index)
-    }
+// Whether moving the relays to `plan` would get in the way of this walk.
+spec fn Bench.disturbs(self, walk: Walk, targets: [Target], plan: Set<Int>) -> Bool {
+  any index in walk.paths {
+    touches(@rack.hardware.paths, targets, @rack.inserted, plan, index)
   }
 }
 
@@ -91,7 +94,7 @@ spec fn Bench.is_fair(self, parts: [List<Target>], plan: Set<Int>) -> Bool {
 // `walker`.
 spec fn Bench.allows(self, parts: [List<Target>], plan: Set<Int>, walker: Str?) -> Bool {
   is_safe(@rack.hardware.value, plan) and @is_fair(parts, plan) and every walk in @walks {
-    walk.radio == walker or not @disturbs(walk.radio, all_of(parts), plan)
+    walk.is_stepping(walker) or not @disturbs(walk, all_of(parts), plan)
   }
 }
 
@@ -204,7 +207,7 @@ fn Bench.plan(self, targets: [Target]) -> Set<Int> {
   @planner.choose(@rack.hardware.paths, @rack.inserted, targets)
 }
 
-// Every relay that moves is moved here. `walker` is the radio whose walk this is a step of.
+// Every relay that moves is moved here. `walker` is a radio whose walk this is a step of.
 fn Bench.apply(edit self, parts: [List<Target>], walker: Str? = none) -> Change {
   spec asked = all_of(parts)
   spec plan = (old self).plan(asked)
@@ -219,8 +222,11 @@ fn Bench.apply(edit self, parts: [List<Target>], walker: Str? = none) -> Change 
   claim if fails { identical(self, old self) }
   claim if fails reason {
     match reason {
-      :busy(radio) => radio != walker and @disturbs(radio, asked, plan) and any walk in @walks {
-        walk.radio == radio and overlap(@rack.hardware.paths, walk.paths, paths_of(asked))
+      :busy(radio) => any walk in @walks {
+        walk.radios[0] == radio
+          and not walk.is_stepping(walker)
+          and @disturbs(walk, asked, plan)
+          and overlap(@rack.hardware.paths, walk.paths, paths_of(asked))
       }
       :conflict(a, b) => parts.size > 1 and any index, path in @rack.hardware.paths {
         path.a.name == a and path.b.name == b and @drags(parts, plan, index)
@@ -232,7 +238,9 @@ fn Bench.apply(edit self, parts: [List<Target>], walker: Str? = none) -> Change 
   }
 
   // A walk's paths are only changed by its own steps.
-  claim every walk in @walks { walk.radio == walker or walk.is_left_alone(old @rack, @rack) }
+  claim every walk in @walks {
+    walk.is_stepping(walker) or walk.is_left_alone(old @rack, @rack)
+  }
 
   targets = parts.flat_map(part => part)
   chosen = @plan(targets)
@@ -248,8 +256,8 @@ fn Bench.apply(edit self, parts: [List<Target>], walker: Str? = none) -> Change 
 
   effects = change.effects(@rack.hardware.paths, @rack.inserted, chosen, targets)
   for walk in @walks {
-    if walk.radio != walker and effects.any(effect => walk.paths.has(effect.path)) {
-      fail Refusal.busy(walk.radio)
+    if not walk.is_stepping(walker) and effects.any(effect => walk.paths.has(effect.path)) {
+      fail Refusal.busy(walk.radios[0])
     }
   }
 
@@ -278,109 +286,145 @@ spec fn would_overload(rack: Rack, targets: [Target], receiver: Str) -> Bool {
   }
 }
 
-spec fn Bench.is_in_the_way(self, walk: Walk, radio: Str, way: Route) -> Bool {
-  walk.radio == radio
-    or overlap(@rack.hardware.paths, walk.paths, paths_of(way.waypoints[0].targets))
+// Whether the parts conflict on this path, if the relays start from some position.
+spec fn Bench.would_conflict(self, parts: [List<Target>], a: Str, b: Str) -> Bool {
+  paths = @rack.hardware.paths
+  parts.size > 1 and any start: Set<Int>, setting: Set<Int> {
+    serves(@rack, all_of(parts), setting) and any index, path in paths {
+      path.a.name == a
+        and path.b.name == b
+        and is_conflict(@planner.value, paths, start, parts, setting, index)
+    }
+  }
 }
 
-// Puts the radio in the first room. `step_walk` takes it on from there.
-pub fn Bench.start_walk(
-  edit self,
-  radio: Str,
-  first_room: Str,
-  legs: [Leg],
-  now: MonotonicTime,
-) -> Change {
-  require not legs.is_empty()
+// Whether the reason is true of what the trip asks for at this time.
+spec fn Bench.would_refuse(self, way: Trip, at: Seconds, reason: Refusal) -> Bool {
+  any parts: List<List<Target>> {
+    way.asks_for(at, parts) and match reason {
+      :conflict(a, b) => @would_conflict(parts, a, b)
+      :overload(receiver) => would_overload(@rack, all_of(parts), receiver)
+      else => false
+    }
+  }
+}
+
+spec fn Bench.can_serve_at(self, way: Trip, at: Seconds) -> Bool {
+  any parts: List<List<Target>> {
+    way.asks_for(at, parts) and can_be_served(@rack, all_of(parts))
+  }
+}
+
+spec fn Bench.is_in_the_way(self, walk: Walk, asked: [WalkPart], way: Trip) -> Bool {
+  asked.any(part => walk.radios.has(part.radio))
+    or overlap(@rack.hardware.paths, walk.paths, way.all_paths())
+}
+
+// Puts each radio in its first room. `step_walk` takes them on from there.
+pub fn Bench.start_walk(edit self, asked: [WalkPart], now: MonotonicTime) -> Change {
+  require asked.any(part => not part.legs.is_empty())
   spec hardware = old @rack.hardware
 
   // A walk that's refused moves no relay and starts nothing.
   claim if fails { identical(self, old self) }
 
-  // Otherwise it starts now, in its first room, and has a safe setting for every room.
+  // Otherwise it starts now, in its first rooms, and has a safe setting whenever it reaches a room.
   claim if succeeds {
     @walks.size == (old @walks).size + 1
       and @walks.last() is some(walk)
-      and walk.radio == radio
+      and walk.radios == asked.map(part => Text(part.radio))
       and walk.started == now
       and walk.at == 0
-      and follow(walk.route.waypoints, hardware.value, radio, first_room, legs)
-      and is_done(old @rack, @rack, walk.route.waypoints[0].targets, result)
-      and every room in walk.route.waypoints { can_be_served(old @rack, room.targets) }
+      and walk.trip.follows(hardware.value, asked)
+      and (any parts: List<List<Target>> {
+        walk.trip.asks_for(0, parts) and (old self).is_met(@rack, parts, result)
+      })
+      and every at: Seconds {
+        if walk.trip.reaches_a_room(at) { (old self).can_serve_at(walk.trip.value, at) }
+      }
   }
 
-  // A walk through known rooms is only refused if another is in its way, or a room is an overload.
-  claim if Route.new(hardware.value, radio, first_room, legs) returns way {
+  // A walk through known rooms is only refused if another is in its way, or there's a conflict or
+  // an overload as a radio reaches a room.
+  claim if Trip.new(hardware.value, asked) returns way {
     if fails reason {
       match reason {
         :busy(other) => any walk in old @walks {
-          walk.radio == other and (old self).is_in_the_way(walk, radio, way)
+          walk.radios[0] == other and (old self).is_in_the_way(walk, asked, way)
         }
-        :overload(receiver) => any room in way.waypoints {
-          would_overload(old @rack, room.targets, receiver)
+        else => any at: Seconds {
+          way.reaches_a_room(at) and (old self).would_refuse(way, at, reason)
         }
-        else => false
       }
     }
   }
 
-  way = Route.new(@rack.hardware.value, radio, first_room, legs)
-  if @walk_in_the_way(radio, way) is some(other) { fail Refusal.busy(other) }
+  way = Trip.new(@rack.hardware.value, asked)
+  if @walk_in_the_way(asked, way) is some(other) { fail Refusal.busy(other) }
   @rehearse(way)
 
-  made = @apply([way.waypoints[0].targets])
-  @walks.push(Walk { radio, paths: way.paths(), route: Frozen.of(way), started: now })
+  made = @apply(way.parts_at(0))
+  radios = asked.map(part => Text(part.radio))
+  @walks.push(Walk { radios, paths: way.paths(), trip: Frozen.of(way), started: now })
   made
 }
 
 // Two walks never share a relay, so neither can come to need one that the other is using.
-fn Bench.walk_in_the_way(self, radio: Str, way: Route) -> Text? {
+fn Bench.walk_in_the_way(self, asked: [WalkPart], way: Trip) -> Text? {
   claim match result {
-    some(other) => any walk in @walks { walk.radio == other and @is_in_the_way(walk, radio, way) }
-    none => every walk in @walks { not @is_in_the_way(walk, radio, way) }
+    some(other) => any walk in @walks {
+      walk.radios[0] == other and @is_in_the_way(walk, asked, way)
+    }
+    none => every walk in @walks { not @is_in_the_way(walk, asked, way) }
   }
 
   paths = way.paths()
   relays = @relays_on(paths)
   for walk in @walks {
+    shares_radio = asked.any(part => walk.radios.has(part.radio))
     shares_path = walk.paths.any(index => paths.has(index))
-    if walk.radio == radio or shares_path or @relays_on(walk.paths).has_any(relays) {
-      return walk.radio
+    if shares_radio or shares_path or @relays_on(walk.paths).has_any(relays) {
+      return walk.radios[0]
     }
   }
 
   none
 }
 
-// Tries each room on a copy, so that a walk into an overload is refused before it starts.
-fn Bench.rehearse(self, way: Route) {
-  spec indexes = paths_of(way.waypoints[0].targets)
-  proved require every walk in @walks { not overlap(@rack.hardware.paths, walk.paths, indexes) }
+// Tries each time that a radio reaches a room on a copy, so that a walk into a conflict or an
+// overload is refused before it starts.
+fn Bench.rehearse(self, way: Trip) {
+  proved require every walk in @walks {
+    not overlap(@rack.hardware.paths, walk.paths, way.all_paths())
+  }
+
   claim if succeeds {
-    every room in way.waypoints { can_be_served(@rack, room.targets) }
+    every at: Seconds {
+      if way.reaches_a_room(at) { @can_serve_at(way, at) }
+    }
   }
 
   claim if fails reason {
-    reason is :overload(receiver)
-      and any room in way.waypoints { would_overload(@rack, room.targets, receiver) }
+    any at: Seconds { way.reaches_a_room(at) and @would_refuse(way, at, reason) }
   }
 
   var rehearsal = copy self
-  for index, room in way.waypoints {
-    invariant moves_only_asked(
-      @rack.hardware.paths,
-      way.waypoints[0].targets,
-      @rack.inserted,
-      rehearsal.rack.inserted,
-    )
-    invariant every done in way.waypoints[..index] { can_be_served(@rack, done.targets) }
-
-    proof same_relays(@rack.hardware.paths, room.targets)
-    prove every setting: Set<Int> {
-      if serves(rehearsal.rack, room.targets, setting) { serves(@rack, room.targets, setting) }
+  times = way.room_times()
+  for index, at in times {
+    invariant every id: Int {
+      is_on(@rack.hardware.paths, way.all_paths(), id)
+        or rehearsal.rack.inserted.has(id) == @rack.inserted.has(id)
     }
 
-    _ = rehearsal.apply([room.targets])
+    invariant every done in times[..index] { @can_serve_at(way, done) }
+
+    parts = way.parts_at(at)
+    proof same_relays(@rack.hardware.paths, all_of(parts))
+    prove every setting: Set<Int> {
+      if serves(rehearsal.rack, all_of(parts), setting) { serves(@rack, all_of(parts), setting) }
+    }
+
+    _ = rehearsal.apply(parts)
   }
 }
 
@@ -411,19 +455,30 @@ fn Bench.relays_on(self, paths: [Int]) -> Set<Int> {
   Set.of(paths.flat_map(index => @rack.hardware.paths[index].relays()).map(relay => relay.id))
 }
 
-pub fn Bench.is_walking(self, radio: Str) -> Bool { @walks.any(walk => walk.radio == radio) }
+pub fn Bench.is_walking(self, radio: Str) -> Bool { @walks.any(walk => walk.radios.has(radio)) }
+
+// All the radios of the walk that this one is on, in the order of its request, if it's on one.
+pub fn Bench.radios_with(self, radio: Str) -> List<Text> {
+  claim result.is_empty() == not @is_walking(radio)
+  claim every walk in @walks {
+    if walk.radios.has(radio) { result == walk.radios }
+  }
+
+  walk = @walks.first_where(it => it.radios.has(radio)) else return []
+  walk.radios
+}
 
 // Whether the radio is on a walk that asks for this path.
 pub spec fn Bench.walk_asks_for(self, radio: Str, path: Int) -> Bool {
-  any walk in @walks { walk.radio == radio and walk.paths.has(path) }
+  any walk in @walks { walk.radios.has(radio) and walk.paths.has(path) }
 }
 
-// The radio stays where it has got to.
+// All the radios of this one's walk stay where they have got to.
 pub fn Bench.end_walk(edit self, radio: Str) {
   claim identical(@rack, old @rack)
-  claim identical(@walks, (old @walks).filter(walk => walk.radio != radio))
+  claim identical(@walks, (old @walks).filter(walk => not walk.radios.has(radio)))
 
-  @walks.retain(walk => walk.radio != radio)
+  @walks.retain(walk => not walk.radios.has(radio))
 }
 
 pub data NextStep { radio: Text, due: MonotonicTime }
@@ -438,11 +493,11 @@ fn Walk.due(self) -> MonotonicTime {
 pub fn Bench.next_step(self) -> NextStep? {
   claim (result is none) == @walks.is_empty()
   claim if result is some(step) {
-    (any walk in @walks { walk.radio == step.radio and walk.due() == step.due })
+    (any walk in @walks { walk.radios[0] == step.radio and walk.due() == step.due })
       and every walk in @walks { step.due <= walk.due() }
   }
 
-  @walks.map(walk => NextStep { radio: walk.radio, due: walk.due() }).min_by(step => step.due)
+  @walks.map(walk => NextStep { radio: walk.radios[0], due: walk.due() }).min_by(step => step.due)
 }
 
 pub data Progress { at: Seconds, made: Change, has_arrived: Bool }
@@ -451,27 +506,25 @@ pub data Progress { at: Seconds, made: Change, has_arrived: Bool }
 pub fn Bench.step_walk(edit self, radio: Str) -> Progress {
   claim if fails { identical(self, old self) }
 
-  // No other walk can hold it up. It's only refused if what its route asks for next is an overload.
+  // No other walk can hold it up. It's only refused if what it asks for next is a conflict or an
+  // overload.
   claim if fails reason {
-    reason is :overload(receiver) and any walk in old @walks {
-      walk.radio == radio and any at: Seconds, targets: List<Target> {
-        at.units == walk.at.units + 1
-          and walk.route.asks_for(at, targets)
-          and would_overload(old @rack, targets, receiver)
+    any walk in old @walks {
+      walk.radios.has(radio) and any at: Seconds {
+        at.units == walk.at.units + 1 and (old self).would_refuse(walk.trip.value, at, reason)
       }
     }
   }
 
-  // Otherwise the walk is one step further on, with the losses that its route asks for there.
+  // Otherwise the walk is one step further on, with the losses that all its routes ask for there.
   claim if succeeds {
     @walks.size == (old @walks).size and every index, walk in old @walks {
-      if walk.radio == radio {
+      if walk.radios.has(radio) {
         result.at.units == walk.at.units + 1
           and identical(@walks[index], Walk { ..walk, at: result.at })
-          and result.has_arrived == (result.at == walk.route.waypoints.last()?.at)
-          and any targets: List<Target> {
-            walk.route.asks_for(result.at, targets)
-              and is_done(old @rack, @rack, targets, result.made)
+          and result.has_arrived == (result.at == walk.trip.length())
+          and any parts: List<List<Target>> {
+            walk.trip.asks_for(result.at, parts) and (old self).is_met(@rack, parts, result.made)
           }
       } else {
         identical(@walks[index], walk) and walk.is_left_alone(old @rack, @rack)
@@ -491,15 +544,15 @@ pub fn Bench.step_walk(edit self, radio: Str) -> Progress {
     }
   }
 
-  index = @walks.find_where(walk => walk.radio == radio) else panic("the radio is walking")
-  way = copy @walks[index].route
+  index = @walks.find_where(walk => walk.radios.has(radio)) else panic("the radio is walking")
+  way = copy @walks[index].trip
   at = @walks[index].at + Seconds.units(1)
-  targets = way.targets_at(at)
+  parts = way.parts_at(at)
   prove every other: Int {
-    @walk_asks_for(radio, other) == targets.any(target => target.path == other)
+    @walk_asks_for(radio, other) == all_of(parts).any(target => target.path == other)
   }
 
-  made = @apply([targets], radio)
+  made = @apply(parts, radio)
   @walks[index].at = at
   Progress { at, made, has_arrived: at == way.length() }
 }

@@ -5,8 +5,9 @@ const start = MonotonicTime.distant_past()
 
 fn new_house() -> Bench { Bench.new(Rack.new(samples.house())) }
 
-fn Bench.walk(edit self, radio: Str, from: Str, to: units.Name) {
-  _ = @start_walk(radio, from, [Leg { time: 1, room: to }], start)
+fn Bench.walk(edit self, radio: units.Name, from: units.Name, to: units.Name) {
+  legs: List<route.Leg> = [route.Leg { time: 1, room: to }]
+  _ = @start_walk([WalkPart { radio, first_room: from, legs }], start)
 }
 
 test "a walk takes a step every tenth of a second, and ends in its last room" {

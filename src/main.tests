@@ -572,3 +572,146 @@ test "a conflict names the first such path, and comes after busy and before over
     expect_refusal("LOSS ap p 43 & ap q 40", "busy r")
   })
 }
+
+// ## Walking together
+
+// The loss in each line about this path, as in "router phone", in a reply or in notices.
+fn losses_of(lines: [Text], path: Str) -> List<Text> {
+  lines.filter_map(line => line.cut_text("PATH {path} ").1).map(rest => "{rest.cut(' ').0}")
+}
+
+test "a joined WALK takes each step as one change, and lasts as long as its longest route"
+    with scenarios {
+  with_server(() => {
+    _ = send("watcher", "WATCH\n")
+    expect ask("WALK phone lounge 2 bedroom & laptop bedroom 1 hall").last() == "OK"
+    expect ask("WAIT laptop") == []
+    wait(2s)
+    expect send("a", "") == "OK\n"
+
+    notices = brief(send("watcher", ""))
+    expect notices.size == 21 * 5 + 1 and notices.last() == "* END phone,laptop arrived"
+    steps = notices[..21 * 5].chunks(5).list()
+    paths = ["router phone", "router laptop", "mesh phone", "mesh laptop"]
+    for step in 1..=20 {
+      expect steps[step][0] == "* STEP phone,laptop {step / 10}.{step % 10}"
+      for at, line in steps[step][1..] {
+        expect line.starts_with("* PATH {paths[at]} ") and line.contains(" wanted ")
+      }
+    }
+
+    expect [5, 10, 20].map(step => paths.flat_map(path => losses_of(steps[step], path)).join(" "))
+      == ["56.50 71.10 70.35 55.15", "64.70 62.10 62.55 63.15", "81.00 62.10 47.00 63.15"]
+  })
+}
+
+test "WAIT on a radio that has finished is answered when the whole walk ends" with scenarios {
+  with_server(() => {
+    (_, overhead_ms) = run_timed("RADIOS\nRADIOS\nPATHS\n")
+    (_, elapsed_ms) =
+      run_timed("WALK phone lounge 2 bedroom & laptop bedroom 1 hall\nWAIT laptop\nPATHS\n")
+    expect (elapsed_ms - overhead_ms - 2000).abs() <= 1
+  })
+}
+
+test "a radio that stands still keeps its loss while the trunk moves" with scenarios {
+  with_server(() => {
+    _ = ask("LOSS router laptop 40.2")
+    _ = send("watcher", "WATCH\n")
+    expect ask("WALK phone hall 1 garden & laptop lounge").last() == "OK"
+    wait(1s)
+    heard = send("watcher", "")
+    expect heard.cut_text("* STEP ").1?.contains("SWITCH trunk ") == true
+    expect losses_of(brief(heard), "router laptop") == List.filled(11, Text("48.10"))
+    expect losses_of(brief(heard), "router phone").last() == "97.20"
+    expect send("a", "WAIT phone\n") == "OK\n"
+  })
+}
+
+test "a joined WALK gets the first refusal that applies" with scenarios {
+  with_server(() => {
+    usage = "usage WALK radio room seconds room [seconds room]..."
+    for parts in ["phone hall & laptop hall", "phone hall 1 garden &", "tv hall 1 hall & phone"] {
+      expect_refusal("WALK {parts}", usage)
+    }
+
+    expect_refusal("WALK phone hall 1 attic & tv hall", "unknown_room attic")
+    expect_refusal("WALK phone hall 1 garden & laptop hall 0.5 cupboard", "overload router")
+    expect ask("WAIT phone") == ["ERR not_walking phone"]
+
+    _ = ask("WALK laptop hall 60 hall")
+    expect_refusal("WALK laptop hall & phone hall 1 garden & laptop hall", "twice router laptop")
+    expect_refusal("WALK phone cupboard & laptop hall 1 hall", "busy laptop")
+  })
+}
+
+test "a conflict in a room refuses a walk, and one between rooms ends it" with scenarios {
+  with_three_way(() => {
+    expect_refusal("WALK p near 1 far & q near", "conflict ap p")
+    expect ask("WAIT p") == ["ERR not_walking p"]
+
+    _ = send("watcher", "WATCH\n")
+    expect ask("WALK p near 3 mid & q near").last() == "OK"
+    wait(1s)
+    notices = brief(send("watcher", ""))
+    for path in ["ap p", "ap q"] {
+      expect losses_of(notices, path) == ["40.00", "40.00", "41.00", "42.00"]
+    }
+
+    expect notices.last() == "* END p,q conflict ap p"
+    expect ask("WAIT q") == ["PATH ap r 72.00 was 70.00 shared", "ERR conflict ap p"]
+  })
+}
+
+test "the earliest check that fails refuses a walk, with the others wherever they'd be"
+    with scenarios {
+  with_three_way(() => {
+    // Every room of these is fine with any other, but q is on 55 when p reaches its second.
+    expect_refusal("WALK p near 1 mid & q near 2 mid", "conflict ap p")
+    expect_refusal("WALK p near 1 desk 1 far & q near 1 desk", "overload ap")
+    expect_refusal("WALK p near 1 far 1 desk & q near 1 near 1 desk", "conflict ap p")
+  })
+}
+
+test "each radio keeps its walk's list until its own next walk" with scenarios {
+  with_three_way(() => {
+    _ = ask("WALK p near 1 far & q near 1 far")
+    wait(1s)
+    for radio in ["p", "q"] {
+      expect ask("WAIT {radio}") == ["PATH ap r 90.00 was 70.00 shared", "OK"]
+    }
+
+    _ = ask("WALK p far 0.1 far")
+    expect ask("WAIT p") == ["OK"]
+    _ = ask("WALK p far 60 far\nSTOP p")
+    expect ask("WAIT q") == ["PATH ap r 90.00 was 70.00 shared", "OK"]
+  })
+}
+
+test "busy names a walk's first radio, and STOP on any radio stops them all" with scenarios {
+  with_three_way(() => {
+    _ = ask("WALK q far & p far 60 far")
+    for request in ["PLACE p near", "LOSS ap r 49", "WALK r far 1 far"] {
+      expect_refusal(request, "busy q")
+    }
+
+    expect ask("LOSS ap r 60") == ["PATH ap r 60.00 was 90.00 wanted 60.00", "OK"]
+    expect send("on-p", "WAIT p\n") == "" and send("on-q", "WAIT q\n") == ""
+    expect ask("STOP p\nWAIT q\nSTOP q") == ["OK", "ERR stopped", "ERR not_walking q"]
+    expect send("on-p", "") == "ERR stopped\n" and send("on-q", "") == "ERR stopped\n"
+  })
+}
+
+test "of two joined walks that start at once, one gets all its radios and the other none"
+    with scenarios {
+  with_three_way(() => {
+    requests = ["WALK p far 60 far & q far\n", "WALK r mid & q mid 60 mid\n"]
+    replies = simulate(only: [], () => tasks.map_index(2, i => send("client-{i}", requests[i])))
+    stops = ask("STOP p\nSTOP r")
+    if replies[0].ends_with("OK\n") {
+      expect replies[1] == "ERR busy p\n" and stops == ["OK", "ERR not_walking r"]
+    } else {
+      expect replies[0] == "ERR busy r\n" and stops == ["ERR not_walking p", "OK"]
+    }
+  })
+}

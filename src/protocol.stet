@@ -2,6 +2,7 @@
 import ./joining { LossPart, PlacePart }
 import ./refusal { Refusal }
 import ./route { Leg, LegTime, Seconds }
+import ./trip { WalkPart }
 import ./units { Db, Loss, Name }
 
 table Command | form: Str {
@@ -22,10 +23,7 @@ table Command | form: Str {
 pub type Query = radios | relays | paths | rooms | parts(from: Name, to: Name)
 
 // A request that moves relays.
-pub type Action =
-  | loss(List<LossPart>)
-  | place(List<PlacePart>)
-  | walk(radio: Name, first_room: Name, legs: List<Leg>)
+pub type Action = loss(List<LossPart>) | place(List<PlacePart>) | walk(List<WalkPart>)
 
 pub type Request = query(Query) | action(Action) | stop(radio: Name) | wait(radio: Name) | watch
 
@@ -47,8 +45,10 @@ fn parse_arguments(command: Command, words: [Str]) -> Request? {
     (:parts, [from, to]) => :query(:parts(try Name.of(from), try Name.of(to)))
     (:loss, _) => :action(:loss(try parse_parts(words, parse_loss)))
     (:place, _) => :action(:place(try parse_parts(words, parse_place)))
-    (:walk, [radio, room, _, _, ..]) => {
-      :action(:walk(try Name.of(radio), try Name.of(room), try parse_legs(words[2..])))
+    (:walk, _) => {
+      parts = try parse_parts(words, parse_walk)
+      if parts.all(part => part.legs.is_empty()) { return none }
+      :action(:walk(parts))
     }
     (:stop, [radio]) => :stop(try Name.of(radio))
     (:wait, [radio]) => :wait(try Name.of(radio))
@@ -77,6 +77,15 @@ fn parse_loss(words: [Str]) -> LossPart? {
 fn parse_place(words: [Str]) -> PlacePart? {
   [radio, room] = words else return none
   PlacePart { radio: try Name.of(radio), room: try Name.of(room) }
+}
+
+fn parse_walk(words: [Str]) -> WalkPart? {
+  [radio, room, ..] = words else return none
+  WalkPart {
+    radio: try Name.of(radio),
+    first_room: try Name.of(room),
+    legs: try parse_legs(words[2..]),
+  }
 }
 
 fn parse_legs(words: [Str]) -> List<Leg>? {

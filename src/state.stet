@@ -11,6 +11,7 @@ import ./protocol { Action, Request }
 import ./rack { Rack }
 import ./refusal { Refusal }
 import ./report
+import ./route { Seconds }
 import ./sharing { changes }
 import ./wording
 
@@ -125,7 +126,7 @@ pub fn State.carry_out(
 }
 
 spec fn starts_walk(action: Action, radio: Str) -> Bool {
-  action is :walk(walker, _, _) and walker == radio
+  action is :walk(parts) and parts.any(part => part.radio == radio)
 }
 
 spec fn State.answers_wait(self, radio: Str, ending: Ending, reply: [u8]) -> Bool {
@@ -162,19 +163,17 @@ fn State.act(edit self, edit tx: Tx, action: Action, now: MonotonicTime) -> Text
   claim match action {
     :loss(parts) => succeeds == any Bench.set_loss(_, asked) returned _ { asked == parts }
     :place(parts) => succeeds == any Bench.place(_, asked) returned _ { asked == parts }
-    :walk(radio, room, legs) => succeeds
-      == any Bench.start_walk(_, walker, first, rest, start) returned _ {
-        walker == radio and first == room and rest == legs and start == now
-      }
+    :walk(parts) => succeeds
+      == any Bench.start_walk(_, asked, start) returned _ { asked == parts and start == now }
   }
 
   made = match action {
     :loss(parts) => @bench.set_loss(parts)
     :place(parts) => @bench.place(parts)
-    :walk(radio, room, legs) => {
+    :walk(parts) => {
       tx.wake_all(walk_started)
-      placing = @bench.start_walk(radio, room, legs, now)
-      @disturbed.put(radio, Map())
+      placing = @bench.start_walk(parts, now)
+      for part in parts { @disturbed.put(part.radio, Map()) }
       placing
     }
   }
@@ -182,7 +181,10 @@ fn State.act(edit self, edit tx: Tx, action: Action, now: MonotonicTime) -> Text
   report.change_lines(@bench.rack.hardware.value, made)
 }
 
+// Takes the next step of the walk that this radio is on.
 pub fn State.step_walk(edit self, edit tx: Tx, radio: Str) {
+  spec walkers = (old @bench).radios_with(radio)
+
   // A walk ends when it arrives or its step is refused, and not before.
   claim @bench.is_walking(radio) == any Bench.step_walk(_, _) returned step { not step.has_arrived }
 
@@ -191,48 +193,70 @@ pub fn State.step_walk(edit self, edit tx: Tx, radio: Str) {
     any Clients.announce(_, _, lines, skipped) returned _ {
       skipped is none
         and lines
-          == "STEP {radio} {step.at}\n".bytes
+          == step_heading(walkers, step.at).bytes
             + wording.change_text(@bench.rack.hardware.value, step.made)
     }
   }
 
-  // Each other path that it changes is listed, with its loss before the first step that did.
+  // Each radio's list gets each other path that it changes, with its loss before the first step
+  // that did.
   spec paths = old @bench.rack.hardware.paths
   spec before = old @bench
-  claim every index, path in paths {
-    earlier = (old @disturbed).get(radio)?.get(index)
-    listed = @disturbed.get(radio)?.get(index)
-    has_changed = changes(paths, index, before.rack.inserted, @bench.rack.inserted)
-    if earlier is none and has_changed and not before.walk_asks_for(radio, index) {
-      listed?.units == path_total(path, before.rack.inserted)
-    } else {
-      listed == earlier
+  claim every walker in walkers {
+    every index, path in paths {
+      earlier = (old @disturbed).get(walker)?.get(index)
+      listed = @disturbed.get(walker)?.get(index)
+      has_changed = changes(paths, index, before.rack.inserted, @bench.rack.inserted)
+      if earlier is none and has_changed and not before.walk_asks_for(radio, index) {
+        listed?.units == path_total(path, before.rack.inserted)
+      } else {
+        listed == earlier
+      }
     }
   }
 
   claim every other: Text {
-    other == radio or identical(@disturbed.get(other), (old @disturbed).get(other))
+    walkers.has(other) or identical(@disturbed.get(other), (old @disturbed).get(other))
   }
 
+  radios = @bench.radios_with(radio)
   progress = @bench.step_walk(radio) catch reason {
     return @end_walk(edit tx, radio, :refused(reason))
   }
 
-  change.note_disturbed(edit @disturbed.at_to_edit(radio), progress.made)
+  for walker in radios {
+    change.note_disturbed(edit @disturbed.at_to_edit(walker), progress.made)
+  }
+
   lines = report.change_lines(@bench.rack.hardware.value, progress.made)
-  @clients.announce(edit tx, "STEP {radio} {progress.at}\n" + lines)
+  @clients.announce(edit tx, step_heading(radios, progress.at) + lines)
   if progress.has_arrived { @end_walk(edit tx, radio, :arrived) }
 }
 
+fn step_heading(radios: [Text], at: Seconds) -> Text { "STEP {radios.join(",")} {at}\n" }
+
+// Ends the walk that this radio is on, for all of its radios.
 pub fn State.end_walk(edit self, edit tx: Tx, radio: Str, ending: Ending) {
-  // However it ends, the waiters get its list, which is kept for a later WAIT.
+  // However it ends, each radio's waiters get its list, which is kept for a later WAIT.
+  spec walkers = (old @bench).radios_with(radio)
   claim identical(@disturbed, old @disturbed)
-  claim any Clients.answer_waiters(_, _, walker, reply) returned _ {
-    walker == radio and @answers_wait(radio, ending, reply)
+  claim every walker in walkers {
+    any Clients.answer_waiters(_, _, awaited, reply) returned _ {
+      awaited == walker and @answers_wait(walker, ending, reply)
+    }
   }
 
+  claim every other: Text {
+    @endings.get(other) == if walkers.has(other) { ending } else { (old @endings).get(other) }
+  }
+
+  radios = @bench.radios_with(radio)
+  if radios.is_empty() { return }  // A STOP may have got in just after a step that failed.
+
   @bench.end_walk(radio)
-  @endings[radio] = ending
-  @clients.announce(edit tx, "END {radio} {ending.words()}\n")
-  @clients.answer_waiters(edit tx, radio, @wait_reply(radio, ending))
+  @clients.announce(edit tx, "END {radios.join(",")} {ending.words()}\n")
+  for walker in radios {
+    @endings[walker] = ending
+    @clients.answer_waiters(edit tx, walker, @wait_reply(walker, ending))
+  }
 }
