@@ -6,7 +6,7 @@ import random
 from decimal import ROUND_HALF_UP, Decimal
 
 from support.harness import Client, exit_code_for, relays_in, running_server
-from support.shapes import Model, TwoRoutes, coarse_file, random_file
+from support.shapes import Model, TwoRoutes, coarse_file, crowded_file, random_file
 
 seen = collections.Counter()
 
@@ -106,38 +106,76 @@ def check_change(rack, before, targets, lines):
     return inserted
 
 
+def together(parts):
+    return {ends: wanted for part in parts for ends, wanted in part.items()}
+
+
+def conflicts(rack, before, parts, after):
+    """The paths that miss by over 1 dB more than they would if their part were asked alone."""
+    dragged = set()
+    for part in parts:
+        alone = rack.plan(before, part)
+        for ends, wanted in part.items():
+            extra = abs(rack.loss(ends, after) - wanted) - abs(rack.loss(ends, alone) - wanted)
+            seen["a path gives way to another part"] += 0 < extra <= 1
+            if extra > 1:
+                dragged.add(ends)
+    return [ends for ends in rack.paths if ends in dragged]
+
+
 def refusal(rack, inserted, stops):
-    """The reason why the rack can't be set to each of these targets in turn, if there is one."""
-    for targets in stops:
-        inserted = rack.plan(inserted, targets)
+    """The reason why the rack can't be set to the parts of each stop in turn, if there is one."""
+    for ends in rack.paths:
+        if sum(ends in part for part in stops[0]) > 1:
+            return f"twice {' '.join(ends)}"
+    for parts in stops:
+        before, inserted = inserted, rack.plan(inserted, together(parts))
+        if dragged := conflicts(rack, before, parts, inserted):
+            return f"conflict {' '.join(dragged[0])}"
         if overloaded := rack.overloaded(inserted):
             return f"overload {overloaded[0]}"
 
 
-def check_request(rack, client, inserted, request, stops):
+def check_request(rack, client, inserted, command, texts, stops):
     """Returns the relays that are in afterward, and whether the request was accepted."""
+    request = f"{command} {' & '.join(texts)}"
     lines, status = ask(client, request)
-    command, *words = request.split()
-    reason = refusal(rack, inserted, stops) if stops[0] else f"no_path {words[0]} {words[1]}"
+    pathless = [text.split() for text, part in zip(texts, stops[0]) if not part]
+    reason = f"no_path {' '.join(pathless[0][:2])}" if pathless else refusal(rack, inserted, stops)
     assert status == (f"ERR {reason}" if reason else "OK"), (request, status, reason)
-    seen[f"{command} {reason.split()[0] if reason else 'OK'}"] += 1
+    seen[f"{'joined ' * (len(texts) > 1)}{command} {reason.split()[0] if reason else 'OK'}"] += 1
     if reason:
         assert not lines
         return inserted, False
-    return check_change(rack, inserted, stops[0], lines), True
+    return check_change(rack, inserted, together(stops[0]), lines), True
 
 
-def check_walk(rack, client, inserted, radio, rooms):
-    """Each leg takes two steps, so half of the steps are midway between rooms."""
-    stops = [rack.targets_in(radio, room) for room in rooms]
+def targets_at(rack, radio, route, step):
+    """A route lists each room with the step at which the radio is in it."""
+    for (left, start), (reached, end) in itertools.pairwise(route):
+        if left <= step < reached:
+            start, end = rack.targets_in(radio, start), rack.targets_in(radio, end)
+            return {ends: (start[ends] + (end[ends] - start[ends]) * (step - left) / (reached - left))
+                    .quantize(Decimal("0.01"), ROUND_HALF_UP) for ends in start}
+    return rack.targets_in(radio, route[-1][1])
+
+
+def check_walk(rack, client, inserted, routes):
+    def parts_at(step):
+        return [targets_at(rack, radio, route, step) for radio, route in routes]
+
+    texts = [f"{radio} {route[0][1]}" + "".join(f" {(reached - left) / 10} {room}"
+                                                for (left, _), (reached, room) in itertools.pairwise(route))
+             for radio, route in routes]
+    times = sorted({step for _, route in routes for step, _ in route})
     watcher = Client()
     watcher.ask("WATCH")
-    request = f"WALK {radio} {' 0.2 '.join(rooms)}"
-    inserted, has_started = check_request(rack, client, inserted, request, stops)
+    inserted, has_started = check_request(rack, client, inserted, "WALK", texts, list(map(parts_at, times)))
     if not has_started:
         return inserted
 
-    listed, status = ask(client, f"WAIT {radio}")
+    radios = [radio for radio, _ in routes]
+    listed, status = ask(client, f"WAIT {radios[-1]}")
     notices = []
     for line in ask(watcher, "WATCH")[0]:
         if line.split()[1] in ("CHANGE", "STEP", "END"):
@@ -146,28 +184,58 @@ def check_walk(rack, client, inserted, radio, rooms):
     assert notices.pop(0)[0] == "CHANGE"
 
     disturbed = {}
-    for step in range(1, 2 * len(rooms) - 1):
-        start, end = stops[step // 2], stops[(step + 1) // 2]
-        targets = {ends: ((start[ends] + end[ends]) / 2).quantize(Decimal("0.01"), ROUND_HALF_UP)
-                   for ends in start}
-        if reason := refusal(rack, inserted, [targets]):
+    for step in range(1, times[-1] + 1):
+        if reason := refusal(rack, inserted, [parts_at(step)]):
+            seen[f"a step's {reason.split()[0]}"] += 1
             break
         heading, *lines = notices.pop(0)
-        assert heading == f"STEP {radio} {step / 10}"
+        assert heading == f"STEP {','.join(radios)} {step / 10}"
+        targets = together(parts_at(step))
         before, inserted = inserted, check_change(rack, inserted, targets, lines)
         for ends in rack.paths:
             if ends not in targets and rack.loss(ends, before) != rack.loss(ends, inserted):
                 disturbed.setdefault(ends, rack.loss(ends, before))
-    assert notices == [[f"END {radio} {reason or 'arrived'}"]]
+    assert notices == [[f"END {','.join(radios)} {reason or 'arrived'}"]]
     assert status == (f"ERR {reason}" if reason else "OK")
     assert listed == [line for ends in rack.paths if ends in disturbed
                       for line in path_lines(rack, ends, inserted, f" was {disturbed[ends]:.2f} shared")]
-    assert ask(client, f"WAIT {radio}") == (listed, status)
+    for radio in radios:
+        assert ask(client, f"WAIT {radio}") == (listed, status)
     seen["WAIT lists several paths"] += len(disturbed) > 1
+    seen["WAIT lists a path for several radios"] += len(disturbed) > 0 and len(radios) > 1
     return inserted
 
 
-def check_rack(rng, make_file, has_walk):
+def check_joined_request(rng, rack, client, inserted):
+    parts, command = [], rng.choice(["LOSS", "PLACE"])
+    setting = {relay for relay in rack.steps if rng.random() < 0.5}
+    for ends in rng.choices(rack.paths, k=rng.choice([2, 2, 3])):
+        if command == "PLACE":
+            radio, room = rng.choice([*ends, ends[1]]), rng.choice(list(rack.rooms))
+            parts.append((f"{radio} {room}", rack.targets_in(radio, room)))
+        else:
+            wanted = loss_near(rng, rack, ends, setting)
+            parts.append((f"{' '.join(rng.sample(ends, 2))} {wanted}", {ends: wanted}))
+    texts, targets = zip(*parts)
+    return check_request(rack, client, inserted, command, texts, [targets])[0]
+
+
+def loss_near(rng, rack, ends, setting):
+    """The rack can make this loss, or one that's close to it or ties with it."""
+    return max(rack.loss(ends, setting) + Decimal(rng.randint(-5, 5)) / 2, 0)
+
+
+def random_routes(rng, rack):
+    """Two radios whose legs take one to three steps. One of them may stand still."""
+    radios = [radio for radio in rack.radios if rack.targets_in(radio, "room0")]
+    routes = []
+    for radio, legs in zip(rng.sample(radios, min(2, len(radios))), [rng.randint(1, 2), rng.randint(0, 2)]):
+        steps = itertools.accumulate(rng.choices([1, 2, 3], k=legs), initial=0)
+        routes.append((radio, [(step, rng.choice(list(rack.rooms))) for step in steps]))
+    return rng.sample(routes, len(routes))
+
+
+def check_rack(rng, make_file, has_walk, joined_walks):
     file = make_file(rng)
     try:
         rack = Model(file)
@@ -186,23 +254,29 @@ def check_rack(rng, make_file, has_walk):
             ends, room = rng.choice(rack.paths), rng.choice(list(rack.rooms))
             if rng.random() < 0.25:
                 radio = rng.choice(ends)
-                request, targets = f"PLACE {radio} {room}", rack.targets_in(radio, room)
+                command, text, targets = "PLACE", f"{radio} {room}", rack.targets_in(radio, room)
             else:
-                # The rack can make this loss, or one that's close to it or ties with it.
-                setting = {relay for relay in rack.steps if rng.random() < 0.5}
-                wanted = max(rack.loss(ends, setting) + Decimal(rng.randint(-5, 5)) / 2, 0)
-                request, targets = f"LOSS {' '.join(rng.sample(ends, 2))} {wanted}", {ends: wanted}
-            inserted, _ = check_request(rack, client, inserted, request, [targets])
+                wanted = loss_near(rng, rack, ends, {relay for relay in rack.steps if rng.random() < 0.5})
+                command, text, targets = "LOSS", f"{' '.join(rng.sample(ends, 2))} {wanted}", {ends: wanted}
+            inserted, _ = check_request(rack, client, inserted, command, [text], [[targets]])
         if has_walk and rack.paths:
+            # Each leg takes two steps, so half of the steps are midway between rooms.
             radio = rng.choice(rng.choice(rack.paths))
-            inserted = check_walk(rack, client, inserted, radio, rng.choices(list(rack.rooms), k=3))
+            route = list(zip([0, 2, 4], rng.choices(list(rack.rooms), k=3)))
+            inserted = check_walk(rack, client, inserted, [(radio, route)])
+        for _ in range(20 if len(rack.paths) > 1 else 0):
+            inserted = check_joined_request(rng, rack, client, inserted)
+        for _ in range(joined_walks if has_walk else 0):
+            if len(routes := random_routes(rng, rack)) > 1:
+                inserted = check_walk(rack, client, inserted, routes)
         check_queries(rack, client, inserted)
 
 
-for make_file, racks, walks in (random_file, 160, 100), (coarse_file, 12, 8):
+for make_file, racks, walks, joined_walks in [(random_file, 160, 100, 1), (coarse_file, 12, 8, 2),
+                                              (crowded_file, 8, 8, 8)]:
     for seed in range(racks):
         try:
-            check_rack(random.Random(seed), make_file, has_walk=seed < walks)
+            check_rack(random.Random(seed), make_file, seed < walks, joined_walks)
         except AssertionError as error:
             raise AssertionError(f"with {make_file.__name__} and seed {seed}") from error
 
@@ -211,5 +285,9 @@ for outcome in ["two routes", "overloaded at rest", "a shared attenuator moves",
                 "LOSS overload", "PLACE OK", "PLACE overload", "PLACE no_path", "WALK OK",
                 "WALK overload", "WALK no_path", "a second look for one path",
                 "a second look for several paths", "a second look at one group",
-                "a second look at several groups", "WAIT lists several paths"]:
+                "a second look at several groups", "WAIT lists several paths",
+                "a path gives way to another part", "a step's conflict",
+                "WAIT lists a path for several radios",
+                *(f"joined {command} {outcome}" for command in ("LOSS", "PLACE", "WALK")
+                  for outcome in ("OK", "twice", "conflict", "overload"))]:
     assert seen[outcome] >= 3, f"{outcome} was hardly tried"

@@ -64,6 +64,16 @@ def coarse_file(rng):
                 shared_steps=lambda: steps([1, 2, 4, 8], rng.choice([0, 2, 3, 4]))).file
 
 
+def crowded_file(rng):
+    """Puts three devices behind one fine attenuator. Their own have gaps, so some rooms conflict."""
+    shared = iter([[[Decimal(size) for size in (1, 2, 4, 8, 16)]], [], [], []])
+    file = Rack(rng, 1, 3, own_steps=lambda: [[Decimal(size) for size in (4, 16, 32)]],
+                shared_steps=lambda: next(shared)).file
+    for room, least in zip(file["rooms"], [36, 50, 55, 60]):  # The first is often too near.
+        room["loss_db"]["ap0"] = hundredths(rng, least, least + 10)
+    return file
+
+
 class TwoRoutes(Exception):
     pass
 
