@@ -1,7 +1,7 @@
 // The rack as scripts use it, and the walks that are under way. Nothing here waits or reads the
 // clock.
 import ./change { Change, are_effects, touches }
-import ./conflicts { is_conflict }
+import ./conflicts { is_conflict, is_first_conflict }
 import ./joining { LossPart, PlacePart, all_of }
 import ./layout { Layout, Path, Target, have_distinct_paths, paths_of }
 import ./loss { path_total }
@@ -228,9 +228,10 @@ fn Bench.apply(edit self, parts: [List<Target>], walker: Str? = none) -> Change 
           and @disturbs(walk, asked, plan)
           and overlap(@rack.hardware.paths, walk.paths, paths_of(asked))
       }
-      :conflict(a, b) => parts.size > 1 and any index, path in @rack.hardware.paths {
-        path.a.name == a and path.b.name == b and @drags(parts, plan, index)
-      }
+      :conflict(_, _) => parts.size > 1
+        and is_first_conflict(
+          @planner.value, @rack.hardware.paths, @rack.inserted, parts, plan, reason,
+        )
       :overload(receiver) => overloads(@rack.hardware.value, plan, receiver)
         and would_overload(old @rack, asked, receiver)
       else => false
@@ -261,13 +262,7 @@ fn Bench.apply(edit self, parts: [List<Target>], walker: Str? = none) -> Change 
     }
   }
 
-  // If there's only one part, it has just been planned alone.
-  paths = @rack.hardware.paths
-  if parts.size > 1
-      and conflicts.first(@planner.value, paths, @rack.inserted, parts, chosen) is some(index) {
-    fail Refusal.conflict(paths[index].a.name, paths[index].b.name)
-  }
-
+  conflicts.refuse_any(@planner.value, @rack.hardware.paths, @rack.inserted, parts, chosen)
   Change { switches: @rack.move_to(chosen), effects }
 }
 
@@ -286,15 +281,11 @@ spec fn would_overload(rack: Rack, targets: [Target], receiver: Str) -> Bool {
   }
 }
 
-// Whether the parts conflict on this path, if the relays start from some position.
-spec fn Bench.would_conflict(self, parts: [List<Target>], a: Str, b: Str) -> Bool {
-  paths = @rack.hardware.paths
+// Whether the parts have this conflict, if the relays start from some position.
+spec fn Bench.would_conflict(self, parts: [List<Target>], reason: Refusal) -> Bool {
   parts.size > 1 and any start: Set<Int>, setting: Set<Int> {
-    serves(@rack, all_of(parts), setting) and any index, path in paths {
-      path.a.name == a
-        and path.b.name == b
-        and is_conflict(@planner.value, paths, start, parts, setting, index)
-    }
+    serves(@rack, all_of(parts), setting)
+      and is_first_conflict(@planner.value, @rack.hardware.paths, start, parts, setting, reason)
   }
 }
 
@@ -302,7 +293,7 @@ spec fn Bench.would_conflict(self, parts: [List<Target>], a: Str, b: Str) -> Boo
 spec fn Bench.would_refuse(self, way: Trip, at: Seconds, reason: Refusal) -> Bool {
   any parts: List<List<Target>> {
     way.asks_for(at, parts) and match reason {
-      :conflict(a, b) => @would_conflict(parts, a, b)
+      :conflict(_, _) => @would_conflict(parts, reason)
       :overload(receiver) => would_overload(@rack, all_of(parts), receiver)
       else => false
     }
@@ -391,13 +382,9 @@ fn Bench.walk_in_the_way(self, asked: [WalkPart], way: Trip) -> Text? {
   none
 }
 
-// Tries each time that a radio reaches a room on a copy, so that a walk into a conflict or an
-// overload is refused before it starts.
+// Plans for each time that a radio reaches a room, from the plan before, so that a walk into a
+// conflict or an overload is refused before it starts.
 fn Bench.rehearse(self, way: Trip) {
-  proved require every walk in @walks {
-    not overlap(@rack.hardware.paths, walk.paths, way.all_paths())
-  }
-
   claim if succeeds {
     every at: Seconds {
       if way.reaches_a_room(at) { @can_serve_at(way, at) }
@@ -408,23 +395,26 @@ fn Bench.rehearse(self, way: Trip) {
     any at: Seconds { way.reaches_a_room(at) and @would_refuse(way, at, reason) }
   }
 
-  var rehearsal = copy self
+  hardware = @rack.hardware
   times = way.room_times()
+  var inserted = copy @rack.inserted
   for index, at in times {
     invariant every id: Int {
-      is_on(@rack.hardware.paths, way.all_paths(), id)
-        or rehearsal.rack.inserted.has(id) == @rack.inserted.has(id)
+      is_on(hardware.paths, way.all_paths(), id) or inserted.has(id) == @rack.inserted.has(id)
     }
 
     invariant every done in times[..index] { @can_serve_at(way, done) }
 
     parts = way.parts_at(at)
-    proof same_relays(@rack.hardware.paths, all_of(parts))
-    prove every setting: Set<Int> {
-      if serves(rehearsal.rack, all_of(parts), setting) { serves(@rack, all_of(parts), setting) }
+    chosen = @planner.choose(hardware.paths, inserted, parts.flat_map(part => part))
+    proof same_relays(hardware.paths, all_of(parts))
+    prove serves(@rack, all_of(parts), chosen)
+    conflicts.refuse_any(@planner.value, hardware.paths, inserted, parts, chosen)
+    if power.first_overloaded(hardware.value, chosen) is some(radio) {
+      fail Refusal.overload(radio.name)
     }
 
-    _ = rehearsal.apply(parts)
+    inserted = chosen
   }
 }
 

@@ -3,6 +3,7 @@
 import ./layout { Path, Target }
 import ./loss { path_total }
 import ./planner { Planner }
+import ./refusal { Refusal }
 import ./units { Db }
 
 // How much further from its target a path may end than its part alone would have brought it.
@@ -31,21 +32,43 @@ pub spec fn is_conflict(
   }
 }
 
-// Returns the first path that's in conflict if the relays go from `before` to `after`.
-pub fn first(
+// Whether it's these two radios' path that is the first in conflict.
+pub spec fn is_first_conflict(
   chooser: Planner,
   paths: [Path],
   before: Set<Int>,
   parts: [List<Target>],
   after: Set<Int>,
-) -> Int? {
-  proved require chooser.is_for(paths)
-  claim if result is some(index) { is_conflict(chooser, paths, before, parts, after, index) }
-  claim every index: Int {
-    if is_conflict(chooser, paths, before, parts, after, index) {
-      result is some(least) and least <= index
-    }
+  reason: Refusal,
+) -> Bool {
+  reason is :conflict(a, b) and any index, path in paths {
+    path.a.name == a
+      and path.b.name == b
+      and is_conflict(chooser, paths, before, parts, after, index)
+      and every earlier in 0..index {
+        not is_conflict(chooser, paths, before, parts, after, earlier)
+      }
   }
+}
+
+// Fails if the plan for all of the parts together, which is `after`, has a conflict.
+pub fn refuse_any(
+  chooser: Planner,
+  paths: [Path],
+  before: Set<Int>,
+  parts: [List<Target>],
+  after: Set<Int>,
+) {
+  proved require chooser.is_for(paths)
+  proved require identical(after, chooser.choose(paths, before, parts.flat_map(part => part)))
+  claim succeeds
+    == every index: Int { not is_conflict(chooser, paths, before, parts, after, index) }
+  claim if fails reason {
+    parts.size > 1 and is_first_conflict(chooser, paths, before, parts, after, reason)
+  }
+
+  // One part has just been planned alone.
+  if parts.size == 1 { return }
 
   var dragged = List<Int>()
   for part in parts {
@@ -60,7 +83,9 @@ pub fn first(
     }
   }
 
-  dragged.min()
+  if dragged.min() is some(first) {
+    fail Refusal.conflict(paths[first].a.name, paths[first].b.name)
+  }
 }
 
 fn miss(paths: [Path], target: Target, inserted: Set<Int>) -> Db {
