@@ -6,7 +6,7 @@ import ./layout { Layout, Path, Relay, Target, have_distinct_paths }
 import ./loss { path_total, steps_in }
 import ./sharing {
   beats, changes, gains, has_relay, is_asked_for, is_close_or_best, is_nearest, is_own,
-  keeps_others, meets, own_relays, relays_of, shared_relays, shares_one, spares_others,
+  keeps_others, least_total, meets, own_relays, relays_of, shared_relays, shares_one, spares_others,
 }
 import ./units { Db }
 import ./weighing { Need }
@@ -18,12 +18,18 @@ pub type Planner {
   // The most shared stage is first. Of two that are equally shared, the coarser is first.
   stages: List<Stage>,
   own_banks: List<Bank>,  // Each path's own relays, if it has any.
+  rests: List<Rest>,      // And the rest of each path.
 }
+
+// What a path loses with every relay out, and the relays that it shares.
+data Rest { least: Db, shared: List<Relay> }
 
 // Whether the planner was made for these paths.
 pub spec fn Planner.is_for(self, paths: [Path]) -> Bool {
   @own_banks.size == paths.size
     and (every index, bank in @own_banks { is_own_bank(paths, index, bank) })
+    and @rests.size == paths.size
+    and (every index, rest in @rests { is_rest(paths, index, rest) })
     and (every stage in @stages { is_on_all(paths, stage.paths, stage.bank.relays) })
     and every index in 0..paths.size {
       if shares_one(paths, index) { has_whole_stage(paths, index, @stages) }
@@ -34,6 +40,11 @@ spec fn is_own_bank(paths: [Path], index: Int, bank: Bank) -> Bool {
   (every relay in bank.relays { is_own(paths, index, relay.id) }) and every inserted: Set<Int> {
     steps_in(bank.relays, inserted) == steps_in(own_relays(paths, index), inserted)
   }
+}
+
+spec fn is_rest(paths: [Path], index: Int, rest: Rest) -> Bool {
+  path = paths.get(index) else return false
+  rest.least.units == least_total(path) and rest.shared == shared_relays(paths, index)
 }
 
 pub fn Planner.new(hardware: Layout) -> Planner {
@@ -54,6 +65,7 @@ pub fn Planner.new(hardware: Layout) -> Planner {
       hardware.paths.size,
       index => own_bank(hardware.paths, through, index),
     ),
+    rests: List.filled_by(hardware.paths.size, index => rest_of(hardware.paths, through, index)),
   }
 }
 
@@ -64,6 +76,16 @@ fn own_bank(paths: [Path], through: [List<Int>], index: Int) -> Bank {
   own = paths[index].relays().filter(relay => through[relay.id].all(other => other == index))
   prove own == own_relays(paths, index)
   Bank.new(own.sorted_by(relay => relay.id))
+}
+
+fn rest_of(paths: [Path], through: [List<Int>], index: Int) -> Rest {
+  proved require lists_paths(paths, through)
+  claim is_rest(paths, index, result)
+
+  Rest {
+    least: Db.units(paths[index].parts.sum(part => part.fixed_loss.units)),
+    shared: paths[index].relays().filter(relay => through[relay.id].any(other => other != index)),
+  }
 }
 
 pub spec fn moves_only_asked(
@@ -118,8 +140,12 @@ pub fn Planner.choose(self, paths: [Path], inserted: Set<Int>, targets: [Target]
   in_reach = @set_shared(paths, inserted, targets)
   eased = @ease_back(paths, inserted, in_reach, targets)
   first = @stay_if_as_near(paths, inserted, eased, targets)
-  second = @look_again(paths, inserted, first, targets)
-  shared = @stay_if_as_near(paths, inserted, second, targets)
+  shared = if targets.all(target => @is_close(paths, target, first)) {
+    first
+  } else {
+    @stay_if_as_near(paths, inserted, @look_again(paths, inserted, first, targets), targets)
+  }
+
   chosen = @set_own(paths, shared, targets)
   proof if identical(shared, inserted) { own_relays_keep_others(paths, targets, inserted, chosen) }
   prove every target in targets {
@@ -141,6 +167,8 @@ fn Planner.stay_if_as_near(
   moved: Set<Int>,
   targets: [Target],
 ) -> Set<Int> {
+  proved require @is_for(paths)
+
   if @is_as_near(paths, targets, start, moved) { start } else { moved }
 }
 
@@ -202,6 +230,7 @@ fn Planner.is_as_near(
   shared: Set<Int>,
   rival: Set<Int>,
 ) -> Bool {
+  proved require @is_for(paths)
   claim result == every target in targets { @serves_as_well(paths, target, shared, rival) }
 
   targets.all(target => {
@@ -213,15 +242,22 @@ fn Planner.is_as_near(
 fn rank(target: Target, made: Db) -> (Db, Db) { ((made - target.wanted).abs(), -made) }
 
 fn Planner.ends_on(self, paths: [Path], target: Target, shared: Set<Int>) -> Db {
+  proved require @is_for(paths)
   claim result.units == @outcome(paths, target, shared)
 
-  own = @own_banks[target.path]
-  rest = loss_without(own, paths[target.path], shared)
-  rest + own.nearest(target.wanted - rest)
+  rest = @loss_without_own(paths, target.path, shared)
+  rest + @own_banks[target.path].nearest(target.wanted - rest)
 }
 
-fn loss_without(bank: Bank, path: Path, inserted: Set<Int>) -> Db {
-  loss.of_path(path, inserted) - loss.of_relays(bank.relays, inserted)
+fn Planner.loss_without_own(self, paths: [Path], index: Int, inserted: Set<Int>) -> Db {
+  proved require @is_for(paths)
+  claim 0 <= index < paths.size
+    and result.units
+      == path_total(paths[index], inserted) - steps_in(@own_banks[index].relays, inserted)
+
+  rest = @rests[index]
+  proof sharing.own_and_shared_add_up(paths, index)
+  rest.least + loss.of_relays(rest.shared, inserted)
 }
 
 // What the banks that are still to be set have to add to a path, and the most that they can add.
@@ -234,9 +270,9 @@ fn Planner.set_shared(self, paths: [Path], inserted: Set<Int>, targets: [Target]
 
   var chosen = copy inserted
   var remainders = targets.map(target => {
-    path = paths[target.path]
-    needed = target.wanted - loss.of_path(path, Set())
-    Remainder { path: target.path, needed, reach: all_steps(path.relays()) }
+    rest = @rests[target.path]
+    reach = all_steps(rest.shared) + all_steps(@own_banks[target.path].relays)
+    Remainder { path: target.path, needed: target.wanted - rest.least, reach }
   })
 
   for stage in @stages {
@@ -328,6 +364,8 @@ spec fn Planner.is_settled(self, paths: [Path], target: Target, shared: Set<Int>
 }
 
 fn Planner.is_close(self, paths: [Path], target: Target, shared: Set<Int>) -> Bool {
+  proved require @is_for(paths)
+
   (@ends_on(paths, target, shared) - target.wanted).abs() <= close_enough
 }
 
@@ -351,7 +389,7 @@ fn Planner.set_best(
 
   needs = asked.map(target => {
     own = @own_banks[target.path]
-    rest = loss_without(own, paths[target.path], chosen) - loss.of_relays(bank.relays, chosen)
+    rest = @loss_without_own(paths, target.path, chosen) - loss.of_relays(bank.relays, chosen)
     Need { own, total: target.wanted - rest }
   })
 
@@ -401,7 +439,7 @@ fn Planner.set_own(self, paths: [Path], inserted: Set<Int>, targets: [Target]) -
       sharing.loss_follows_own_relays(paths, target.path, inserted, chosen)
     }
 
-    set_nearest(paths, @own_banks[target.path], target, edit chosen)
+    @set_nearest(paths, target, edit chosen)
     prove every done in targets[..at] {
       if done.path != target.path and is_nearest(paths, done, before) {
         is_nearest(paths, done, chosen)
@@ -423,19 +461,18 @@ fn Planner.set_own(self, paths: [Path], inserted: Set<Int>, targets: [Target]) -
   chosen
 }
 
-fn set_nearest(paths: [Path], own: Bank, target: Target, edit chosen: Set<Int>) {
-  proved require is_own_bank(paths, target.path, own)
+fn Planner.set_nearest(self, paths: [Path], target: Target, edit chosen: Set<Int>) {
+  proved require @is_for(paths)
   claim is_nearest(paths, target, chosen)
   claim every id: Int {
     is_own(paths, target.path, id) or chosen.has(id) == (old chosen).has(id)
   }
 
   claim chosen == old chosen or changes(paths, target.path, old chosen, chosen)
-  spec others = path_total(paths[target.path], old chosen) - steps_in(own.relays, old chosen)
-  claim path_total(paths[target.path], chosen)
-    == others + own.nearest_to(target.wanted.units - others)
+  claim path_total(paths[target.path], chosen) == @outcome(paths, target, old chosen)
 
-  rest = loss_without(own, paths[target.path], chosen)
+  own = @own_banks[target.path]
+  rest = @loss_without_own(paths, target.path, chosen)
   own.set_to(own.nearest(target.wanted - rest), edit chosen)
   proof sharing.loss_follows_own_relays(paths, target.path, old chosen, chosen)
 }
