@@ -72,8 +72,8 @@ pub fn refuse_any(
 
   var dragged = List<Int>()
   for part in parts {
-    // Planning is costly, and no plan misses by less than nothing.
-    if part.all(target => miss(paths, target, after) <= allowance) { continue }
+    // Planning is costly, and usually needless.
+    if part.all(target => is_near_enough_for_any_plan(paths, target, after)) { continue }
 
     alone = chooser.choose(paths, before, part)
     for target in part {
@@ -86,6 +86,19 @@ pub fn refuse_any(
   if dragged.min() is some(first) {
     fail Refusal.conflict(paths[first].a.name, paths[first].b.name)
   }
+}
+
+// Whether the path is within the allowance of its target, or of the end of its range that's nearer.
+fn is_near_enough_for_any_plan(paths: [Path], target: Target, after: Set<Int>) -> Bool {
+  claim if result {
+    every alone: Set<Int> { not is_dragged(paths, target, after, alone) }
+  }
+
+  path = paths[target.path]
+  made = loss.of_path(path, after)
+  if (made - target.wanted).abs() <= allowance { return true }
+  (least, most) = loss.range_of(path)
+  (made - Db(target.wanted).clamp(least, most)).abs() <= allowance
 }
 
 fn miss(paths: [Path], target: Target, inserted: Set<Int>) -> Db {

@@ -37,6 +37,17 @@ pub fn of_path(path: Path, inserted: Set<Int>) -> Db {
   total
 }
 
+// What the path loses with every relay out, and with every relay in.
+pub fn range_of(path: Path) -> (Db, Db) {
+  claim every inserted: Set<Int> {
+    result.0.units <= path_total(path, inserted) <= result.1.units
+  }
+
+  least = path.parts.sum(part => part.fixed_loss.units)
+  most = path.parts.sum(part => part.fixed_loss.units + part.relays.sum(relay => relay.step.units))
+  (Db.units(least), Db.units(most))
+}
+
 // Switching more relays in never lowers a path's loss.
 pub proof fn grows_with_relays(path: Path, fewer: Set<Int>, more: Set<Int>) {
   require every id in fewer { more.has(id) }

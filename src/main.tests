@@ -563,6 +563,15 @@ test "the miss that a part would have alone isn't held against it" with scenario
   })
 }
 
+test "a loss that's out of range is in conflict by how far it is from the range's end"
+    with scenarios {
+  with_three_way(() => {
+    // The range is 3 to 94. Alone, p would have every relay in, and q every relay out.
+    expect_refusal("LOSS ap p 95 & ap q 2", "conflict ap p")
+    expect ask("LOSS ap p 94.5 & ap q 92").first() == "PATH ap p 93.00 was 94.00 wanted 94.50"
+  })
+}
+
 test "a conflict names the first such path, and comes after busy and before overload"
     with scenarios {
   with_three_way(() => {
