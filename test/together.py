@@ -1,0 +1,77 @@
+#!/usr/bin/env python3
+"""Walks 32 devices among 32 access points in one request, on the built server."""
+import random
+import time
+from decimal import Decimal
+
+from support.harness import Client, Rack, hundredths, relays_in, running_server
+
+SIZE = 32
+rng = random.Random(1)
+
+
+def fine_steps():
+    return [[Decimal(2**power) / 4 + hundredths(rng, 0, 0.2) for power in range(9)]]
+
+
+def big_rack(shared_steps):
+    """Its rooms are a to d, since short names make for the longest walk."""
+    rack = Rack(rng, SIZE, SIZE, own_steps=fine_steps, shared_steps=shared_steps)
+    for radio in rack.radios.values():
+        radio["max_input_dbm"] = 20  # No setting is an overload.
+    for room, name in zip(rack.file["rooms"], "abcd"):
+        room["name"] = name
+    return rack
+
+
+def check_keeps_time(rack):
+    """Every step has every path, and the walk ends on time with each device in its own last room."""
+    client, watcher = Client(), Client()
+    watcher.ask("WATCH")
+    last_rooms = {device: rack.file["rooms"][2 + index % 2] for index, device in enumerate(rack.devices)}
+    request = "WALK " + " & ".join(f"{device} a 2 b 3 {room['name']}" for device, room in last_rooms.items())
+
+    start = time.monotonic()
+    client.socket.sendall(f"{request}\nWAIT device7\n".encode())
+    headings, wanted, lateness = [], 0, []
+    for line in watcher.input:
+        wanted += " wanted " in line
+        if line.startswith(("* STEP", "* END")):
+            headings.append(line.strip())
+            lateness.append(time.monotonic() - start - min(len(headings), 50) / 10)
+        if line.startswith("* END"):
+            break
+    assert client.reply()[1] == "OK" and client.reply() == ([], "OK")
+
+    radios = ",".join(rack.devices)
+    assert headings == [f"* STEP {radios} {step / 10}" for step in range(1, 51)] + [f"* END {radios} arrived"]
+    assert wanted == 51 * SIZE * SIZE
+    print(f"the steps came {min(lateness):.3f} to {max(lateness):.3f} s after their times")
+    assert 0 <= min(lateness) and max(lateness) < 1
+
+    inserted = relays_in(client)
+    for ap, device in rack.paths:
+        assert abs(rack.loss((ap, device), inserted) - last_rooms[device]["loss_db"][ap]) <= 1
+
+
+def check_longest_walk(rack):
+    """No two devices reach a room at the same time, so each room is a check of every path."""
+    parts = [f"{device} a {(11 + index) / 10} b" + " 9 a 9 b" * 13 for index, device in enumerate(rack.devices)]
+    request = "WALK " + " & ".join(parts)
+    request += " 9 a" * ((4096 - len(request)) // 4)
+
+    client, start = Client(), time.monotonic()
+    assert client.ask(request)[1] == "OK"
+    print(f"the longest joined WALK: {time.monotonic() - start:.3f} s")
+    assert client.ask("STOP device31")[1] == "OK"
+    assert client.ask("WAIT device0") == ([], "ERR stopped")
+
+
+rack = big_rack(shared_steps=list)
+with running_server(rack):
+    check_keeps_time(rack)
+    check_longest_walk(rack)
+
+rack = big_rack(shared_steps=lambda: [[Decimal(10), Decimal(20)]])
+with running_server(rack):
+    check_keeps_time(rack)
