@@ -1,7 +1,7 @@
 // The rack as scripts use it, and the walks that are under way. Nothing here waits or reads the
 // clock.
 import ./change { Change, are_effects, touches }
-import ./conflicts { is_conflict, is_first_conflict }
+import ./conflicts { is_conflict, is_first_conflict, is_near_its_best }
 import ./joining { LossPart, PlacePart, all_of }
 import ./layout { Layout, Path, Target, have_distinct_paths, paths_of }
 import ./loss { path_total }
@@ -119,7 +119,9 @@ pub spec fn is_done(before: Rack, after: Rack, targets: [Target], made: Change) 
 
 // The same for all the parts of a request, none of which is in conflict.
 spec fn Bench.is_met(self, after: Rack, parts: [List<Target>], made: Change) -> Bool {
-  is_done(@rack, after, all_of(parts), made) and @is_fair(parts, after.inserted)
+  is_done(@rack, after, all_of(parts), made)
+    and @is_fair(parts, after.inserted)
+    and every part in parts { is_near_its_best(@rack.hardware.paths, part, after.inserted) }
 }
 
 // ## Requests
@@ -228,15 +230,14 @@ fn Bench.apply(edit self, parts: [List<Target>], walker: Str? = none) -> Change 
           and @disturbs(walk, asked, plan)
           and overlap(@rack.hardware.paths, walk.paths, paths_of(asked))
       }
-      :conflict(_, _) => parts.size > 1
-        and is_first_conflict(
-          @planner.value, @rack.hardware.paths, @rack.inserted, parts, plan, reason,
-        )
+      :conflict(_, _) =>
+        is_first_conflict(@planner.value, @rack.hardware.paths, @rack.inserted, parts, plan, reason)
       :overload(receiver) => overloads(@rack.hardware.value, plan, receiver)
-        and would_overload(old @rack, asked, receiver)
       else => false
     }
   }
+
+  claim if fails reason { reason is :busy(_) or (old self).could_refuse(parts, reason) }
 
   // A walk's paths are only changed by its own steps.
   claim every walk in @walks {
@@ -262,7 +263,11 @@ fn Bench.apply(edit self, parts: [List<Target>], walker: Str? = none) -> Change 
     }
   }
 
-  conflicts.refuse_any(@planner.value, @rack.hardware.paths, @rack.inserted, parts, chosen)
+  // If there's only one part, it has just been planned alone.
+  if parts.size > 1 {
+    conflicts.refuse_any(@planner.value, @rack.hardware.paths, @rack.inserted, parts, chosen)
+  }
+
   Change { switches: @rack.move_to(chosen), effects }
 }
 
@@ -281,23 +286,21 @@ spec fn would_overload(rack: Rack, targets: [Target], receiver: Str) -> Bool {
   }
 }
 
-// Whether the parts have this conflict, if the relays start from some position.
-spec fn Bench.would_conflict(self, parts: [List<Target>], reason: Refusal) -> Bool {
-  parts.size > 1 and any start: Set<Int>, setting: Set<Int> {
-    serves(@rack, all_of(parts), setting)
-      and is_first_conflict(@planner.value, @rack.hardware.paths, start, parts, setting, reason)
+// Whether the parts have this conflict or overload, if the relays start from some position.
+spec fn Bench.could_refuse(self, parts: [List<Target>], reason: Refusal) -> Bool {
+  match reason {
+    :conflict(_, _) => parts.size > 1 and any start: Set<Int>, setting: Set<Int> {
+      serves(@rack, all_of(parts), setting)
+        and is_first_conflict(@planner.value, @rack.hardware.paths, start, parts, setting, reason)
+    }
+    :overload(receiver) => would_overload(@rack, all_of(parts), receiver)
+    else => false
   }
 }
 
-// Whether the reason is true of what the trip asks for at this time.
+// The same for what the trip asks for at this time.
 spec fn Bench.would_refuse(self, way: Trip, at: Seconds, reason: Refusal) -> Bool {
-  any parts: List<List<Target>> {
-    way.asks_for(at, parts) and match reason {
-      :conflict(_, _) => @would_conflict(parts, reason)
-      :overload(receiver) => would_overload(@rack, all_of(parts), receiver)
-      else => false
-    }
-  }
+  any parts: List<List<Target>> { way.asks_for(at, parts) and @could_refuse(parts, reason) }
 }
 
 spec fn Bench.can_serve_at(self, way: Trip, at: Seconds) -> Bool {
@@ -409,7 +412,10 @@ fn Bench.rehearse(self, way: Trip) {
     chosen = @planner.choose(hardware.paths, inserted, parts.flat_map(part => part))
     proof same_relays(hardware.paths, all_of(parts))
     prove serves(@rack, all_of(parts), chosen)
-    conflicts.refuse_any(@planner.value, hardware.paths, inserted, parts, chosen)
+    if parts.size > 1 {
+      conflicts.refuse_any(@planner.value, hardware.paths, inserted, parts, chosen)
+    }
+
     if power.first_overloaded(hardware.value, chosen) is some(radio) {
       fail Refusal.overload(radio.name)
     }
@@ -540,6 +546,11 @@ pub fn Bench.step_walk(edit self, radio: Str) -> Progress {
   parts = way.parts_at(at)
   prove every other: Int {
     @walk_asks_for(radio, other) == all_of(parts).any(target => target.path == other)
+  }
+
+  prove every walk in @walks {
+    walk.is_stepping(radio)
+      or not overlap(@rack.hardware.paths, walk.paths, paths_of(all_of(parts)))
   }
 
   made = @apply(parts, radio)

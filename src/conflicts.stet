@@ -4,6 +4,7 @@ import ./layout { Path, Target }
 import ./loss { path_total }
 import ./planner { Planner }
 import ./refusal { Refusal }
+import ./sharing { shares_one }
 import ./units { Db }
 
 // How much further from its target a path may end than its part alone would have brought it.
@@ -16,7 +17,21 @@ spec fn is_dragged(paths: [Path], target: Target, together: Set<Int>, alone: Set
     > (path_total(path, alone) - target.wanted.units).abs() + 100
 }
 
-// Whether going from `before` to `after` is a conflict for the path at this index.
+// Whether the part asks for the path at this index, and it's dragged by going from `before` to
+// `after` in place of the part's own plan.
+spec fn is_dragged_in(
+  chooser: Planner,
+  paths: [Path],
+  before: Set<Int>,
+  part: [Target],
+  after: Set<Int>,
+  index: Int,
+) -> Bool {
+  chooser.is_for(paths) and chooser.choose(paths, before, part) returns _ and any target in part {
+    target.path == index and is_dragged(paths, target, after, chooser.choose(paths, before, part))
+  }
+}
+
 pub spec fn is_conflict(
   chooser: Planner,
   paths: [Path],
@@ -25,11 +40,7 @@ pub spec fn is_conflict(
   after: Set<Int>,
   index: Int,
 ) -> Bool {
-  chooser.is_for(paths) and any part in parts {
-    chooser.choose(paths, before, part) returns _ and any target in part {
-      target.path == index and is_dragged(paths, target, after, chooser.choose(paths, before, part))
-    }
-  }
+  any part in parts { is_dragged_in(chooser, paths, before, part, after, index) }
 }
 
 // Whether it's these two radios' path that is the first in conflict.
@@ -51,7 +62,16 @@ pub spec fn is_first_conflict(
   }
 }
 
-// Fails if the plan for all of the parts together, which is `after`, has a conflict.
+// Whether a part that's one path with one shared attenuator ends within 2.00 dB, or else within
+// 1.00 dB of the best that any setting of the rack could do. This takes no plan on trust.
+pub spec fn is_near_its_best(paths: [Path], part: [Target], after: Set<Int>) -> Bool {
+  [target] = part else return true
+  not shares_one(paths, target.path)
+    or (path_total(paths[target.path], after) - target.wanted.units).abs() <= 200
+    or every rival: Set<Int> { not is_dragged(paths, target, after, rival) }
+}
+
+// Fails if going from `before` to `after` is a conflict for any path.
 pub fn refuse_any(
   chooser: Planner,
   paths: [Path],
@@ -60,32 +80,56 @@ pub fn refuse_any(
   after: Set<Int>,
 ) {
   proved require chooser.is_for(paths)
-  proved require identical(after, chooser.choose(paths, before, parts.flat_map(part => part)))
   claim succeeds
     == every index: Int { not is_conflict(chooser, paths, before, parts, after, index) }
   claim if fails reason {
-    parts.size > 1 and is_first_conflict(chooser, paths, before, parts, after, reason)
+    is_first_conflict(chooser, paths, before, parts, after, reason)
   }
 
-  // One part has just been planned alone.
-  if parts.size == 1 { return }
+  claim if succeeds {
+    every part in parts { is_near_its_best(paths, part, after) }
+  }
 
   var dragged = List<Int>()
-  for part in parts {
-    // Planning is costly, and usually needless.
-    if part.all(target => is_near_enough_for_any_plan(paths, target, after)) { continue }
-
-    alone = chooser.choose(paths, before, part)
-    for target in part {
-      if miss(paths, target, after) - miss(paths, target, alone) > allowance {
-        dragged.push(target.path)
-      }
+  for at, part in parts {
+    invariant every index: Int {
+      dragged.has(index) == is_conflict(chooser, paths, before, parts[..at], after, index)
     }
+
+    invariant if dragged.is_empty() {
+      every done in parts[..at] { is_near_its_best(paths, done, after) }
+    }
+
+    dragged.append(dragged_in(chooser, paths, before, part, after))
   }
 
   if dragged.min() is some(first) {
+    prove is_conflict(chooser, paths, before, parts, after, first)
     fail Refusal.conflict(paths[first].a.name, paths[first].b.name)
   }
+}
+
+fn dragged_in(
+  chooser: Planner,
+  paths: [Path],
+  before: Set<Int>,
+  part: [Target],
+  after: Set<Int>,
+) -> List<Int> {
+  proved require chooser.is_for(paths)
+  claim every index: Int {
+    result.has(index) == is_dragged_in(chooser, paths, before, part, after, index)
+  }
+
+  claim if result.is_empty() { is_near_its_best(paths, part, after) }
+
+  // Planning is costly, and usually needless.
+  if part.all(target => is_near_enough_for_any_plan(paths, target, after)) { return [] }
+
+  alone = chooser.choose(paths, before, part)
+  worse = part.filter(target => miss(paths, target, after) - miss(paths, target, alone) > allowance)
+  prove every target in part { worse.has(target) == is_dragged(paths, target, after, alone) }
+  worse.map(target => target.path)
 }
 
 // Whether the path is within the allowance of its target, or of the end of its range that's nearer.
@@ -102,5 +146,8 @@ fn is_near_enough_for_any_plan(paths: [Path], target: Target, after: Set<Int>) -
 }
 
 fn miss(paths: [Path], target: Target, inserted: Set<Int>) -> Db {
+  claim paths.get(target.path) is some(path)
+    and result.units == (path_total(path, inserted) - target.wanted.units).abs()
+
   (loss.of_path(paths[target.path], inserted) - target.wanted).abs()
 }

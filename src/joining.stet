@@ -1,6 +1,6 @@
 // The parts of a request, which `&` joins. Each part has a list of targets, and all of them are set
 // together.
-import ./layout { Layout, Path, Target, have_distinct_paths }
+import ./layout { Layout, Path, Target, have_distinct_paths, paths_of }
 import ./refusal { Refusal }
 import ./units { Loss, Name }
 
@@ -34,15 +34,54 @@ pub fn room_targets(hardware: Layout, asked: [PlacePart]) -> List<List<Target>> 
   asked.map(part => hardware.targets_in(part.radio, part.room))
 }
 
+spec fn is_repeated(targets: [Target], index: Int) -> Bool {
+  any later in 0..targets.size {
+    targets[later].path == index and any earlier in 0..later { targets[earlier].path == index }
+  }
+}
+
 // Fails with the first path that's asked for twice.
 pub fn refuse_repeats(paths: [Path], parts: [List<Target>]) {
   claim succeeds == have_distinct_paths(all_of(parts))
-  claim if fails reason { reason is :twice(_, _) }
+  claim if fails reason {
+    reason is :twice(a, b) and any index, path in paths {
+      path.a.name == a
+        and path.b.name == b
+        and is_repeated(all_of(parts), index)
+        and every earlier in 0..index { not is_repeated(all_of(parts), earlier) }
+    }
+  }
 
+  targets = parts.flat_map(part => part)
   var seen = Set<Int>(), repeated = List<Int>()
-  for target in parts.flat_map(part => part) {
+  for at, target in targets {
+    invariant every index: Int {
+      seen.has(index) == any done in 0..at { targets[done].path == index }
+    }
+
+    invariant every index: Int { repeated.has(index) == is_repeated(targets[..at], index) }
+
     if not seen.add(target.path) { repeated.push(target.path) }
   }
 
-  if repeated.min() is some(first) { fail Refusal.twice(paths[first].a.name, paths[first].b.name) }
+  prove every later in 0..targets.size {
+    every earlier in 0..later {
+      targets[earlier].path != targets[later].path or repeated.has(targets[later].path)
+    }
+  }
+
+  if repeated.min() is some(first) {
+    prove is_repeated(targets, first)
+    fail Refusal.twice(paths[first].a.name, paths[first].b.name)
+  }
+}
+
+pub proof fn same_paths_in_all(parts: [List<Target>], others: [List<Target>]) {
+  require parts.size == others.size
+  require every at, part in parts { paths_of(part) == paths_of(others[at]) }
+  claim paths_of(all_of(parts)) == paths_of(all_of(others))
+
+  if parts.size > 0 {
+    same_paths_in_all(parts[..parts.size - 1], others[..others.size - 1])
+  }
 }

@@ -82,10 +82,13 @@ fn rest_of(paths: [Path], through: [List<Int>], index: Int) -> Rest {
   proved require lists_paths(paths, through)
   claim is_rest(paths, index, result)
 
-  Rest {
-    least: Db.units(paths[index].parts.sum(part => part.fixed_loss.units)),
-    shared: paths[index].relays().filter(relay => through[relay.id].any(other => other != index)),
+  shared = paths[index].relays().filter(relay => not through[relay.id].all(other => other == index))
+  prove every relay in relays_of(paths[index]) {
+    through[relay.id].all(other => other == index) == is_own(paths, index, relay.id)
   }
+
+  prove shared == shared_relays(paths, index)
+  Rest { least: Db.units(paths[index].parts.sum(part => part.fixed_loss.units)), shared }
 }
 
 pub spec fn moves_only_asked(

@@ -5,6 +5,7 @@ import tasks
 import ./bench { Bench, is_done }
 import ./change { Change, Disturbed }
 import ./clients { ClientId, Clients }
+import ./joining { all_of }
 import ./layout { Target }
 import ./loss { path_total }
 import ./protocol { Action, Request }
@@ -149,8 +150,8 @@ fn State.is_walking(self, radio: Str) -> Bool {
 
 // Whether the lines are a true and full account of how one rack became the other.
 spec fn tells(lines: [u8], before: Rack, after: Rack) -> Bool {
-  any targets: List<Target>, made: Change {
-    is_done(before, after, targets, made)
+  any parts: List<List<Target>>, made: Change {
+    is_done(before, after, all_of(parts), made)
       and lines == wording.change_text(after.hardware.value, made)
   }
 }
@@ -224,13 +225,37 @@ pub fn State.step_walk(edit self, edit tx: Tx, radio: Str) {
     return @end_walk(edit tx, radio, :refused(reason))
   }
 
-  for walker in radios {
-    change.note_disturbed(edit @disturbed.at_to_edit(walker), progress.made)
-  }
-
+  note_disturbed(edit @disturbed, radios, progress.made)
   lines = report.change_lines(@bench.rack.hardware.value, progress.made)
   @clients.announce(edit tx, step_heading(radios, progress.at) + lines)
   if progress.has_arrived { @end_walk(edit tx, radio, :arrived) }
+}
+
+fn note_disturbed(edit lists: Table<Text, Disturbed>, radios: [Text], step: Change) {
+  claim every radio in radios { is_noted(old lists, lists, radio, step) }
+  claim every other: Text {
+    radios.has(other) or identical(lists.get(other), (old lists).get(other))
+  }
+
+  for at, radio in radios {
+    invariant every done in radios[..at] { is_noted(old lists, lists, done, step) }
+    invariant every other: Text {
+      radios[..at].has(other) or identical(lists.get(other), (old lists).get(other))
+    }
+
+    change.note_disturbed(edit lists.at_to_edit(radio), step)
+  }
+}
+
+spec fn is_noted(
+  before: Table<Text, Disturbed>,
+  after: Table<Text, Disturbed>,
+  radio: Str,
+  step: Change,
+) -> Bool {
+  every index: Int {
+    after.get(radio)?.get(index) == (before.get(radio)?.get(index) else step.shared_was(index))
+  }
 }
 
 fn step_heading(radios: [Text], at: Seconds) -> Text { "STEP {radios.join(",")} {at}\n" }

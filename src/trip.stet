@@ -72,5 +72,7 @@ pub fn Trip.parts_at(self, at: Seconds) -> List<List<Target>> {
   claim @asks_for(at, result)
   claim paths_of(all_of(result)) == @all_paths() and have_distinct_paths(all_of(result))
 
-  @routes.map(way => way.targets_at(min(at, way.length())))
+  parts = @routes.map(way => way.targets_at(min(at, way.length())))
+  proof joining.same_paths_in_all(parts, first_rooms(@routes))
+  parts
 }
