@@ -173,6 +173,8 @@ fn State.act(edit self, edit tx: Tx, action: Action, now: MonotonicTime) -> Text
     :place(parts) => @bench.place(parts)
     :walk(parts) => {
       tx.wake_all(walk_started)
+
+      // allow(slow-guard): it only looks at each part of one request.
       placing = @bench.start_walk(parts, now)
       for part in parts { @disturbed.put(part.radio, Map()) }
       placing

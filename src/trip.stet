@@ -25,9 +25,34 @@ pub fn Trip.new(hardware: Layout, asked: [WalkPart]) -> Trip {
   require not asked.is_empty()
   claim if succeeds { result.follows(hardware, asked) }
 
+  // It's only refused if a part has no route, or two parts ask for the same path.
+  claim if fails {
+    (any part in asked {
+      Route.new(hardware, part.radio, part.first_room, part.legs) fails _
+    })
+      or not asked
+        .flat_map(part => hardware.paths_in(part.radio, part.first_room))
+        .all_distinct(index => index)
+  }
+
   routes = asked.map(part => Route.new(hardware, part.radio, part.first_room, part.legs))
+  proof paths_of_first_rooms(hardware, asked, first_rooms(routes))
   joining.refuse_repeats(hardware.paths, routes.map(way => way.waypoints[0].targets))
   Trip { routes }
+}
+
+proof fn paths_of_first_rooms(hardware: Layout, asked: [WalkPart], parts: [List<Target>]) {
+  require parts.size == asked.size
+  require every at, part in asked {
+    paths_of(parts[at]) == hardware.paths_in(part.radio, part.first_room)
+  }
+
+  claim paths_of(all_of(parts))
+    == asked.flat_map(part => hardware.paths_in(part.radio, part.first_room))
+
+  if parts.size > 0 {
+    paths_of_first_rooms(hardware, asked[..asked.size - 1], parts[..parts.size - 1])
+  }
 }
 
 pub fn Trip.length(self) -> Seconds {
