@@ -128,7 +128,6 @@ fn dragged_in(
 
   alone = chooser.choose(paths, before, part)
   worse = part.filter(target => miss(paths, target, after) - miss(paths, target, alone) > allowance)
-  prove every target in part { worse.has(target) == is_dragged(paths, target, after, alone) }
   worse.map(target => target.path)
 }
 

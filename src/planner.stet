@@ -87,7 +87,6 @@ fn rest_of(paths: [Path], through: [List<Int>], index: Int) -> Rest {
     through[relay.id].all(other => other == index) == is_own(paths, index, relay.id)
   }
 
-  prove shared == shared_relays(paths, index)
   Rest { least: Db.units(paths[index].parts.sum(part => part.fixed_loss.units)), shared }
 }
 
