@@ -46,7 +46,7 @@ in dB and strengths in dBm, to two places.
 | `LOSS radio radio dB` | Sets the loss between two radios, as nearly as the steps allow. |
 | `PLACE radio room` | Sets the radio's loss to each access point to that of the room. |
 | `WALK radio room seconds room [seconds room]...` | Places the radio in the first room and replies. The walk then goes on by itself, with a step every 0.1 s. Name a room twice to linger in it. |
-| `WAIT radio` | Replies when the radio's walk ends: `OK` if it arrived, or else `ERR stopped` or `ERR overload receiver`. Before that, it lists the other paths that the walk's steps changed. |
+| `WAIT radio` | Replies when the radio's walk ends: `OK` if it arrived, or else `ERR stopped`, `ERR conflict a b` or `ERR overload receiver`. Before that, it lists the other paths that the walk's steps changed. |
 | `STOP radio` | Ends the radio's walk where it has got to. |
 | `WATCH` | From now on, sends this connection the notices below. |
 | `PATHS` | Each path's `PATH a b loss`, with a `SIGNAL receiver dBm from sender` for each end. |
@@ -70,8 +70,26 @@ attenuators may still miss a loss that needs them to move together.** Each gets 
 may also miss a loss that needs one of them to go back after another has moved. NOTES.md has the rules.
 
 A request can be refused with `overload receiver`, `busy radio` (that radio's walk is in the way),
-`unknown_radio`, `unknown_room`, `no_path`, `not_walking` or `usage`. The connection is closed after
-`unknown_command`, `too_long`, `too_slow` and `full`.
+`twice a b`, `conflict a b`, `unknown_radio`, `unknown_room`, `no_path`, `not_walking` or `usage`. The
+connection is closed after `unknown_command`, `too_long`, `too_slow` and `full`.
+
+## Several radios in one request
+`LOSS`, `PLACE` and `WALK` take any number of parts, joined by `&` as a word of its own.
+
+    LOSS router laptop 40.2 & router phone 48
+    PLACE phone hall & laptop lounge
+    WALK phone lounge 2 bedroom & laptop bedroom 1 hall
+    WALK phone hall 1 garden & laptop lounge
+
+All the parts' paths are chosen together, switched as one change, and reported in the order of
+`PATHS`. The whole request is refused with `twice a b` if two parts ask for one path, and with
+`conflict a b` if a path would miss by over 1.00 dB more than if its part were asked alone.
+
+A joined `WALK` is one walk, and lasts as long as its longest route. A part with no time stands still,
+but at least one part needs a time. A radio that stands still or has finished is held in its room at
+every step. The walk is checked at time 0 and whenever any radio reaches a room, and a step that has a
+conflict or an overload all the same ends it. `STOP` and `WAIT` take any of its radios. Notices name
+them all, as in `* STEP phone,laptop 0.1`, and `busy` names the first.
 
 ## The rack file
 [racks/house.json](racks/house.json) has two access points, two devices and five rooms. This is a
@@ -108,7 +126,7 @@ JSON, and which files are refused, are only tested.
 step. Each signal counts for at least its real power, so rounding never hides an overload. That it's
 rounded up no further than the next billionth of the limit is tested, for every entry of the table.
 
-**The nearest setting.**
+**The nearest setting.** The first two points are about a `LOSS` without `&`.
 - A `LOSS` on a path that shares no attenuator ends on the nearest loss that any setting of the rack
   could give it, with a tie going to more, and changes no other path. It's refused only if that loss
   is an overload or the path is a walk's.
@@ -124,12 +142,20 @@ rounded up no further than the next billionth of the limit is tested, for every 
 - Another path changes only if one of those paths ends nearer than its own attenuators could have
   brought it, or as near with more loss. That's said of the whole change, and not of each attenuator.
 
+**Joined requests.** All of a request's parts are met in one change, or no relay moves. In an accepted
+request or step, no path ends over 1.00 dB further off than the setting that would be chosen for its
+part alone. If a part is one path with one shared attenuator, it ends within 2.00 dB, or else within
+1.00 dB of the nearest that any setting of the rack could give it.
+
 **Refusals.** A request or a step that's refused moves no relay and starts nothing. A `LOSS` or a
-`PLACE` that has a path is accepted exactly when the setting that's chosen for it is safe and
-disturbs no walk. A `WALK` that has a path and known rooms is refused only if another walk has its
-radio, a path or an attenuator, or if a room's losses overload a receiver, and a step only for an
-overload. For a walk, that's proved for some setting of the shared attenuators, and tested for the
-chosen one. The exception is a client that's `too_slow`, whose request changes nothing.
+`PLACE` whose parts all have a path is accepted exactly when no path is asked for twice, and the
+setting that's chosen for it is safe, has no conflict and disturbs no walk. A `WALK` whose parts all
+have a path and known rooms is refused only if a path is asked for twice, if another walk has one of
+its radios, paths or attenuators, or if there's a conflict or an overload as a radio reaches a room.
+A step is refused only for a conflict or an overload. For a walk, that's proved for some setting of
+the shared attenuators, and tested for the chosen one. That the check before a walk finds every
+conflict is only tested, and so is which refusal is given when several apply. The exception to all
+this is a client that's `too_slow`, whose request changes nothing.
 
 **Reports.** In the replies to `PATHS`, `PARTS`, `LOSS`, `PLACE` and `WALK`, and in a step's notice,
 each loss is the exact sum of the path's parts, and each strength is the sender's power less that
@@ -143,28 +169,48 @@ first such step. Only the radio's next accepted `WALK` clears the list. Which co
 and the reply's last line, are only tested.
 
 **Walks.** A walk asks for each room's losses at that room's time, and between rooms for those on the
-straight line, to the nearest hundredth. Its steps fall due every 0.1 s from its start, and a step
-ends it only by arriving or being refused. No other request or walk changes the loss of its paths.
-That the timer takes each step when it's due, and ahead of requests, is only tested.
+straight line, to the nearest hundredth. Each step is one change for all of its radios, and asks for
+the last room of any that has finished. Its steps fall due every 0.1 s from its start, and a step ends
+it only by being refused or by finishing its longest route. All of its radios then get that ending. No
+other request or walk changes the loss of its paths. That the timer takes each step when it's due, and
+ahead of requests, is only tested.
 
 These proofs are about calls that return. Sums and indexes that aren't proved safe are checked at run
 time, and a failed check undoes that request or step.
 
 ## What's only tested
 Besides what's named above: reading requests, `RADIOS`, `ROOMS`, `STOP`, `WATCH`, the words of
-a refusal, and shutting down. Four scripts run the built server:
+a refusal, the names in a notice, and shutting down. Five scripts run the built server:
 - test/any_shape.py cables racks at random, with cascades, loops and dead ends, and others that
-  need many second looks. A plain model traces the cables itself, and predicts each reply, each step
-  of a walk and which files are refused.
+  need many second looks or have conflicts. A plain model traces the cables itself, and predicts each
+  reply, each step of a walk, with and without `&`, and which files are refused.
 - test/model.py replays the replies switch by switch, also with several scripts at once.
 - test/large.py walks 16 devices among 16 access points with 100 watchers, sends the longest request,
   leaves a watcher behind, and checks that busy scripts don't get ahead of steps that are due. It
   also stops a walk that has 300 waiters, where each shared attenuator has thousands of settings.
+- test/together.py walks 32 devices among 32 access points in one request, checks that the steps keep
+  time, and sends the longest joined `WALK`.
 - test/slots.py fills the server, and checks that scripts that have gone give up their connections.
 
-With 32 access points and 32 devices (1,024 attenuators), a change takes about 1 ms, and every device
-can walk at once. There the longest `WALK`, of 509 rooms, takes 0.4 to 1 s to check. Steps are
-late by that much for each connection that sends one at that moment, and then catch up. If each radio
-also has a fine shared attenuator, that check takes 1 to 1.5 s with 9 relays in each, and 6 s with 18.
-A request that takes over 10 s changes nothing, and its connection is closed. Fine attenuators in a
-row are costly: 256 paths with 27 relays each take 12 s to start, and 1.3 GB.
+## What it costs
+With 32 access points and 32 devices (1,024 attenuators), a change for one radio takes about 1 ms.
+Every device can walk at once, in one walk or, if they share no attenuator, in separate ones. A walk of
+them all keeps time on each rack below. Its steps take 10 to 30 ms, or up to about 90 ms if every part
+has to be planned alone to look for a conflict, and each sends a watcher some 200 KB.
+
+A `WALK` is checked before its reply. The longest for one radio has 509 rooms. The longest for all 32
+has about 900 times at which one of them reaches a room, and each of those plans all 1,024 paths.
+
+| Shared attenuator at each radio | Longest `WALK` of one | Longest `WALK` of all 32 |
+|-|-|-|
+| None | 0.3 s | 2 s |
+| 2 relays | 0.4 s | 3.5 s |
+| 9 relays | 0.6 s | 5 s |
+| 18 relays | 1 to 6 s, by its steps | 10 s or more |
+
+The steps of every walk, even its own, are late by that much for each connection that sends one at
+that moment, and then catch up. **A request that takes over 10 s changes nothing, and its connection is
+closed.** The longest joined `WALK` reaches that with 18 shared relays, or with 9 if every part has to
+be planned alone. Radios that reach their rooms at the same times share those checks, so such a walk
+costs far less. Fine attenuators in a row are costly too: 256 paths with 27 relays each take 12 s to
+start, and 1.3 GB.
