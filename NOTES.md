@@ -1,10 +1,13 @@
 # Notes
 
 ## Open questions about the spec
-- **Should rule 7 hold for each part of a joined `LOSS` too?** It was written for one path, and the
-  ticket gives joined parts a bound of their own, which is rule 9. So on the ticket's three-way rack,
-  `LOSS ap p 42.4 & ap q 40` is accepted and leaves p on 41, which is 1.40 off, though p alone would get
-  42. The alternative is to call that a conflict, but the ticket allows exactly 1.00 more.
+- **Should a `POWER` that would overload a receiver be refused?** The ticket lists no such refusal, but
+  rule 1 outranks it, and `POWER` may move no relay to make room. So after `PLACE phone lounge`,
+  `POWER router 30` gives `ERR overload phone` and changes nothing.
+- **Should a `POWER` be refused if it's safe now, but not further along a walk?** The ticket allows
+  `POWER` during a walk, so it's accepted, as a `LOSS` on another path would be. The walk then ends with
+  `overload` before the first step that would break rule 1, and doesn't reach its later rooms. The
+  alternative is to check the rest of every walk again, and refuse the `POWER` as `busy`.
 
 ## Rules that must always hold
 1. My receivers are never overloaded, not even between two relay clicks.
@@ -24,11 +27,16 @@
 10. A joined request is carried out whole or not at all, and overloads no receiver, even between two
     relay clicks.
 11. A walk's radios take every step together, and nobody else's request changes their paths meanwhile.
+12. Every strength that I'm shown is the sender's power at that moment, less the path's exact loss.
+13. `POWER` moves no relay, and changes no other radio's power.
 
 ## Other rules
 - An overload is the combined power of every radio that a receiver hears, all sending at once. So two
   signals that are each 2 dB under the limit are an overload.
 - A chosen setting that would overload a receiver is refused, and no other is tried.
+- A `POWER` is refused if it would overload a receiver with the relays as they are, and the refusal
+  names the first such receiver in the rack file. That comes after `usage` and `unknown_radio`. A
+  `POWER` is never `busy`, and turning a radio down is never refused.
 - Each signal's power is rounded up to a billionth of its receiver's limit. So a signal may be
   exactly at the limit only if the receiver has no other path.
 - Attenuators that are on exactly the same paths act as one, and are set together.
