@@ -16,6 +16,7 @@ import ./sharing {
 }
 import ./switching { has_no_detour, leads_to }
 import ./trip { Trip, WalkPart }
+import ./units { Power }
 
 // Any of its radios stands for a walk, and a refusal names the first. `at` is how far it has got.
 data Walk {
@@ -93,9 +94,11 @@ spec fn Bench.is_fair(self, parts: [List<Target>], plan: Set<Int>) -> Bool {
 // A plan has to be carried out if it's safe, has no conflict, and disturbs no walk but that of
 // `walker`.
 spec fn Bench.allows(self, parts: [List<Target>], plan: Set<Int>, walker: Str?) -> Bool {
-  is_safe(@rack.hardware.value, plan) and @is_fair(parts, plan) and every walk in @walks {
-    walk.is_stepping(walker) or not @disturbs(walk, all_of(parts), plan)
-  }
+  is_safe(@rack.hardware.value, @rack.powers, plan)
+    and @is_fair(parts, plan)
+    and every walk in @walks {
+      walk.is_stepping(walker) or not @disturbs(walk, all_of(parts), plan)
+    }
 }
 
 // Whether the setting meets the targets, and differs from the rack's only on their paths.
@@ -109,12 +112,13 @@ spec fn serves(rack: Rack, targets: [Target], setting: Set<Int>) -> Bool {
 pub spec fn is_done(before: Rack, after: Rack, targets: [Target], made: Change) -> Bool {
   paths = before.hardware.paths
   serves(before, targets, after.inserted)
+    and identical(after.powers, before.powers)
     and moves_only_for_a_change(paths, targets, before.inserted, after.inserted)
     and spares_others(paths, targets, before.inserted, after.inserted)
     and are_effects(made.effects, paths, targets, before.inserted, after.inserted)
     and leads_to(before.inserted, made.switches, after.inserted)
     and has_no_detour(before.inserted, made.switches, after.inserted)
-    and is_safe_throughout(before.hardware.value, before.inserted, made.switches)
+    and is_safe_throughout(before.hardware.value, before.powers, before.inserted, made.switches)
 }
 
 // The same for all the parts of a request, none of which is in conflict.
@@ -147,7 +151,7 @@ pub fn Bench.set_loss(edit self, asked: [LossPart]) -> Change {
         and every ideal: Set<Int> {
           not is_ideal(hardware.paths, path, part.wanted.units, old @rack.inserted, ideal)
             or succeeds
-              == (is_safe(hardware.value, ideal)
+              == (is_safe(hardware.value, old @rack.powers, ideal)
                 and not (old @walks).any(walk => walk.paths.has(path)))
         })
   }
@@ -162,23 +166,29 @@ pub fn Bench.set_loss(edit self, asked: [LossPart]) -> Change {
 
   parts = joining.loss_targets(@rack.hardware.value, asked)
   proof if parts is [[target]] and is_unshared(hardware.paths, target.path) {
-    plan_is_ideal(hardware.value, target, @rack.inserted, @plan([target]))
+    plan_is_ideal(hardware.value, @rack.powers, target, @rack.inserted, @plan([target]))
   }
 
   joining.refuse_repeats(@rack.hardware.paths, parts)
   @apply(parts)
 }
 
-proof fn plan_is_ideal(hardware: Layout, target: Target, before: Set<Int>, plan: Set<Int>) {
+proof fn plan_is_ideal(
+  hardware: Layout,
+  powers: [Power],
+  target: Target,
+  before: Set<Int>,
+  plan: Set<Int>,
+) {
   require is_unshared(hardware.paths, target.path), is_nearest(hardware.paths, target, plan)
   require moves_only_asked(hardware.paths, [target], before, plan)
   claim is_ideal(hardware.paths, target.path, target.wanted.units, before, plan)
   claim every ideal: Set<Int> {
     if is_ideal(hardware.paths, target.path, target.wanted.units, before, ideal) {
-      is_safe(hardware, ideal) == is_safe(hardware, plan)
+      is_safe(hardware, powers, ideal) == is_safe(hardware, powers, plan)
     }
   } by {
-    power.same_losses_are_as_safe(hardware, ideal, plan)
+    power.same_losses_are_as_safe(hardware, powers, ideal, plan)
   }
 
   sharing.nearest_is_best(hardware.paths, target, plan)
@@ -232,7 +242,7 @@ fn Bench.apply(edit self, parts: [List<Target>], walker: Str? = none) -> Change 
       }
       :conflict(_, _) =>
         is_first_conflict(@planner.value, @rack.hardware.paths, @rack.inserted, parts, plan, reason)
-      :overload(receiver) => overloads(@rack.hardware.value, plan, receiver)
+      :overload(receiver) => overloads(@rack.hardware.value, @rack.powers, plan, receiver)
       else => false
     }
   }
@@ -276,13 +286,14 @@ fn Bench.apply(edit self, parts: [List<Target>], walker: Str? = none) -> Change 
 // Whether a setting that serves the targets is safe, or overloads this receiver.
 spec fn can_be_served(rack: Rack, targets: [Target]) -> Bool {
   any setting: Set<Int> {
-    serves(rack, targets, setting) and is_safe(rack.hardware.value, setting)
+    serves(rack, targets, setting) and is_safe(rack.hardware.value, rack.powers, setting)
   }
 }
 
 spec fn would_overload(rack: Rack, targets: [Target], receiver: Str) -> Bool {
   any setting: Set<Int> {
-    serves(rack, targets, setting) and overloads(rack.hardware.value, setting, receiver)
+    serves(rack, targets, setting)
+      and overloads(rack.hardware.value, rack.powers, setting, receiver)
   }
 }
 
@@ -416,7 +427,7 @@ fn Bench.rehearse(self, way: Trip) {
       conflicts.refuse_any(@planner.value, hardware.paths, inserted, parts, chosen)
     }
 
-    if power.first_overloaded(hardware.value, chosen) is some(radio) {
+    if power.first_overloaded(hardware.value, @rack.powers, chosen) is some(radio) {
       fail Refusal.overload(radio.name)
     }
 

@@ -2,8 +2,13 @@
 import ./refusal { Refusal }
 import ./units { Loss, Name, Power, Step }
 
-// `id` is the radio's position in the rack file.
-pub data Radio { id: Int, name: Name, transmit: Power, max_input: Power }
+// `id` is the radio's position in the rack file. The power that it sends at now is in
+// `Rack.powers`.
+pub data Radio { id: Int, name: Name, starting_power: Power, max_input: Power }
+
+// What the radio sends at, in hundredths of a dBm. `powers` always has each radio's power by its
+// id.
+pub spec fn Radio.sends_at(self, powers: [Power]) -> Int { powers.get(@id)?.units else 0 }
 
 // Switching a relay in adds its step to the loss. `id` is its position in `Layout.relays`, and
 // `number` is its position in its attenuator, from 1.

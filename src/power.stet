@@ -3,6 +3,7 @@
 import ./layout { Layout, Path, Radio }
 import ./loss { path_total }
 import ./shares { covers, full_load, max_headroom, share_table }
+import ./units { Power }
 
 // ## What the claims mean by an overload
 
@@ -17,53 +18,55 @@ spec fn share_at(headroom: Int) -> Int {
   if headroom < 0 { full_load + 1 } else { share_table.by_headroom[min(headroom, max_headroom)] }
 }
 
-spec fn share_on(path: Path, receiver: Radio, inserted: Set<Int>) -> Int {
+spec fn share_on(path: Path, receiver: Radio, powers: [Power], inserted: Set<Int>) -> Int {
   limit = receiver.max_input.units + path_total(path, inserted)
-  if path.a.id == receiver.id { return share_at(limit - path.b.transmit.units) }
-  if path.b.id == receiver.id { return share_at(limit - path.a.transmit.units) }
+  if path.a.id == receiver.id { return share_at(limit - path.b.sends_at(powers)) }
+  if path.b.id == receiver.id { return share_at(limit - path.a.sends_at(powers)) }
   0
 }
 
-spec fn load_on(paths: [Path], receiver: Radio, inserted: Set<Int>) -> Int {
-  paths.sum(path => share_on(path, receiver, inserted))
+spec fn load_on(paths: [Path], receiver: Radio, powers: [Power], inserted: Set<Int>) -> Int {
+  paths.sum(path => share_on(path, receiver, powers, inserted))
 }
 
-pub spec fn is_safe(hardware: Layout, inserted: Set<Int>) -> Bool {
-  every receiver in hardware.radios { load_on(hardware.paths, receiver, inserted) <= full_load }
+pub spec fn is_safe(hardware: Layout, powers: [Power], inserted: Set<Int>) -> Bool {
+  every receiver in hardware.radios {
+    load_on(hardware.paths, receiver, powers, inserted) <= full_load
+  }
 }
 
-pub spec fn overloads(hardware: Layout, inserted: Set<Int>, name: Str) -> Bool {
+pub spec fn overloads(hardware: Layout, powers: [Power], inserted: Set<Int>, name: Str) -> Bool {
   any receiver in hardware.radios {
-    receiver.name == name and load_on(hardware.paths, receiver, inserted) > full_load
+    receiver.name == name and load_on(hardware.paths, receiver, powers, inserted) > full_load
   }
 }
 
 // ## Finding one
 
-fn share(path: Path, receiver: Radio, inserted: Set<Int>) -> Int {
-  claim result == share_on(path, receiver, inserted)
+fn share(path: Path, receiver: Radio, powers: [Power], inserted: Set<Int>) -> Int {
+  claim result == share_on(path, receiver, powers, inserted)
 
   sender = path.far_end(receiver) else return 0
-  strength = sender.transmit - loss.of_path(path, inserted)
+  strength = powers[sender.id] - loss.of_path(path, inserted)
   if strength > receiver.max_input { return full_load + 1 }
   share_table.by_headroom[min((receiver.max_input - strength).units, max_headroom)]
 }
 
-fn load(paths: [Path], receiver: Radio, inserted: Set<Int>) -> Int {
-  claim result == load_on(paths, receiver, inserted)
+fn load(paths: [Path], receiver: Radio, powers: [Power], inserted: Set<Int>) -> Int {
+  claim result == load_on(paths, receiver, powers, inserted)
 
   var total = 0
-  for path in paths { total += share(path, receiver, inserted) }
+  for path in paths { total += share(path, receiver, powers, inserted) }
 
   total
 }
 
-pub fn first_overloaded(hardware: Layout, inserted: Set<Int>) -> Radio? {
-  claim (result is none) == is_safe(hardware, inserted)
-  claim if result is some(radio) { overloads(hardware, inserted, radio.name) }
+pub fn first_overloaded(hardware: Layout, powers: [Power], inserted: Set<Int>) -> Radio? {
+  claim (result is none) == is_safe(hardware, powers, inserted)
+  claim if result is some(radio) { overloads(hardware, powers, inserted, radio.name) }
 
   for receiver in hardware.radios {
-    if load(hardware.paths, receiver, inserted) > full_load { return receiver }
+    if load(hardware.paths, receiver, powers, inserted) > full_load { return receiver }
   }
 
   none
@@ -74,46 +77,66 @@ pub fn first_overloaded(hardware: Layout, inserted: Set<Int>) -> Radio? {
 // In a safe rack, no signal arrives stronger than its receiver's limit.
 pub proof fn no_signal_is_too_strong(
   hardware: Layout,
+  powers: [Power],
   inserted: Set<Int>,
   path: Path,
   receiver: Radio,
 ) {
-  require is_safe(hardware, inserted), hardware.paths.has(path), hardware.radios.has(receiver)
+  require is_safe(hardware, powers, inserted),
+    hardware.paths.has(path),
+    hardware.radios.has(receiver)
   require path.a.id != path.b.id
   claim if receiver.id == path.a.id {
-    path.b.transmit.units - path_total(path, inserted) <= receiver.max_input.units
+    path.b.sends_at(powers) - path_total(path, inserted) <= receiver.max_input.units
   }
 
   claim if receiver.id == path.b.id {
-    path.a.transmit.units - path_total(path, inserted) <= receiver.max_input.units
+    path.a.sends_at(powers) - path_total(path, inserted) <= receiver.max_input.units
   }
 }
 
 // It's only the paths' losses that matter, and not which relays make them.
-pub proof fn same_losses_are_as_safe(hardware: Layout, one: Set<Int>, other: Set<Int>) {
+pub proof fn same_losses_are_as_safe(
+  hardware: Layout,
+  powers: [Power],
+  one: Set<Int>,
+  other: Set<Int>,
+) {
   require every path in hardware.paths { path_total(path, one) == path_total(path, other) }
-  claim is_safe(hardware, one) == is_safe(hardware, other)
+  claim is_safe(hardware, powers, one) == is_safe(hardware, powers, other)
 }
 
 // Switching more relays in never overloads a receiver.
-pub proof fn more_relays_are_safe(hardware: Layout, fewer: Set<Int>, more: Set<Int>) {
-  require is_safe(hardware, fewer), every id in fewer { more.has(id) }
-  claim is_safe(hardware, more)
+pub proof fn more_relays_are_safe(
+  hardware: Layout,
+  powers: [Power],
+  fewer: Set<Int>,
+  more: Set<Int>,
+) {
+  require is_safe(hardware, powers, fewer), every id in fewer { more.has(id) }
+  claim is_safe(hardware, powers, more)
 
   prove every receiver in hardware.radios {
-    load_on(hardware.paths, receiver, more) <= load_on(hardware.paths, receiver, fewer)
+    load_on(hardware.paths, receiver, powers, more)
+      <= load_on(hardware.paths, receiver, powers, fewer)
   } by {
     prove every path in hardware.paths {
-      share_on(path, receiver, more) <= share_on(path, receiver, fewer)
+      share_on(path, receiver, powers, more) <= share_on(path, receiver, powers, fewer)
     } by {
-      share_falls(path, receiver, fewer, more)
+      share_falls(path, receiver, powers, fewer, more)
     }
   }
 }
 
-proof fn share_falls(path: Path, receiver: Radio, fewer: Set<Int>, more: Set<Int>) {
+proof fn share_falls(
+  path: Path,
+  receiver: Radio,
+  powers: [Power],
+  fewer: Set<Int>,
+  more: Set<Int>,
+) {
   require every id in fewer { more.has(id) }
-  claim share_on(path, receiver, more) <= share_on(path, receiver, fewer)
+  claim share_on(path, receiver, powers, more) <= share_on(path, receiver, powers, fewer)
 
   loss.grows_with_relays(path, fewer, more)
 }

@@ -3,14 +3,16 @@ import ./units { Loss }
 
 // A receiver with a limit of -20 dBm, and a cable to it from a 0 dBm radio for each loss.
 fn is_overloaded_through(losses: [Loss]) -> Bool {
-  receiver = Radio { id: 0, name: "receiver", transmit: -100, max_input: -20 }
+  receiver = Radio { id: 0, name: "receiver", starting_power: -100, max_input: -20 }
   paths = List.filled_by(losses.size, at => Path {
     a: receiver,
-    b: Radio { id: at + 1, name: "sender", transmit: 0, max_input: 0 },
+    b: Radio { id: at + 1, name: "sender", starting_power: 0, max_input: 0 },
     parts: [Part { kind: :cable, name: "cable", fixed_loss: losses[at] }],
   })
 
-  first_overloaded(Layout { radios: [receiver], relays: [], paths, rooms: [] }, Set()) is not none
+  hardware = Layout { radios: [receiver], relays: [], paths, rooms: [] }
+  powers = [receiver.starting_power] + paths.map(path => path.b.starting_power)
+  first_overloaded(hardware, powers, Set()) is not none
 }
 
 test "one signal may be at the limit, but not above it" {

@@ -18,7 +18,7 @@ test "replaying the switches never shows an overload" (moves: List<List<HouseRel
     for switch in switches {
       expect replayed.has(switch.relay) != switch.goes_in
       if switch.goes_in { replayed.add(switch.relay) } else { replayed.swap_remove(switch.relay) }
-      expect power.first_overloaded(house.hardware.value, replayed) is none
+      expect power.first_overloaded(house.hardware.value, house.powers, replayed) is none
     }
 
     expect replayed == house.inserted

@@ -76,7 +76,7 @@ spec fn RackFile.has_radios(self, radios: [Radio]) -> Bool {
     radios[id] == Radio {
       id,
       name: entry.name,
-      transmit: entry.transmit_dbm,
+      starting_power: entry.transmit_dbm,
       max_input: entry.max_input_dbm,
     }
   }
@@ -135,7 +135,7 @@ pub fn RackFile.to_layout(self) -> Layout {
   radios = List.filled_by(@radios.size, id => Radio {
     id,
     name: @radios[id].name,
-    transmit: @radios[id].transmit_dbm,
+    starting_power: @radios[id].transmit_dbm,
     max_input: @radios[id].max_input_dbm,
   })
 

@@ -1,16 +1,16 @@
 // The lines that the rack sends.
 import ./change { Change, Disturbed, Effect }
-import ./layout { Layout, Path, Radio, Relay, Room }
+import ./layout { Path, Radio, Relay, Room }
 import ./loss
 import ./protocol { Query }
 import ./rack { Rack }
-import ./units { Db }
+import ./units { Db, Power }
 import ./wording
 
 pub fn answer(current: Rack, query: Query) -> Text {
   spec paths = current.hardware.paths
   claim if query is :paths {
-    succeeds and result == wording.paths_text(paths, current.inserted)
+    succeeds and result == wording.paths_text(paths, current.powers, current.inserted)
   }
 
   claim if query is :relays {
@@ -21,7 +21,8 @@ pub fn answer(current: Rack, query: Query) -> Text {
 
   claim if query is :parts(from, to) {
     if current.hardware.path_between(from, to) returns index {
-      succeeds and result == wording.parts_text(paths[index], from, current.inserted)
+      succeeds
+        and result == wording.parts_text(paths[index], current.powers, from, current.inserted)
     } else {
       fails
     }
@@ -29,17 +30,19 @@ pub fn answer(current: Rack, query: Query) -> Text {
 
   hardware = current.hardware
   match query {
-    :radios => hardware.radios.map(radio => radio_line(radio)).join("")
+    :radios => hardware.radios.map(radio => radio_line(radio, current.powers)).join("")
     :relays => relay_lines(hardware.relays, current.inserted)
-    :paths => all_path_lines(hardware.paths, current.inserted)
+    :paths => all_path_lines(hardware.paths, current.powers, current.inserted)
     :rooms => hardware.rooms.map(room => room_line(room)).join("")
-    :parts(from, to) =>
-      part_lines(hardware.paths[hardware.path_between(from, to)], from, current.inserted)
+    :parts(from, to) => {
+      path = hardware.paths[hardware.path_between(from, to)]
+      part_lines(path, current.powers, from, current.inserted)
+    }
   }
 }
 
-fn radio_line(radio: Radio) -> Text {
-  "RADIO {radio.name} transmit {radio.transmit} max_input {radio.max_input}\n"
+fn radio_line(radio: Radio, powers: [Power]) -> Text {
+  "RADIO {radio.name} transmit {powers[radio.id]} max_input {radio.max_input}\n"
 }
 
 fn room_line(room: Room) -> Text {
@@ -59,17 +62,19 @@ fn relay_lines(relays: [Relay], inserted: Set<Int>) -> Text {
   lines
 }
 
-fn all_path_lines(paths: [Path], inserted: Set<Int>) -> Text {
-  claim result == wording.paths_text(paths, inserted)
+fn all_path_lines(paths: [Path], powers: [Power], inserted: Set<Int>) -> Text {
+  claim result == wording.paths_text(paths, powers, inserted)
 
   var lines = ""
-  for path in paths { lines.add(path_lines(path, loss.of_path(path, inserted))) }
+  for path in paths {
+    lines.add(path_lines(path, powers, loss.of_path(path, inserted)))
+  }
 
   lines
 }
 
-fn part_lines(path: Path, from: Str, inserted: Set<Int>) -> Text {
-  claim result == wording.parts_text(path, from, inserted)
+fn part_lines(path: Path, powers: [Power], from: Str, inserted: Set<Int>) -> Text {
+  claim result == wording.parts_text(path, powers, from, inserted)
 
   parts = if path.a.name == from { path.parts } else { path.parts.reversed() }
   var lines = ""
@@ -79,13 +84,14 @@ fn part_lines(path: Path, from: Str, inserted: Set<Int>) -> Text {
     lines.add("PART {part.kind.name} {part.name} {loss.of_part(part, inserted)}\n")
   }
 
-  lines + path_lines(path, loss.of_path(path, inserted))
+  lines + path_lines(path, powers, loss.of_path(path, inserted))
 }
 
 // The switches in the order that they were made, and then each path that was asked for or changed.
-pub fn change_lines(hardware: Layout, made: Change) -> Text {
-  claim result == wording.change_text(hardware, made)
+pub fn change_lines(current: Rack, made: Change) -> Text {
+  claim result == wording.change_text(current.hardware.value, current.powers, made)
 
+  hardware = current.hardware
   var lines = ""
   for at, switch in made.switches {
     invariant lines
@@ -98,10 +104,11 @@ pub fn change_lines(hardware: Layout, made: Change) -> Text {
   spec switch_lines = lines
   for at, effect in made.effects {
     invariant lines
-      == switch_lines
-        + made.effects[..at].flat_map(done => wording.effect_text(hardware.paths, done))
+      == switch_lines + made.effects[..at].flat_map(
+        done => wording.effect_text(hardware.paths, current.powers, done)
+      )
 
-    lines.add(effect_lines(hardware.paths, effect))
+    lines.add(effect_lines(hardware.paths, current.powers, effect))
   }
 
   lines
@@ -109,27 +116,29 @@ pub fn change_lines(hardware: Layout, made: Change) -> Text {
 
 // What a walk's steps did to other paths, with the losses that those have now.
 pub fn disturbed_lines(current: Rack, disturbed: Disturbed) -> Text {
-  claim result == wording.disturbed_text(current.hardware.paths, disturbed, current.inserted)
+  claim result
+    == wording.disturbed_text(current.hardware.paths, current.powers, disturbed, current.inserted)
 
   paths = current.hardware.paths
   var lines = ""
   for index, path in paths {
-    invariant lines == range_list(0, index)
-      .flat_map(done => wording.disturbed_path_text(paths, done, disturbed, current.inserted))
+    invariant lines == range_list(0, index).flat_map(
+      done => wording.disturbed_path_text(paths, current.powers, done, disturbed, current.inserted)
+    )
 
     was = disturbed.get(index) else continue
     now = loss.of_path(path, current.inserted)
-    lines.add(effect_lines(paths, Effect { path: index, was, now, wanted: none }))
+    lines.add(effect_lines(paths, current.powers, Effect { path: index, was, now, wanted: none }))
   }
 
   lines
 }
 
-fn effect_lines(paths: [Path], effect: Effect) -> Text {
-  claim result == wording.effect_text(paths, effect)
+fn effect_lines(paths: [Path], powers: [Power], effect: Effect) -> Text {
+  claim result == wording.effect_text(paths, powers, effect)
 
   cause = if effect.wanted is some(wanted) { "wanted {wanted}" } else { "shared" }
-  path_lines(paths[effect.path], effect.now, " was {effect.was} {cause}")
+  path_lines(paths[effect.path], powers, effect.now, " was {effect.was} {cause}")
 }
 
 fn position(is_in: Bool) -> Str {
@@ -137,10 +146,10 @@ fn position(is_in: Bool) -> Str {
 }
 
 // A path's loss, and the strength that each end receives from the other.
-fn path_lines(path: Path, total: Db, remark: Str = "") -> Text {
-  claim result == wording.path_text(path, total.units, remark)
+fn path_lines(path: Path, powers: [Power], total: Db, remark: Str = "") -> Text {
+  claim result == wording.path_text(path, powers, total.units, remark)
 
   "PATH {path.a.name} {path.b.name} {total}{remark}\n"
-    + "SIGNAL {path.a.name} {path.b.transmit - total} from {path.b.name}\n"
-    + "SIGNAL {path.b.name} {path.a.transmit - total} from {path.a.name}\n"
+    + "SIGNAL {path.a.name} {powers[path.b.id] - total} from {path.b.name}\n"
+    + "SIGNAL {path.b.name} {powers[path.a.id] - total} from {path.a.name}\n"
 }

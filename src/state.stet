@@ -132,8 +132,9 @@ spec fn starts_walk(action: Action, radio: Str) -> Bool {
 
 spec fn State.answers_wait(self, radio: Str, ending: Ending, reply: [u8]) -> Bool {
   listed = @disturbed.get(radio) else return false
+  current = @bench.rack
   reply
-    == wording.disturbed_text(@bench.rack.hardware.paths, listed, @bench.rack.inserted)
+    == wording.disturbed_text(current.hardware.paths, current.powers, listed, current.inserted)
       + ending.last_line().bytes
 }
 
@@ -152,7 +153,7 @@ fn State.is_walking(self, radio: Str) -> Bool {
 spec fn tells(lines: [u8], before: Rack, after: Rack) -> Bool {
   any parts: List<List<Target>>, made: Change {
     is_done(before, after, all_of(parts), made)
-      and lines == wording.change_text(after.hardware.value, made)
+      and lines == wording.change_text(after.hardware.value, after.powers, made)
   }
 }
 
@@ -181,7 +182,7 @@ fn State.act(edit self, edit tx: Tx, action: Action, now: MonotonicTime) -> Text
     }
   }
 
-  report.change_lines(@bench.rack.hardware.value, made)
+  report.change_lines(@bench.rack, made)
 }
 
 // Takes the next step of the walk that this radio is on.
@@ -197,7 +198,7 @@ pub fn State.step_walk(edit self, edit tx: Tx, radio: Str) {
       skipped is none
         and lines
           == step_heading(walkers, step.at).bytes
-            + wording.change_text(@bench.rack.hardware.value, step.made)
+            + wording.change_text(@bench.rack.hardware.value, @bench.rack.powers, step.made)
     }
   }
 
@@ -228,7 +229,7 @@ pub fn State.step_walk(edit self, edit tx: Tx, radio: Str) {
   }
 
   note_disturbed(edit @disturbed, radios, progress.made)
-  lines = report.change_lines(@bench.rack.hardware.value, progress.made)
+  lines = report.change_lines(@bench.rack, progress.made)
   @clients.announce(edit tx, step_heading(radios, progress.at) + lines)
   if progress.has_arrived { @end_walk(edit tx, radio, :arrived) }
 }

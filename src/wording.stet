@@ -4,27 +4,28 @@ import ./change { Change, Disturbed, Effect }
 import ./layout { Layout, Part, Path, Radio, Relay }
 import ./loss { part_total, path_total }
 import ./switching { Switch }
+import ./units { Power }
 
 spec fn decibels(hundredths: Int) -> [u8] { fixed_point_text(hundredths, 2) }
 
 // A receiver hears what the sender transmits, less the path's loss.
-spec fn signal_text(receiver: Radio, sender: Radio, total: Int) -> [u8] {
+spec fn signal_text(receiver: Radio, sender: Radio, powers: [Power], total: Int) -> [u8] {
   "SIGNAL {receiver.name} ".bytes
-    + decibels(sender.transmit.units - total)
+    + decibels(sender.sends_at(powers) - total)
     + " from {sender.name}\n".bytes
 }
 
-pub spec fn path_text(path: Path, total: Int, remark: [u8]) -> [u8] {
+pub spec fn path_text(path: Path, powers: [Power], total: Int, remark: [u8]) -> [u8] {
   "PATH {path.a.name} {path.b.name} ".bytes
     + decibels(total)
     + remark
     + "\n".bytes
-    + signal_text(path.a, path.b, total)
-    + signal_text(path.b, path.a, total)
+    + signal_text(path.a, path.b, powers, total)
+    + signal_text(path.b, path.a, powers, total)
 }
 
-pub spec fn paths_text(paths: [Path], inserted: Set<Int>) -> [u8] {
-  paths.flat_map(path => path_text(path, path_total(path, inserted), []))
+pub spec fn paths_text(paths: [Path], powers: [Power], inserted: Set<Int>) -> [u8] {
+  paths.flat_map(path => path_text(path, powers, path_total(path, inserted), []))
 }
 
 pub spec fn part_text(part: Part, inserted: Set<Int>) -> [u8] {
@@ -32,10 +33,10 @@ pub spec fn part_text(part: Part, inserted: Set<Int>) -> [u8] {
 }
 
 // The parts in order from the radio that's named first, and then the sum of just those parts.
-pub spec fn parts_text(path: Path, from: Str, inserted: Set<Int>) -> [u8] {
+pub spec fn parts_text(path: Path, powers: [Power], from: Str, inserted: Set<Int>) -> [u8] {
   parts = if path.a.name == from { path.parts } else { path.parts.reversed() }
   parts.flat_map(part => part_text(part, inserted))
-    + path_text(path, path.parts.sum(part => part_total(part, inserted)), [])
+    + path_text(path, powers, path.parts.sum(part => part_total(part, inserted)), [])
 }
 
 spec fn position_text(relay: Relay, is_in: Bool) -> [u8] {
@@ -55,7 +56,7 @@ pub spec fn switch_text(relays: [Relay], switch: Switch) -> [u8] {
   "SWITCH ".bytes + position_text(relay, switch.goes_in) + "\n".bytes
 }
 
-pub spec fn effect_text(paths: [Path], effect: Effect) -> [u8] {
+pub spec fn effect_text(paths: [Path], powers: [Power], effect: Effect) -> [u8] {
   path = paths.get(effect.path) else return []
   cause = if effect.wanted is some(wanted) {
     "wanted ".bytes + decibels(wanted.units)
@@ -63,27 +64,43 @@ pub spec fn effect_text(paths: [Path], effect: Effect) -> [u8] {
     "shared".bytes
   }
 
-  path_text(path, effect.now.units, " was ".bytes + decibels(effect.was.units) + " ".bytes + cause)
+  path_text(
+    path,
+    powers,
+    effect.now.units,
+    " was ".bytes + decibels(effect.was.units) + " ".bytes + cause,
+  )
 }
 
-pub spec fn change_text(hardware: Layout, made: Change) -> [u8] {
+pub spec fn change_text(hardware: Layout, powers: [Power], made: Change) -> [u8] {
   made.switches.flat_map(switch => switch_text(hardware.relays, switch))
-    + made.effects.flat_map(effect => effect_text(hardware.paths, effect))
+    + made.effects.flat_map(effect => effect_text(hardware.paths, powers, effect))
 }
 
 pub spec fn disturbed_path_text(
   paths: [Path],
+  powers: [Power],
   index: Int,
   disturbed: Disturbed,
   inserted: Set<Int>,
 ) -> [u8] {
   path = paths.get(index) else return []
   was = disturbed.get(index) else return []
-  path_text(path, path_total(path, inserted), " was ".bytes + decibels(was.units) + " shared".bytes)
+  path_text(
+    path,
+    powers,
+    path_total(path, inserted),
+    " was ".bytes + decibels(was.units) + " shared".bytes,
+  )
 }
 
 // Each path that's listed comes once, in the order of the paths, with the loss that it has now.
-pub spec fn disturbed_text(paths: [Path], disturbed: Disturbed, inserted: Set<Int>) -> [u8] {
+pub spec fn disturbed_text(
+  paths: [Path],
+  powers: [Power],
+  disturbed: Disturbed,
+  inserted: Set<Int>,
+) -> [u8] {
   range_list(0, paths.size)
-    .flat_map(index => disturbed_path_text(paths, index, disturbed, inserted))
+    .flat_map(index => disturbed_path_text(paths, powers, index, disturbed, inserted))
 }
