@@ -215,6 +215,9 @@ pub fn Bench.place(edit self, asked: [PlacePart]) -> Change {
   @apply(parts)
 }
 
+// No walk is in the way of this, since a power changes no path's loss.
+pub fn Bench.set_power(edit self, radio: Str, transmit: Power) { @rack.set_power(radio, transmit) }
+
 fn Bench.plan(self, targets: [Target]) -> Set<Int> {
   @planner.choose(@rack.hardware.paths, @rack.inserted, targets)
 }

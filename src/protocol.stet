@@ -3,7 +3,7 @@ import ./joining { LossPart, PlacePart }
 import ./refusal { Refusal }
 import ./route { Leg, LegTime, Seconds }
 import ./trip { WalkPart }
-import ./units { Db, Loss, Name }
+import ./units { Db, Loss, Name, Power }
 
 table Command | form: Str {
   radios      | "RADIOS"
@@ -14,6 +14,7 @@ table Command | form: Str {
   loss        | "LOSS radio radio dB"
   place       | "PLACE radio room"
   walk        | "WALK radio room seconds room [seconds room]..."
+  power       | "POWER radio dBm"
   stop        | "STOP radio"
   wait        | "WAIT radio"
   watch       | "WATCH"
@@ -22,8 +23,12 @@ table Command | form: Str {
 // A request that changes nothing.
 pub type Query = radios | relays | paths | rooms | parts(from: Name, to: Name)
 
-// A request that moves relays.
-pub type Action = loss(List<LossPart>) | place(List<PlacePart>) | walk(List<WalkPart>)
+// A request that moves relays or sets a power.
+pub type Action =
+  | loss(List<LossPart>)
+  | place(List<PlacePart>)
+  | walk(List<WalkPart>)
+  | power(radio: Name, transmit: Power)
 
 pub type Request = query(Query) | action(Action) | stop(radio: Name) | wait(radio: Name) | watch
 
@@ -50,6 +55,8 @@ fn parse_arguments(command: Command, words: [Str]) -> Request? {
       if parts.all(part => part.legs.is_empty()) { return none }
       :action(:walk(parts))
     }
+    (:power, [radio, transmit]) =>
+      :action(:power(try Name.of(radio), try Power.of(try Db.read(transmit))))
     (:stop, [radio]) => :stop(try Name.of(radio))
     (:wait, [radio]) => :wait(try Name.of(radio))
     (:watch, []) => :watch

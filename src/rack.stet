@@ -85,3 +85,14 @@ pub fn Rack.move_to(edit self, target: Set<Int>) -> List<Switch> {
   @inserted = target
   switches
 }
+
+// Sets the power at which a radio sends. It's refused if that would overload a receiver.
+pub fn Rack.set_power(edit self, name: Str, transmit: Power) {
+  var powers = copy @powers
+  powers[@hardware.radio(name).id] = transmit
+  if power.first_overloaded(@hardware.value, powers, @inserted) is some(receiver) {
+    fail Refusal.overload(receiver.name)
+  }
+
+  @powers = powers
+}

@@ -114,6 +114,17 @@ pub fn change_lines(current: Rack, made: Change) -> Text {
   lines
 }
 
+// A radio's power, and the strength at which each radio that has a path to it receives it.
+pub fn power_lines(current: Rack, sender: Radio) -> Text {
+  var lines = radio_line(sender, current.powers)
+  for path in current.hardware.paths {
+    receiver = path.far_end(sender) else continue
+    lines.add(signal_line(receiver, sender, current.powers, loss.of_path(path, current.inserted)))
+  }
+
+  lines
+}
+
 // What a walk's steps did to other paths, with the losses that those have now.
 pub fn disturbed_lines(current: Rack, disturbed: Disturbed) -> Text {
   claim result
@@ -150,6 +161,10 @@ fn path_lines(path: Path, powers: [Power], total: Db, remark: Str = "") -> Text 
   claim result == wording.path_text(path, powers, total.units, remark)
 
   "PATH {path.a.name} {path.b.name} {total}{remark}\n"
-    + "SIGNAL {path.a.name} {powers[path.b.id] - total} from {path.b.name}\n"
-    + "SIGNAL {path.b.name} {powers[path.a.id] - total} from {path.a.name}\n"
+    + signal_line(path.a, path.b, powers, total)
+    + signal_line(path.b, path.a, powers, total)
+}
+
+fn signal_line(receiver: Radio, sender: Radio, powers: [Power], total: Db) -> Text {
+  "SIGNAL {receiver.name} {powers[sender.id] - total} from {sender.name}\n"
 }

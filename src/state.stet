@@ -167,6 +167,8 @@ fn State.act(edit self, edit tx: Tx, action: Action, now: MonotonicTime) -> Text
     :place(parts) => succeeds == any Bench.place(_, asked) returned _ { asked == parts }
     :walk(parts) => succeeds
       == any Bench.start_walk(_, asked, start) returned _ { asked == parts and start == now }
+    :power(radio, transmit) => succeeds
+      == any Bench.set_power(_, named, asked) returned _ { named == radio and asked == transmit }
   }
 
   made = match action {
@@ -179,6 +181,10 @@ fn State.act(edit self, edit tx: Tx, action: Action, now: MonotonicTime) -> Text
       placing = @bench.start_walk(parts, now)
       for part in parts { @disturbed.put(part.radio, Map()) }
       placing
+    }
+    :power(radio, transmit) => {
+      @bench.set_power(radio, transmit)
+      return report.power_lines(@bench.rack, @bench.rack.hardware.radio(radio))
     }
   }
 

@@ -30,8 +30,13 @@ test "however far behind a watcher is, its request takes effect exactly if it's 
   var house = new_house()
   watcher = house.clients.join()
   house.ask(watcher, "WATCH")
-  request =
-    each("LOSS mesh laptop 60", "PLACE laptop hall", "WALK laptop hall 9 garden", "STOP phone")
+  request = each(
+    "LOSS mesh laptop 60",
+    "PLACE laptop hall",
+    "WALK laptop hall 9 garden",
+    "STOP phone",
+    "POWER mesh 3",
+  )
   if request == "STOP phone" { house.ask(watcher, "WALK phone hall 9 garden") }
   _ = house.clients.take_mail(watcher)
 
@@ -39,9 +44,10 @@ test "however far behind a watcher is, its request takes effect exactly if it's 
   house.flood_watchers((4 << 20) - each(4, 3, 2))
   for _ in 0..each(0, 1, 2) { house.flood_watchers(1) }
 
-  before = (copy house.bench.rack.inserted, house.bench.next_step())
+  before = (copy house.bench.rack.inserted, copy house.bench.rack.powers, house.bench.next_step())
   house.ask(watcher, request)
-  has_changed = (house.bench.rack.inserted, house.bench.next_step()) != before
+  has_changed =
+    (house.bench.rack.inserted, house.bench.rack.powers, house.bench.next_step()) != before
   mail = house.clients.take_mail(watcher)
   expect mail.text.lines().last() == if has_changed { "OK" } else { "ERR too_slow" }
   expect (mail.next is :close) != has_changed
