@@ -5,17 +5,20 @@ import itertools
 import random
 from decimal import ROUND_HALF_UP, Decimal
 
-from support.harness import Client, exit_code_for, relays_in, running_server
+from support.harness import Client, exit_code_for, hundredths, relays_in, running_server
 from support.shapes import Model, TwoRoutes, coarse_file, crowded_file, random_file
 
 seen = collections.Counter()
 
 
+def signal_line(rack, receiver, sender, inserted):
+    # Adding 0 turns a -0 into a 0.
+    return f"SIGNAL {receiver} {rack.strength(receiver, sender, inserted) + 0:.2f} from {sender}"
+
+
 def path_lines(rack, ends, inserted, remark=""):
     return [f"PATH {ends[0]} {ends[1]} {rack.loss(ends, inserted):.2f}{remark}"] + [
-        # Adding 0 turns a -0 into a 0.
-        f"SIGNAL {receiver} {rack.strength(receiver, sender, inserted) + 0:.2f} from {sender}"
-        for receiver, sender in (ends, ends[::-1])]
+        signal_line(rack, receiver, sender, inserted) for receiver, sender in (ends, ends[::-1])]
 
 
 def ask(client, request):
@@ -23,8 +26,13 @@ def ask(client, request):
     return [" ".join(words) for words in lines], status
 
 
+def radio_line(radio):
+    return f"RADIO {radio['name']} transmit {radio['transmit_dbm']:.2f} max_input {radio['max_input_dbm']:.2f}"
+
+
 def check_queries(rack, client, inserted):
     assert relays_in(client) == inserted
+    assert ask(client, "RADIOS") == (list(map(radio_line, rack.radios.values())), "OK")
     paths = [line for ends in rack.paths for line in path_lines(rack, ends, inserted)]
     assert ask(client, "PATHS") == (paths, "OK")
     for a, b in itertools.product(rack.radios, repeat=2):
@@ -220,6 +228,23 @@ def check_joined_request(rng, rack, client, inserted):
     return check_request(rack, client, inserted, command, texts, [targets])[0]
 
 
+def check_power(rng, rack, client, inserted):
+    """Turns a radio up or down, and the model's too if that's safe."""
+    sender = rng.choice(list(rack.radios))
+    radio = rack.radios[sender]
+    was, radio["transmit_dbm"] = radio["transmit_dbm"], hundredths(rng, -20, 50)
+    reply = ask(client, f"POWER {sender} {radio['transmit_dbm']}")
+    if overloaded := rack.overloaded(inserted):
+        assert reply == ([], f"ERR overload {overloaded[0]}"), reply
+        radio["transmit_dbm"] = was
+    else:
+        receivers = [b if a == sender else a for a, b in rack.paths if sender in (a, b)]
+        signals = [signal_line(rack, receiver, sender, inserted) for receiver in receivers]
+        assert reply == ([radio_line(radio)] + signals, "OK"), reply
+        seen["POWER for a radio with no path"] += not receivers
+    seen[f"POWER {'overload' if overloaded else 'OK'}"] += 1
+
+
 def loss_near(rng, rack, ends, setting):
     """The rack can make this loss, or one that's close to it or ties with it."""
     return max(rack.loss(ends, setting) + Decimal(rng.randint(-5, 5)) / 2, 0)
@@ -269,6 +294,15 @@ def check_rack(rng, make_file, has_walk, joined_walks):
         for _ in range(joined_walks if has_walk else 0):
             if len(routes := random_routes(rng, rack)) > 1:
                 inserted = check_walk(rack, client, inserted, routes)
+        for _ in range(10 if rack.paths else 0):
+            check_power(rng, rack, client, inserted)
+            ends = rng.choice(rack.paths)
+            wanted = loss_near(rng, rack, ends, {relay for relay in rack.steps if rng.random() < 0.5})
+            inserted, _ = check_request(rack, client, inserted, "LOSS", [f"{' '.join(ends)} {wanted}"],
+                                        [[{ends: wanted}]])
+        if has_walk and rack.paths and rng.random() < 0.3:
+            route = list(zip([0, 1], rng.choices(list(rack.rooms), k=2)))
+            inserted = check_walk(rack, client, inserted, [(rng.choice(rng.choice(rack.paths)), route)])
         check_queries(rack, client, inserted)
 
 
@@ -287,7 +321,8 @@ for outcome in ["two routes", "overloaded at rest", "a shared attenuator moves",
                 "a second look for several paths", "a second look at one group",
                 "a second look at several groups", "WAIT lists several paths",
                 "a path gives way to another part", "a step's conflict",
-                "WAIT lists a path for several radios",
+                "WAIT lists a path for several radios", "POWER OK", "POWER overload",
+                "POWER for a radio with no path",
                 *(f"joined {command} {outcome}" for command in ("LOSS", "PLACE", "WALK")
                   for outcome in ("OK", "twice", "conflict", "overload"))]:
     assert seen[outcome] >= 3, f"{outcome} was hardly tried"

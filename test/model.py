@@ -2,6 +2,7 @@
 """Checks what the built server sends against a plain model, on random racks."""
 import itertools
 import random
+import time
 from concurrent.futures import ThreadPoolExecutor
 from decimal import Decimal
 
@@ -46,6 +47,9 @@ def replay(rack, before, lines):
                 if cause != ["shared"]:
                     best = nearest(rack, (a, b), Decimal(cause[1]), inserted)
                     assert Decimal(now) == rack.loss((a, b), best), words
+            case ["RADIO", name, "transmit", transmit, "max_input", _]:
+                rack.radios[name]["transmit_dbm"] = Decimal(transmit)
+                assert rack.worst_load(inserted) <= 1, words
             case ["SIGNAL", receiver, strength, "from", sender]:
                 assert Decimal(strength) == rack.strength(receiver, sender, inserted), words
             case _:
@@ -78,7 +82,7 @@ def check_requests(rng, has_shared):
 
 
 def check_scripts_at_once(rng):
-    """One watcher's stream has to account for every relay, whatever the other scripts do."""
+    """One watcher's stream has to account for every relay and power, whatever the other scripts do."""
     rack = random_rack(rng, has_shared=True)
 
     def run_script(device, seed):
@@ -86,7 +90,10 @@ def check_scripts_at_once(rng):
         for _ in range(4):
             client.ask(f"LOSS ap0 {device} {own_rng.randint(20, 110)}")
             rooms = [f"room{own_rng.randrange(4)}" for _ in range(2)]
-            if client.ask(f"WALK {device} {rooms[0]} 0.3 {rooms[1]}")[1] == "OK":
+            has_started = client.ask(f"WALK {device} {rooms[0]} 0.3 {rooms[1]}")[1] == "OK"
+            time.sleep(own_rng.uniform(0, 0.3))
+            client.ask(f"POWER {own_rng.choice(list(rack.radios))} {hundredths(own_rng, 0, 45)}")
+            if has_started:
                 client.ask(f"WAIT {device}")
 
     with running_server(rack), ThreadPoolExecutor() as pool:
@@ -100,11 +107,13 @@ def check_scripts_at_once(rng):
                 changes.append([])
             elif words[0] != "END":
                 changes[-1].append(words)
-        assert any(words[1] == "STEP" for words in notices)
+        assert {"STEP", "RADIO"} <= {words[1] for words in notices}
         inserted = set(rack.steps)
         for lines in changes:
             inserted = replay(rack, inserted, lines)
         assert relays_in(watcher) == inserted
+        for _, name, _, transmit, *_ in watcher.ask("RADIOS")[0]:
+            assert Decimal(transmit) == rack.radios[name]["transmit_dbm"]
 
 
 refusals = sum(check_requests(random.Random(seed), has_shared=seed % 2) for seed in range(12))

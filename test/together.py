@@ -54,6 +54,25 @@ def check_keeps_time(rack):
         assert abs(rack.loss((ap, device), inserted) - last_rooms[device]["loss_db"][ap]) <= 1
 
 
+def check_power_during_a_walk(rack):
+    """Turns every radio down while all the devices walk, and reads every strength afterward."""
+    client = Client()
+    assert client.ask("WALK " + " & ".join(f"{device} a 2 b" for device in rack.devices))[1] == "OK"
+    start = time.monotonic()
+    for name, radio in rack.radios.items():
+        radio["transmit_dbm"] = hundredths(rng, -200, 0)
+        lines, status = client.ask(f"POWER {name} {radio['transmit_dbm']}")
+        assert status == "OK" and len(lines) == 1 + SIZE
+    print(f"a POWER for every radio: {time.monotonic() - start:.3f} s")
+    assert client.ask("WAIT device0") == ([], "OK")
+
+    inserted = relays_in(client)
+    signals = [words for words in client.ask("PATHS")[0] if words[0] == "SIGNAL"]
+    assert len(signals) == 2 * SIZE * SIZE
+    for _, receiver, strength, _, sender in signals:
+        assert Decimal(strength) == rack.strength(receiver, sender, inserted)
+
+
 def check_longest_walk(rack):
     """No two devices reach a room at the same time, so each room is a check of every path."""
     parts = [f"{device} a {(11 + index) / 10} b" + " 9 a 9 b" * 13 for index, device in enumerate(rack.devices)]
@@ -75,3 +94,4 @@ with running_server(rack):
 rack = big_rack(shared_steps=lambda: [[Decimal(10), Decimal(20)]])
 with running_server(rack):
     check_keeps_time(rack)
+    check_power_during_a_walk(rack)
