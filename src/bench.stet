@@ -7,7 +7,7 @@ import ./layout { Layout, Path, Target, have_distinct_paths, paths_of }
 import ./loss { path_total }
 import ./planner { Planner, moves_only_asked, moves_only_for_a_change }
 import ./power { is_safe, overloads }
-import ./rack { Rack, is_safe_throughout }
+import ./rack { Rack, is_power_set, is_safe_throughout }
 import ./refusal { Refusal }
 import ./route { Seconds }
 import ./sharing {
@@ -47,6 +47,9 @@ pub type Bench { pub readonly rack: Rack, planner: Frozen<Planner>, walks: List<
         and walk.is_left_alone(old @rack, @rack)
     }
   }
+
+  // And only POWER changes a power.
+  claim every method except [set_power] { identical(@rack.powers, old @rack.powers) }
 
 pub fn Bench.new(take rack: Rack) -> Bench {
   Bench { planner: Frozen.of(Planner.new(rack.hardware.value)), rack }
@@ -216,7 +219,15 @@ pub fn Bench.place(edit self, asked: [PlacePart]) -> Change {
 }
 
 // No walk is in the way of this, since a power changes no path's loss.
-pub fn Bench.set_power(edit self, radio: Str, transmit: Power) { @rack.set_power(radio, transmit) }
+pub fn Bench.set_power(edit self, radio: Str, transmit: Power) {
+  claim if fails { identical(self, old self) }
+  claim if succeeds { is_power_set(old @rack, @rack, radio, transmit) }
+  claim identical(@walks, old @walks)
+  claim succeeds
+    == any Rack.set_power(_, named, asked) returned _ { named == radio and asked == transmit }
+
+  @rack.set_power(radio, transmit)
+}
 
 fn Bench.plan(self, targets: [Target]) -> Set<Int> {
   @planner.choose(@rack.hardware.paths, @rack.inserted, targets)

@@ -44,7 +44,8 @@ pub spec fn have_distinct_paths(targets: [Target]) -> Bool {
 }
 
 pub data Layout { radios: List<Radio>, relays: List<Relay>, paths: List<Path>, rooms: List<Room> }
-  where every room in rooms { room.has_keys_of(rooms[0]) }
+  where every id, radio in radios { radio.id == id },
+    every room in rooms { room.has_keys_of(rooms[0]) }
 
 pub fn Room.has_keys_of(self, other: Room) -> Bool {
   @losses.all((name, _) => other.losses.has(name))

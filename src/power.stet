@@ -140,3 +140,24 @@ proof fn share_falls(
 
   loss.grows_with_relays(path, fewer, more)
 }
+
+// Turning radios down never overloads a receiver.
+pub proof fn less_power_is_safe(
+  hardware: Layout,
+  more: [Power],
+  less: [Power],
+  inserted: Set<Int>,
+) {
+  require is_safe(hardware, more, inserted)
+  require every radio: Radio { radio.sends_at(less) <= radio.sends_at(more) }
+  claim is_safe(hardware, less, inserted)
+
+  prove every receiver in hardware.radios {
+    load_on(hardware.paths, receiver, less, inserted)
+      <= load_on(hardware.paths, receiver, more, inserted)
+  } by {
+    prove every path in hardware.paths {
+      share_on(path, receiver, less, inserted) <= share_on(path, receiver, more, inserted)
+    }
+  }
+}

@@ -1,5 +1,5 @@
 // The positions of the rack's relays, and its radios' powers. Only this module can change them.
-import ./layout { Layout }
+import ./layout { Layout, Radio }
 import ./power { is_safe, overloads }
 import ./refusal { Refusal }
 import ./switching { Switch, has_no_detour, leads_to }
@@ -10,6 +10,8 @@ pub type Rack {
   pub readonly powers: List<Power>,
   pub readonly inserted: Set<Int>,
 }
+  claim @powers.size == @hardware.radios.size
+
   // No receiver is overloaded.
   claim is_safe(@hardware.value, @powers, @inserted)
 
@@ -86,10 +88,45 @@ pub fn Rack.move_to(edit self, target: Set<Int>) -> List<Switch> {
   switches
 }
 
+// Whether the radio with this name now sends at `transmit`, and nothing else has changed.
+pub spec fn is_power_set(before: Rack, after: Rack, name: Str, transmit: Power) -> Bool {
+  identical(after.hardware, before.hardware)
+    and identical(after.inserted, before.inserted)
+    and before.hardware.radio(name) returns sender
+    and every radio in before.hardware.radios {
+      radio.sends_at(after.powers)
+        == if radio == sender { transmit.units } else { radio.sends_at(before.powers) }
+    }
+}
+
+// The powers as they would be if this radio sent at `transmit`.
+pub spec fn Rack.powers_with(self, sender: Radio, transmit: Power) -> [Power] {
+  range_list(0, @powers.size).map(id => if id == sender.id { transmit } else { @powers[id] })
+}
+
 // Sets the power at which a radio sends. It's refused if that would overload a receiver.
 pub fn Rack.set_power(edit self, name: Str, transmit: Power) {
+  claim if fails { identical(self, old self) }
+  claim if succeeds { is_power_set(old self, self, name, transmit) }
+
+  // It's refused only for an unknown radio or a real overload, and never for turning a radio down.
+  claim if @hardware.radio(name) returns radio {
+    asked = (old self).powers_with(radio, transmit)
+    succeeds == is_safe(@hardware.value, asked, @inserted)
+      and (succeeds or transmit.units > radio.sends_at(old @powers))
+      and if fails reason {
+        reason is :overload(receiver) and overloads(@hardware.value, asked, @inserted, receiver)
+      }
+  }
+
+  sender = @hardware.radio(name)
   var powers = copy @powers
-  powers[@hardware.radio(name).id] = transmit
+  powers[sender.id] = transmit
+  prove powers == @powers_with(sender, transmit)
+  proof if transmit <= @powers[sender.id] {
+    power.less_power_is_safe(@hardware.value, @powers, powers, @inserted)
+  }
+
   if power.first_overloaded(@hardware.value, powers, @inserted) is some(receiver) {
     fail Refusal.overload(receiver.name)
   }

@@ -13,6 +13,12 @@ pub fn answer(current: Rack, query: Query) -> Text {
     succeeds and result == wording.paths_text(paths, current.powers, current.inserted)
   }
 
+  claim if query is :radios {
+    succeeds
+      and result
+        == current.hardware.radios.flat_map(radio => wording.radio_text(radio, current.powers))
+  }
+
   claim if query is :relays {
     succeeds
       and result
@@ -30,7 +36,7 @@ pub fn answer(current: Rack, query: Query) -> Text {
 
   hardware = current.hardware
   match query {
-    :radios => hardware.radios.map(radio => radio_line(radio, current.powers)).join("")
+    :radios => radio_lines(hardware.radios, current.powers)
     :relays => relay_lines(hardware.relays, current.inserted)
     :paths => all_path_lines(hardware.paths, current.powers, current.inserted)
     :rooms => hardware.rooms.map(room => room_line(room)).join("")
@@ -41,7 +47,18 @@ pub fn answer(current: Rack, query: Query) -> Text {
   }
 }
 
+fn radio_lines(radios: [Radio], powers: [Power]) -> Text {
+  claim result == radios.flat_map(radio => wording.radio_text(radio, powers))
+
+  var lines = ""
+  for radio in radios { lines.add(radio_line(radio, powers)) }
+
+  lines
+}
+
 fn radio_line(radio: Radio, powers: [Power]) -> Text {
+  claim result == wording.radio_text(radio, powers)
+
   "RADIO {radio.name} transmit {powers[radio.id]} max_input {radio.max_input}\n"
 }
 
@@ -116,8 +133,14 @@ pub fn change_lines(current: Rack, made: Change) -> Text {
 
 // A radio's power, and the strength at which each radio that has a path to it receives it.
 pub fn power_lines(current: Rack, sender: Radio) -> Text {
+  claim result
+    == wording.power_text(current.hardware.paths, sender, current.powers, current.inserted)
+
+  paths = current.hardware.paths
   var lines = radio_line(sender, current.powers)
-  for path in current.hardware.paths {
+  for at, path in paths {
+    invariant lines == wording.power_text(paths[..at], sender, current.powers, current.inserted)
+
     receiver = path.far_end(sender) else continue
     lines.add(signal_line(receiver, sender, current.powers, loss.of_path(path, current.inserted)))
   }

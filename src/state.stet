@@ -9,7 +9,7 @@ import ./joining { all_of }
 import ./layout { Target }
 import ./loss { path_total }
 import ./protocol { Action, Request }
-import ./rack { Rack }
+import ./rack { Rack, is_power_set }
 import ./refusal { Refusal }
 import ./report
 import ./route { Seconds }
@@ -74,10 +74,10 @@ pub fn State.carry_out(
       :query(query) => any Clients.send(_, _, to, text) returned _ {
         to == client and text == report.answer(@bench.rack, query) + "OK\n"
       }
-      :action(_) => any Clients.send(_, _, to, text) returned _ {
+      :action(action) => any Clients.send(_, _, to, text) returned _ {
         to == client
           and text.ends_with("OK\n")
-          and tells(text.bytes[..text.size - 3], old @bench.rack, @bench.rack)
+          and tells(text.bytes[..text.size - 3], action, old @bench.rack, @bench.rack)
       }
       else => true
     }
@@ -149,8 +149,14 @@ fn State.is_walking(self, radio: Str) -> Bool {
   @bench.is_walking(@bench.rack.hardware.radio(radio).name)
 }
 
-// Whether the lines are a true and full account of how one rack became the other.
-spec fn tells(lines: [u8], before: Rack, after: Rack) -> Bool {
+// Whether the lines are a true and full account of how the action made one rack the other.
+spec fn tells(lines: [u8], action: Action, before: Rack, after: Rack) -> Bool {
+  if action is :power(name, transmit) {
+    return is_power_set(before, after, name, transmit)
+      and after.hardware.radio(name) returns sender
+      and lines == wording.power_text(after.hardware.paths, sender, after.powers, after.inserted)
+  }
+
   any parts: List<List<Target>>, made: Change {
     is_done(before, after, all_of(parts), made)
       and lines == wording.change_text(after.hardware.value, after.powers, made)
@@ -159,7 +165,7 @@ spec fn tells(lines: [u8], before: Rack, after: Rack) -> Bool {
 
 fn State.act(edit self, edit tx: Tx, action: Action, now: MonotonicTime) -> Text {
   claim if fails { identical(@bench, old @bench) }
-  claim if succeeds { tells(result, old @bench.rack, @bench.rack) }
+  claim if succeeds { tells(result, action, old @bench.rack, @bench.rack) }
 
   // The bench is asked for just what the script asked for, and only the bench can refuse it.
   claim match action {

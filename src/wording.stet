@@ -77,6 +77,26 @@ pub spec fn change_text(hardware: Layout, powers: [Power], made: Change) -> [u8]
     + made.effects.flat_map(effect => effect_text(hardware.paths, powers, effect))
 }
 
+// What the path's other end hears from the sender, or nothing if the path isn't the sender's.
+pub spec fn heard_text(path: Path, sender: Radio, powers: [Power], inserted: Set<Int>) -> [u8] {
+  total = path_total(path, inserted)
+  if path.a.id == sender.id { return signal_text(path.b, sender, powers, total) }
+  if path.b.id == sender.id { return signal_text(path.a, sender, powers, total) }
+  []
+}
+
+pub spec fn radio_text(radio: Radio, powers: [Power]) -> [u8] {
+  "RADIO {radio.name} transmit ".bytes
+    + decibels(radio.sends_at(powers))
+    + " max_input ".bytes
+    + decibels(radio.max_input.units)
+    + "\n".bytes
+}
+
+pub spec fn power_text(paths: [Path], sender: Radio, powers: [Power], inserted: Set<Int>) -> [u8] {
+  radio_text(sender, powers) + paths.flat_map(path => heard_text(path, sender, powers, inserted))
+}
+
 pub spec fn disturbed_path_text(
   paths: [Path],
   powers: [Power],
