@@ -123,7 +123,6 @@ pub proof fn rooms_have_the_same_paths(hardware: Layout, radio: Str, one: Str, o
   walker = hardware.radios.first_where(it => it.name == radio) else return
   first = hardware.rooms.first_where(room => room.name == one) else return
   second = hardware.rooms.first_where(room => room.name == other) else return
-  prove first.has_keys_of(hardware.rooms[0]) and second.has_keys_of(hardware.rooms[0])
   prove every name: Text { first.losses.has(name) == second.losses.has(name) }
   filter_same(
     range_list(0, hardware.paths.size),

@@ -155,9 +155,5 @@ pub proof fn less_power_is_safe(
   prove every receiver in hardware.radios {
     load_on(hardware.paths, receiver, less, inserted)
       <= load_on(hardware.paths, receiver, more, inserted)
-  } by {
-    prove every path in hardware.paths {
-      share_on(path, receiver, less, inserted) <= share_on(path, receiver, more, inserted)
-    }
   }
 }
