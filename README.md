@@ -35,7 +35,7 @@ the laptop's own attenuator can give, so the trunk moves, and the phone shares t
     OK
 
 All connections share one rack. There's no sign-in, so listen only where you trust every caller.
-Nothing is saved, and the rack starts with every relay in.
+Nothing is saved, and the rack starts with every relay in and with the powers in its file.
 
 ## Requests
 A request is one line. Its reply is any number of lines, and then `OK` or `ERR reason`. Losses are
@@ -48,16 +48,22 @@ in dB and strengths in dBm, to two places.
 | `WALK radio room seconds room [seconds room]...` | Places the radio in the first room and replies. The walk then goes on by itself, with a step every 0.1 s. Name a room twice to linger in it. |
 | `WAIT radio` | Replies when the radio's walk ends: `OK` if it arrived, or else `ERR stopped`, `ERR conflict a b` or `ERR overload receiver`. Before that, it lists the other paths that the walk's steps changed. |
 | `STOP radio` | Ends the radio's walk where it has got to. |
+| `POWER radio dBm` | Sets the power at which the radio sends, from -200 to 200. It moves no relay. |
 | `WATCH` | From now on, sends this connection the notices below. |
 | `PATHS` | Each path's `PATH a b loss`, with a `SIGNAL receiver dBm from sender` for each end. |
 | `PARTS radio radio` | The same for one path, after a `PART kind name loss` for each of its parts. |
 | `RELAYS` | `RELAY attenuator number in/out step` for each relay. |
-| `RADIOS`, `ROOMS` | The radios and the rooms in the rack file. |
+| `RADIOS`, `ROOMS` | The radios, with the powers that they have now, and the rooms in the rack file. |
 
 `LOSS`, `PLACE` and `WALK` reply with each `SWITCH` in the order that it was made, and then each path
 that was asked for (`wanted`) or that changed with it (`shared`). `WAIT` gives each other path that a
 step changed as `PATH a b NOW was THEN shared`, with its `SIGNAL` lines. NOW is its loss when the reply
 is made, and THEN is its loss just before the first step that changed it.
+
+`POWER` replies with the radio's `RADIO` line, and then a `SIGNAL` line for each radio that has a path
+to it. **It's refused if it would overload a receiver with the relays as they are,** so add loss before
+you turn a radio far up. It may be sent during a walk, which goes on with the same losses. But if the
+new power makes a later step an overload, the walk ends before that step.
 
 A notice begins with `* `, and is `CHANGE` (another connection's request) or `STEP radio seconds`,
 followed by the lines of that change, or `END radio arrived`, which has the reason in place of
@@ -123,8 +129,9 @@ are just the routes that the cables make between radios, with every part on the 
 JSON, and which files are refused, are only tested.
 
 **Overloads.** No receiver is overloaded, at rest or after any single switch in a request or a walk's
-step. Each signal counts for at least its real power, so rounding never hides an overload. That it's
-rounded up no further than the next billionth of the limit is tested, for every entry of the table.
+step, whatever powers have been set. Each signal counts for at least its real power, so rounding never
+hides an overload. That it's rounded up no further than the next billionth of the limit is tested, for
+every entry of the table.
 
 **The nearest setting.** The first two points are about a `LOSS` without `&`.
 - A `LOSS` on a path that shares no attenuator ends on the nearest loss that any setting of the rack
@@ -157,11 +164,18 @@ the shared attenuators, and tested for the chosen one. That the check before a w
 conflict is only tested, and so is which refusal is given when several apply. The exception to all
 this is a client that's `too_slow`, whose request changes nothing.
 
-**Reports.** In the replies to `PATHS`, `PARTS`, `LOSS`, `PLACE` and `WALK`, and in a step's notice,
-each loss is the exact sum of the path's parts, and each strength is the sender's power less that
-loss. A change lists every path whose loss it changed, and its switches lead to the relays' new
-positions, which `RELAYS` shows. This is proved of the text that's handed over for sending. Queuing
-it and writing it to a connection are only tested.
+**Powers.** Each radio starts with the power in the rack file, and only `POWER` changes it. An accepted
+`POWER` gives that radio the power that was asked for. It moves no relay, changes no other radio's
+power, and leaves every walk where it was. For a known radio, it's refused exactly when it would
+overload a receiver, or the client is `too_slow`, and then no power changes. Turning a radio down is
+never an overload.
+
+**Reports.** In the replies to `PATHS`, `PARTS`, `LOSS`, `PLACE`, `WALK` and `POWER`, and in a step's
+notice, each loss is the exact sum of the path's parts, and each strength is the sender's power at that
+moment less that loss. `RADIOS` shows those powers, and `POWER` lists just its radio's paths, in order.
+A change lists every path whose loss it changed, and its switches lead to the relays' new positions,
+which `RELAYS` shows. This is proved of the text that's handed over for sending. Queuing it and writing
+it to a connection are only tested.
 
 The reply to `WAIT` lists just the paths that the walk didn't ask for and that one of its steps
 changed, once each and in order. Each has its exact loss and strengths now, and its loss before the
@@ -179,17 +193,18 @@ These proofs are about calls that return. Sums and indexes that aren't proved sa
 time, and a failed check undoes that request or step.
 
 ## What's only tested
-Besides what's named above: reading requests, `RADIOS`, `ROOMS`, `STOP`, `WATCH`, the words of
+Besides what's named above: reading requests, `ROOMS`, `STOP`, `WATCH`, the words of
 a refusal, the names in a notice, and shutting down. Five scripts run the built server:
 - test/any_shape.py cables racks at random, with cascades, loops and dead ends, and others that
   need many second looks or have conflicts. A plain model traces the cables itself, and predicts each
-  reply, each step of a walk, with and without `&`, and which files are refused.
-- test/model.py replays the replies switch by switch, also with several scripts at once.
+  reply, each step of a walk, with and without `&`, and which files are refused. It also changes powers.
+- test/model.py replays the replies switch by switch, also with several scripts at once that change
+  powers during their walks.
 - test/large.py walks 16 devices among 16 access points with 100 watchers, sends the longest request,
   leaves a watcher behind, and checks that busy scripts don't get ahead of steps that are due. It
   also stops a walk that has 300 waiters, where each shared attenuator has thousands of settings.
 - test/together.py walks 32 devices among 32 access points in one request, checks that the steps keep
-  time, and sends the longest joined `WALK`.
+  time, and sends the longest joined `WALK`. It also sets every radio's power during such a walk.
 - test/slots.py fills the server, and checks that scripts that have gone give up their connections.
 
 ## What it costs
