@@ -124,14 +124,18 @@ the loss from there to each access point. The server finds the paths by followin
 exits with 2 if the file is wrong.
 
 ## What's proved
+These rules are proved for the code that carries a request out. **That a request reaches that code just
+as it was sent is only tested.** They also leave out a client that's `too_slow`, a request that takes
+over 10 s, and a request or step that fails one of the server's run-time checks on sums and indexes.
+None of those changes a relay or a power.
+
 **The rack.** If a rack file is accepted, the server has just its radios, rooms and relays. Its paths
 are just the routes that the cables make between radios, with every part on the way. Reading the
 JSON, and which files are refused, are only tested.
 
 **Overloads.** No receiver is overloaded, at rest or after any single switch in a request or a walk's
 step, whatever powers have been set. Each signal counts for at least its real power, so rounding never
-hides an overload. That it's rounded up no further than the next billionth of the limit is tested, for
-every entry of the table.
+hides an overload. That it's rounded up no further than the next billionth of the limit is only tested.
 
 **The nearest setting.** The first two points are about a `LOSS` without `&`.
 - A `LOSS` on a path that shares no attenuator ends on the nearest loss that any setting of the rack
@@ -142,33 +146,38 @@ every entry of the table.
   exactly the same paths count as one. This rests on no path going through a relay twice, which is
   checked as the server starts.
 - On any path that a `LOSS`, a `PLACE` or a walk asks for, its own attenuators end on the nearest
-  setting to what the rest of the path leaves. **Beyond that, how far a shared attenuator moves, and
-  when it gets a second look, are only tested.**
+  setting to what the rest of the path leaves.
 - Only relays on those paths move, and none does unless one of those paths gets a different loss.
   No relay switches there and back on the way.
 - Another path changes only if one of those paths ends nearer than its own attenuators could have
   brought it, or as near with more loss. That's said of the whole change, and not of each attenuator.
 
-**Joined requests.** All of a request's parts are met in one change, or no relay moves. In an accepted
-request or step, no path ends over 1.00 dB further off than the setting that would be chosen for its
-part alone. If a part is one path with one shared attenuator, it ends within 2.00 dB, or else within
-1.00 dB of the nearest that any setting of the rack could give it.
+**Beyond that, how the shared attenuators are set is only tested.** Nothing is proved about how far a
+path with a shared attenuator can miss in a room with several access points, or about how far a path
+with two or more can miss in any request.
 
-**Refusals.** A request or a step that's refused moves no relay and starts nothing. A `LOSS` or a
-`PLACE` whose parts all have a path is accepted exactly when no path is asked for twice, and the
-setting that's chosen for it is safe, has no conflict and disturbs no walk. A `WALK` whose parts all
-have a path and known rooms is refused only if a path is asked for twice, if another walk has one of
-its radios, paths or attenuators, or if there's a conflict or an overload as a radio reaches a room.
-A step is refused only for a conflict or an overload. For a walk, that's proved for some setting of
-the shared attenuators, and tested for the chosen one. That the check before a walk finds every
-conflict is only tested, and so is which refusal is given when several apply. The exception to all
-this is a client that's `too_slow`, whose request changes nothing.
+**Joined requests.** All of a request's parts are set in one change, or no relay moves. In an accepted
+request or step, no path ends over 1.00 dB further off than if its part had been asked alone. If a part
+is one path with one shared attenuator, it ends within 2.00 dB, or else within 1.00 dB of the nearest
+that any setting of the rack could give it.
+
+**Refusals.** A request or a step that's refused moves no relay and starts nothing. If a request's
+radios, rooms and paths all exist:
+- A `LOSS` or a `PLACE` is accepted exactly when no path is asked for twice, and the setting that's
+  chosen for it is safe, has no conflict and disturbs no walk. It may be refused though another setting
+  would do.
+- A `WALK` is refused only if a path is asked for twice, if another walk has one of its radios, paths
+  or attenuators, or if there's a conflict or an overload as a radio reaches a room.
+- A step is refused only for a conflict or an overload.
+
+For a `WALK` or a step, the proof shows only that some setting of the shared attenuators has that
+conflict or overload. That it's the chosen setting is only tested, and so is which refusal is given when
+several apply.
 
 **Powers.** Each radio starts with the power in the rack file, and only `POWER` changes it. An accepted
 `POWER` gives that radio the power that was asked for. It moves no relay, changes no other radio's
 power, and leaves every walk where it was. For a known radio, it's refused exactly when it would
-overload a receiver, or the client is `too_slow`, and then no power changes. Turning a radio down is
-never an overload.
+overload a receiver, and then no power changes. Turning a radio down is never an overload.
 
 **Reports.** In the replies to `PATHS`, `PARTS`, `LOSS`, `PLACE`, `WALK` and `POWER`, and in a step's
 notice, each loss is the exact sum of the path's parts, and each strength is the sender's power at that
@@ -179,18 +188,18 @@ it to a connection are only tested.
 
 The reply to `WAIT` lists just the paths that the walk didn't ask for and that one of its steps
 changed, once each and in order. Each has its exact loss and strengths now, and its loss before the
-first such step. Only the radio's next accepted `WALK` clears the list. Which connections are waiting,
-and the reply's last line, are only tested.
+first such step. Only the radio's next accepted `WALK` clears the list. Which connections are waiting
+is only tested.
 
 **Walks.** A walk asks for each room's losses at that room's time, and between rooms for those on the
 straight line, to the nearest hundredth. Each step is one change for all of its radios, and asks for
 the last room of any that has finished. Its steps fall due every 0.1 s from its start, and a step ends
-it only by being refused or by finishing its longest route. All of its radios then get that ending. No
-other request or walk changes the loss of its paths. That the timer takes each step when it's due, and
-ahead of requests, is only tested.
+it only by being refused or by finishing its longest route. No other request or walk changes the loss
+of its paths. That the timer takes each step when it's due, and ahead of requests, is only tested.
 
-These proofs are about calls that return. Sums and indexes that aren't proved safe are checked at run
-time, and a failed check undoes that request or step.
+**An accepted walk may still not arrive.** It's proved that each of its rooms had some safe setting when
+it was accepted, but a step can be refused all the same. All of a walk's radios get the same ending.
+**That it's the right ending, so that `WAIT` says `OK` only if the walk arrived, is only tested.**
 
 ## What's only tested
 Besides what's named above: reading requests, `ROOMS`, `STOP`, `WATCH`, the words of
