@@ -4,24 +4,10 @@ import random
 import time
 from decimal import Decimal
 
-from support.harness import Client, Rack, hundredths, relays_in, running_server
+from support.harness import Client, big_rack, hundredths, relays_in, running_server
 
 SIZE = 32
 rng = random.Random(1)
-
-
-def fine_steps():
-    return [[Decimal(2**power) / 4 + hundredths(rng, 0, 0.2) for power in range(9)]]
-
-
-def big_rack(shared_steps):
-    """Its rooms are a to d, since short names make for the longest walk."""
-    rack = Rack(rng, SIZE, SIZE, own_steps=fine_steps, shared_steps=shared_steps)
-    for radio in rack.radios.values():
-        radio["max_input_dbm"] = 20  # No setting is an overload.
-    for room, name in zip(rack.file["rooms"], "abcd"):
-        room["name"] = name
-    return rack
 
 
 def check_keeps_time(rack):
@@ -86,12 +72,12 @@ def check_longest_walk(rack):
     assert client.ask("WAIT device0") == ([], "ERR stopped")
 
 
-rack = big_rack(shared_steps=list)
+rack = big_rack(rng, SIZE, shared_steps=list)
 with running_server(rack):
     check_keeps_time(rack)
     check_longest_walk(rack)
 
-rack = big_rack(shared_steps=lambda: [[Decimal(10), Decimal(20)]])
+rack = big_rack(rng, SIZE, shared_steps=lambda: [[Decimal(10), Decimal(20)]])
 with running_server(rack):
     check_keeps_time(rack)
     check_power_during_a_walk(rack)

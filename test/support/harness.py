@@ -125,6 +125,20 @@ class Rack:
         return max(loads.values())
 
 
+def fine_steps(rng):
+    return [[Decimal(2**power) / 4 + hundredths(rng, 0, 0.2) for power in range(9)]]
+
+
+def big_rack(rng, size, shared_steps):
+    """Its rooms are a to d, since short names make for the longest walk."""
+    rack = Rack(rng, size, size, own_steps=lambda: fine_steps(rng), shared_steps=shared_steps)
+    for radio in rack.radios.values():
+        radio["max_input_dbm"] = 20  # No setting is an overload.
+    for room, name in zip(rack.file["rooms"], "abcd"):
+        room["name"] = name
+    return rack
+
+
 def relays_in(client):
     lines, _ = client.ask("RELAYS")
     return {(words[1], int(words[2])) for words in lines if words[3] == "in"}
