@@ -1,16 +1,27 @@
 #!/usr/bin/env python3
 """Sends the built server requests that end their connection, and sees that no earlier reply is lost."""
+import itertools
 import random
+import socket
+import time
+from concurrent.futures import ThreadPoolExecutor
+from decimal import Decimal
 
 from support.harness import Client, big_rack, fine_steps, running_server
 
 SLOW_WALK = "WALK " + " & ".join(f"device{i} a {(11 + i) / 10} b" + " 9 a 9 b" * 12 for i in range(32))
+WIDE_WALK = "WALK " + " & ".join(f"device{i} a 1 b" for i in range(96))
 
 
 def slow_rack():
     """SLOW_WALK takes over 10 s to check on this one, which has 18 shared relays at each radio."""
     rng = random.Random(1)
     return big_rack(rng, 32, shared_steps=lambda: fine_steps(rng) * 2)
+
+
+def wide_rack():
+    """WIDE_WALK takes over 16 MiB on this one."""
+    return big_rack(random.Random(1), 96, shared_steps=lambda: [[Decimal(10), Decimal(20)]])
 
 
 def losses(lines):
@@ -25,4 +36,47 @@ def check_too_much_time():
         assert losses(Client().ask("PATHS")[0]) == before | losses(lines)
 
 
+def hear_out(script, is_slow):
+    """Sends the script in one write, and returns all that comes until the connection is closed."""
+    client, heard = Client(), ""
+    client.socket.setsockopt(socket.SOL_SOCKET, socket.SO_RCVBUF, 1 << 16)
+    client.socket.sendall(script.encode())
+    if is_slow:
+        # It hasn't yet read that the connection is ending, so it goes on to send another request.
+        for _ in range(40):
+            heard += client.input.read(1)
+            time.sleep(0.1)
+        client.socket.sendall(b"RADIOS\n")
+    return heard + client.input.read()
+
+
+def check_every_ending():
+    """However a connection ends, and however it's read, it gets the replies that it was owed."""
+    def check(earlier, ending, is_slow):
+        heard = hear_out(f"{earlier}{ending}\nRADIOS\n", is_slow)
+        assert heard.startswith(owed[earlier]), (earlier, ending[:20], is_slow, heard[-80:])
+
+    with running_server(wide_rack()), ThreadPoolExecutor(18) as pool:
+        # Each gets the same replies whenever it's sent, which come to 4 KB, 250 KB and 1 MB.
+        owed = {earlier: hear_out(f"{earlier}DANCE\n", False).removesuffix("ERR unknown_command\n")
+                for earlier in ["POWER ap0 3\n", "POWER ap0 3\n" * 70, "POWER ap0 3\nPATHS\nPOWER ap0 3\n"]}
+        assert [replies.count("OK\n") for replies in owed.values()] == [1, 70, 3]
+        cases = itertools.product(owed, [WIDE_WALK, "DANCE", "x" * 5000], [False, True])
+        checks = [pool.submit(check, *case) for case in cases]
+        assert not (failures := [it.exception() for it in checks if it.exception()]), failures
+
+
+def check_shutdown_during_a_request():
+    with running_server(slow_rack()) as server:
+        client = Client()
+        client.socket.sendall(f"POWER ap0 3\n{SLOW_WALK}\n".encode())
+        time.sleep(1)
+        server.terminate()
+        server.wait(20)
+        lines, status = client.reply()
+        assert (len(lines), status) == (33, "OK") and client.input.read() == ""
+
+
+check_every_ending()
+check_shutdown_during_a_request()
 check_too_much_time()
