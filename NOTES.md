@@ -29,6 +29,7 @@
 11. A walk's radios take every step together, and nobody else's request changes their paths meanwhile.
 12. Every strength that I'm shown is the sender's power at that moment, less the path's exact loss.
 13. `POWER` moves no relay, and changes no other radio's power.
+14. If I keep reading, a later request never costs me the reply to one that was carried out.
 
 ## Other rules
 - An overload is the combined power of every radio that a receiver hears, all sending at once. So two
@@ -94,6 +95,9 @@
 - A connection may be silent for an hour, or forever if it watches or waits. A watcher that falls
   4 MiB behind is disconnected, and its unanswered requests aren't carried out.
 - A client that reads nothing for a minute while output is waiting for it is disconnected.
+- A request that hits a bug changes nothing, and its connection is closed with no reply to it.
+- Once the server has closed a connection, it ignores whatever the script still sends, for up to an
+  hour of silence or four hours in all, and only then resets it.
 - A refusal may reach a watcher ahead of the notices of changes that came just before it.
 - A script that closes only its sending side still gets its replies. One that leaves during a `WAIT`
   is dropped within a few minutes, with any requests that it sent after the `WAIT`.

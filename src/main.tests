@@ -446,6 +446,7 @@ test "a shutdown ends a WAIT without saying that the walk arrived" with scenario
 test "a shutdown doesn't wait for an idle client" with scenarios {
   with_server(() => {
     expect send("a", "RADIOS\n").ends_with("OK\n")
+    expect send("b", "DANCE\n") == "ERR unknown_command\n"  // Nor for one that has yet to hang up.
     since = checkpoint()
     send_sigterm()
     expect since.exit_codes() == [0]

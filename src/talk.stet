@@ -4,19 +4,25 @@ import shared_state
 import tasks
 import server/listener
 import ./clients { ClientId, doorbell }
-import ./protocol
+import ./protocol { Request }
 import ./refusal { Refusal }
 import ./state { Shared }
 import ./timer
 
 const max_line_size = 4096
+const max_silence = 1h  // A script may run a long measurement between two requests.
+const request_limits: tasks.Limits = tasks.Limits { cpu: :per_slice(10s), memory: 16 << 20 }
 
 pub const options: listener.Options = listener.Options {
   files_per_connection: 0,
-  idle_timeout: 1h,  // A script may run a long measurement between two requests.
+  idle_timeout: max_silence,
   read_timeout: 60s,
   shutdown_timeout: 4s,
-  limits: tasks.Limits { cpu: :per_slice(10s), memory: 16 << 20 },
+
+  // A reset would lose the replies that are still on their way. So a slow reader may go on sending
+  // after its connection has ended, and the limits are each request's and not the connection's.
+  close_wait: max_silence,
+  limits: tasks.Limits { cpu: :per_slice(forever) },
 }
 
 // However a connection ends, its Session is dropped, and that runs the cleanup.
@@ -28,17 +34,24 @@ fn leave(id: ClientId) {
 
 pub fn handle_connection(edit connection: listener.Connection) {
   session = Session { id: shared_state.change(Shared, (state, _) => state.clients.join()) }
+
+  // Returning closes the connection in good order, so the earlier replies still arrive.
+  converse(edit connection, session.id) catch tasks.StopReport(_) {}
+}
+
+fn converse(edit connection: listener.Connection, id: ClientId) {
   loop {
-    mail = shared_state.change(Shared, (state, _) => state.clients.take_mail(session.id))
+    mail = shared_state.change(Shared, (state, _) => state.clients.take_mail(id))
     connection.send(mail.text)
+    connection.flush()      // The next request may take long, or never finish.
     connection.mark_idle()  // A shutdown doesn't wait for a connection that is between replies.
 
     // A watcher may only listen. TCP keepalive drops a dead one.
     if mail.is_watching { connection.idle_timeout = forever }
     match mail.next {
       :close => return
-      :wait_for_walk => wait_for_mail(edit connection, session.id)
-      :read_request => serve_request(edit connection, session.id) catch Refusal(reason) {
+      :wait_for_walk => wait_for_mail(edit connection, id)
+      :read_request => serve_request(edit connection, id) catch Refusal(reason) {
         connection.send("ERR {reason.words()}\n")
 
         // The client may be speaking some other protocol.
@@ -52,18 +65,27 @@ pub fn handle_connection(edit connection: listener.Connection) {
 fn serve_request(edit connection: listener.Connection, id: ClientId) {
   line = connection.read_line_or(max_line_size, doorbell(id), () => has_mail(id)) else return
   request = protocol.parse(line) else return
+  carry_out(request_limits, id, request)
+}
 
-  // STOP doesn't wait, since it's the way out if the server can't keep up with its walks.
-  if request is :query(_) | :action(_) { timer.wait_for_due_steps() }
-  if tasks.is_canceled() { fail listener.EndReason.draining }
+// Fails with a StopReport if the request panics or passes a limit, and then it has changed nothing.
+fn carry_out(limits: tasks.Limits, id: ClientId, request: Request) {
+  // Mail is Frozen, and a request isn't charged for what it leaves in the outboxes.
+  tasks.isolated(limits, count_frozen: false, () => {
+    // STOP doesn't wait, since it's the way out if the server can't keep up with its walks.
+    if request is :query(_) | :action(_) { timer.wait_for_due_steps() }
+    if tasks.is_canceled() { fail listener.EndReason.draining }
 
-  now = Clock.monotonic()
-  shared_state.change(Shared, (state, tx) => state.carry_out(edit tx, id, request, now))
+    now = Clock.monotonic()
+    shared_state.change(Shared, (state, tx) => state.carry_out(edit tx, id, request, now))
+  }) catch tasks.StopReport(stop) {
+    // If the stop came after the commit, the request stands and its reply is in the mail.
+    if not stop.had_side_effect { fail stop }
+  }
 }
 
 // A script that has closed its sending side still gets its reply, so that doesn't end the wait.
 fn wait_for_mail(edit connection: listener.Connection, id: ClientId) {
-  connection.flush()
   while connection.wait_for(doorbell(id), 1s, () => has_mail(id)) is not :condition_met {
     if listener.is_draining() { fail listener.EndReason.draining }
 

@@ -7,33 +7,14 @@ import time
 from concurrent.futures import ThreadPoolExecutor
 from decimal import Decimal
 
-from support.harness import Client, big_rack, fine_steps, running_server
+from support.harness import Client, big_rack, running_server
 
-SLOW_WALK = "WALK " + " & ".join(f"device{i} a {(11 + i) / 10} b" + " 9 a 9 b" * 12 for i in range(32))
 WIDE_WALK = "WALK " + " & ".join(f"device{i} a 1 b" for i in range(96))
-
-
-def slow_rack():
-    """SLOW_WALK takes over 10 s to check on this one, which has 18 shared relays at each radio."""
-    rng = random.Random(1)
-    return big_rack(rng, 32, shared_steps=lambda: fine_steps(rng) * 2)
 
 
 def wide_rack():
     """WIDE_WALK takes over 16 MiB on this one."""
     return big_rack(random.Random(1), 96, shared_steps=lambda: [[Decimal(10), Decimal(20)]])
-
-
-def losses(lines):
-    return {tuple(words[1:3]): words[3] for words in lines if words[0] == "PATH"}
-
-
-def check_too_much_time():
-    with running_server(slow_rack()):
-        client, before = Client(), losses(Client().ask("PATHS")[0])
-        lines, status = client.ask(f"LOSS ap0 device0 60\n{SLOW_WALK}")
-        assert (len(lines), status) == (228, "OK")
-        assert losses(Client().ask("PATHS")[0]) == before | losses(lines)
 
 
 def hear_out(script, is_slow):
@@ -66,17 +47,4 @@ def check_every_ending():
         assert not (failures := [it.exception() for it in checks if it.exception()]), failures
 
 
-def check_shutdown_during_a_request():
-    with running_server(slow_rack()) as server:
-        client = Client()
-        client.socket.sendall(f"POWER ap0 3\n{SLOW_WALK}\n".encode())
-        time.sleep(1)
-        server.terminate()
-        server.wait(20)
-        lines, status = client.reply()
-        assert (len(lines), status) == (33, "OK") and client.input.read() == ""
-
-
 check_every_ending()
-check_shutdown_during_a_request()
-check_too_much_time()

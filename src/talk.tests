@@ -1,0 +1,39 @@
+import sim
+import ./rack { Rack }
+import ./samples
+
+// What a request may change: the relays, the powers and the walks.
+fn bench_now() -> Text {
+  shared_state.read(Shared, state => {
+    current = state.bench.rack
+    "{current.inserted.keys()} {current.powers} {state.bench.next_step()?.radio else ""}"
+  })
+}
+
+// A test's time limit counts calls and loop passes, so this stops the request all along its way.
+test "wherever a request runs out of time, it's either answered or changes nothing" {
+  sim.allow_panics(1000)
+  line = each("PLACE phone hall & laptop lounge", "WALK phone hall 9 garden", "POWER mesh 3")
+  request = protocol.parse(line) else panic("the line isn't blank")
+  house = Rack.new(samples.house())
+  var outcomes = Set<Bool>()
+  for micros in 1..400 {
+    with Shared = state.new(house) {
+      id = shared_state.change(Shared, (state, _) => state.clients.join())
+      before = bench_now()
+      is_done = {
+        carry_out(tasks.Limits { cpu: :per_slice(1us * micros) }, id, request)
+        true
+      } catch tasks.StopReport(_) {
+        false
+      }
+
+      mail = shared_state.change(Shared, (state, _) => state.clients.take_mail(id))
+      expect (bench_now() != before) == is_done
+      expect if is_done { mail.text.ends_with("OK\n") } else { mail.text == "" }
+      outcomes.add(is_done)
+    }
+  }
+
+  expect outcomes.size == 2
+}
