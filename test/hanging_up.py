@@ -7,7 +7,7 @@ import time
 from concurrent.futures import ThreadPoolExecutor
 from decimal import Decimal
 
-from support.harness import Client, big_rack, running_server
+from support.harness import Client, big_rack, relays_in, running_server
 
 WIDE_WALK = "WALK " + " & ".join(f"device{i} a 1 b" for i in range(96))
 
@@ -31,13 +31,22 @@ def hear_out(script, is_slow):
     return heard + client.input.read()
 
 
+def check_too_much_memory():
+    client, before = Client(), relays_in(Client())
+    lines, status = client.ask(f"POWER ap0 3\n{WIDE_WALK}")
+    assert (len(lines), status) == (97, "OK")
+    assert client.input.read() == "ERR too_costly\n"
+    assert relays_in(Client()) == before
+    assert Client().ask("WAIT device0") == ([], "ERR not_walking device0")
+
+
 def check_every_ending():
     """However a connection ends, and however it's read, it gets the replies that it was owed."""
     def check(earlier, ending, is_slow):
         heard = hear_out(f"{earlier}{ending}\nRADIOS\n", is_slow)
         assert heard.startswith(owed[earlier]), (earlier, ending[:20], is_slow, heard[-80:])
 
-    with running_server(wide_rack()), ThreadPoolExecutor(18) as pool:
+    with ThreadPoolExecutor(18) as pool:
         # Each gets the same replies whenever it's sent, which come to 4 KB, 250 KB and 1 MB.
         owed = {earlier: hear_out(f"{earlier}DANCE\n", False).removesuffix("ERR unknown_command\n")
                 for earlier in ["POWER ap0 3\n", "POWER ap0 3\n" * 70, "POWER ap0 3\nPATHS\nPOWER ap0 3\n"]}
@@ -47,4 +56,6 @@ def check_every_ending():
         assert not (failures := [it.exception() for it in checks if it.exception()]), failures
 
 
-check_every_ending()
+with running_server(wide_rack()):
+    check_too_much_memory()
+    check_every_ending()

@@ -25,7 +25,7 @@ def check_too_much_time(line_count, may_be_in_time=False):
     if may_be_in_time and rest.startswith("SWITCH "):
         assert client.reply()[1] == "OK"
         return print(f"this machine checked the slow WALK in {time.monotonic() - start:.1f} s")
-    assert rest + client.input.read() == "" and time.monotonic() - start > 9.5
+    assert rest + client.input.read() == "ERR too_costly\n" and time.monotonic() - start > 9.5
     assert losses(Client().ask("PATHS")[0]) == before | losses(lines)
 
 
