@@ -11,7 +11,7 @@ fn bench_now() -> Text {
 }
 
 // A test's time limit counts calls and loop passes, so this stops the request all along its way.
-test "wherever a request runs out of time, it's either answered or changes nothing" {
+test "wherever a request runs out of time, it's told so and changes nothing" {
   sim.allow_panics(1000)
   line = each("PLACE phone hall & laptop lounge", "WALK phone hall 9 garden", "POWER mesh 3")
   request = protocol.parse(line) else panic("the line isn't blank")
@@ -21,17 +21,21 @@ test "wherever a request runs out of time, it's either answered or changes nothi
     with Shared = state.new(house) {
       id = shared_state.change(Shared, (state, _) => state.clients.join())
       before = bench_now()
-      is_done = {
+      refusal: Text? = {
         carry_out(tasks.Limits { cpu: :per_slice(1us * micros) }, id, request)
-        true
-      } catch tasks.StopReport(_) {
-        false
+        none
+      } catch Refusal(reason) {
+        reason.words()
       }
 
       mail = shared_state.change(Shared, (state, _) => state.clients.take_mail(id))
-      expect (bench_now() != before) == is_done
-      expect if is_done { mail.text.ends_with("OK\n") } else { mail.text == "" }
-      outcomes.add(is_done)
+      if refusal is none {
+        expect mail.text.ends_with("OK\n") and bench_now() != before
+      } else {
+        expect refusal == "too_costly" and mail.text == "" and bench_now() == before
+      }
+
+      outcomes.add(refusal is none)
     }
   }
 

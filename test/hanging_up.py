@@ -41,17 +41,19 @@ def check_too_much_memory():
 
 
 def check_every_ending():
-    """However a connection ends, and however it's read, it gets the replies that it was owed."""
+    """However a connection ends, and however it's read, it gets its replies and then the reason."""
+    reasons = {WIDE_WALK: "too_costly", "DANCE": "unknown_command", "x" * 5000: "too_long"}
+
     def check(earlier, ending, is_slow):
         heard = hear_out(f"{earlier}{ending}\nRADIOS\n", is_slow)
-        assert heard.startswith(owed[earlier]), (earlier, ending[:20], is_slow, heard[-80:])
+        assert heard == f"{owed[earlier]}ERR {reasons[ending]}\n", (earlier, ending[:20], is_slow, heard[-80:])
 
     with ThreadPoolExecutor(18) as pool:
         # Each gets the same replies whenever it's sent, which come to 4 KB, 250 KB and 1 MB.
         owed = {earlier: hear_out(f"{earlier}DANCE\n", False).removesuffix("ERR unknown_command\n")
                 for earlier in ["POWER ap0 3\n", "POWER ap0 3\n" * 70, "POWER ap0 3\nPATHS\nPOWER ap0 3\n"]}
         assert [replies.count("OK\n") for replies in owed.values()] == [1, 70, 3]
-        cases = itertools.product(owed, [WIDE_WALK, "DANCE", "x" * 5000], [False, True])
+        cases = itertools.product(owed, reasons, [False, True])
         checks = [pool.submit(check, *case) for case in cases]
         assert not (failures := [it.exception() for it in checks if it.exception()]), failures
 
