@@ -95,6 +95,7 @@
 - A connection may be silent for an hour, or forever if it watches or waits. A watcher that falls
   4 MiB behind is disconnected, and its unanswered requests aren't carried out.
 - A client that reads nothing for a minute while output is waiting for it is disconnected.
+- `too_costly` is given as soon as a request passes a limit, so it can come in place of a later refusal.
 - A request that hits a bug changes nothing, and its connection is closed with no reply to it.
 - Once the server has closed a connection, it ignores whatever the script still sends, for up to an
   hour of silence or four hours in all, and only then resets it.

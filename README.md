@@ -77,7 +77,8 @@ may also miss a loss that needs one of them to go back after another has moved. 
 
 A request can be refused with `overload receiver`, `busy radio` (that radio's walk is in the way),
 `twice a b`, `conflict a b`, `unknown_radio`, `unknown_room`, `no_path`, `not_walking` or `usage`. The
-connection is closed after `unknown_command`, `too_long`, `too_slow` and `full`.
+connection is closed after `unknown_command`, `too_long`, `too_costly`, `too_slow` and `full`. The
+replies to the requests before that one still arrive, and those after it aren't carried out.
 
 ## Several radios in one request
 `LOSS`, `PLACE` and `WALK` take any number of parts, joined by `&` as a word of its own.
@@ -125,8 +126,8 @@ exits with 2 if the file is wrong.
 
 ## What's proved
 These rules are proved for the code that carries a request out. **That a request reaches that code just
-as it was sent is only tested.** They also leave out a client that's `too_slow`, a request that takes
-over 10 s, and a request or step that fails one of the server's run-time checks on sums and indexes.
+as it was sent is only tested.** They also leave out a client that's `too_slow`, a request that's
+`too_costly`, and a request or step that fails one of the server's run-time checks on sums and indexes.
 None of those changes a relay or a power.
 
 **The rack.** If a rack file is accepted, the server has just its radios, rooms and relays. Its paths
@@ -203,7 +204,8 @@ it was accepted, but a step can be refused all the same. All of a walk's radios 
 
 ## What's only tested
 Besides what's named above: reading requests, `ROOMS`, `STOP`, `WATCH`, the words of
-a refusal, the names in a notice, and shutting down. Five scripts run the built server:
+a refusal, the names in a notice, the limits on a request, that no reply is lost when a connection ends,
+and shutting down. Seven scripts run the built server:
 - test/any_shape.py cables racks at random, with cascades, loops and dead ends, and others that
   need many second looks or have conflicts. A plain model traces the cables itself, and predicts each
   reply, each step of a walk, with and without `&`, and which files are refused. It also changes powers.
@@ -215,6 +217,9 @@ a refusal, the names in a notice, and shutting down. Five scripts run the built 
 - test/together.py walks 32 devices among 32 access points in one request, checks that the steps keep
   time, and sends the longest joined `WALK`. It also sets every radio's power during such a walk.
 - test/slots.py fills the server, and checks that scripts that have gone give up their connections.
+- test/hanging_up.py passes the limit on memory at 96 by 96, and checks that quick and slow readers get
+  every reply, and then the reason, when a request ends their connection.
+- test/time_limit.py passes the limit on time, and shuts the server down during a long request.
 
 ## What it costs
 With 32 access points and 32 devices (1,024 attenuators), a change for one radio takes about 1 ms.
@@ -233,8 +238,12 @@ has about 900 times at which one of them reaches a room, and each of those plans
 | 18 relays | 1 to 6 s, by its steps | 10 s or more |
 
 The steps of every walk, even its own, are late by that much for each connection that sends one at
-that moment, and then catch up. **A request that takes over 10 s changes nothing, and its connection is
-closed.** The longest joined `WALK` reaches that with 18 shared relays, or with 9 if every part has to
-be planned alone. Radios that reach their rooms at the same times share those checks, so such a walk
-costs far less. Fine attenuators in a row are costly too: 256 paths with 27 relays each take 12 s to
-start, and 1.3 GB.
+that moment, and then catch up. Radios that reach their rooms at the same times share those checks, so
+such a walk costs far less. Fine attenuators in a row are costly too: 256 paths with 27 relays each take
+12 s to start, and 1.3 GB.
+
+**A request that needs over 10 s of the processor, or over 16 MiB of memory, gets `ERR too_costly`.** It
+changes nothing, and its connection is closed. The longest joined `WALK` is at about the limit on time
+with 18 shared relays, or with 9 if every part has to be planned alone. With 9 relays on each path, a
+`WALK` of every device reaches the limit on memory at about 92 access points by 92 devices, and even a
+`LOSS` or `RELAYS` does at about 128 by 128.

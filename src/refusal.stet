@@ -11,6 +11,7 @@ pub type Refusal =
   | overload(receiver: Text)
   | busy(walker: Text)
   | not_walking(radio: Text)
+  | too_costly
 
 // What follows `ERR` in the reply.
 pub fn Refusal.words(self) -> Text {
@@ -25,5 +26,6 @@ pub fn Refusal.words(self) -> Text {
     :overload(receiver) => "overload {receiver}"
     :busy(walker) => "busy {walker}"
     :not_walking(radio) => "not_walking {radio}"
+    :too_costly => "too_costly"
   }
 }

@@ -54,8 +54,8 @@ fn converse(edit connection: listener.Connection, id: ClientId) {
       :read_request => serve_request(edit connection, id) catch Refusal(reason) {
         connection.send("ERR {reason.words()}\n")
 
-        // The client may be speaking some other protocol.
-        if reason is :unknown_command { return }
+        // The client may be speaking some other protocol, or have more such requests in line.
+        if reason is :unknown_command | :too_costly { return }
       }
     }
   }
@@ -68,7 +68,8 @@ fn serve_request(edit connection: listener.Connection, id: ClientId) {
   carry_out(request_limits, id, request)
 }
 
-// Fails with a StopReport if the request panics or passes a limit, and then it has changed nothing.
+// A request that passes a limit is refused. One that panics or is cut short by a shutdown fails
+// with a StopReport. Neither has changed anything.
 fn carry_out(limits: tasks.Limits, id: ClientId, request: Request) {
   // Mail is Frozen, and a request isn't charged for what it leaves in the outboxes.
   tasks.isolated(limits, count_frozen: false, () => {
@@ -80,7 +81,9 @@ fn carry_out(limits: tasks.Limits, id: ClientId, request: Request) {
     shared_state.change(Shared, (state, tx) => state.carry_out(edit tx, id, request, now))
   }) catch tasks.StopReport(stop) {
     // If the stop came after the commit, the request stands and its reply is in the mail.
-    if not stop.had_side_effect { fail stop }
+    if stop.had_side_effect { return }
+    if stop.reason is :cpu | :memory { fail Refusal.too_costly }
+    fail stop
   }
 }
 
