@@ -432,6 +432,17 @@ test "a comment that isn't UTF-8 is ignored like any other" with scenarios {
   })
 }
 
+test "a pause in the middle of a line doesn't end the connection" with scenarios {
+  with_server(() => {
+    expect send("watcher", "WATCH\n  ") == "OK\n" and send("a", "RAD") == ""
+    wait(70s)
+    radios = send("a", "IOS\n")
+    expect radios.count("RADIO ") == 4 and radios.ends_with("\nOK\n")
+    starred = send("a", "POWER laptop 18\n").trim_suffix("OK\n").lines().map(line => "* {line}\n")
+    expect starred.size == 3 and send("watcher", "") == "* CHANGE\n" + starred.join("")
+  })
+}
+
 test "a shutdown ends a WAIT without saying that the walk arrived" with scenarios {
   with_server(() => {
     _ = send("a", "WALK phone lounge 60 bedroom\nWAIT phone\n")
