@@ -443,6 +443,40 @@ test "a pause in the middle of a line doesn't end the connection" with scenarios
   })
 }
 
+test "wherever a silence begins, it may last an hour, or forever for a watcher" with scenarios {
+  is_watching = each(false, true)
+  pause = each(59m, 61m, 100h)
+  request = "RADIOS # all\r\n"
+  sent = each(0..request.size)
+  with_server(() => {
+    radios = send("a", request)
+    _ = send("a", "{if is_watching { "WATCH" } else { "" }}\n{request[..sent]}")
+    wait(pause)
+    is_kept = is_watching or pause < 1h
+    expect write_bytes("a", "", 1s).is_closed() != is_kept
+    if is_kept { expect send("a", request[sent..]) == radios }
+  })
+}
+
+test "part of a line can wait behind a WAIT of over an hour" with scenarios {
+  sent = each(0, 3)
+  with_server(() => {
+    _ = send("a", "WALK phone hall 3700 hall\nWAIT phone\n{"RADIOS"[..sent]}")
+    wait(3800s)
+    expect send("a", "") == "OK\n" and send("a", "RADIOS\n"[sent..]).count("RADIO ") == 4
+  })
+}
+
+test "a last line with no line end is dropped" with scenarios {
+  with_server(() => {
+    before = send("a", "RELAYS\n")
+    expect send("b", "LOSS mesh laptop 60") == ""
+    close("b")
+    wait(1s)
+    expect send("a", "RELAYS\n") == before
+  })
+}
+
 test "a shutdown ends a WAIT without saying that the walk arrived" with scenarios {
   with_server(() => {
     _ = send("a", "WALK phone lounge 60 bedroom\nWAIT phone\n")
