@@ -92,8 +92,9 @@
 - A loss is 0 to 1,000 dB, a power is -200 to 200 dBm, and a leg of a walk is 0.1 to 86,400 s, in
   tenths. A name is 1 to 40 letters, digits, `-` or `_`, and a request is at most 4,096 bytes.
 - Commands ignore case and names don't. Blank lines, and anything after `#`, are ignored.
-- A connection may be silent for an hour, or forever if it watches or waits. A watcher that falls
-  4 MiB behind is disconnected, and its unanswered requests aren't carried out.
+- A connection may be silent for an hour, or forever if it watches or waits, even in the middle of a
+  line. A watcher that falls 4 MiB behind is disconnected, and its unanswered requests aren't carried
+  out.
 - A client that reads nothing for a minute while output is waiting for it is disconnected.
 - `too_costly` is given as soon as a request passes a limit, so it can come in place of a later refusal.
 - A request that hits a bug changes nothing, and its connection is closed with no reply to it.

@@ -38,8 +38,8 @@ All connections share one rack. There's no sign-in, so listen only where you tru
 Nothing is saved, and the rack starts with every relay in and with the powers in its file.
 
 ## Requests
-A request is one line. Its reply is any number of lines, and then `OK` or `ERR reason`. Losses are
-in dB and strengths in dBm, to two places.
+A request is one line, and a last line with no line end is dropped. Its reply is any number of lines,
+and then `OK` or `ERR reason`. Losses are in dB and strengths in dBm, to two places.
 
 | Request | What it does |
 |-|-|

@@ -16,7 +16,6 @@ const request_limits: tasks.Limits = tasks.Limits { cpu: :per_slice(10s), memory
 pub const options: listener.Options = listener.Options {
   files_per_connection: 0,
   idle_timeout: max_silence,
-  read_timeout: 60s,
   shutdown_timeout: 4s,
 
   // A reset would lose the replies that are still on their way. So a slow reader may go on sending
