@@ -945,3 +945,84 @@ test "of a POWER and another request that are only safe apart, one is refused" w
     expect replies.count(reply => reply == "ERR overload phone\n") == 1
   })
 }
+
+// ## Held steps
+
+// The sample house with more rooms. Each is a name, and its losses to the router and the mesh.
+fn add_rooms(house_json: Str, rooms: [(Str, Int, Int)]) -> Text {
+  added = rooms.map(
+    ((
+      name,
+      router,
+      mesh,
+    )) => "\{\"name\": \"{name}\", \"loss_db\": \{\"router\": {router}, \"mesh\": {mesh}}}, "
+  )
+  house_json.replace(`"rooms": [`, `"rooms": [` + added.join(""))
+}
+
+// The first line of each notice of a walk.
+fn headings(notices: Str) -> List<Text> {
+  brief(notices).filter(line => line.words().get(1) is some("STEP" | "HELD" | "END"))
+}
+
+// A heading for each step in this range, in which `_` stands for its time.
+fn for_steps(first: Int, last: Int, heading: Str) -> List<Text> {
+  List.filled_by(
+    last - first + 1,
+    at => heading.replace("_", "{(first + at) / 10}.{(first + at) % 10}"),
+  )
+}
+
+test "a step that would overload between two safe rooms is held, and the walk arrives"
+    with scenarios {
+  with_rack(add_rooms(samples.house_json, [("desk", 50, 44), ("sofa", 48, 45)]), () => {
+    _ = send("watcher", "WATCH\n")
+    expect ask("WALK phone desk 2 sofa").last() == "OK"
+    wait(2s)
+    heard = send("watcher", "")
+    expect headings(heard)
+      == for_steps(1, 17, "* STEP phone _")
+        + for_steps(18, 19, "* HELD phone _ overload phone")
+        + ["* STEP phone 2.0", "* END phone arrived"]
+    expect heard.contains("1.8 overload phone\n* HELD phone 1.9 overload phone\n* STEP phone 2.0\n")
+    expect send("a", "WAIT phone\nWAIT phone\n") == "HELD 2\nOK\nHELD 2\nOK\n"
+    expect phone_losses() == ["PATH router phone 48.00", "PATH mesh phone 45.05"]
+
+    _ = ask("WALK phone hall 0.2 hall")
+    expect send("a", "WAIT phone\n") == "OK\n"
+  })
+}
+
+test "a joined walk's step that's in conflict is held, and the walk arrives" with scenarios {
+  gappy_json = samples.house_json
+    .replace("[10, 20.2]", "[1, 2, 4, 8, 16]")
+    .replace("[0.5, 1, 2.1, 3.9, 8, 16.2, 31.5]", "[4, 16, 32]")
+    .replace("[1, 2, 4, 4, 10, 20, 20]", "[4, 16, 32]")
+  with_rack(gappy_json, () => {
+    _ = send("watcher", "WATCH\n")
+    expect ask("WALK phone lounge 2 hall & laptop hall").last() == "OK"
+    wait(2s)
+    expect headings(send("watcher", "")).filter(line => not line.starts_with("* STEP")) == [
+      "* HELD phone,laptop 0.8 conflict router phone",
+      "* HELD phone,laptop 0.9 conflict router laptop",
+      "* HELD phone,laptop 1.0 conflict router phone",
+      "* END phone,laptop arrived",
+    ]
+    expect send("a", "WAIT laptop\n") == "HELD 3\nOK\n"
+    expect ask("PATHS")[..2] == ["PATH router phone 61.80", "PATH router laptop 61.90"]
+  })
+}
+
+test "a step into a room isn't held, and ends the walk" with scenarios {
+  with_server(() => {
+    _ = send("watcher", "WATCH\n")
+    expect send("a", "WALK phone hall 2 lounge\nPOWER router 30\n").count("OK\n") == 2
+    wait(2s)
+    expect headings(send("watcher", ""))
+      == for_steps(1, 9, "* STEP phone _")
+        + for_steps(10, 19, "* HELD phone _ overload phone")
+        + ["* END phone overload phone"]
+    expect send("a", "WAIT phone\n") == "HELD 10\nERR overload phone\n"
+    expect phone_losses()[0] == "PATH router phone 55.50"
+  })
+}
