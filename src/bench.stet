@@ -537,6 +537,14 @@ pub fn Bench.step_walk(edit self, radio: Str) -> Progress {
     }
   }
 
+  // A walk never gives up between rooms.
+  claim if fails {
+    any walk in old @walks {
+      walk.radios.has(radio)
+        and any at: Seconds { at.units == walk.at.units + 1 and walk.trip.reaches_a_room(at) }
+    }
+  }
+
   // Otherwise the walk is one step further on, with the losses that all its routes ask for there.
   claim if succeeds {
     @walks.size == (old @walks).size and every index, walk in old @walks {

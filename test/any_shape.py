@@ -186,16 +186,21 @@ def check_walk(rack, client, inserted, routes):
     listed, status = ask(client, f"WAIT {radios[-1]}")
     notices = []
     for line in ask(watcher, "WATCH")[0]:
-        if line.split()[1] in ("CHANGE", "STEP", "END"):
+        if line.split()[1] in ("CHANGE", "STEP", "HELD", "END"):
             notices.append([])
         notices[-1].append(line.removeprefix("* "))
     assert notices.pop(0)[0] == "CHANGE"
 
-    disturbed = {}
+    disturbed, held = {}, 0
     for step in range(1, times[-1] + 1):
         if reason := refusal(rack, inserted, [parts_at(step)]):
             seen[f"a step's {reason.split()[0]}"] += 1
-            break
+            if step in times:
+                seen["a step into a room ends its walk"] += 1
+                break
+            assert notices.pop(0) == [f"HELD {','.join(radios)} {step / 10} {reason}"]
+            held += 1
+            continue
         heading, *lines = notices.pop(0)
         assert heading == f"STEP {','.join(radios)} {step / 10}"
         targets = together(parts_at(step))
@@ -205,10 +210,12 @@ def check_walk(rack, client, inserted, routes):
                 disturbed.setdefault(ends, rack.loss(ends, before))
     assert notices == [[f"END {','.join(radios)} {reason or 'arrived'}"]]
     assert status == (f"ERR {reason}" if reason else "OK")
-    assert listed == [line for ends in rack.paths if ends in disturbed
-                      for line in path_lines(rack, ends, inserted, f" was {disturbed[ends]:.2f} shared")]
+    assert listed == [f"HELD {held}"] * (held > 0) + [
+        line for ends in rack.paths if ends in disturbed
+        for line in path_lines(rack, ends, inserted, f" was {disturbed[ends]:.2f} shared")]
     for radio in radios:
         assert ask(client, f"WAIT {radio}") == (listed, status)
+    seen["a walk arrives after a held step"] += held > 0 and not reason
     seen["WAIT lists several paths"] += len(disturbed) > 1
     seen["WAIT lists a path for several radios"] += len(disturbed) > 0 and len(radios) > 1
     return inserted
@@ -320,7 +327,7 @@ for outcome in ["two routes", "overloaded at rest", "a shared attenuator moves",
                 "WALK overload", "WALK no_path", "a second look for one path",
                 "a second look for several paths", "a second look at one group",
                 "a second look at several groups", "WAIT lists several paths",
-                "a path gives way to another part", "a step's conflict",
+                "a path gives way to another part", "a step's conflict", "a walk arrives after a held step",
                 "WAIT lists a path for several radios", "POWER OK", "POWER overload",
                 "POWER for a radio with no path",
                 *(f"joined {command} {outcome}" for command in ("LOSS", "PLACE", "WALK")
