@@ -1,13 +1,10 @@
 # Notes
 
 ## Open questions about the spec
-- **Should a `POWER` that would overload a receiver be refused?** The ticket lists no such refusal, but
-  rule 1 outranks it, and `POWER` may move no relay to make room. So after `PLACE phone lounge`,
-  `POWER router 30` gives `ERR overload phone` and changes nothing.
-- **Should a `POWER` be refused if it's safe now, but not further along a walk?** The ticket allows
-  `POWER` during a walk, so it's accepted, as a `LOSS` on another path would be. The walk then ends with
-  `overload` before the first step that would break rule 1, and doesn't reach its later rooms. The
-  alternative is to check the rest of every walk again, and refuse the `POWER` as `busy`.
+- **Whose walk is "my walk" in rule 15?** `WAIT` names a radio, and not a walk. If another script stops
+  my walk and starts its own before I send `WAIT`, I get that one's ending, which may be `OK`. The first
+  review raised this, and the ticket leaves the reviews' other choices as they are. So "my walk" is
+  taken to be the radio's latest walk when the `WAIT` is read.
 
 ## Rules that must always hold
 1. My receivers are never overloaded, not even between two relay clicks.
@@ -30,6 +27,8 @@
 12. Every strength that I'm shown is the sender's power at that moment, less the path's exact loss.
 13. `POWER` moves no relay, and changes no other radio's power.
 14. If I keep reading, a later request never costs me the reply to one that was carried out.
+15. `WAIT` says `OK` only if my walk took the step into each of its rooms, and its count of held steps
+    is exact.
 
 ## Other rules
 - An overload is the combined power of every radio that a receiver hears, all sending at once. So two
@@ -37,7 +36,8 @@
 - A chosen setting that would overload a receiver is refused, and no other is tried.
 - A `POWER` is refused if it would overload a receiver with the relays as they are, and the refusal
   names the first such receiver in the rack file. That comes after `usage` and `unknown_radio`. A
-  `POWER` is never `busy`, and turning a radio down is never refused.
+  `POWER` is never `busy`, and turning a radio down is never refused. One that's only unsafe later in a
+  walk is accepted.
 - Each signal's power is rounded up to a billionth of its receiver's limit. So a signal may be
   exactly at the limit only if the receiver has no other path.
 - Attenuators that are on exactly the same paths act as one, and are set together.
@@ -70,7 +70,11 @@
   counts as walking until then, and every step asks for its last room's losses.
 - A walk is checked at time 0, and then once at each time that any of its radios reaches a room, each
   time from the setting that the check before chose. The earliest conflict or overload refuses it, a
-  conflict first. If a step has one all the same, the walk ends before that step.
+  conflict first.
+- A step that has a conflict or an overload all the same is held, and the next is chosen from the relays
+  as they are. But if a radio reaches a room at that step, the walk ends before it, and it isn't counted
+  as held. A radio reaches a room at the end of each leg, even one on which it lingers, but not while it
+  stands still or after it has finished.
 - A `WALK`'s rooms are checked in one go, while the steps of every walk wait, even its own first ones.
 - A late step is still taken, and doesn't delay the later ones. A walk outlives its connection.
 - Steps that are due go before any request but `STOP`, `WAIT` and `WATCH`. So if the walks alone are
@@ -80,11 +84,11 @@
   that's in the way.
 - `WAIT` on a radio that has finished gives the ending of its last walk. It gives `ERR failed` if a
   step hit a bug, and a shutdown closes the connection with no reply.
-- However a walk ended, each `WAIT` first lists the paths that it didn't ask for and that any of its
-  steps changed, once each and in the order of `PATHS`. Each has its loss when the reply is made, and
-  its loss just before the first step that changed it, even if they're equal. The first placing isn't
-  a step. All of a walk's radios get the same ending and list, and each keeps them until its own next
-  accepted `WALK`.
+- However a walk ended, each `WAIT` gives its count of held steps, if there were any. It then lists the
+  paths that the walk didn't ask for and that any of its steps changed, once each and in the order of
+  `PATHS`. Each has its loss when the reply is made, and its loss just before the first step that
+  changed it, even if they're equal. The first placing isn't a step. All of a walk's radios get the same
+  count, list and ending, and each keeps them until its own next accepted `WALK`.
 - `PLACE` and `WALK` skip an access point that the radio has no path to, and need at least one.
 - Nothing passes between a splitter's legs, and a port with no cable is terminated.
 - A rack file is refused if a signal can reach a port by two routes, if a receiver is overloaded with

@@ -46,7 +46,7 @@ and then `OK` or `ERR reason`. Losses are in dB and strengths in dBm, to two pla
 | `LOSS radio radio dB` | Sets the loss between two radios, as nearly as the steps allow. |
 | `PLACE radio room` | Sets the radio's loss to each access point to that of the room. |
 | `WALK radio room seconds room [seconds room]...` | Places the radio in the first room and replies. The walk then goes on by itself, with a step every 0.1 s. Name a room twice to linger in it. |
-| `WAIT radio` | Replies when the radio's walk ends: `OK` if it arrived, or else `ERR stopped`, `ERR conflict a b` or `ERR overload receiver`. Before that, it lists the other paths that the walk's steps changed. |
+| `WAIT radio` | Replies when the radio's walk ends: `OK` if it arrived, or else `ERR stopped`, `ERR conflict a b` or `ERR overload receiver`. It begins with `HELD count` if any step was held, and then lists the other paths that the walk's steps changed. |
 | `STOP radio` | Ends the radio's walk where it has got to. |
 | `POWER radio dBm` | Sets the power at which the radio sends, from -200 to 200. It moves no relay. |
 | `WATCH` | From now on, sends this connection the notices below. |
@@ -62,12 +62,17 @@ is made, and THEN is its loss just before the first step that changed it.
 
 `POWER` replies with the radio's `RADIO` line, and then a `SIGNAL` line for each radio that has a path
 to it. **It's refused if it would overload a receiver with the relays as they are,** so add loss before
-you turn a radio far up. It may be sent during a walk, which goes on with the same losses. But if the
-new power makes a later step an overload, the walk ends before that step.
+you turn a radio far up. It may be sent during a walk, which goes on with the same losses, even if the
+new power makes a later step an overload.
+
+A step that has a conflict or an overload is *held*. It moves no relay, and the walk goes on, on time.
+**But if any of the walk's radios reaches a room at that step, the walk ends there,** and that step isn't
+counted as held.
 
 A notice begins with `* `, and is `CHANGE` (another connection's request) or `STEP radio seconds`,
 followed by the lines of that change, or `END radio arrived`, which has the reason in place of
-`arrived` if the walk was cut short.
+`arrived` if the walk was cut short. In place of a held step's notice there's the one line
+`HELD radios seconds reason`.
 
 A shared attenuator stays put while the loss is in the range of the path's own, but gets a second look
 if a path would then miss by more than 1.00 dB. So a `LOSS` on a path with one shared attenuator ends
@@ -93,10 +98,10 @@ All the parts' paths are chosen together, switched as one change, and reported i
 `conflict a b` if a path would miss by over 1.00 dB more than if its part were asked alone.
 
 A joined `WALK` is one walk, and lasts as long as its longest route. A part with no time stands still,
-but at least one part needs a time. A radio that stands still or has finished is held in its room at
-every step. The walk is checked at time 0 and whenever any radio reaches a room, and a step that has a
-conflict or an overload all the same ends it. `STOP` and `WAIT` take any of its radios. Notices name
-them all, as in `* STEP phone,laptop 0.1`, and `busy` names the first.
+but at least one part needs a time. A radio that stands still or has finished is kept in its room at
+every step. The walk is checked at time 0 and whenever any radio reaches a room. A step that's held is
+held for all of its radios, and `STOP` and `WAIT` take any of them. Notices name them all, as in
+`* STEP phone,laptop 0.1`, and `busy` names the first.
 
 ## The rack file
 [racks/house.json](racks/house.json) has two access points, two devices and five rooms. This is a
@@ -162,14 +167,14 @@ request or step, no path ends over 1.00 dB further off than if its part had been
 is one path with one shared attenuator, it ends within 2.00 dB, or else within 1.00 dB of the nearest
 that any setting of the rack could give it.
 
-**Refusals.** A request or a step that's refused moves no relay and starts nothing. If a request's
-radios, rooms and paths all exist:
+**Refusals.** A request that's refused, or a step that's refused or held, moves no relay and starts
+nothing. If a request's radios, rooms and paths all exist:
 - A `LOSS` or a `PLACE` is accepted exactly when no path is asked for twice, and the setting that's
   chosen for it is safe, has no conflict and disturbs no walk. It may be refused though another setting
   would do.
 - A `WALK` is refused only if a path is asked for twice, if another walk has one of its radios, paths
   or attenuators, or if there's a conflict or an overload as a radio reaches a room.
-- A step is refused only for a conflict or an overload.
+- A step is refused or held only for a conflict or an overload.
 
 For a `WALK` or a step, the proof shows only that some setting of the shared attenuators has that
 conflict or overload. That it's the chosen setting is only tested, and so is which refusal is given when
@@ -194,17 +199,22 @@ is only tested.
 
 **Walks.** A walk asks for each room's losses at that room's time, and between rooms for those on the
 straight line, to the nearest hundredth. Each step is one change for all of its radios, and asks for
-the last room of any that has finished. Its steps fall due every 0.1 s from its start, and a step ends
-it only by being refused or by finishing its longest route. No other request or walk changes the loss
-of its paths. That the timer takes each step when it's due, and ahead of requests, is only tested.
+the last room of any that has finished. Its steps fall due every 0.1 s from its start, whether or not
+any is held, and a step ends it only by being refused as a radio reaches a room or by finishing its
+longest route. No other request or walk changes the loss of its paths. That the timer takes each step
+when it's due, and ahead of requests, is only tested.
+
+A step into a room is never held, and `WAIT` says `OK` only if the radio's latest walk got to its end.
+So that walk took the step into each of its rooms. `WAIT`'s count is just the number of its steps that
+were held, and all of a walk's radios get the same count and ending.
 
 **An accepted walk may still not arrive.** It's proved that each of its rooms had some safe setting when
-it was accepted, but a step can be refused all the same. All of a walk's radios get the same ending.
-**That it's the right ending, so that `WAIT` says `OK` only if the walk arrived, is only tested.**
+it was accepted. But the step into a room is chosen from wherever the steps before it left the relays,
+and at the powers of that moment, so it can be refused all the same.
 
 ## What's only tested
 Besides what's named above: reading requests, `ROOMS`, `STOP`, `WATCH`, the words of
-a refusal, the names in a notice, the limits on a request, that no reply is lost when a connection ends,
+a refusal, the names in a notice, the words of a `HELD` notice, the limits on a request, that no reply is lost when a connection ends,
 and shutting down. Seven scripts run the built server:
 - test/any_shape.py cables racks at random, with cascades, loops and dead ends, and others that
   need many second looks or have conflicts. A plain model traces the cables itself, and predicts each

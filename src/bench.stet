@@ -18,13 +18,15 @@ import ./switching { has_no_detour, leads_to }
 import ./trip { Trip, WalkPart }
 import ./units { Power }
 
-// Any of its radios stands for a walk, and a refusal names the first. `at` is how far it has got.
+// Any of its radios stands for a walk, and a refusal names the first. `at` is how far it has got,
+// and `held` is how many of its steps were held on the way.
 data Walk {
   radios: List<Text>,
   trip: Frozen<Trip>,
   paths: List<Int>,
   started: MonotonicTime,
   at: Seconds = 0,
+  held: Int = 0,
 } where radios.size > 0
 
 // Whether a change is one of this walk's own steps. `walker` is none for a request.
@@ -354,6 +356,7 @@ pub fn Bench.start_walk(edit self, asked: [WalkPart], now: MonotonicTime) -> Cha
       and walk.radios == asked.map(part => Text(part.radio))
       and walk.started == now
       and walk.at == 0
+      and walk.held == 0
       and walk.trip.follows(hardware.value, asked)
       and (any parts: List<List<Target>> {
         walk.trip.asks_for(0, parts) and (old self).is_met(@rack, parts, result)
@@ -489,6 +492,20 @@ pub fn Bench.radios_with(self, radio: Str) -> List<Text> {
   walk.radios
 }
 
+// How many steps of this radio's walk have been held so far.
+pub fn Bench.held_steps(self, radio: Str) -> Int {
+  claim every walk in @walks {
+    if walk.radios.has(radio) { result == walk.held }
+  }
+
+  (@walks.first_where(walk => walk.radios.has(radio)) else panic("the radio is walking")).held
+}
+
+// Whether the radio's walk has got to the end of its longest route.
+pub spec fn Bench.has_arrived(self, radio: Str) -> Bool {
+  any walk in @walks { walk.radios.has(radio) and walk.at == walk.trip.length() }
+}
+
 // Whether the radio is on a walk that asks for this path.
 pub spec fn Bench.walk_asks_for(self, radio: Str, path: Int) -> Bool {
   any walk in @walks { walk.radios.has(radio) and walk.paths.has(path) }
@@ -521,11 +538,16 @@ pub fn Bench.next_step(self) -> NextStep? {
   @walks.map(walk => NextStep { radio: walk.radios[0], due: walk.due() }).min_by(step => step.due)
 }
 
-pub data Progress { at: Seconds, made: Change, has_arrived: Bool }
+// A step that's held moves no relay, and its walk goes on.
+pub type Step = taken(Change) | held(Refusal)
 
-// Takes a walk's next step. If that's refused or is the last, the caller has to end the walk.
+pub data Progress { at: Seconds, step: Step, has_arrived: Bool }
+
+// Takes or holds a walk's next step. If that's refused or is the last, the caller has to end the
+// walk.
 pub fn Bench.step_walk(edit self, radio: Str) -> Progress {
   claim if fails { identical(self, old self) }
+  claim if succeeds and result.step is :held(_) { identical(@rack, old @rack) }
 
   // No other walk can hold it up. It's only refused if what it asks for next is a conflict or an
   // overload.
@@ -540,20 +562,27 @@ pub fn Bench.step_walk(edit self, radio: Str) -> Progress {
   // A walk never gives up between rooms.
   claim if fails {
     any walk in old @walks {
-      walk.radios.has(radio)
-        and any at: Seconds { at.units == walk.at.units + 1 and walk.trip.reaches_a_room(at) }
+      walk.radios.has(radio) and any at: Seconds {
+        at.units == walk.at.units + 1 and walk.trip.reaches_a_room(at)
+      }
     }
   }
 
-  // Otherwise the walk is one step further on, with the losses that all its routes ask for there.
+  // Otherwise the walk is one step further on. It has the losses that all its routes ask for there,
+  // unless it's between rooms and they're a conflict or an overload. Then that step is counted.
   claim if succeeds {
     @walks.size == (old @walks).size and every index, walk in old @walks {
       if walk.radios.has(radio) {
         result.at.units == walk.at.units + 1
-          and identical(@walks[index], Walk { ..walk, at: result.at })
+          and identical(@walks[index], Walk { ..walk, at: result.at, held: @walks[index].held })
           and result.has_arrived == (result.at == walk.trip.length())
-          and any parts: List<List<Target>> {
-            walk.trip.asks_for(result.at, parts) and (old self).is_met(@rack, parts, result.made)
+          and match result.step {
+            :taken(made) => @walks[index].held == walk.held and any parts: List<List<Target>> {
+              walk.trip.asks_for(result.at, parts) and (old self).is_met(@rack, parts, made)
+            }
+            :held(reason) => @walks[index].held == walk.held + 1
+              and not walk.trip.reaches_a_room(result.at)
+              and (old self).would_refuse(walk.trip.value, result.at, reason)
           }
       } else {
         identical(@walks[index], walk) and walk.is_left_alone(old @rack, @rack)
@@ -562,11 +591,11 @@ pub fn Bench.step_walk(edit self, radio: Str) -> Progress {
   }
 
   // The paths that it lists as shared are those that changed and aren't the walk's.
-  claim if succeeds {
+  claim if succeeds and result.step is :taken(made) {
     every other, path in @rack.hardware.paths {
       is_disturbed = not (old self).walk_asks_for(radio, other)
         and changes(@rack.hardware.paths, other, old @rack.inserted, @rack.inserted)
-      match result.made.shared_was(other) {
+      match made.shared_was(other) {
         some(was) => is_disturbed and was.units == path_total(path, old @rack.inserted)
         none => not is_disturbed
       }
@@ -586,7 +615,12 @@ pub fn Bench.step_walk(edit self, radio: Str) -> Progress {
       or not overlap(@rack.hardware.paths, walk.paths, paths_of(all_of(parts)))
   }
 
-  made = @apply(parts, radio)
+  step = Step.taken(@apply(parts, radio)) catch reason {
+    if way.room_times().has(at) { fail reason }
+    @walks[index].held += 1
+    Step.held(reason)
+  }
+
   @walks[index].at = at
-  Progress { at, made, has_arrived: at == way.length() }
+  Progress { at, step, has_arrived: at == way.length() }
 }

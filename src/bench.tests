@@ -18,7 +18,7 @@ test "a walk takes a step every tenth of a second, and ends in its last room" {
     progress = house.step_walk("phone")
     expect progress.at.units == step and progress.has_arrived == (step == 10)
     if step == 10 {
-      expect progress.made.effects.filter_map(it => it.wanted) == [81, 47]
+      expect progress.step is :taken(made) and made.effects.filter_map(it => it.wanted) == [81, 47]
     }
   }
 

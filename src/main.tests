@@ -356,7 +356,7 @@ test "a walk stops short of an overload that came about after it started" with s
     // This louder laptop leaves the router almost no room for the phone's signal in the lounge.
     expect send("a", "WALK phone garden 10 lounge\nLOSS router laptop 41.1\n").count("OK\n") == 2
     wait(10s)
-    expect send("a", "WAIT phone\n") == "ERR overload router\n"
+    expect send("a", "WAIT phone\n") == "HELD 6\nERR overload router\n"
     expect send("a", "PLACE phone garden\n").ends_with("OK\n")
   })
 }
@@ -700,7 +700,7 @@ test "a joined WALK gets the first refusal that applies" with scenarios {
   })
 }
 
-test "a conflict in a room refuses a walk, and one between rooms ends it" with scenarios {
+test "a conflict in a room refuses a walk, and one between rooms holds a step" with scenarios {
   with_three_way(() => {
     expect_refusal("WALK p near 1 far & q near", "conflict ap p")
     expect ask("WAIT p") == ["ERR not_walking p"]
@@ -713,8 +713,11 @@ test "a conflict in a room refuses a walk, and one between rooms ends it" with s
       expect losses_of(notices, path) == ["40.00", "40.00", "41.00", "42.00"]
     }
 
-    expect notices.last() == "* END p,q conflict ap p"
-    expect ask("WAIT q") == ["PATH ap r 72.00 was 70.00 shared", "ERR conflict ap p"]
+    expect notices.has("* HELD p,q 0.4 conflict ap p")
+
+    // p can only have q's loss or 30 more, so the steps at which it wants 44 to 67 are held.
+    wait(2s)
+    expect ask("WAIT q") == ["HELD 24", "PATH ap r 70.00 was 70.00 shared", "OK"]
   })
 }
 
@@ -930,7 +933,7 @@ test "a walk stops short of an overload that a POWER has put in its way" with sc
     _ = ask("WALK phone garden 10 lounge")
     expect ask("POWER router 30").last() == "OK"
     wait(10s)
-    expect ask("WAIT phone") == ["ERR overload phone"]
+    expect ask("WAIT phone") == ["HELD 14", "ERR overload phone"]
 
     // The next step would take the router's signal over the phone's limit, at under 55 dB.
     expect phone_losses()[0].starts_with("PATH router phone 55.")
@@ -948,16 +951,9 @@ test "of a POWER and another request that are only safe apart, one is refused" w
 
 // ## Held steps
 
-// The sample house with more rooms. Each is a name, and its losses to the router and the mesh.
-fn add_rooms(house_json: Str, rooms: [(Str, Int, Int)]) -> Text {
-  added = rooms.map(
-    ((
-      name,
-      router,
-      mesh,
-    )) => "\{\"name\": \"{name}\", \"loss_db\": \{\"router\": {router}, \"mesh\": {mesh}}}, "
-  )
-  house_json.replace(`"rooms": [`, `"rooms": [` + added.join(""))
+fn add_room(house_json: Str, name: Str, router: Int, mesh: Int) -> Text {
+  room = "\{\"name\": \"{name}\", \"loss_db\": \{\"router\": {router}, \"mesh\": {mesh}}}"
+  house_json.replace(`"rooms": [`, `"rooms": [` + room + ", ")
 }
 
 // The first line of each notice of a walk.
@@ -975,7 +971,7 @@ fn for_steps(first: Int, last: Int, heading: Str) -> List<Text> {
 
 test "a step that would overload between two safe rooms is held, and the walk arrives"
     with scenarios {
-  with_rack(add_rooms(samples.house_json, [("desk", 50, 44), ("sofa", 48, 45)]), () => {
+  with_rack(add_room(add_room(samples.house_json, "desk", 50, 44), "sofa", 48, 45), () => {
     _ = send("watcher", "WATCH\n")
     expect ask("WALK phone desk 2 sofa").last() == "OK"
     wait(2s)
@@ -1024,5 +1020,32 @@ test "a step into a room isn't held, and ends the walk" with scenarios {
         + ["* END phone overload phone"]
     expect send("a", "WAIT phone\n") == "HELD 10\nERR overload phone\n"
     expect phone_losses()[0] == "PATH router phone 55.50"
+  })
+}
+
+test "one radio's room ends a joined walk, though the radio at fault is between rooms"
+    with scenarios {
+  with_server(() => {
+    _ = ask("WALK phone hall 2 lounge & laptop garden 1.5 garden\nPOWER router 30")
+    wait(2s)
+    for radio in ["phone", "laptop"] {
+      expect send("a", "WAIT {radio}\n") == "HELD 5\nERR overload phone\n"
+    }
+  })
+}
+
+test "a stopped walk's count goes to each waiter, and each radio keeps it until its next walk"
+    with scenarios {
+  with_three_way(() => {
+    _ = send("watcher", "WATCH\n")
+    _ = ask("WALK p near 3 mid & q near")
+    expect send("on-p", "WAIT p\n") == ""
+    _ = simulate(only: [], () => send("a", "STOP p\nWALK p far 0.1 far\n"))
+    held = send("watcher", "").count("* HELD p,q ")
+    expect held > 0
+    expect brief(send("on-p", ""))
+      == ["HELD {held}", "PATH ap r 72.00 was 70.00 shared", "ERR stopped"]
+    expect ask("WAIT q") == ["HELD {held}", "PATH ap r 90.00 was 70.00 shared", "ERR stopped"]
+    expect ask("WAIT p") == ["OK"]
   })
 }

@@ -148,6 +148,12 @@ pub fn power_lines(current: Rack, sender: Radio) -> Text {
   lines
 }
 
+pub fn held_line(count: Int) -> Text {
+  claim result == wording.held_text(count)
+
+  if count > 0 { "HELD {count}\n" } else { "" }
+}
+
 // What a walk's steps did to other paths, with the losses that those have now.
 pub fn disturbed_lines(current: Rack, disturbed: Disturbed) -> Text {
   claim result

@@ -34,13 +34,18 @@ fn Ending.words(self) -> Text {
 
 // The last line of the reply to a WAIT.
 fn Ending.last_line(self) -> Text {
+  claim if self is :arrived { result == "OK\n" } else { result.starts_with("ERR ") }
+
   if self is :arrived { "OK\n" } else { "ERR {@words()}\n" }
 }
+
+// How a walk ended, and how many of its steps were held.
+data Outcome { ending: Ending, held: Int }
 
 pub type State {
   pub readonly bench: Bench,
   pub clients: Clients = Clients.new(),
-  endings: Map<Text, Ending> = Map(),           // How each radio's last walk ended.
+  outcomes: Map<Text, Outcome> = Map(),         // Of each radio's last walk.
   disturbed: Table<Text, Disturbed> = Table(),  // By each radio's latest walk.
 }
 
@@ -87,7 +92,9 @@ pub fn State.carry_out(
   claim if succeeds and not is_too_slow and request is :wait(radio) {
     @bench.is_walking(radio)
       or any Clients.send(_, _, to, text) returned _ {
-        to == client and @endings.get(radio) is some(ending) and @answers_wait(radio, ending, text)
+        to == client
+          and @outcomes.get(radio) is some(outcome)
+          and @answers_wait(radio, outcome, text)
       }
   }
 
@@ -96,6 +103,17 @@ pub fn State.carry_out(
       @disturbed.get(radio) is some(listed) and listed.is_empty()
     } else {
       identical(@disturbed.get(radio), (old @disturbed).get(radio))
+    }
+  }
+
+  // A request can only end a walk as stopped, and never rewrites how one ended.
+  claim if succeeds {
+    every radio: Text {
+      if (old @bench).is_walking(radio) and not @bench.is_walking(radio) {
+        @outcomes.get(radio) == Outcome { ending: :stopped, held: (old @bench).held_steps(radio) }
+      } else {
+        @outcomes.get(radio) == (old @outcomes).get(radio)
+      }
     }
   }
 
@@ -114,8 +132,8 @@ pub fn State.carry_out(
     }
     :wait(radio) => {
       if @is_walking(radio) { return @clients.await_walk(client, radio) }
-      ending = @endings.get(radio) else fail Refusal.not_walking(radio)
-      @wait_reply(radio, ending)
+      outcome = @outcomes.get(radio) else fail Refusal.not_walking(radio)
+      @wait_reply(radio, outcome)
     }
     :watch => {
       @clients.watch(client)
@@ -130,18 +148,21 @@ spec fn starts_walk(action: Action, radio: Str) -> Bool {
   action is :walk(parts) and parts.any(part => part.radio == radio)
 }
 
-spec fn State.answers_wait(self, radio: Str, ending: Ending, reply: [u8]) -> Bool {
+spec fn State.answers_wait(self, radio: Str, outcome: Outcome, reply: [u8]) -> Bool {
   listed = @disturbed.get(radio) else return false
   current = @bench.rack
   reply
-    == wording.disturbed_text(current.hardware.paths, current.powers, listed, current.inserted)
-      + ending.last_line().bytes
+    == wording.held_text(outcome.held)
+      + wording.disturbed_text(current.hardware.paths, current.powers, listed, current.inserted)
+      + outcome.ending.last_line().bytes
 }
 
-fn State.wait_reply(self, radio: Str, ending: Ending) -> Text {
-  claim @answers_wait(radio, ending, result)
+fn State.wait_reply(self, radio: Str, outcome: Outcome) -> Text {
+  claim @answers_wait(radio, outcome, result)
 
-  report.disturbed_lines(@bench.rack, @disturbed.at(radio)) + ending.last_line()
+  report.held_line(outcome.held)
+    + report.disturbed_lines(@bench.rack, @disturbed.at(radio))
+    + outcome.ending.last_line()
 }
 
 // Fails if there's no such radio.
@@ -197,20 +218,31 @@ fn State.act(edit self, edit tx: Tx, action: Action, now: MonotonicTime) -> Text
   report.change_lines(@bench.rack, made)
 }
 
-// Takes the next step of the walk that this radio is on.
+// Takes or holds the next step of the walk that this radio is on.
 pub fn State.step_walk(edit self, edit tx: Tx, radio: Str) {
   spec walkers = (old @bench).radios_with(radio)
 
   // A walk ends when it arrives or its step is refused, and not before.
-  claim @bench.is_walking(radio) == any Bench.step_walk(_, _) returned step { not step.has_arrived }
+  claim @bench.is_walking(radio)
+    == any Bench.step_walk(_, _) returned progress { not progress.has_arrived }
 
-  // The watchers are told of each step that's taken.
-  claim after Bench.step_walk(_, _) returned step {
+  // Its radios are then told that it arrived exactly if it did. The last step is never held.
+  claim every walker in walkers {
+    @bench.is_walking(radio)
+      or (@outcomes.get(walker) is some(outcome)
+        and outcome.held == (old @bench).held_steps(radio)
+        and (outcome.ending is :arrived) == Bench.step_walk returned _)
+  }
+
+  // The watchers are told of each step that's taken or held.
+  claim after Bench.step_walk(_, _) returned progress {
     any Clients.announce(_, _, lines, skipped) returned _ {
-      skipped is none
-        and lines
-          == step_heading(walkers, step.at).bytes
-            + wording.change_text(@bench.rack.hardware.value, @bench.rack.powers, step.made)
+      skipped is none and match progress.step {
+        :taken(made) => lines
+          == step_heading(walkers, progress.at).bytes
+            + wording.change_text(@bench.rack.hardware.value, @bench.rack.powers, made)
+        :held(reason) => lines == held_notice(walkers, progress.at, reason)
+      }
     }
   }
 
@@ -240,9 +272,15 @@ pub fn State.step_walk(edit self, edit tx: Tx, radio: Str) {
     return @end_walk(edit tx, radio, :refused(reason))
   }
 
-  note_disturbed(edit @disturbed, radios, progress.made)
-  lines = report.change_lines(@bench.rack, progress.made)
-  @clients.announce(edit tx, step_heading(radios, progress.at) + lines)
+  lines = match progress.step {
+    :taken(made) => {
+      note_disturbed(edit @disturbed, radios, made)
+      step_heading(radios, progress.at) + report.change_lines(@bench.rack, made)
+    }
+    :held(reason) => held_notice(radios, progress.at, reason)
+  }
+
+  @clients.announce(edit tx, lines)
   if progress.has_arrived { @end_walk(edit tx, radio, :arrived) }
 }
 
@@ -275,28 +313,42 @@ spec fn is_noted(
 
 fn step_heading(radios: [Text], at: Seconds) -> Text { "STEP {radios.join(",")} {at}\n" }
 
+fn held_notice(radios: [Text], at: Seconds, reason: Refusal) -> Text {
+  "HELD {radios.join(",")} {at} {reason.words()}\n"
+}
+
 // Ends the walk that this radio is on, for all of its radios.
 pub fn State.end_walk(edit self, edit tx: Tx, radio: Str, ending: Ending) {
-  // However it ends, each radio's waiters get its list, which is kept for a later WAIT.
+  // A step into a room is never held, so a walk that has got to its end has been in each of them.
+  proved require ending is not :arrived or @bench.has_arrived(radio)
+
+  // However it ends, each radio's waiters get its count and list, which are kept for a later WAIT.
   spec walkers = (old @bench).radios_with(radio)
   claim identical(@disturbed, old @disturbed)
   claim every walker in walkers {
     any Clients.answer_waiters(_, _, awaited, reply) returned _ {
-      awaited == walker and @answers_wait(walker, ending, reply)
+      awaited == walker
+        and @outcomes.get(walker) is some(outcome)
+        and @answers_wait(walker, outcome, reply)
     }
   }
 
   claim every other: Text {
-    @endings.get(other) == if walkers.has(other) { ending } else { (old @endings).get(other) }
+    if walkers.has(other) {
+      @outcomes.get(other) == Outcome { ending, held: (old @bench).held_steps(radio) }
+    } else {
+      @outcomes.get(other) == (old @outcomes).get(other)
+    }
   }
 
   radios = @bench.radios_with(radio)
   if radios.is_empty() { return }  // A STOP may have got in just after a step that failed.
 
+  outcome = Outcome { ending, held: @bench.held_steps(radio) }
   @bench.end_walk(radio)
   @clients.announce(edit tx, "END {radios.join(",")} {ending.words()}\n")
   for walker in radios {
-    @endings[walker] = ending
-    @clients.answer_waiters(edit tx, walker, @wait_reply(walker, ending))
+    @outcomes[walker] = outcome
+    @clients.answer_waiters(edit tx, walker, @wait_reply(walker, outcome))
   }
 }

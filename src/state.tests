@@ -84,3 +84,16 @@ test "a walk that fails still lists what its steps changed" {
   expect reply.starts_with("PATH router laptop 50.10 was 40.10 shared\n")
   expect reply.ends_with("from router\nERR failed\n")
 }
+
+test "a walk that fails still counts its held steps" {
+  var house = new_house(), tx = Tx.for_test()
+  client = house.clients.join()
+  house.ask(client, "WALK phone hall 0.3 lounge")
+  house.ask(client, "POWER router 30")
+  for _ in 0..2 { house.step_walk(edit tx, "phone") }
+  house.end_walk(edit tx, "phone", :failed)
+  _ = house.clients.take_mail(client)
+
+  house.ask(client, "WAIT phone")
+  expect house.clients.take_mail(client).text == "HELD 1\nERR failed\n"
+}

@@ -28,7 +28,7 @@ fn timeline(script: [(Int, Str)]) -> List<Text> {
           _ = tasks.sleep(1ms)
           mail = shared_state.change(Shared, (state, _) => state.clients.take_mail(client))
           for line in mail.text.lines() {
-            if line.starts_with("* STEP") or line.starts_with("* END") { heard.push("{ms} {line}") }
+            if line.words().get(1) is some("STEP" | "HELD" | "END") { heard.push("{ms} {line}") }
           }
 
           _ = tasks.sleep(1ms)
@@ -72,6 +72,24 @@ test "a walk that replaces a stopped one keeps its own time" {
       "270 * STEP phone 0.1",
       "370 * STEP phone 0.2",
       "370 * END phone arrived",
+    ]
+}
+
+test "a held step takes its turn, and the later ones keep their times" {
+  // The walk's middle steps are under the 55 dB that the louder router needs, until it's turned
+  // down.
+  expect timeline([
+    (0, "WALK phone hall 0.5 lounge"),
+    (50, "POWER router 30"),
+    (450, "POWER router 20"),
+  ])
+    == [
+      "100 * STEP phone 0.1",
+      "200 * STEP phone 0.2",
+      "300 * HELD phone 0.3 overload phone",
+      "400 * HELD phone 0.4 overload phone",
+      "500 * STEP phone 0.5",
+      "500 * END phone arrived",
     ]
 }
 

@@ -97,6 +97,12 @@ pub spec fn power_text(paths: [Path], sender: Radio, powers: [Power], inserted: 
   radio_text(sender, powers) + paths.flat_map(path => heard_text(path, sender, powers, inserted))
 }
 
+// A walk that had no step held doesn't mention them.
+pub spec fn held_text(count: Int) -> [u8] {
+  if count <= 0 { return [] }
+  "HELD ".bytes + fixed_point_text(count, 0) + "\n".bytes
+}
+
 pub spec fn disturbed_path_text(
   paths: [Path],
   powers: [Power],

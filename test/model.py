@@ -105,7 +105,7 @@ def check_scripts_at_once(rng):
         for _, *words in notices:
             if words[0] in ("CHANGE", "STEP"):
                 changes.append([])
-            elif words[0] != "END":
+            elif words[0] not in ("HELD", "END"):
                 changes[-1].append(words)
         assert {"STEP", "RADIO"} <= {words[1] for words in notices}
         inserted = set(rack.steps)
