@@ -1049,3 +1049,19 @@ test "a stopped walk's count goes to each waiter, and each radio keeps it until 
     expect ask("WAIT p") == ["OK"]
   })
 }
+
+// ## Losses that are out of range
+
+test "a loss that's out of range doesn't spoil the room's other path" with scenarios {
+  (router, mesh, made) = each(
+    (48, 1000, "48.00 104.45"),
+    (60, 200, "60.00 114.45"),
+    (1000, 50, "134.20 50.00"),
+    (1000, 1000, "174.20 174.45"),
+  )
+  with_rack(add_room(samples.house_with_body_json(), "shed", router, mesh), () => {
+    reply = ask("PLACE phone shed")
+    expect reply.size == 3 and reply.last() == "OK"  // So the laptop's paths didn't change.
+    expect (losses_of(reply, "router phone") + losses_of(reply, "mesh phone")).join(" ") == made
+  })
+}

@@ -46,6 +46,19 @@ pub const three_way_json = """
              \{"name": "mid", "loss_db": \{"ap": 70}}, \{"name": "far", "loss_db": \{"ap": 90}}]}
   """
 
+// The sample house with one more attenuator, which is on both of the phone's paths.
+pub fn house_with_body_json() -> Text {
+  house_json
+    .replace(
+      `"steps_db": [15, 15]}`,
+      `"steps_db": [15, 15]}, {"name": "body", "insertion_loss_db": 0, "steps_db": [10, 20, 40]}`,
+    )
+    .replace(
+      `{"from": "phone", `,
+      `{"from": "phone", "to": "body.a", "loss_db": 0}, {"from": "body.b", `,
+    )
+}
+
 pub fn house_file() -> RackFile {
   json.try_decode<RackFile>(house_json) else panic("the sample is a rack file")
 }
