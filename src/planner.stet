@@ -5,8 +5,9 @@ import ./grouping { Stage, has_whole_stage, is_on_all, is_shared_bank, lists_pat
 import ./layout { Layout, Path, Relay, Target, have_distinct_paths }
 import ./loss { path_total, steps_in }
 import ./sharing {
-  beats, changes, gains, has_relay, is_asked_for, is_close_or_best, is_nearest, is_own,
-  keeps_others, least_total, meets, own_relays, relays_of, shared_relays, shares_one, spares_others,
+  beats, changes, gains, has_relay, is_asked_for, is_close_or_best, is_in_range, is_nearest, is_own,
+  keeps_others, least_total, meets, miss_of, own_relays, relays_of, shared_relays, shares_one,
+  spares_others,
 }
 import ./units { Db }
 import ./weighing { Need }
@@ -159,6 +160,25 @@ pub fn Planner.choose(self, paths: [Path], inserted: Set<Int>, targets: [Target]
   }
 
   chosen
+}
+
+// Each path that's in range ends within 1.00 dB, or else no further off than the worst of them
+// would if only they were asked for.
+pub proof fn out_of_range_spoils_nothing(
+  planner: Planner,
+  paths: [Path],
+  inserted: Set<Int>,
+  targets: List<Target>,
+  in_range: List<Target>,
+) {
+  require planner.is_for(paths), have_distinct_paths(targets)
+  require in_range == targets.filter(target => is_in_range(paths, target))
+  claim every target in in_range {
+    miss = miss_of(paths, target, planner.choose(paths, inserted, targets))
+    miss <= 100 or any other in in_range {
+      miss <= miss_of(paths, other, planner.choose(paths, inserted, in_range))
+    }
+  }
 }
 
 // Moving a shared bank only to get no nearer would disturb other paths for nothing.

@@ -170,3 +170,33 @@ test "on the fork rack, any loss in range is met to 1 dB, whatever came before" 
   made = losses_on(samples.rack(samples.fork_json), history)[last.path % 2]
   expect (made - Db.units(last.wanted).clamp(3, 94)).abs() <= 1
 }
+
+// Whole decibels for some of the house's four paths. Many are out of range, at either end.
+type Wishes = [u8?; 4]
+
+fn targets_for(wishes: Wishes) -> List<Target> {
+  var targets = List<Target>()
+  for path, wish in wishes {
+    if wish is some(decibels) {
+      targets.append(ask(path, Loss(Db.units(100 * Int(decibels)))))
+    }
+  }
+
+  targets
+}
+
+test "the paths in range end within 1 dB, or as well as if only they were asked for" (
+  earlier: Wishes,
+  wishes: Wishes,
+) {
+  hardware = samples.rack(samples.house_with_body_json())
+  most = losses_on(hardware, [])
+  targets = targets_for(wishes)
+  in_range =
+    targets.filter(it => loss.of_path(hardware.paths[it.path], Set()) <= it.wanted <= most[it.path])
+
+  made = losses_on(hardware, [targets_for(earlier), targets])
+  alone = losses_on(hardware, [targets_for(earlier), in_range])
+  worst = in_range.map(it => (alone[it.path] - it.wanted).abs()).max() else return
+  expect in_range.all(it => (made[it.path] - it.wanted).abs() <= max(worst, 1))
+}

@@ -158,6 +158,18 @@ proof fn loss_follows_relays(path: Path, before: Set<Int>, after: Set<Int>) {
 // What a path loses with every relay out.
 pub spec fn least_total(path: Path) -> Int { path.parts.sum(part => part.fixed_loss.units) }
 
+// Whether the loss that's wanted is from that of every relay out to that of every relay in.
+pub spec fn is_in_range(paths: [Path], target: Target) -> Bool {
+  path = paths.get(target.path) else return false
+  steps = path.parts.sum(part => part.relays.sum(relay => relay.step.units))
+  least_total(path) <= target.wanted.units <= least_total(path) + steps
+}
+
+pub spec fn miss_of(paths: [Path], target: Target, inserted: Set<Int>) -> Int {
+  path = paths.get(target.path) else return 0
+  (path_total(path, inserted) - target.wanted.units).abs()
+}
+
 pub proof fn own_and_shared_add_up(paths: [Path], index: Int) {
   require 0 <= index < paths.size
   claim every inserted: Set<Int> {

@@ -93,7 +93,9 @@ def check_change(rack, before, targets, lines):
     first_stands = all(rack.added(first & set(relays)) == rack.added(inserted & set(relays))
                        for _, relays in rack.groups)
     most_shared = max(shared_groups(rack, ends) for ends in targets)
-    if not first_stands:
+    if planned != rack.plan_once(before, targets):
+        seen["only the paths in range are weighed"] += 1
+    elif not first_stands:
         seen[f"a second look for {'several paths' if len(targets) > 1 else 'one path'}"] += 1
         seen[f"a second look at {'several groups' if most_shared > 1 else 'one group'}"] += 1
     if len(targets) == 1:
@@ -328,6 +330,7 @@ for outcome in ["two routes", "overloaded at rest", "a shared attenuator moves",
                 "a second look for several paths", "a second look at one group",
                 "a second look at several groups", "WAIT lists several paths",
                 "a path gives way to another part", "a step's conflict", "a walk arrives after a held step",
+                "only the paths in range are weighed",
                 "WAIT lists a path for several radios", "POWER OK", "POWER overload",
                 "POWER for a radio with no path",
                 *(f"joined {command} {outcome}" for command in ("LOSS", "PLACE", "WALK")

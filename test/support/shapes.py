@@ -162,6 +162,18 @@ class Model:
                 if set(ends) == {radio, name}}
 
     def plan(self, before, targets):
+        after = self.plan_once(before, targets)
+        in_range = {ends: wanted for ends, wanted in targets.items()
+                    if self.loss(ends, set()) <= wanted <= self.loss(ends, set(self.steps))}
+        if in_range == targets or self.is_close(after, in_range):
+            return after
+        again = self.set_own(self.plan_once(before, in_range), targets)
+        return again if self.worst_miss(again, in_range) < self.worst_miss(after, in_range) else after
+
+    def worst_miss(self, inserted, targets):
+        return max(abs(self.loss(ends, inserted) - wanted) for ends, wanted in targets.items())
+
+    def plan_once(self, before, targets):
         first = self.first_choice(before, targets)
         if self.is_close(first, targets):
             return first
@@ -178,7 +190,7 @@ class Model:
     def second_look(self, before, after, relays, asked):
         def rank(setting):
             made, was = self.added(setting & set(relays)), self.added(before & set(relays))
-            return (max(abs(self.loss(ends, setting) - wanted) for ends, wanted in asked.items()),
+            return (self.worst_miss(setting, asked),
                     -sum(self.loss(ends, setting) for ends in asked), abs(made - was), -made)
 
         return min((self.set_own(after - set(relays) | setting, asked)
