@@ -57,12 +57,18 @@
   the most loss of its own.
 - There's no third look, even if a later move has made an earlier one needless.
 - Last, all shared attenuators stay put if every path that's asked for then ends as near.
+- If some wanted loss is out of range, and that choice leaves a path that's in range over 1.00 dB off,
+  it's all chosen again from the same relay positions, as if only the paths in range were asked for. The
+  others then take the nearest that their own attenuators can give. That second choice stands only if
+  its worst miss among the paths in range is smaller, and refusals are judged on the one that stands.
+  This goes wherever a setting is chosen, also for a part that's weighed alone.
 - A path is in `conflict` if it would miss by over 1.00 dB more than if its part were asked alone, from
   the same relay positions and ignoring overloads and walks. No other setting is tried.
 - The first refusal that applies is given: `usage` for any part; `unknown_radio`, `unknown_room` or
   `no_path` for the leftmost part that has one; `twice`; `busy`; `conflict`; and `overload`. `twice`
   and `conflict` name the first such path, in the order and spelling of `PATHS`.
-- A loss that's out of a path's range isn't an error. It gets the nearer end of the range.
+- A path's range runs from every relay out to every relay in, ends included. A loss that's out of it
+  isn't an error, but a path that ends short of its range's end can still be in `conflict`.
 - Other paths aren't corrected when a shared attenuator moves. They're only reported.
 - If the relays already make the chosen loss, none switches. Switching takes no time.
 - Between rooms, each loss changes evenly in dB, rounded to 0.01 dB with a tie going to more loss.

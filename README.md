@@ -80,6 +80,13 @@ within 1.00 dB, or else on the nearest loss that the rack can make. **A path thr
 attenuators may still miss a loss that needs them to move together.** Each gets just one look, so it
 may also miss a loss that needs one of them to go back after another has moved. NOTES.md has the rules.
 
+A path's range runs from every relay out to every relay in. You may ask for a loss that's out of range,
+such as 1000 dB to mean out of reach. If going after it would leave a path that's in range over 1.00 dB
+off, the shared attenuators are chosen for the paths in range alone, provided that their worst miss is
+then smaller. **So an out-of-range loss may end short of its range's end.** And **a room that the rack
+can't make gets a compromise,** with `OK`, as when its losses are each in range but pull a shared
+attenuator both ways. Compare each path's loss with its `wanted`.
+
 A request can be refused with `overload receiver`, `busy radio` (that radio's walk is in the way),
 `twice a b`, `conflict a b`, `unknown_radio`, `unknown_room`, `no_path`, `not_walking` or `usage`. The
 connection is closed after `unknown_command`, `too_long`, `too_costly`, `too_slow` and `full`. The
@@ -157,10 +164,12 @@ hides an overload. That it's rounded up no further than the next billionth of th
   No relay switches there and back on the way.
 - Another path changes only if one of those paths ends nearer than its own attenuators could have
   brought it, or as near with more loss. That's said of the whole change, and not of each attenuator.
+- A loss that's out of range doesn't spoil the paths that are in range. Each of those ends within
+  1.00 dB, or else no further off than the worst of them would if only they were asked for.
 
-**Beyond that, how the shared attenuators are set is only tested.** Nothing is proved about how far a
-path with a shared attenuator can miss in a room with several access points, or about how far a path
-with two or more can miss in any request.
+**Beyond that, how the shared attenuators are set is only tested.** No bound in dB is proved on how far a
+path with a shared attenuator can miss in a room with several access points, or on how far a path with
+two or more can miss in any request.
 
 **Joined requests.** All of a request's parts are set in one change, or no relay moves. In an accepted
 request or step, no path ends over 1.00 dB further off than if its part had been asked alone. If a part

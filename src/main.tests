@@ -1065,3 +1065,31 @@ test "a loss that's out of range doesn't spoil the room's other path" with scena
     expect (losses_of(reply, "router phone") + losses_of(reply, "mesh phone")).join(" ") == made
   })
 }
+
+test "a part that's weighed alone leaves out its loss that's out of range too" with scenarios {
+  with_rack(add_room(samples.house_with_body_json(), "shed", 48, 1000), () => {
+    // If the mesh had its way alone, its 104.45 here would be a conflict.
+    reply = ask("PLACE phone shed & laptop hall")
+    expect reply.last() == "OK"
+    expect losses_of(reply, "router phone") + losses_of(reply, "mesh phone") == ["48.00", "104.45"]
+  })
+}
+
+test "a walk's steps toward a loss that's out of range keep the other path near" with scenarios {
+  with_rack(add_room(samples.house_with_body_json(), "shed", 48, 1000), () => {
+    _ = send("watcher", "WATCH\n")
+    _ = ask("WALK phone lounge 0.5 shed")  // The mesh is out of range from the first step on.
+    expect ask("WAIT phone") == ["OK"]
+    expect losses_of(brief(send("watcher", "")), "router phone") == List.filled(6, Text("48.00"))
+  })
+}
+
+test "a refusal is judged on the choice that stands" with scenarios {
+  // The first choice would have left the router at a safe 80.80.
+  with_rack(add_room(samples.house_with_body_json(), "shed", 42, 1000), () => {
+    expect_refusal("PLACE phone shed", "overload phone")
+  })
+
+  // Alone, p would have every relay in.
+  with_three_way(() => expect_refusal("LOSS ap p 200 & ap q 40", "conflict ap p"))
+}

@@ -140,15 +140,13 @@ pub fn Planner.choose(self, paths: [Path], inserted: Set<Int>, targets: [Target]
     is_close_or_best(path, target.wanted.units, path_total(path, result))
   }
 
-  in_reach = @set_shared(paths, inserted, targets)
-  eased = @ease_back(paths, inserted, in_reach, targets)
-  first = @stay_if_as_near(paths, inserted, eased, targets)
-  shared = if targets.all(target => @is_close(paths, target, first)) {
-    first
-  } else {
-    @stay_if_as_near(paths, inserted, @look_again(paths, inserted, first, targets), targets)
+  claim @choose_shared(paths, inserted, targets) returns _ and every target in targets {
+    not have_distinct_paths(targets)
+      or miss_of(paths, target, result)
+        == @miss(paths, target, @choose_shared(paths, inserted, targets))
   }
 
+  shared = @choose_shared(paths, inserted, targets)
   chosen = @set_own(paths, shared, targets)
   proof if identical(shared, inserted) { own_relays_keep_others(paths, targets, inserted, chosen) }
   prove every target in targets {
@@ -173,12 +171,77 @@ pub proof fn out_of_range_spoils_nothing(
 ) {
   require planner.is_for(paths), have_distinct_paths(targets)
   require in_range == targets.filter(target => is_in_range(paths, target))
-  claim every target in in_range {
-    miss = miss_of(paths, target, planner.choose(paths, inserted, targets))
-    miss <= 100 or any other in in_range {
-      miss <= miss_of(paths, other, planner.choose(paths, inserted, in_range))
+  claim if planner.choose(paths, inserted, targets) returns together
+      and planner.choose(paths, inserted, in_range) returns alone {
+    every target in in_range {
+      miss = miss_of(paths, target, together)
+      miss <= 100 or any other in in_range { miss <= miss_of(paths, other, alone) }
     }
   }
+
+  prove have_distinct_paths(in_range)
+  prove in_range.filter(target => is_in_range(paths, target)) == in_range
+}
+
+// A loss that's out of range can miss by so much that it decides the shared banks by itself. So if
+// a path that's in range is left far off, they're chosen again for just those paths.
+fn Planner.choose_shared(self, paths: [Path], inserted: Set<Int>, targets: [Target]) -> Set<Int> {
+  proved require @is_for(paths)
+  spec reachable = targets.filter(target => is_in_range(paths, target))
+  claim if reachable == targets {
+    @shared_for(paths, inserted, reachable) returns _
+      and identical(result, @shared_for(paths, inserted, reachable))
+  }
+
+  claim if @shared_for(paths, inserted, reachable) returns alone {
+    every target in reachable {
+      miss = @miss(paths, target, result)
+      miss <= 100 or any other in reachable { miss <= @miss(paths, other, alone) }
+    }
+  }
+
+  for_all = @shared_for(paths, inserted, targets)
+  in_range = targets.filter(target => can_reach(paths, target))
+  prove in_range == reachable
+  if in_range == targets { return for_all }
+
+  miss = @worst_miss(paths, in_range, for_all)
+  if miss <= close_enough { return for_all }
+
+  for_in_range = @shared_for(paths, inserted, in_range)
+  if @worst_miss(paths, in_range, for_in_range) < miss { for_in_range } else { for_all }
+}
+
+fn can_reach(paths: [Path], target: Target) -> Bool {
+  claim result == is_in_range(paths, target)
+
+  (least, most) = loss.range_of(paths[target.path])
+  least <= target.wanted <= most
+}
+
+fn Planner.worst_miss(self, paths: [Path], targets: [Target], shared: Set<Int>) -> Db {
+  proved require @is_for(paths)
+  claim every target in targets { @miss(paths, target, shared) <= result.units }
+  claim result == 0 or any target in targets { @miss(paths, target, shared) == result.units }
+
+  targets.map(target => (@ends_on(paths, target, shared) - target.wanted).abs()).max() else 0
+}
+
+// Returns `inserted` with the shared banks set for all of these targets.
+fn Planner.shared_for(self, paths: [Path], inserted: Set<Int>, targets: [Target]) -> Set<Int> {
+  proved require @is_for(paths)
+  claim moves_only_asked(paths, targets, inserted, result)
+  claim identical(result, inserted)
+    or any target in targets { not @serves_as_well(paths, target, inserted, result) }
+  claim if targets is [target] and shares_one(paths, target.path) {
+    @is_settled(paths, target, result)
+  }
+
+  in_reach = @set_shared(paths, inserted, targets)
+  eased = @ease_back(paths, inserted, in_reach, targets)
+  first = @stay_if_as_near(paths, inserted, eased, targets)
+  if targets.all(target => @is_close(paths, target, first)) { return first }
+  @stay_if_as_near(paths, inserted, @look_again(paths, inserted, first, targets), targets)
 }
 
 // Moving a shared bank only to get no nearer would disturb other paths for nothing.
@@ -232,6 +295,10 @@ spec fn Planner.outcome(self, paths: [Path], target: Target, shared: Set<Int>) -
   own = @own_banks.get(target.path) else return 0
   rest = path_total(path, shared) - steps_in(own.relays, shared)
   rest + own.nearest_to(target.wanted.units - rest)
+}
+
+spec fn Planner.miss(self, paths: [Path], target: Target, shared: Set<Int>) -> Int {
+  (@outcome(paths, target, shared) - target.wanted.units).abs()
 }
 
 spec fn Planner.serves_as_well(

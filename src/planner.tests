@@ -200,3 +200,19 @@ test "the paths in range end within 1 dB, or as well as if only they were asked 
   worst = in_range.map(it => (alone[it.path] - it.wanted).abs()).max() else return
   expect in_range.all(it => (made[it.path] - it.wanted).abs() <= max(worst, 1))
 }
+
+test "the ends of a path's range are in it" {
+  // Each path's range is 3 to 94. If both are in range, they're met halfway.
+  hardware = samples.rack(samples.fork_json)
+  expect losses_on(hardware, [ask(0, 94) + ask(1, 54)]) == [89, 59]
+  expect losses_on(hardware, [ask(0, 94.01) + ask(1, 54)]) == [84, 54]
+  expect losses_on(hardware, [ask(0, 3) + ask(1, 43)]) == [8, 38]
+  expect losses_on(hardware, [ask(0, 2.99) + ask(1, 43)]) == [13, 43]
+}
+
+test "the first choice stands if the paths in range are within 1 dB, or would get no nearer" {
+  expect losses_on(samples.rack(samples.fork_json), [ask(0, 0) + ask(1, 34)]) == [3, 33]
+
+  // The second path is 5 off with the shared 10 in or out.
+  expect losses_on(fork("[10]", "[30, 30]"), [ask(0, 0) + ask(1, 38)]) == [3, 33]
+}
