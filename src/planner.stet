@@ -187,6 +187,8 @@ pub proof fn out_of_range_spoils_nothing(
 // a path that's in range is left far off, they're chosen again for just those paths.
 fn Planner.choose_shared(self, paths: [Path], inserted: Set<Int>, targets: [Target]) -> Set<Int> {
   proved require @is_for(paths)
+  claim moves_only_asked(paths, targets, inserted, result)
+
   spec reachable = targets.filter(target => is_in_range(paths, target))
   claim if reachable == targets {
     @shared_for(paths, inserted, reachable) returns _
