@@ -164,8 +164,8 @@ hides an overload. That it's rounded up no further than the next billionth of th
   No relay switches there and back on the way.
 - Another path changes only if one of those paths ends nearer than its own attenuators could have
   brought it, or as near with more loss. That's said of the whole change, and not of each attenuator.
-- A loss that's out of range doesn't spoil the paths that are in range. Each of those ends within
-  1.00 dB, or else no further off than the worst of them would if only they were asked for.
+- In the setting that's chosen, each path that's in range is within 1.00 dB, or else no further off than
+  the worst of them would be if only they were asked for. So an out-of-range loss doesn't spoil them.
 
 **Beyond that, how the shared attenuators are set is only tested.** No bound in dB is proved on how far a
 path with a shared attenuator can miss in a room with several access points, or on how far a path with
@@ -227,7 +227,8 @@ a refusal, the names in a notice, the words of a `HELD` notice, the limits on a 
 and shutting down. Seven scripts run the built server:
 - test/any_shape.py cables racks at random, with cascades, loops and dead ends, and others that
   need many second looks or have conflicts. A plain model traces the cables itself, and predicts each
-  reply, each step of a walk, with and without `&`, and which files are refused. It also changes powers.
+  reply, each step of a walk that's taken or held, with and without `&`, and which files are refused. It
+  also changes powers.
 - test/model.py replays the replies switch by switch, also with several scripts at once that change
   powers during their walks.
 - test/large.py walks 16 devices among 16 access points with 100 watchers, sends the longest request,
@@ -254,15 +255,15 @@ has about 900 times at which one of them reaches a room, and each of those plans
 | None | 0.3 s | 2 s |
 | 2 relays | 0.4 s | 3.5 s |
 | 9 relays | 0.6 s | 5 s |
-| 18 relays | 1 to 6 s, by its steps | 10 s or more |
+| 18 relays | 1 to 6 s, by its steps | 8 s or more |
 
 The steps of every walk, even its own, are late by that much for each connection that sends one at
 that moment, and then catch up. Radios that reach their rooms at the same times share those checks, so
-such a walk costs far less. Fine attenuators in a row are costly too: 256 paths with 27 relays each take
-12 s to start, and 1.3 GB.
+such a walk costs far less. A loss that's out of range can have each setting chosen twice. Fine
+attenuators in a row are costly too: 256 paths with 27 relays each take 12 s to start, and 1.3 GB.
 
 **A request that needs over 10 s of the processor, or over 16 MiB of memory, gets `ERR too_costly`.** It
 changes nothing, and its connection is closed. The longest joined `WALK` is at about the limit on time
-with 18 shared relays, or with 9 if every part has to be planned alone. With 9 relays on each path, a
-`WALK` of every device reaches the limit on memory at about 92 access points by 92 devices, and even a
-`LOSS` or `RELAYS` does at about 128 by 128.
+with 18 shared relays, and passes it with 9 if every part has to be planned alone or its rooms have a
+loss that's out of range. With 9 relays on each path, a `WALK` of every device reaches the limit on
+memory at about 92 access points by 92 devices, and even a `LOSS` or `RELAYS` does at about 128 by 128.
