@@ -223,8 +223,8 @@ and at the powers of that moment, so it can be refused all the same.
 
 ## What's only tested
 Besides what's named above: reading requests, `ROOMS`, `STOP`, `WATCH`, the words of
-a refusal, the names in a notice, the words of a `HELD` notice, the limits on a request, that no reply is lost when a connection ends,
-and shutting down. Seven scripts run the built server:
+a refusal, the names in a notice, the words of a `HELD` notice, the limits on a request, that no reply is
+lost when a connection ends, and shutting down. Seven scripts run the built server:
 - test/any_shape.py cables racks at random, with cascades, loops and dead ends, and others that
   need many second looks or have conflicts. A plain model traces the cables itself, and predicts each
   reply, each step of a walk that's taken or held, with and without `&`, and which files are refused. It
