@@ -1,19 +1,16 @@
 # Notes
 
-## Open questions about the spec
-- **Whose walk is "my walk" in rule 15?** `WAIT` names a radio, and not a walk. If another script stops
-  my walk and starts its own before I send `WAIT`, I get that one's ending, which may be `OK`. The first
-  review raised this, and the ticket leaves the reviews' other choices as they are. So "my walk" is
-  taken to be the radio's latest walk when the `WAIT` is read.
-
 ## Rules that must always hold
 1. My receivers are never overloaded, not even between two relay clicks.
 2. An attenuator uses the nearest setting that it can make, and a tie goes to more loss.
-3. The loss that I'm told is the exact sum of the path's parts, with the relays as they really are.
+3. Every loss that I'm told is the exact sum of the path's parts, with the relays as they really are.
+   Every strength is the sender's power at that moment, less that loss.
 4. When my request changes another path, I'm shown that path. Every other path that my walk changed
    is shown in the reply to `WALK` or to `WAIT`, with its exact loss.
-5. A request that's refused moves no relay.
-6. My walk passes through each room on time, and nobody else's request changes its paths meanwhile.
+5. A request is carried out whole or not at all, however many parts it has. So one that's refused
+   moves no relay.
+6. My walk passes through each room on time, its radios take every step together, and nobody else's
+   request changes their paths meanwhile.
 7. An accepted `LOSS` for just one path, with one shared attenuator, ends within 1.00 dB of what I
    asked for, or else on the nearest loss that any setting of the rack could give it, with a tie going
    to more.
@@ -21,14 +18,10 @@
    than its own attenuators could have brought it, or as near with more loss.
 9. In an accepted request or step, no path ends over 1.00 dB further from what I wanted than its part
    alone would have brought it.
-10. A joined request is carried out whole or not at all, and overloads no receiver, even between two
-    relay clicks.
-11. A walk's radios take every step together, and nobody else's request changes their paths meanwhile.
-12. Every strength that I'm shown is the sender's power at that moment, less the path's exact loss.
-13. `POWER` moves no relay, and changes no other radio's power.
-14. If I keep reading, a later request never costs me the reply to one that was carried out.
-15. `WAIT` says `OK` only if my walk took the step into each of its rooms, and its count of held steps
-    is exact.
+10. `POWER` moves no relay, and changes no other radio's power.
+11. If I keep reading, a later request never costs me the reply to one that was carried out.
+12. `WAIT` says `OK` only if my walk took the step into each of its rooms, and its count of held steps
+    is exact. My walk is the radio's latest when the `WAIT` is read.
 
 ## Other rules
 - An overload is the combined power of every radio that a receiver hears, all sending at once. So two

@@ -60,6 +60,9 @@ that was asked for (`wanted`) or that changed with it (`shared`). `WAIT` gives e
 step changed as `PATH a b NOW was THEN shared`, with its `SIGNAL` lines. NOW is its loss when the reply
 is made, and THEN is its loss just before the first step that changed it.
 
+**`WAIT` is about the radio's latest walk when the `WAIT` is read.** So if another script has stopped
+your walk and started its own by then, you get that walk's ending, which may be `OK`.
+
 `POWER` replies with the radio's `RADIO` line, and then a `SIGNAL` line for each radio that has a path
 to it. **It's refused if it would overload a receiver with the relays as they are,** so add loss before
 you turn a radio far up. It may be sent during a walk, which goes on with the same losses, even if the
