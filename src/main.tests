@@ -1,4 +1,5 @@
 // These tests run the real main on a simulated network and clock, with the sample racks.
+import json
 import tasks
 import server/scenarios { checkpoint, close, send_sigterm, wait, write_bytes }
 import ./samples
@@ -1092,4 +1093,94 @@ test "a refusal is judged on the choice that stands" with scenarios {
 
   // Alone, p would have every relay in.
   with_three_way(() => expect_refusal("LOSS ap p 200 & ap q 40", "conflict ap p"))
+}
+
+// ## Corners that had no test
+
+test "WAIT is about the radio's latest walk, even if another script started it" with scenarios {
+  with_server(() => {
+    expect ask("WALK phone hall 60 garden").last() == "OK"
+    expect send("b", "STOP phone\n") == "OK\n"
+    expect send("b", "WALK phone hall 0.1 hall\n").ends_with("OK\n")
+    expect send("a", "WAIT phone\n") == "OK\n"
+  })
+}
+
+test "a second WATCH adds nothing, and a LOSS that moves no relay is still a change"
+    with scenarios {
+  with_server(() => {
+    for _ in 0..2 { expect send("watcher", "WATCH\n") == "OK\n" }
+    first = send("a", "LOSS mesh laptop 60\n")
+    second = send("a", "LOSS mesh laptop 60\n")
+    expect second == """
+      PATH mesh laptop 60.15 was 60.15 wanted 60.00
+      SIGNAL mesh -42.15 from laptop
+      SIGNAL laptop -43.15 from mesh
+      OK
+
+      """
+    expect send("watcher", "") == change_notice(first) + change_notice(second)
+  })
+}
+
+// What a watcher hears of a request that got this reply.
+fn change_notice(reply: Str) -> Text {
+  "* CHANGE\n" + reply.trim_suffix("OK\n").lines().map(line => "* {line}\n").join("")
+}
+
+test "a command ignores case, and a name doesn't and has at most 40 characters" with scenarios {
+  with_server(() => {
+    expect_refusal("place Phone hall", "unknown_radio Phone")
+    expect_refusal("PLACE phone Hall", "unknown_room Hall")
+    expect_refusal("WAIT {"x".repeat(40)}", "unknown_radio {"x".repeat(40)}")
+    expect_refusal("WAIT {"x".repeat(41)}", "usage WAIT radio")
+    expect ask("Place phone hall").last() == "OK"
+  })
+}
+
+test "PLACE and WALK skip an access point that the radio has no path to" with scenarios {
+  var file = samples.house_file()
+  file.cables.retain(cable => (cable.from[..], cable.to[..]) != ("a6.b", "phone-split.2"))
+  with_rack(json.encode(file), () => {
+    expect ask("PLACE phone hall") == ["PATH router phone 62.10 was 104.20 wanted 62.00", "OK"]
+    expect_refusal("LOSS mesh phone 63", "no_path mesh phone")
+    expect ask("WALK phone hall 0.5 bedroom").last() == "OK"
+    expect send("a", "WAIT phone\n") == "OK\n"
+    expect ask("PATHS")
+      == ["PATH router phone 81.00", "PATH router laptop 102.10", "PATH mesh laptop 90.05", "OK"]
+  })
+}
+
+test "a rack file needs no rooms" with scenarios {
+  var fields = json.decode<Map<Text, json.RawJson>>(samples.house_json)
+  expect fields.swap_remove("rooms") is not none
+  with_rack(json.encode(fields), () => {
+    expect send("a", "ROOMS\n") == "OK\n"
+    expect_refusal("PLACE phone hall", "unknown_room hall")
+    expect_refusal("WALK phone hall 1 hall", "unknown_room hall")
+    expect ask("LOSS mesh laptop 60") == ["PATH mesh laptop 60.15 was 90.05 wanted 60.00", "OK"]
+  })
+}
+
+test "the last room of a radio that has finished doesn't end a joined walk" with scenarios {
+  with_server(() => {
+    script = "WALK phone hall 2 lounge & laptop garden 0.5 garden\nPOWER router 30\n"
+    expect send("a", script).count("OK\n") == 2
+    wait(2s)
+    expect send("a", "WAIT laptop\n") == "HELD 10\nERR overload phone\n"
+    expect ask("PATHS")[..2] == ["PATH router phone 55.50", "PATH router laptop 97.10"]
+  })
+}
+
+test "a walk can end at a middle room, and other requests leave its ending alone" with scenarios {
+  with_server(() => {
+    ending = "HELD 10\nERR overload phone\n"
+    expect send("a", "WALK phone hall 2 lounge 2 hall\nPOWER router 30\n").count("OK\n") == 2
+    wait(2s)
+    expect send("a", "WAIT phone\n") == ending
+    expect_refusal("WALK phone hall 1 lounge", "overload phone")
+    expect send("a", "WAIT phone\n") == ending
+    expect ask("PLACE phone garden").last() == "OK"
+    expect send("a", "WAIT phone\n") == ending
+  })
 }
