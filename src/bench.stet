@@ -59,14 +59,26 @@ pub fn Bench.new(take rack: Rack) -> Bench {
   Bench { planner: Frozen.of(Planner.new(rack.hardware.value)), rack }
 }
 
-fn Bench.plan(self, targets: [Target]) -> Set<Int> {
-  @planner.choose(@rack.hardware.paths, @rack.inserted, targets)
+// The targets of all of a request's or a step's parts, and the relays to have in for them.
+data Plan { targets: List<Target>, chosen: Set<Int> }
+
+fn Bench.plan(self, start: Set<Int>, parts: [List<Target>]) -> Plan {
+  targets = parts.flat_map(part => part)
+  Plan { chosen: @planner.choose(@rack.hardware.paths, start, targets), targets }
+}
+
+// This is apart from `plan` because it can be costly, and `busy` is given ahead of `conflict`.
+fn Bench.refuse_conflict(self, start: Set<Int>, parts: [List<Target>], chosen: Set<Int>) {
+  // If there's only one part, it has just been planned alone.
+  if parts.size > 1 {
+    conflicts.refuse_any(@planner.value, @rack.hardware.paths, start, parts, chosen)
+  }
 }
 
 // Every relay that moves is moved here. `walker` is a radio whose walk this is a step of.
 fn Bench.apply(edit self, parts: [List<Target>], walker: Str? = none) -> Change {
   spec asked = all_of(parts)
-  spec plan = (old self).plan(asked)
+  spec plan = (old self).plan(old @rack.inserted, parts).chosen
   claim succeeds == (old self).allows(parts, plan, walker)
   claim if succeeds {
     identical(@rack.inserted, plan) and (old self).is_met(@rack, parts, result)
@@ -98,8 +110,7 @@ fn Bench.apply(edit self, parts: [List<Target>], walker: Str? = none) -> Change 
     walk.is_stepping(walker) or walk.is_left_alone(old @rack, @rack)
   }
 
-  targets = parts.flat_map(part => part)
-  chosen = @plan(targets)
+  Plan { targets, chosen } = @plan(@rack.inserted, parts)
   prove every walk in @walks {
     if not overlap(@rack.hardware.paths, walk.paths, paths_of(targets)) {
       every index in walk.paths {
@@ -117,11 +128,7 @@ fn Bench.apply(edit self, parts: [List<Target>], walker: Str? = none) -> Change 
     }
   }
 
-  // If there's only one part, it has just been planned alone.
-  if parts.size > 1 {
-    conflicts.refuse_any(@planner.value, @rack.hardware.paths, @rack.inserted, parts, chosen)
-  }
-
+  @refuse_conflict(@rack.inserted, parts, chosen)
   Change { switches: @rack.move_to(chosen), effects }
 }
 

@@ -48,6 +48,11 @@ spec fn Bench.allows(self, parts: [List<Target>], plan: Set<Int>, walker: Str?) 
     }
 }
 
+// Whether a LOSS or a PLACE with these parts has to be carried out.
+spec fn Bench.accepts(self, parts: [List<Target>]) -> Bool {
+  have_distinct_paths(all_of(parts)) and @allows(parts, @plan(@rack.inserted, parts).chosen, none)
+}
+
 // Whether the setting meets the targets, and differs from the rack's only on their paths.
 spec fn serves(rack: Rack, targets: [Target], setting: Set<Int>) -> Bool {
   meets(rack.hardware.paths, targets, setting)

@@ -4,12 +4,10 @@ part of bench
 pub fn Bench.set_loss(edit self, asked: [LossPart]) -> Change {
   spec hardware = old @rack.hardware
   claim if fails { identical(self, old self) }
-  claim if joining.loss_targets(hardware.value, asked) fails _ { fails }
   claim if joining.loss_targets(hardware.value, asked) returns parts {
-    succeeds
-        == (have_distinct_paths(all_of(parts))
-          and (old self).allows(parts, (old self).plan(all_of(parts)), none))
-      and (fails or (old self).is_met(@rack, parts, result))
+    succeeds == (old self).accepts(parts) and (fails or (old self).is_met(@rack, parts, result))
+  } else {
+    fails
   }
 
   // If a path shares no attenuator, the planner needn't be taken on trust. No setting of the rack
@@ -37,11 +35,40 @@ pub fn Bench.set_loss(edit self, asked: [LossPart]) -> Change {
 
   parts = joining.loss_targets(@rack.hardware.value, asked)
   proof if parts is [[target]] and is_unshared(hardware.paths, target.path) {
-    plan_is_ideal(hardware.value, @rack.powers, target, @rack.inserted, @plan([target]))
+    chosen = @plan(@rack.inserted, parts).chosen
+    plan_is_ideal(hardware.value, @rack.powers, target, @rack.inserted, chosen)
   }
 
+  @set_targets(parts)
+}
+
+pub fn Bench.place(edit self, asked: [PlacePart]) -> Change {
+  spec hardware = old @rack.hardware
+  claim if fails { identical(self, old self) }
+  claim if joining.room_targets(hardware.value, asked) returns parts {
+    succeeds == (old self).accepts(parts) and (fails or (old self).is_met(@rack, parts, result))
+  } else {
+    fails
+  }
+
+  @set_targets(joining.room_targets(@rack.hardware.value, asked))
+}
+
+// LOSS and PLACE differ only in how they name their targets.
+fn Bench.set_targets(edit self, parts: [List<Target>]) -> Change {
   joining.refuse_repeats(@rack.hardware.paths, parts)
   @apply(parts)
+}
+
+// No walk is in the way of this, since a power changes no path's loss.
+pub fn Bench.set_power(edit self, radio: Str, transmit: Power) {
+  claim if fails { identical(self, old self) }
+  claim if succeeds { is_power_set(old @rack, @rack, radio, transmit) }
+  claim identical(@walks, old @walks)
+  claim succeeds
+    == any Rack.set_power(_, named, asked) returned _ { named == radio and asked == transmit }
+
+  @rack.set_power(radio, transmit)
 }
 
 proof fn plan_is_ideal(
@@ -68,31 +95,4 @@ proof fn plan_is_ideal(
   } by {
     sharing.loss_is_kept(path, before, plan)
   }
-}
-
-pub fn Bench.place(edit self, asked: [PlacePart]) -> Change {
-  spec hardware = old @rack.hardware
-  claim if fails { identical(self, old self) }
-  claim if joining.room_targets(hardware.value, asked) fails _ { fails }
-  claim if joining.room_targets(hardware.value, asked) returns parts {
-    succeeds
-        == (have_distinct_paths(all_of(parts))
-          and (old self).allows(parts, (old self).plan(all_of(parts)), none))
-      and (fails or (old self).is_met(@rack, parts, result))
-  }
-
-  parts = joining.room_targets(@rack.hardware.value, asked)
-  joining.refuse_repeats(@rack.hardware.paths, parts)
-  @apply(parts)
-}
-
-// No walk is in the way of this, since a power changes no path's loss.
-pub fn Bench.set_power(edit self, radio: Str, transmit: Power) {
-  claim if fails { identical(self, old self) }
-  claim if succeeds { is_power_set(old @rack, @rack, radio, transmit) }
-  claim identical(@walks, old @walks)
-  claim succeeds
-    == any Rack.set_power(_, named, asked) returned _ { named == radio and asked == transmit }
-
-  @rack.set_power(radio, transmit)
 }

@@ -97,13 +97,10 @@ fn Bench.rehearse(self, way: Trip) {
     invariant every done in times[..index] { @can_serve_at(way, done) }
 
     parts = way.parts_at(at)
-    chosen = @planner.choose(hardware.paths, inserted, parts.flat_map(part => part))
+    chosen = @plan(inserted, parts).chosen
     proof same_relays(hardware.paths, all_of(parts))
     prove serves(@rack, all_of(parts), chosen)
-    if parts.size > 1 {
-      conflicts.refuse_any(@planner.value, hardware.paths, inserted, parts, chosen)
-    }
-
+    @refuse_conflict(inserted, parts, chosen)
     if power.first_overloaded(hardware.value, @rack.powers, chosen) is some(radio) {
       fail Refusal.overload(radio.name)
     }
