@@ -11,7 +11,7 @@ pub type Trip { pub readonly routes: List<Route> } where routes.size > 0
   claim have_distinct_paths(all_of(first_rooms(@routes)))
 
 spec fn first_rooms(routes: [Route]) -> [List<Target>] {
-  routes.map(way => way.waypoints[0].targets)
+  routes.map(route => route.waypoints[0].targets)
 }
 
 // Whether there's a route for each part, through its rooms and at its times.
@@ -37,7 +37,7 @@ pub fn Trip.new(hardware: Layout, asked: [WalkPart]) -> Trip {
 
   routes = asked.map(part => Route.new(hardware, part.radio, part.first_room, part.legs))
   proof paths_of_first_rooms(hardware, asked, first_rooms(routes))
-  joining.refuse_repeats(hardware.paths, routes.map(way => way.waypoints[0].targets))
+  joining.refuse_repeats(hardware.paths, routes.map(route => route.waypoints[0].targets))
   Trip { routes }
 }
 
@@ -56,23 +56,24 @@ proof fn paths_of_first_rooms(hardware: Layout, asked: [WalkPart], parts: [List<
 }
 
 pub fn Trip.length(self) -> Seconds {
-  claim @routes.any(way => way.length() == result) and @routes.all(way => way.length() <= result)
+  claim @routes.any(route => route.length() == result)
+    and @routes.all(route => route.length() <= result)
 
-  @routes.map(way => way.length()).max() else panic("a trip has a route")
+  @routes.map(route => route.length()).max() else panic("a trip has a route")
 }
 
 pub fn Trip.paths(self) -> List<Int> {
   claim result == @all_paths()
 
-  @routes.flat_map(way => way.paths())
+  @routes.flat_map(route => route.paths())
 }
 
 pub spec fn Trip.all_paths(self) -> [Int] { paths_of(all_of(first_rooms(@routes))) }
 
 // Whether some radio is in one of its rooms at this time.
 pub spec fn Trip.reaches_a_room(self, at: Seconds) -> Bool {
-  any way in @routes {
-    any waypoint in way.waypoints { waypoint.at == at }
+  any route in @routes {
+    any waypoint in route.waypoints { waypoint.at == at }
   }
 }
 
@@ -81,7 +82,7 @@ pub fn Trip.room_times(self) -> List<Seconds> {
   claim every at: Seconds { result.has(at) == @reaches_a_room(at) }
   claim result.strictly_sorted((earlier, later) => earlier < later)
 
-  var times = @routes.flat_map(way => way.waypoints.map(waypoint => waypoint.at)).sorted()
+  var times = @routes.flat_map(route => route.waypoints.map(waypoint => waypoint.at)).sorted()
   times.dedup()
   times
 }
@@ -89,7 +90,7 @@ pub fn Trip.room_times(self) -> List<Seconds> {
 // Each radio is where its own route has it by then, or in its last room if it has finished.
 pub spec fn Trip.asks_for(self, at: Seconds, parts: [List<Target>]) -> Bool {
   parts.size == @routes.size
-    and every index, way in @routes { way.asks_for(min(at, way.length()), parts[index]) }
+    and every index, route in @routes { route.asks_for(min(at, route.length()), parts[index]) }
 }
 
 pub fn Trip.parts_at(self, at: Seconds) -> List<List<Target>> {
@@ -97,7 +98,7 @@ pub fn Trip.parts_at(self, at: Seconds) -> List<List<Target>> {
   claim @asks_for(at, result)
   claim paths_of(all_of(result)) == @all_paths() and have_distinct_paths(all_of(result))
 
-  parts = @routes.map(way => way.targets_at(min(at, way.length())))
+  parts = @routes.map(route => route.targets_at(min(at, route.length())))
   proof joining.same_paths_in_all(parts, first_rooms(@routes))
   parts
 }

@@ -107,17 +107,17 @@ spec fn Bench.could_refuse(self, parts: [List<Target>], reason: Refusal) -> Bool
 }
 
 // The same for what the trip asks for at this time.
-spec fn Bench.would_refuse(self, way: Trip, at: Seconds, reason: Refusal) -> Bool {
-  any parts: List<List<Target>> { way.asks_for(at, parts) and @could_refuse(parts, reason) }
+spec fn Bench.would_refuse(self, trip: Trip, at: Seconds, reason: Refusal) -> Bool {
+  any parts: List<List<Target>> { trip.asks_for(at, parts) and @could_refuse(parts, reason) }
 }
 
-spec fn Bench.can_serve_at(self, way: Trip, at: Seconds) -> Bool {
+spec fn Bench.can_serve_at(self, trip: Trip, at: Seconds) -> Bool {
   any parts: List<List<Target>> {
-    way.asks_for(at, parts) and can_be_served(@rack, all_of(parts))
+    trip.asks_for(at, parts) and can_be_served(@rack, all_of(parts))
   }
 }
 
-spec fn Bench.is_in_the_way(self, walk: Walk, asked: [WalkPart], way: Trip) -> Bool {
+spec fn Bench.is_in_the_way(self, walk: Walk, asked: [WalkPart], trip: Trip) -> Bool {
   asked.any(part => walk.radios.has(part.radio))
-    or overlap(@rack.hardware.paths, walk.paths, way.all_paths())
+    or overlap(@rack.hardware.paths, walk.paths, trip.all_paths())
 }

@@ -28,39 +28,39 @@ pub fn Bench.start_walk(edit self, asked: [WalkPart], now: MonotonicTime) -> Cha
 
   // A walk through known rooms is only refused if another is in its way, or there's a conflict or
   // an overload as a radio reaches a room.
-  claim if Trip.new(hardware.value, asked) returns way {
+  claim if Trip.new(hardware.value, asked) returns trip {
     if fails reason {
       match reason {
         :busy(other) => any walk in old @walks {
-          walk.radios[0] == other and (old self).is_in_the_way(walk, asked, way)
+          walk.radios[0] == other and (old self).is_in_the_way(walk, asked, trip)
         }
         else => any at: Seconds {
-          way.reaches_a_room(at) and (old self).would_refuse(way, at, reason)
+          trip.reaches_a_room(at) and (old self).would_refuse(trip, at, reason)
         }
       }
     }
   }
 
-  way = Trip.new(@rack.hardware.value, asked)
-  if @walk_in_the_way(asked, way) is some(other) { fail Refusal.busy(other) }
-  @rehearse(way)
+  trip = Trip.new(@rack.hardware.value, asked)
+  if @walk_in_the_way(asked, trip) is some(other) { fail Refusal.busy(other) }
+  @rehearse(trip)
 
-  made = @apply(way.parts_at(0))
+  made = @apply(trip.parts_at(0))
   radios = asked.map(part => Text(part.radio))
-  @walks.push(Walk { radios, paths: way.paths(), trip: Frozen.of(way), started: now })
+  @walks.push(Walk { radios, paths: trip.paths(), trip: Frozen.of(trip), started: now })
   made
 }
 
 // Two walks never share a relay, so neither can come to need one that the other is using.
-fn Bench.walk_in_the_way(self, asked: [WalkPart], way: Trip) -> Text? {
+fn Bench.walk_in_the_way(self, asked: [WalkPart], trip: Trip) -> Text? {
   claim match result {
     some(other) => any walk in @walks {
-      walk.radios[0] == other and @is_in_the_way(walk, asked, way)
+      walk.radios[0] == other and @is_in_the_way(walk, asked, trip)
     }
-    none => every walk in @walks { not @is_in_the_way(walk, asked, way) }
+    none => every walk in @walks { not @is_in_the_way(walk, asked, trip) }
   }
 
-  paths = way.paths()
+  paths = trip.paths()
   relays = @relays_on(paths)
   for walk in @walks {
     shares_radio = asked.any(part => walk.radios.has(part.radio))
@@ -75,28 +75,28 @@ fn Bench.walk_in_the_way(self, asked: [WalkPart], way: Trip) -> Text? {
 
 // Plans for each time that a radio reaches a room, from the plan before, so that a walk into a
 // conflict or an overload is refused before it starts.
-fn Bench.rehearse(self, way: Trip) {
+fn Bench.rehearse(self, trip: Trip) {
   claim if succeeds {
     every at: Seconds {
-      if way.reaches_a_room(at) { @can_serve_at(way, at) }
+      if trip.reaches_a_room(at) { @can_serve_at(trip, at) }
     }
   }
 
   claim if fails reason {
-    any at: Seconds { way.reaches_a_room(at) and @would_refuse(way, at, reason) }
+    any at: Seconds { trip.reaches_a_room(at) and @would_refuse(trip, at, reason) }
   }
 
   hardware = @rack.hardware
-  times = way.room_times()
+  times = trip.room_times()
   var inserted = copy @rack.inserted
   for index, at in times {
     invariant every id: Int {
-      is_on(hardware.paths, way.all_paths(), id) or inserted.has(id) == @rack.inserted.has(id)
+      is_on(hardware.paths, trip.all_paths(), id) or inserted.has(id) == @rack.inserted.has(id)
     }
 
-    invariant every done in times[..index] { @can_serve_at(way, done) }
+    invariant every done in times[..index] { @can_serve_at(trip, done) }
 
-    parts = way.parts_at(at)
+    parts = trip.parts_at(at)
     chosen = @plan(inserted, parts).chosen
     proof same_relays(hardware.paths, all_of(parts))
     prove serves(@rack, all_of(parts), chosen)

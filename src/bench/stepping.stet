@@ -1,7 +1,10 @@
 // Takes the steps of the walks that are under way, and ends them.
 part of bench
 
-pub fn Bench.is_walking(self, radio: Str) -> Bool { @walks.any(walk => walk.radios.has(radio)) }
+// Returns the position in `walks` of the walk that this radio is on.
+fn Bench.find_walk(self, radio: Str) -> Int? { @walks.find_where(walk => walk.radios.has(radio)) }
+
+pub fn Bench.is_walking(self, radio: Str) -> Bool { @find_walk(radio) is not none }
 
 // All the radios of the walk that this one is on, in the order of its request, if it's on one.
 pub fn Bench.radios_with(self, radio: Str) -> List<Text> {
@@ -10,8 +13,8 @@ pub fn Bench.radios_with(self, radio: Str) -> List<Text> {
     if walk.radios.has(radio) { result == walk.radios }
   }
 
-  walk = @walks.first_where(it => it.radios.has(radio)) else return []
-  walk.radios
+  index = @find_walk(radio) else return []
+  @walks[index].radios
 }
 
 // How many steps of this radio's walk have been held so far.
@@ -20,7 +23,7 @@ pub fn Bench.held_steps(self, radio: Str) -> Int {
     if walk.radios.has(radio) { result == walk.held }
   }
 
-  (@walks.first_where(walk => walk.radios.has(radio)) else panic("the radio is walking")).held
+  @walks[@find_walk(radio) else panic("the radio is walking")].held
 }
 
 // Whether the radio's walk has got to the end of its longest route.
@@ -124,10 +127,10 @@ pub fn Bench.step_walk(edit self, radio: Str) -> Progress {
     }
   }
 
-  index = @walks.find_where(walk => walk.radios.has(radio)) else panic("the radio is walking")
-  way = copy @walks[index].trip
+  index = @find_walk(radio) else panic("the radio is walking")
+  trip = copy @walks[index].trip
   at = @walks[index].at + Seconds.units(1)
-  parts = way.parts_at(at)
+  parts = trip.parts_at(at)
   prove every other: Int {
     @walk_asks_for(radio, other) == all_of(parts).any(target => target.path == other)
   }
@@ -138,11 +141,11 @@ pub fn Bench.step_walk(edit self, radio: Str) -> Progress {
   }
 
   step = Step.taken(@apply(parts, radio)) catch reason {
-    if way.room_times().has(at) { fail reason }
+    if trip.room_times().has(at) { fail reason }
     @walks[index].held += 1
     Step.held(reason)
   }
 
   @walks[index].at = at
-  Progress { at, step, has_arrived: at == way.length() }
+  Progress { at, step, has_arrived: at == trip.length() }
 }
