@@ -94,8 +94,8 @@ test "a second look changes no choice in the sample house" (requests: List<Reque
   var inserted = Set.of(house.relays.map(relay => relay.id))
   for request in requests {
     targets = ask(request.path, Loss(Db.units(request.wanted)))
-    in_reach = planner.set_shared(house.paths, inserted, targets)
-    eased = planner.ease_back(house.paths, inserted, in_reach, targets)
+    aimed = planner.aim(house.paths, inserted, targets)
+    eased = planner.ease_back(house.paths, inserted, aimed, targets)
     first = planner.stay_if_as_near(house.paths, inserted, eased, targets)
     inserted = planner.choose(house.paths, inserted, targets)
     expect inserted == planner.set_own(house.paths, first, targets)
