@@ -83,6 +83,9 @@ fn with_step(settings: Map<Db, Pattern>, step: Db) -> Map<Db, Pattern> {
   next
 }
 
+// Its loss with every relay in.
+pub fn Bank.most(self) -> Db { @losses.last() else panic("every bank can make 0") }
+
 // The nearest loss that the relays can make, with a tie going to more loss.
 pub spec fn Bank.nearest_to(self, wanted: Int) -> Int {
   claim any made in @losses { made.units == result }

@@ -140,8 +140,8 @@ fn is_near_enough_for_any_plan(paths: [Path], target: Target, after: Set<Int>) -
   path = paths[target.path]
   made = loss.of_path(path, after)
   if (made - target.wanted).abs() <= allowance { return true }
-  (least, most) = loss.range_of(path)
-  (made - Db(target.wanted).clamp(least, most)).abs() <= allowance
+  range = loss.range_of(path)
+  (made - Db(target.wanted).clamp(range.least, range.most)).abs() <= allowance
 }
 
 fn miss(paths: [Path], target: Target, inserted: Set<Int>) -> Db {

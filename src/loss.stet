@@ -37,15 +37,19 @@ pub fn of_path(path: Path, inserted: Set<Int>) -> Db {
   total
 }
 
-// What the path loses with every relay out, and with every relay in.
-pub fn range_of(path: Path) -> (Db, Db) {
+// What a path loses with every relay out, and with every relay in.
+pub data Range { least: Db, most: Db }
+
+pub fn Range.has(self, wanted: Db) -> Bool { @least <= wanted <= @most }
+
+pub fn range_of(path: Path) -> Range {
   claim every inserted: Set<Int> {
-    result.0.units <= path_total(path, inserted) <= result.1.units
+    result.least.units <= path_total(path, inserted) <= result.most.units
   }
 
   least = path.parts.sum(part => part.fixed_loss.units)
   most = path.parts.sum(part => part.fixed_loss.units + part.relays.sum(relay => relay.step.units))
-  (Db.units(least), Db.units(most))
+  Range { least: Db.units(least), most: Db.units(most) }
 }
 
 // Switching more relays in never lowers a path's loss.

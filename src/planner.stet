@@ -13,11 +13,11 @@ part planner/meaning, planner/shared_banks, planner/own_banks
 import ./bank { Bank, Window }
 import ./grouping { Stage, has_whole_stage, is_on_all, is_shared_bank, lists_paths }
 import ./layout { Layout, Path, Relay, Target, have_distinct_paths }
-import ./loss { path_total, steps_in }
+import ./loss { Range, path_total, steps_in }
 import ./sharing {
   beats, changes, gains, has_relay, is_asked_for, is_close_or_best, is_in_range, is_nearest, is_own,
-  keeps_others, least_total, meets, miss_of, own_relays, relays_of, shared_relays, shares_one,
-  spares_others,
+  keeps_others, least_total, meets, miss_of, most_total, own_relays, relays_of, shared_relays,
+  shares_one, spares_others,
 }
 import ./units { Db }
 import ./weighing { Need }
@@ -28,12 +28,12 @@ const close_enough: Db = 1
 pub type Planner {
   // The most shared stage is first. Of two that are equally shared, the coarser is first.
   stages: List<Stage>,
-  own_banks: List<Bank>,  // Each path's own relays, if it has any.
-  rests: List<Rest>,      // And the rest of each path.
+  own_banks: List<Bank>,    // Each path's own relays, if it has any.
+  outlines: List<Outline>,  // And what else there is to know of each path.
 }
 
-// What a path loses with every relay out, and the relays that it shares.
-data Rest { least: Db, shared: List<Relay> }
+// A path's range, and the relays that it shares.
+data Outline { range: Range, shared: List<Relay> }
 
 pub fn Planner.new(hardware: Layout) -> Planner {
   require every id, relay in hardware.relays { relay.id == id }
@@ -53,7 +53,10 @@ pub fn Planner.new(hardware: Layout) -> Planner {
       hardware.paths.size,
       index => own_bank(hardware.paths, through, index),
     ),
-    rests: List.filled_by(hardware.paths.size, index => rest_of(hardware.paths, through, index)),
+    outlines: List.filled_by(
+      hardware.paths.size,
+      index => outline_of(hardware.paths, through, index),
+    ),
   }
 }
 
@@ -66,16 +69,16 @@ fn own_bank(paths: [Path], through: [List<Int>], index: Int) -> Bank {
   Bank.new(own.sorted_by(relay => relay.id))
 }
 
-fn rest_of(paths: [Path], through: [List<Int>], index: Int) -> Rest {
+fn outline_of(paths: [Path], through: [List<Int>], index: Int) -> Outline {
   proved require lists_paths(paths, through)
-  claim is_rest(paths, index, result)
+  claim is_outline(paths, index, result)
 
   shared = paths[index].relays().filter(relay => not through[relay.id].all(other => other == index))
   prove every relay in relays_of(paths[index]) {
     through[relay.id].all(other => other == index) == is_own(paths, index, relay.id)
   }
 
-  Rest { least: Db.units(paths[index].parts.sum(part => part.fixed_loss.units)), shared }
+  Outline { range: loss.range_of(paths[index]), shared }
 }
 
 // Returns the relays to have in. The shared ones are set first, and each path's own make up the
@@ -117,36 +120,35 @@ fn Planner.favor_in_range(self, paths: [Path], inserted: Set<Int>, targets: [Tar
   proved require @is_for(paths)
   claim moves_only_asked(paths, targets, inserted, result)
 
-  spec reachable = targets.filter(target => is_in_range(paths, target))
-  claim if reachable == targets {
-    @settle_shared(paths, inserted, reachable) returns _
-      and identical(result, @settle_shared(paths, inserted, reachable))
+  spec in_range = targets.filter(target => is_in_range(paths, target))
+  claim if in_range == targets {
+    @settle_shared(paths, inserted, in_range) returns _
+      and identical(result, @settle_shared(paths, inserted, in_range))
   }
 
-  claim if @settle_shared(paths, inserted, reachable) returns alone {
-    every target in reachable {
+  claim if @settle_shared(paths, inserted, in_range) returns alone {
+    every target in in_range {
       miss = @miss(paths, target, result)
-      miss <= 100 or any other in reachable { miss <= @miss(paths, other, alone) }
+      miss <= 100 or any other in in_range { miss <= @miss(paths, other, alone) }
     }
   }
 
   for_all = @settle_shared(paths, inserted, targets)
-  in_range = targets.filter(target => can_reach(paths, target))
-  prove in_range == reachable
-  if in_range == targets { return for_all }
+  favored = @targets_in_range(paths, targets)
+  if favored == targets { return for_all }
 
-  miss = @worst_miss(paths, in_range, for_all)
+  miss = @worst_miss(paths, favored, for_all)
   if miss <= close_enough { return for_all }
 
-  for_in_range = @settle_shared(paths, inserted, in_range)
-  if @worst_miss(paths, in_range, for_in_range) < miss { for_in_range } else { for_all }
+  for_favored = @settle_shared(paths, inserted, favored)
+  if @worst_miss(paths, favored, for_favored) < miss { for_favored } else { for_all }
 }
 
-fn can_reach(paths: [Path], target: Target) -> Bool {
-  claim result == is_in_range(paths, target)
+fn Planner.targets_in_range(self, paths: [Path], targets: [Target]) -> List<Target> {
+  proved require @is_for(paths)
+  claim result == targets.filter(target => is_in_range(paths, target))
 
-  (least, most) = loss.range_of(paths[target.path])
-  least <= target.wanted <= most
+  targets.filter(target => @outlines[target.path].range.has(target.wanted))
 }
 
 // Returns `inserted` with the shared banks set for all of these targets.

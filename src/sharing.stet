@@ -158,11 +158,15 @@ proof fn loss_follows_relays(path: Path, before: Set<Int>, after: Set<Int>) {
 // What a path loses with every relay out.
 pub spec fn least_total(path: Path) -> Int { path.parts.sum(part => part.fixed_loss.units) }
 
+// And with every relay in.
+pub spec fn most_total(path: Path) -> Int {
+  least_total(path) + path.parts.sum(part => part.relays.sum(relay => relay.step.units))
+}
+
 // Whether the loss that's wanted is from that of every relay out to that of every relay in.
 pub spec fn is_in_range(paths: [Path], target: Target) -> Bool {
   path = paths.get(target.path) else return false
-  steps = path.parts.sum(part => part.relays.sum(relay => relay.step.units))
-  least_total(path) <= target.wanted.units <= least_total(path) + steps
+  least_total(path) <= target.wanted.units <= most_total(path)
 }
 
 pub spec fn miss_of(paths: [Path], target: Target, inserted: Set<Int>) -> Int {

@@ -5,8 +5,8 @@ part of planner
 pub spec fn Planner.is_for(self, paths: [Path]) -> Bool {
   @own_banks.size == paths.size
     and (every index, bank in @own_banks { is_own_bank(paths, index, bank) })
-    and @rests.size == paths.size
-    and (every index, rest in @rests { is_rest(paths, index, rest) })
+    and @outlines.size == paths.size
+    and (every index, outline in @outlines { is_outline(paths, index, outline) })
     and (every stage in @stages { is_on_all(paths, stage.paths, stage.bank.relays) })
     and every index in 0..paths.size {
       if shares_one(paths, index) { has_whole_stage(paths, index, @stages) }
@@ -19,9 +19,11 @@ spec fn is_own_bank(paths: [Path], index: Int, bank: Bank) -> Bool {
   }
 }
 
-spec fn is_rest(paths: [Path], index: Int, rest: Rest) -> Bool {
+spec fn is_outline(paths: [Path], index: Int, outline: Outline) -> Bool {
   path = paths.get(index) else return false
-  rest.least.units == least_total(path) and rest.shared == shared_relays(paths, index)
+  outline.range.least.units == least_total(path)
+    and outline.range.most.units == most_total(path)
+    and outline.shared == shared_relays(paths, index)
 }
 
 pub spec fn moves_only_asked(

@@ -122,7 +122,7 @@ fn Planner.loss_without_own(self, paths: [Path], index: Int, inserted: Set<Int>)
     and result.units
       == path_total(paths[index], inserted) - steps_in(@own_banks[index].relays, inserted)
 
-  rest = @rests[index]
+  outline = @outlines[index]
   proof sharing.own_and_shared_add_up(paths, index)
-  rest.least + loss.of_relays(rest.shared, inserted)
+  outline.range.least + loss.of_relays(outline.shared, inserted)
 }

@@ -2,18 +2,17 @@
 part of planner
 
 // What the banks that are still to be set have to add to a path, and the most that they can add.
-data Remainder { path: Int, needed: Db, reach: Db }
+data Remainder { path: Int, needed: Db, most: Db }
 
-// Each stage moves only as far as it has to for the banks after it to reach every target.
+// Each stage moves only as far as it has to, to leave every target in range of the banks after it.
 fn Planner.aim(self, paths: [Path], inserted: Set<Int>, targets: [Target]) -> Set<Int> {
   proved require @is_for(paths)
   claim moves_only_asked(paths, targets, inserted, result)
 
   var chosen = copy inserted
   var remainders = targets.map(target => {
-    rest = @rests[target.path]
-    reach = all_steps(rest.shared) + all_steps(@own_banks[target.path].relays)
-    Remainder { path: target.path, needed: target.wanted - rest.least, reach }
+    Range { least, most } = @outlines[target.path].range
+    Remainder { path: target.path, needed: target.wanted - least, most: most - least }
   })
 
   for stage in @stages {
@@ -21,8 +20,8 @@ fn Planner.aim(self, paths: [Path], inserted: Set<Int>, targets: [Target]) -> Se
     var window: Window? = none
     for edit left in remainders {
       if not stage.paths.has(left.path) { continue }
-      left.reach -= all_steps(stage.bank.relays)
-      own = Window { low: left.needed - left.reach, high: left.needed }
+      left.most -= stage.bank.most()
+      own = Window { low: left.needed - left.most, high: left.needed }
       window = overlap(own, window else own)
     }
 
@@ -35,15 +34,12 @@ fn Planner.aim(self, paths: [Path], inserted: Set<Int>, targets: [Target]) -> Se
   chosen
 }
 
-fn all_steps(relays: [Relay]) -> Db { relays.sum(relay => Db(relay.step)) }
-
 fn overlap(one: Window, other: Window) -> Window {
   Window { low: max(one.low, other.low), high: min(one.high, other.high) }
 }
 
-// A bank's range has gaps, so a loss that's just out of reach can be nearer than one that's in
-// reach. Each stage goes back toward where it was in `start`, for as long as no target is worse
-// off.
+// A bank's range has gaps, so a loss that's just outside it can be met more nearly than one inside.
+// Each stage goes back toward where it was in `start`, for as long as no target is worse off.
 fn Planner.ease_back(
   self,
   paths: [Path],
