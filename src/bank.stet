@@ -114,7 +114,7 @@ pub fn Bank.nearest(self, wanted: Db) -> Db {
 }
 
 // Sets this bank's relays in `inserted` to make this loss.
-pub fn Bank.set_to(self, made: Db, edit inserted: Set<Int>) {
+fn Bank.set_to(self, made: Db, edit inserted: Set<Int>) {
   proved require @losses.has(made)
   claim steps_in(@relays, inserted) == made.units
 
@@ -135,6 +135,16 @@ pub fn Bank.set_to(self, made: Db, edit inserted: Set<Int>) {
   }
 }
 
+// Sets this bank's relays in `inserted` to the nearest loss that they can make.
+pub fn Bank.set_nearest(self, wanted: Db, edit inserted: Set<Int>) {
+  // No setting is nearer, and a tie goes to more loss.
+  claim every other: Set<Int> {
+    beats(wanted.units, steps_in(@relays, inserted), steps_in(@relays, other))
+  }
+
+  @set_to(@nearest(wanted), edit inserted)
+}
+
 // Returns `inserted` with this bank on this loss. Another pattern may make the loss that it has in
 // `start`, so it's set again from there.
 pub fn Bank.set_afresh(self, made: Db, start: Set<Int>, inserted: Set<Int>) -> Set<Int> {
@@ -153,8 +163,8 @@ pub fn Bank.set_afresh(self, made: Db, start: Set<Int>, inserted: Set<Int>) -> S
   changed
 }
 
-// The losses that would serve. To ask for one loss, make both ends the same. If `low` is above
-// `high` then two requests disagree, and the best loss is midway between them.
+// The losses that would serve. If `low` is above `high` then two requests disagree, and the best
+// loss is midway between them.
 pub data Window { low: Db, high: Db }
 
 // How far a loss is outside the window.
@@ -178,19 +188,11 @@ spec fn is_no_worse(window: Window, chosen: Int, rival: Int) -> Bool {
     or (miss == distance(window, rival) and chosen >= rival)
 }
 
-// Sets this bank's relays in `inserted` to the setting that's nearest to the window.
-pub fn Bank.set_nearest(self, window: Window, edit inserted: Set<Int>) {
+// Sets this bank's relays in `inserted` to the setting that's nearest to the window. It weighs
+// every setting, so for one loss `set_nearest` is quicker.
+pub fn Bank.aim_at(self, window: Window, edit inserted: Set<Int>) {
   claim every other: Set<Int> {
     is_no_worse(window, steps_in(@relays, inserted), steps_in(@relays, other))
-  }
-
-  // For one loss, that's the nearest that the relays can make, with a tie going to more loss.
-  claim if window.low == window.high {
-    every other: Set<Int> {
-      error = steps_in(@relays, inserted) - window.low.units
-      other_error = steps_in(@relays, other) - window.low.units
-      error.abs() < other_error.abs() or (error.abs() == other_error.abs() and error >= other_error)
-    }
   }
 
   // Other banks' relays are left alone.

@@ -12,7 +12,7 @@ fn bank_of(steps: [Step]) -> Bank {
 fn settle(steps: [Step], start: [Int], low: Db, high: Db) -> Db {
   bank = bank_of(steps)
   var inserted = Set.of(start)
-  bank.set_nearest(Window { low, high }, edit inserted)
+  bank.aim_at(Window { low, high }, edit inserted)
   loss.of_relays(bank.relays, inserted)
 }
 
@@ -52,7 +52,9 @@ test "requests that disagree meet in the middle" { expect settle([1, 2, 4, 8], [
 test "equal steps aren't swapped for each other" {
   start = Set.of([each(0, 1)])
   var inserted = copy start
-  bank_of([4, 4]).set_nearest(Window { low: 4.5, high: 4.5 }, edit inserted)
+  bank_of([4, 4]).aim_at(Window { low: 4.5, high: 4.5 }, edit inserted)
+  expect inserted == start
+  bank_of([4, 4]).set_nearest(4.5, edit inserted)
   expect inserted == start
 }
 

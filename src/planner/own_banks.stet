@@ -37,7 +37,7 @@ fn Planner.set_own(self, paths: [Path], inserted: Set<Int>, targets: [Target]) -
       sharing.loss_follows_own_relays(paths, target.path, inserted, chosen)
     }
 
-    @set_nearest(paths, target, edit chosen)
+    @set_own_bank(paths, target, edit chosen)
     prove every done in targets[..at] {
       if done.path != target.path and is_nearest(paths, done, before) {
         is_nearest(paths, done, chosen)
@@ -59,7 +59,7 @@ fn Planner.set_own(self, paths: [Path], inserted: Set<Int>, targets: [Target]) -
   chosen
 }
 
-fn Planner.set_nearest(self, paths: [Path], target: Target, edit chosen: Set<Int>) {
+fn Planner.set_own_bank(self, paths: [Path], target: Target, edit chosen: Set<Int>) {
   proved require @is_for(paths)
   claim is_nearest(paths, target, chosen)
   claim every id: Int {
@@ -69,9 +69,8 @@ fn Planner.set_nearest(self, paths: [Path], target: Target, edit chosen: Set<Int
   claim chosen == old chosen or changes(paths, target.path, old chosen, chosen)
   claim path_total(paths[target.path], chosen) == @outcome(paths, target, old chosen)
 
-  own = @own_banks[target.path]
   rest = @loss_without_own(paths, target.path, chosen)
-  own.set_to(own.nearest(target.wanted - rest), edit chosen)
+  @own_banks[target.path].set_nearest(target.wanted - rest, edit chosen)
   proof sharing.loss_follows_own_relays(paths, target.path, old chosen, chosen)
 }
 

@@ -25,7 +25,7 @@ fn Planner.aim(self, paths: [Path], inserted: Set<Int>, targets: [Target]) -> Se
       window = overlap(own, window else own)
     }
 
-    stage.bank.set_nearest(window else panic("a target is on this stage"), edit chosen)
+    stage.bank.aim_at(window else panic("a target is on this stage"), edit chosen)
     for edit left in remainders {
       if stage.paths.has(left.path) { left.needed -= loss.of_relays(stage.bank.relays, chosen) }
     }
