@@ -1,20 +1,21 @@
 // The parts of a request can pull a shared attenuator different ways. This finds the paths that
 // lose too much by being asked for together with other parts.
 import ./layout { Path, Target }
-import ./loss { path_total }
+import ./loss
 import ./planner { Planner }
 import ./refusal { Refusal }
-import ./sharing { shares_one }
+import ./sharing { miss_of, most_close_miss, shares_one }
 import ./units { Db }
 
 // How much further from its target a path may end than its part alone would have brought it.
 const allowance: Db = 1
 
+// The same for the claims, in hundredths of a dB. It's apart so that one slip can't change both.
+const most_extra_miss = 100
+
 // Whether the path misses by over 1.00 dB more in `together` than in `alone`.
 spec fn is_dragged(paths: [Path], target: Target, together: Set<Int>, alone: Set<Int>) -> Bool {
-  path = paths.get(target.path) else return false
-  (path_total(path, together) - target.wanted.units).abs()
-    > (path_total(path, alone) - target.wanted.units).abs() + 100
+  miss_of(paths, target, together) > miss_of(paths, target, alone) + most_extra_miss
 }
 
 // Whether the part asks for the path at this index, and it's dragged by going from `before` to
@@ -67,7 +68,7 @@ pub spec fn is_first_conflict(
 pub spec fn is_near_its_best(paths: [Path], part: [Target], after: Set<Int>) -> Bool {
   [target] = part else return true
   not shares_one(paths, target.path)
-    or (path_total(paths[target.path], after) - target.wanted.units).abs() <= 200
+    or miss_of(paths, target, after) <= most_close_miss + most_extra_miss
     or every rival: Set<Int> { not is_dragged(paths, target, after, rival) }
 }
 
@@ -145,8 +146,7 @@ fn is_near_enough_for_any_plan(paths: [Path], target: Target, after: Set<Int>) -
 }
 
 fn miss(paths: [Path], target: Target, inserted: Set<Int>) -> Db {
-  claim paths.get(target.path) is some(path)
-    and result.units == (path_total(path, inserted) - target.wanted.units).abs()
+  claim 0 <= target.path < paths.size and result.units == miss_of(paths, target, inserted)
 
   (loss.of_path(paths[target.path], inserted) - target.wanted).abs()
 }

@@ -16,8 +16,8 @@ import ./layout { Layout, Path, Relay, Target, have_distinct_paths }
 import ./loss { Range, path_total, steps_in }
 import ./sharing {
   beats, changes, gains, has_relay, is_asked_for, is_close_or_best, is_in_range, is_nearest, is_own,
-  keeps_others, least_total, meets, miss_of, most_total, own_relays, relays_of, shared_relays,
-  shares_one, spares_others,
+  keeps_others, least_total, meets, miss_of, most_close_miss, most_total, own_relays, relays_of,
+  shared_relays, shares_one, spares_others,
 }
 import ./units { Db }
 import ./weighing { Need }
@@ -129,7 +129,7 @@ fn Planner.favor_in_range(self, paths: [Path], inserted: Set<Int>, targets: [Tar
   claim if @settle_shared(paths, inserted, in_range) returns alone {
     every target in in_range {
       miss = @miss(paths, target, result)
-      miss <= 100 or any other in in_range { miss <= @miss(paths, other, alone) }
+      miss <= most_close_miss or any other in in_range { miss <= @miss(paths, other, alone) }
     }
   }
 

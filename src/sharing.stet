@@ -111,9 +111,13 @@ pub spec fn shares_one(paths: [Path], index: Int) -> Bool {
   }
 }
 
-// The loss is within 1.00 dB of the one that's wanted, or no setting of the rack would be nearer.
+// A miss of up to this many hundredths of a dB is close enough. The planner has its own constant,
+// so that one slip can't change both.
+pub const most_close_miss = 100
+
+// The loss is close enough to the one that's wanted, or no setting of the rack would be nearer.
 pub spec fn is_close_or_best(path: Path, wanted: Int, made: Int) -> Bool {
-  (made - wanted).abs() <= 100
+  (made - wanted).abs() <= most_close_miss
     or every rival: Set<Int> { beats(wanted, made, path_total(path, rival)) }
 }
 

@@ -104,7 +104,7 @@ pub proof fn out_of_range_spoils_nothing(
       and planner.choose(paths, inserted, in_range) returns alone {
     every target in in_range {
       miss = miss_of(paths, target, together)
-      miss <= 100 or any other in in_range { miss <= miss_of(paths, other, alone) }
+      miss <= most_close_miss or any other in in_range { miss <= miss_of(paths, other, alone) }
     }
   }
 
