@@ -23,12 +23,11 @@ table Command | form: Str {
 // A request that changes nothing.
 pub type Query = radios | relays | paths | rooms | parts(from: Name, to: Name)
 
-// A request that moves relays or sets a power.
-pub type Action =
-  | loss(List<LossPart>)
-  | place(List<PlacePart>)
-  | walk(List<WalkPart>)
-  | power(radio: Name, transmit: Power)
+// A request that moves relays.
+pub type Move = loss(List<LossPart>) | place(List<PlacePart>) | walk(List<WalkPart>)
+
+// A request that changes the rack, which watchers are told of.
+pub type Action = move(Move) | power(radio: Name, transmit: Power)
 
 pub type Request = query(Query) | action(Action) | stop(radio: Name) | wait(radio: Name) | watch
 
@@ -48,12 +47,12 @@ fn parse_arguments(command: Command, words: [Str]) -> Request? {
     (:paths, []) => :query(:paths)
     (:rooms, []) => :query(:rooms)
     (:parts, [from, to]) => :query(:parts(try Name.of(from), try Name.of(to)))
-    (:loss, _) => :action(:loss(try parse_parts(words, parse_loss)))
-    (:place, _) => :action(:place(try parse_parts(words, parse_place)))
+    (:loss, _) => :action(:move(:loss(try parse_parts(words, parse_loss))))
+    (:place, _) => :action(:move(:place(try parse_parts(words, parse_place))))
     (:walk, _) => {
       parts = try parse_parts(words, parse_walk)
       if parts.all(part => part.legs.is_empty()) { return none }
-      :action(:walk(parts))
+      :action(:move(:walk(parts)))
     }
     (:power, [radio, transmit]) =>
       :action(:power(try Name.of(radio), try Power.of(try Db.read(transmit))))

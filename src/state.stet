@@ -8,7 +8,7 @@ import ./clients { ClientId, Clients }
 import ./joining { all_of }
 import ./layout { Target }
 import ./loss { path_total }
-import ./protocol { Action, Request }
+import ./protocol { Action, Move, Request }
 import ./rack { Rack, is_power_set }
 import ./refusal { Refusal }
 import ./report
@@ -126,12 +126,14 @@ pub fn State.carry_out(
       lines + "OK\n"
     }
     :stop(radio) => {
-      if not @is_walking(radio) { fail Refusal.not_walking(radio) }
+      @refuse_unknown(radio)
+      if not @bench.is_walking(radio) { fail Refusal.not_walking(radio) }
       @end_walk(edit tx, radio, :stopped)
       "OK\n"
     }
     :wait(radio) => {
-      if @is_walking(radio) { return @clients.await_walk(client, radio) }
+      @refuse_unknown(radio)
+      if @bench.is_walking(radio) { return @clients.await_walk(client, radio) }
       outcome = @outcomes.get(radio) else fail Refusal.not_walking(radio)
       @wait_reply(radio, outcome)
     }
@@ -145,7 +147,7 @@ pub fn State.carry_out(
 }
 
 spec fn starts_walk(action: Action, radio: Str) -> Bool {
-  action is :walk(parts) and parts.any(part => part.radio == radio)
+  action is :move(:walk(parts)) and parts.any(part => part.radio == radio)
 }
 
 spec fn State.answers_wait(self, radio: Str, outcome: Outcome, reply: [u8]) -> Bool {
@@ -165,22 +167,18 @@ fn State.wait_reply(self, radio: Str, outcome: Outcome) -> Text {
     + outcome.ending.last_line()
 }
 
-// Fails if there's no such radio.
-fn State.is_walking(self, radio: Str) -> Bool {
-  @bench.is_walking(@bench.rack.hardware.radio(radio).name)
-}
+fn State.refuse_unknown(self, radio: Str) { _ = @bench.rack.hardware.radio(radio) }
 
 // Whether the lines are a true and full account of how the action made one rack the other.
 spec fn tells(lines: [u8], action: Action, before: Rack, after: Rack) -> Bool {
-  if action is :power(name, transmit) {
-    return is_power_set(before, after, name, transmit)
+  match action {
+    :move(_) => any parts: List<List<Target>>, made: Change {
+      is_done(before, after, all_of(parts), made)
+        and lines == wording.change_text(after.hardware.value, after.powers, made)
+    }
+    :power(name, transmit) => is_power_set(before, after, name, transmit)
       and after.hardware.radio(name) returns sender
       and lines == wording.power_text(after.hardware.paths, sender, after.powers, after.inserted)
-  }
-
-  any parts: List<List<Target>>, made: Change {
-    is_done(before, after, all_of(parts), made)
-      and lines == wording.change_text(after.hardware.value, after.powers, made)
   }
 }
 
@@ -190,15 +188,28 @@ fn State.act(edit self, edit tx: Tx, action: Action, now: MonotonicTime) -> Text
 
   // The bench is asked for just what the script asked for, and only the bench can refuse it.
   claim match action {
-    :loss(parts) => succeeds == any Bench.set_loss(_, asked) returned _ { asked == parts }
-    :place(parts) => succeeds == any Bench.place(_, asked) returned _ { asked == parts }
-    :walk(parts) => succeeds
+    :move(:loss(parts)) => succeeds == any Bench.set_loss(_, asked) returned _ { asked == parts }
+    :move(:place(parts)) => succeeds == any Bench.place(_, asked) returned _ { asked == parts }
+    :move(:walk(parts)) => succeeds
       == any Bench.start_walk(_, asked, start) returned _ { asked == parts and start == now }
     :power(radio, transmit) => succeeds
       == any Bench.set_power(_, named, asked) returned _ { named == radio and asked == transmit }
   }
 
-  made = match action {
+  match action {
+    :move(asked) => {
+      made = @move_relays(edit tx, asked, now)
+      report.change_lines(@bench.rack, made)
+    }
+    :power(radio, transmit) => {
+      @bench.set_power(radio, transmit)
+      report.power_lines(@bench.rack, @bench.rack.hardware.radio(radio))
+    }
+  }
+}
+
+fn State.move_relays(edit self, edit tx: Tx, asked: Move, now: MonotonicTime) -> Change {
+  match asked {
     :loss(parts) => @bench.set_loss(parts)
     :place(parts) => @bench.place(parts)
     :walk(parts) => {
@@ -209,13 +220,7 @@ fn State.act(edit self, edit tx: Tx, action: Action, now: MonotonicTime) -> Text
       for part in parts { @disturbed.put(part.radio, Map()) }
       placing
     }
-    :power(radio, transmit) => {
-      @bench.set_power(radio, transmit)
-      return report.power_lines(@bench.rack, @bench.rack.hardware.radio(radio))
-    }
   }
-
-  report.change_lines(@bench.rack, made)
 }
 
 // Takes or holds the next step of the walk that this radio is on.
