@@ -2,7 +2,7 @@
 // clock. This file has the one way in which relays move, which requests and steps both take.
 part bench/meaning, bench/requests, bench/starting, bench/stepping
 
-import ./change { Change, are_effects, touches }
+import ./change { Change, Disturbed, are_effects, touches }
 import ./conflicts { is_conflict, is_first_conflict, is_near_its_best }
 import ./joining { LossPart, PlacePart, all_of }
 import ./layout { Layout, Path, Target, have_distinct_paths, paths_of }
@@ -20,15 +20,17 @@ import ./switching { has_no_detour, leads_to }
 import ./trip { Trip, WalkPart }
 import ./units { Power }
 
-// Any of its radios stands for a walk, and a refusal names the first. `at` is how far it has got,
-// and `held` is how many of its steps were held on the way.
-data Walk {
+// Any of its radios stands for a walk, and a refusal names the first.
+pub data Walk {
   radios: List<Text>,
   trip: Frozen<Trip>,
   paths: List<Int>,
   started: MonotonicTime,
-  at: Seconds = 0,
-  held: Int = 0,
+  at: Seconds = 0,  // How far it has got.
+  held: Int = 0,    // How many of its steps were held on the way.
+
+  // It's Frozen since every change to the server's state copies the walks.
+  disturbed: Frozen<Disturbed> = Frozen.of(Map()),
 } where radios.size > 0
 
 // Whether a change is one of this walk's own steps. `walker` is none for a request.

@@ -2,56 +2,32 @@
 // state stays as it was and the other connections carry on.
 import shared_state { SharedState, Table, Tx, Visitor }
 import tasks
-import ./bench { Bench, is_done }
-import ./change { Change, Disturbed }
+import ./bench { Bench, Walk, is_done }
+import ./change { Change }
 import ./clients { ClientId, Clients }
 import ./joining { all_of }
 import ./layout { Target }
-import ./loss { path_total }
+import ./outcome { Ending, Outcome }
 import ./protocol { Action, Move, Request }
 import ./rack { Rack, is_power_set }
 import ./refusal { Refusal }
 import ./report
 import ./route { Seconds }
-import ./sharing { changes }
 import ./wording
 
 pub const walk_started = tasks.Notify.new()
 
 pub shared port Shared = SharedState<State>
 
-// `failed` means that a step hit a bug.
-pub type Ending = arrived | stopped | refused(Refusal) | failed
-
-fn Ending.words(self) -> Text {
-  match self {
-    :arrived => "arrived"
-    :stopped => "stopped"
-    :refused(reason) => reason.words()
-    :failed => "failed"
-  }
-}
-
-// The last line of the reply to a WAIT.
-fn Ending.last_line(self) -> Text {
-  claim if self is :arrived { result == "OK\n" } else { result.starts_with("ERR ") }
-
-  if self is :arrived { "OK\n" } else { "ERR {@words()}\n" }
-}
-
-// How a walk ended, and how many of its steps were held.
-data Outcome { ending: Ending, held: Int }
-
 pub type State {
   pub readonly bench: Bench,
   pub clients: Clients = Clients.new(),
-  outcomes: Map<Text, Outcome> = Map(),         // Of each radio's last walk.
-  disturbed: Table<Text, Disturbed> = Table(),  // By each radio's latest walk.
+  outcomes: Table<Text, Outcome> = Table(),  // Of each radio's last walk to have ended.
 }
 
 fn State.visit_tables(edit self, edit visitor: Visitor) {
   @clients.visit_tables(edit visitor)
-  @disturbed.visit(edit visitor)
+  @outcomes.visit(edit visitor)
 }
 
 pub fn new(take rack: Rack) -> SharedState<State> {
@@ -88,32 +64,29 @@ pub fn State.carry_out(
     }
   }
 
-  // A WAIT after a walk's end gets its list, and only the radio's next accepted WALK clears that.
+  // A WAIT after a walk's end gets its outcome.
   claim if succeeds and not is_too_slow and request is :wait(radio) {
     @bench.is_walking(radio)
       or any Clients.send(_, _, to, text) returned _ {
-        to == client
-          and @outcomes.get(radio) is some(outcome)
-          and @answers_wait(radio, outcome, text)
+        to == client and @outcomes.get(radio) is some(outcome) and @answers_wait(outcome, text)
       }
   }
 
+  // An accepted WALK begins with an empty list, and no request adds to a list or clears one.
   claim every radio: Text {
     if succeeds and not is_too_slow and request is :action(action) and starts_walk(action, radio) {
-      @disturbed.get(radio) is some(listed) and listed.is_empty()
+      @bench.walk_of(radio) is some(walk) and walk.disturbed.is_empty()
     } else {
-      identical(@disturbed.get(radio), (old @disturbed).get(radio))
+      not @bench.is_walking(radio) or identical(@bench.walk_of(radio), (old @bench).walk_of(radio))
     }
   }
 
   // A request can only end a walk as stopped, and never rewrites how one ended.
-  claim if succeeds {
-    every radio: Text {
-      if (old @bench).is_walking(radio) and not @bench.is_walking(radio) {
-        @outcomes.get(radio) == Outcome { ending: :stopped, held: (old @bench).held_steps(radio) }
-      } else {
-        @outcomes.get(radio) == (old @outcomes).get(radio)
-      }
+  claim every radio: Text {
+    if (old @bench).walk_of(radio) is some(walk) and not @bench.is_walking(radio) {
+      @has_outcome(radio, walk, :stopped)
+    } else {
+      identical(@outcomes.get(radio), (old @outcomes).get(radio))
     }
   }
 
@@ -135,7 +108,7 @@ pub fn State.carry_out(
       @refuse_unknown(radio)
       if @bench.is_walking(radio) { return @clients.await_walk(client, radio) }
       outcome = @outcomes.get(radio) else fail Refusal.not_walking(radio)
-      @wait_reply(radio, outcome)
+      @wait_reply(outcome)
     }
     :watch => {
       @clients.watch(client)
@@ -150,20 +123,29 @@ spec fn starts_walk(action: Action, radio: Str) -> Bool {
   action is :move(:walk(parts)) and parts.any(part => part.radio == radio)
 }
 
-spec fn State.answers_wait(self, radio: Str, outcome: Outcome, reply: [u8]) -> Bool {
-  listed = @disturbed.get(radio) else return false
+// Whether the radio's outcome is that this walk ended in this way, with its count and its list.
+spec fn State.has_outcome(self, radio: Str, walk: Walk, ending: Ending) -> Bool {
+  @outcomes.get(radio) is some(kept)
+    and kept.ending == ending
+    and kept.held == walk.held
+    and identical(kept.disturbed, walk.disturbed)
+}
+
+spec fn State.answers_wait(self, outcome: Outcome, reply: [u8]) -> Bool {
   current = @bench.rack
   reply
     == wording.held_text(outcome.held)
-      + wording.disturbed_text(current.hardware.paths, current.powers, listed, current.inserted)
+      + wording.disturbed_text(
+        current.hardware.paths, current.powers, outcome.disturbed.value, current.inserted,
+      )
       + outcome.ending.last_line().bytes
 }
 
-fn State.wait_reply(self, radio: Str, outcome: Outcome) -> Text {
-  claim @answers_wait(radio, outcome, result)
+fn State.wait_reply(self, outcome: Outcome) -> Text {
+  claim @answers_wait(outcome, result)
 
   report.held_line(outcome.held)
-    + report.disturbed_lines(@bench.rack, @disturbed.at(radio))
+    + report.disturbed_lines(@bench.rack, outcome.disturbed.value)
     + outcome.ending.last_line()
 }
 
@@ -216,26 +198,24 @@ fn State.move_relays(edit self, edit tx: Tx, asked: Move, now: MonotonicTime) ->
       tx.wake_all(walk_started)
 
       // allow(slow-guard): it only looks at each part of one request.
-      placing = @bench.start_walk(parts, now)
-      for part in parts { @disturbed.put(part.radio, Map()) }
-      placing
+      @bench.start_walk(parts, now)
     }
   }
 }
 
 // Takes or holds the next step of the walk that this radio is on.
 pub fn State.step_walk(edit self, edit tx: Tx, radio: Str) {
-  spec walkers = (old @bench).radios_with(radio)
+  spec walkers = (old @bench).walk_of(radio)?.radios else []
 
   // A walk ends when it arrives or its step is refused, and not before.
   claim @bench.is_walking(radio)
     == any Bench.step_walk(_, _) returned progress { not progress.has_arrived }
 
   // Its radios are then told that it arrived exactly if it did. The last step is never held.
-  claim every walker in walkers {
+  claim (old @bench).walk_of(radio) is some(walk) and every walker in walkers {
     @bench.is_walking(radio)
       or (@outcomes.get(walker) is some(outcome)
-        and outcome.held == (old @bench).held_steps(radio)
+        and outcome.held == walk.held
         and (outcome.ending is :arrived) == Bench.step_walk returned _)
   }
 
@@ -251,69 +231,35 @@ pub fn State.step_walk(edit self, edit tx: Tx, radio: Str) {
     }
   }
 
-  // Each radio's list gets each other path that it changes, with its loss before the first step
-  // that did.
-  spec paths = old @bench.rack.hardware.paths
-  spec before = old @bench
-  claim every walker in walkers {
-    every index, path in paths {
-      earlier = (old @disturbed).get(walker)?.get(index)
-      listed = @disturbed.get(walker)?.get(index)
-      has_changed = changes(paths, index, before.rack.inserted, @bench.rack.inserted)
-      if earlier is none and has_changed and not before.walk_asks_for(radio, index) {
-        listed?.units == path_total(path, before.rack.inserted)
-      } else {
-        listed == earlier
+  // The walk's list gets each other path that the step changes, whether or not the walk ends here.
+  claim (old @bench).walk_of(radio) is some(walk)
+    and if @bench.walk_of(radio) is some(next) {
+      walk.notes_step(old @bench.rack, @bench.rack, next.disturbed.value)
+    } else {
+      every walker in walkers {
+        @outcomes.get(walker) is some(outcome)
+          and walk.notes_step(old @bench.rack, @bench.rack, outcome.disturbed.value)
       }
     }
-  }
 
   claim every other: Text {
-    walkers.has(other) or identical(@disturbed.get(other), (old @disturbed).get(other))
+    walkers.has(other)
+      or (identical(@bench.walk_of(other), (old @bench).walk_of(other))
+        and identical(@outcomes.get(other), (old @outcomes).get(other)))
   }
 
-  radios = @bench.radios_with(radio)
+  radios = (@bench.walk_of(radio) else panic("the radio is walking")).radios
   progress = @bench.step_walk(radio) catch reason {
     return @end_walk(edit tx, radio, :refused(reason))
   }
 
   lines = match progress.step {
-    :taken(made) => {
-      note_disturbed(edit @disturbed, radios, made)
-      step_heading(radios, progress.at) + report.change_lines(@bench.rack, made)
-    }
+    :taken(made) => step_heading(radios, progress.at) + report.change_lines(@bench.rack, made)
     :held(reason) => held_notice(radios, progress.at, reason)
   }
 
   @clients.announce(edit tx, lines)
   if progress.has_arrived { @end_walk(edit tx, radio, :arrived) }
-}
-
-fn note_disturbed(edit lists: Table<Text, Disturbed>, radios: [Text], step: Change) {
-  claim every radio in radios { is_noted(old lists, lists, radio, step) }
-  claim every other: Text {
-    radios.has(other) or identical(lists.get(other), (old lists).get(other))
-  }
-
-  for at, radio in radios {
-    invariant every done in radios[..at] { is_noted(old lists, lists, done, step) }
-    invariant every other: Text {
-      radios[..at].has(other) or identical(lists.get(other), (old lists).get(other))
-    }
-
-    change.note_disturbed(edit lists.at_to_edit(radio), step)
-  }
-}
-
-spec fn is_noted(
-  before: Table<Text, Disturbed>,
-  after: Table<Text, Disturbed>,
-  radio: Str,
-  step: Change,
-) -> Bool {
-  every index: Int {
-    after.get(radio)?.get(index) == (before.get(radio)?.get(index) else step.shared_was(index))
-  }
 }
 
 fn step_heading(radios: [Text], at: Seconds) -> Text { "STEP {radios.join(",")} {at}\n" }
@@ -328,32 +274,29 @@ pub fn State.end_walk(edit self, edit tx: Tx, radio: Str, ending: Ending) {
   proved require ending is not :arrived or @bench.has_arrived(radio)
 
   // However it ends, each radio's waiters get its count and list, which are kept for a later WAIT.
-  spec walkers = (old @bench).radios_with(radio)
-  claim identical(@disturbed, old @disturbed)
+  spec walkers = (old @bench).walk_of(radio)?.radios else []
   claim every walker in walkers {
     any Clients.answer_waiters(_, _, awaited, reply) returned _ {
-      awaited == walker
-        and @outcomes.get(walker) is some(outcome)
-        and @answers_wait(walker, outcome, reply)
+      awaited == walker and @outcomes.get(walker) is some(kept) and @answers_wait(kept, reply)
     }
   }
 
   claim every other: Text {
-    if walkers.has(other) {
-      @outcomes.get(other) == Outcome { ending, held: (old @bench).held_steps(radio) }
+    if (old @bench).walk_of(radio) is some(ended) and walkers.has(other) {
+      @has_outcome(other, ended, ending)
     } else {
-      @outcomes.get(other) == (old @outcomes).get(other)
+      identical(@outcomes.get(other), (old @outcomes).get(other))
     }
   }
 
-  radios = @bench.radios_with(radio)
-  if radios.is_empty() { return }  // A STOP may have got in just after a step that failed.
-
-  outcome = Outcome { ending, held: @bench.held_steps(radio) }
+  // A STOP may have got in just after a step that failed.
+  walk = copy @bench.walk_of(radio) else return
+  outcome = Outcome { ending, held: walk.held, disturbed: walk.disturbed }
   @bench.end_walk(radio)
-  @clients.announce(edit tx, "END {radios.join(",")} {ending.words()}\n")
-  for walker in radios {
-    @outcomes[walker] = outcome
-    @clients.answer_waiters(edit tx, walker, @wait_reply(walker, outcome))
+  @clients.announce(edit tx, "END {walk.radios.join(",")} {ending.words()}\n")
+  reply = @wait_reply(outcome)
+  for walker in walk.radios {
+    @outcomes.put(walker, outcome)
+    @clients.answer_waiters(edit tx, walker, reply)
   }
 }

@@ -121,3 +121,18 @@ spec fn Bench.is_in_the_way(self, walk: Walk, asked: [WalkPart], trip: Trip) -> 
   asked.any(part => walk.radios.has(part.radio))
     or overlap(@rack.hardware.paths, walk.paths, trip.all_paths())
 }
+
+// Whether `listed` is the walk's list after a step from one rack to the other. It gains each other
+// path that the step changed, with its loss before the step, unless an earlier step listed it.
+pub spec fn Walk.notes_step(self, before: Rack, after: Rack, listed: Disturbed) -> Bool {
+  paths = before.hardware.paths
+  every index, path in paths {
+    earlier = @disturbed.get(index)
+    has_changed = changes(paths, index, before.inserted, after.inserted)
+    if earlier is none and has_changed and not @paths.has(index) {
+      listed.get(index)?.units == path_total(path, before.inserted)
+    } else {
+      listed.get(index) == earlier
+    }
+  }
+}

@@ -17,6 +17,7 @@ pub fn Bench.start_walk(edit self, asked: [WalkPart], now: MonotonicTime) -> Cha
       and walk.started == now
       and walk.at == 0
       and walk.held == 0
+      and walk.disturbed.is_empty()
       and walk.trip.follows(hardware.value, asked)
       and (any parts: List<List<Target>> {
         walk.trip.asks_for(0, parts) and (old self).is_met(@rack, parts, result)

@@ -6,34 +6,18 @@ fn Bench.find_walk(self, radio: Str) -> Int? { @walks.find_where(walk => walk.ra
 
 pub fn Bench.is_walking(self, radio: Str) -> Bool { @find_walk(radio) is not none }
 
-// All the radios of the walk that this one is on, in the order of its request, if it's on one.
-pub fn Bench.radios_with(self, radio: Str) -> List<Text> {
-  claim result.is_empty() == not @is_walking(radio)
+pub fn Bench.walk_of(self, radio: Str) -> read Walk? {
+  claim (result is not none) == @is_walking(radio)
   claim every walk in @walks {
-    if walk.radios.has(radio) { result == walk.radios }
+    if walk.radios.has(radio) { result is some(found) and identical(found, walk) }
   }
 
-  index = @find_walk(radio) else return []
-  @walks[index].radios
-}
-
-// How many steps of this radio's walk have been held so far.
-pub fn Bench.held_steps(self, radio: Str) -> Int {
-  claim every walk in @walks {
-    if walk.radios.has(radio) { result == walk.held }
-  }
-
-  @walks[@find_walk(radio) else panic("the radio is walking")].held
+  @walks[try @find_walk(radio)]
 }
 
 // Whether the radio's walk has got to the end of its longest route.
 pub spec fn Bench.has_arrived(self, radio: Str) -> Bool {
   any walk in @walks { walk.radios.has(radio) and walk.at == walk.trip.length() }
-}
-
-// Whether the radio is on a walk that asks for this path.
-pub spec fn Bench.walk_asks_for(self, radio: Str, path: Int) -> Bool {
-  any walk in @walks { walk.radios.has(radio) and walk.paths.has(path) }
 }
 
 // All the radios of this one's walk stay where they have got to.
@@ -98,14 +82,20 @@ pub fn Bench.step_walk(edit self, radio: Str) -> Progress {
   claim if succeeds {
     @walks.size == (old @walks).size and every index, walk in old @walks {
       if walk.radios.has(radio) {
+        next = @walks[index]
         result.at.units == walk.at.units + 1
-          and identical(@walks[index], Walk { ..walk, at: result.at, held: @walks[index].held })
+          and identical(next, Walk {
+            ..walk,
+            at: result.at,
+            held: next.held,
+            disturbed: next.disturbed,
+          })
           and result.has_arrived == (result.at == walk.trip.length())
           and match result.step {
-            :taken(made) => @walks[index].held == walk.held and any parts: List<List<Target>> {
+            :taken(made) => next.held == walk.held and any parts: List<List<Target>> {
               walk.trip.asks_for(result.at, parts) and (old self).is_met(@rack, parts, made)
             }
-            :held(reason) => @walks[index].held == walk.held + 1
+            :held(reason) => next.held == walk.held + 1
               and not walk.trip.reaches_a_room(result.at)
               and (old self).would_refuse(walk.trip.value, result.at, reason)
           }
@@ -116,9 +106,10 @@ pub fn Bench.step_walk(edit self, radio: Str) -> Progress {
   }
 
   // The paths that it lists as shared are those that changed and aren't the walk's.
+  spec own_paths = (old self).walk_of(radio)?.paths else []
   claim if succeeds and result.step is :taken(made) {
     every other, path in @rack.hardware.paths {
-      is_disturbed = not (old self).walk_asks_for(radio, other)
+      is_disturbed = not own_paths.has(other)
         and changes(@rack.hardware.paths, other, old @rack.inserted, @rack.inserted)
       match made.shared_was(other) {
         some(was) => is_disturbed and was.units == path_total(path, old @rack.inserted)
@@ -127,12 +118,19 @@ pub fn Bench.step_walk(edit self, radio: Str) -> Progress {
     }
   }
 
+  // And the walk keeps a list of them.
+  claim if succeeds {
+    (old self).walk_of(radio) is some(walk)
+      and @walk_of(radio) is some(next)
+      and walk.notes_step(old @rack, @rack, next.disturbed.value)
+  }
+
   index = @find_walk(radio) else panic("the radio is walking")
   trip = copy @walks[index].trip
   at = @walks[index].at + Seconds.units(1)
   parts = trip.parts_at(at)
   prove every other: Int {
-    @walk_asks_for(radio, other) == all_of(parts).any(target => target.path == other)
+    own_paths.has(other) == all_of(parts).any(target => target.path == other)
   }
 
   prove every walk in @walks {
@@ -144,6 +142,10 @@ pub fn Bench.step_walk(edit self, radio: Str) -> Progress {
     if trip.room_times().has(at) { fail reason }
     @walks[index].held += 1
     Step.held(reason)
+  }
+
+  if step is :taken(made) {
+    @walks[index].disturbed.edit_value(listed => change.note_disturbed(edit listed, made))
   }
 
   @walks[index].at = at
