@@ -1,11 +1,19 @@
-// The lines that the rack sends.
+// The lines that the rack sends, in replies and in notices. The reasons that follow `ERR` are in
+// refusal.stet, except those with which talk.stet and clients.stet turn a connection away.
 import ./change { Change, Disturbed, Effect }
 import ./layout { Path, Radio, Relay, Room }
 import ./loss
+import ./outcome { Ending, Outcome }
 import ./protocol { Query }
 import ./rack { Rack }
+import ./refusal { Refusal }
+import ./route { Seconds }
 import ./units { Db, Power }
 import ./wording
+
+pub const ok_line = "OK\n"
+
+// ## Queries
 
 pub fn answer(current: Rack, query: Query) -> Text {
   spec paths = current.hardware.paths
@@ -104,6 +112,8 @@ fn part_lines(path: Path, powers: [Power], from: Str, inserted: Set<Int>) -> Tex
   lines + path_lines(path, powers, loss.of_path(path, inserted))
 }
 
+// ## Actions
+
 // The switches in the order that they were made, and then each path that was asked for or changed.
 pub fn change_lines(current: Rack, made: Change) -> Text {
   claim result == wording.change_text(current.hardware.value, current.powers, made)
@@ -148,14 +158,26 @@ pub fn power_lines(current: Rack, sender: Radio) -> Text {
   lines
 }
 
-pub fn held_line(count: Int) -> Text {
+// ## WAIT
+
+pub fn wait_reply(current: Rack, outcome: Outcome) -> Text {
+  claim result
+    == wording.outcome_text(current.hardware.paths, current.powers, outcome, current.inserted)
+      + ending_line(outcome.ending).bytes
+
+  held_line(outcome.held)
+    + disturbed_lines(current, outcome.disturbed.value)
+    + ending_line(outcome.ending)
+}
+
+fn held_line(count: Int) -> Text {
   claim result == wording.held_text(count)
 
   if count > 0 { "HELD {count}\n" } else { "" }
 }
 
 // What a walk's steps did to other paths, with the losses that those have now.
-pub fn disturbed_lines(current: Rack, disturbed: Disturbed) -> Text {
+fn disturbed_lines(current: Rack, disturbed: Disturbed) -> Text {
   claim result
     == wording.disturbed_text(current.hardware.paths, current.powers, disturbed, current.inserted)
 
@@ -173,6 +195,38 @@ pub fn disturbed_lines(current: Rack, disturbed: Disturbed) -> Text {
 
   lines
 }
+
+pub fn ending_line(ending: Ending) -> Text {
+  claim if ending is :arrived { result == "OK\n" } else { result.starts_with("ERR ") }
+
+  if ending is :arrived { ok_line } else { "ERR {ending_words(ending)}\n" }
+}
+
+fn ending_words(ending: Ending) -> Text {
+  match ending {
+    :arrived => "arrived"
+    :stopped => "stopped"
+    :refused(reason) => reason.words()
+    :failed => "failed"
+  }
+}
+
+// ## Notices
+
+// An action's own lines follow this heading, and a step's `change_lines` follow the next.
+pub const change_heading = "CHANGE\n"
+
+pub fn step_heading(radios: [Text], at: Seconds) -> Text { "STEP {radios.join(",")} {at}\n" }
+
+pub fn held_notice(radios: [Text], at: Seconds, reason: Refusal) -> Text {
+  "HELD {radios.join(",")} {at} {reason.words()}\n"
+}
+
+pub fn end_notice(radios: [Text], ending: Ending) -> Text {
+  "END {radios.join(",")} {ending_words(ending)}\n"
+}
+
+// ## Lines that several of those share
 
 fn effect_lines(paths: [Path], powers: [Power], effect: Effect) -> Text {
   claim result == wording.effect_text(paths, powers, effect)

@@ -12,7 +12,6 @@ import ./protocol { Action, Move, Request }
 import ./rack { Rack, is_power_set }
 import ./refusal { Refusal }
 import ./report
-import ./route { Seconds }
 import ./wording
 
 pub const walk_started = tasks.Notify.new()
@@ -92,27 +91,27 @@ pub fn State.carry_out(
 
   if @clients.is_too_slow(client) { return @clients.cut_off(edit tx, client) }
   reply = match request {
-    :query(query) => report.answer(@bench.rack, query) + "OK\n"
+    :query(query) => report.answer(@bench.rack, query) + report.ok_line
     :action(action) => {
       lines = @act(edit tx, action, now)
-      @clients.announce(edit tx, "CHANGE\n" + lines, except: client)
-      lines + "OK\n"
+      @clients.announce(edit tx, report.change_heading + lines, except: client)
+      lines + report.ok_line
     }
     :stop(radio) => {
       @refuse_unknown(radio)
       if not @bench.is_walking(radio) { fail Refusal.not_walking(radio) }
       @end_walk(edit tx, radio, :stopped)
-      "OK\n"
+      report.ok_line
     }
     :wait(radio) => {
       @refuse_unknown(radio)
       if @bench.is_walking(radio) { return @clients.await_walk(client, radio) }
       outcome = @outcomes.get(radio) else fail Refusal.not_walking(radio)
-      @wait_reply(outcome)
+      report.wait_reply(@bench.rack, outcome)
     }
     :watch => {
       @clients.watch(client)
-      "OK\n"
+      report.ok_line
     }
   }
 
@@ -134,19 +133,8 @@ spec fn State.has_outcome(self, radio: Str, walk: Walk, ending: Ending) -> Bool 
 spec fn State.answers_wait(self, outcome: Outcome, reply: [u8]) -> Bool {
   current = @bench.rack
   reply
-    == wording.held_text(outcome.held)
-      + wording.disturbed_text(
-        current.hardware.paths, current.powers, outcome.disturbed.value, current.inserted,
-      )
-      + outcome.ending.last_line().bytes
-}
-
-fn State.wait_reply(self, outcome: Outcome) -> Text {
-  claim @answers_wait(outcome, result)
-
-  report.held_line(outcome.held)
-    + report.disturbed_lines(@bench.rack, outcome.disturbed.value)
-    + outcome.ending.last_line()
+    == wording.outcome_text(current.hardware.paths, current.powers, outcome, current.inserted)
+      + report.ending_line(outcome.ending).bytes
 }
 
 fn State.refuse_unknown(self, radio: Str) { _ = @bench.rack.hardware.radio(radio) }
@@ -224,9 +212,9 @@ pub fn State.step_walk(edit self, edit tx: Tx, radio: Str) {
     any Clients.announce(_, _, lines, skipped) returned _ {
       skipped is none and match progress.step {
         :taken(made) => lines
-          == step_heading(walkers, progress.at).bytes
+          == report.step_heading(walkers, progress.at).bytes
             + wording.change_text(@bench.rack.hardware.value, @bench.rack.powers, made)
-        :held(reason) => lines == held_notice(walkers, progress.at, reason)
+        :held(reason) => lines == report.held_notice(walkers, progress.at, reason)
       }
     }
   }
@@ -254,18 +242,13 @@ pub fn State.step_walk(edit self, edit tx: Tx, radio: Str) {
   }
 
   lines = match progress.step {
-    :taken(made) => step_heading(radios, progress.at) + report.change_lines(@bench.rack, made)
-    :held(reason) => held_notice(radios, progress.at, reason)
+    :taken(made) =>
+      report.step_heading(radios, progress.at) + report.change_lines(@bench.rack, made)
+    :held(reason) => report.held_notice(radios, progress.at, reason)
   }
 
   @clients.announce(edit tx, lines)
   if progress.has_arrived { @end_walk(edit tx, radio, :arrived) }
-}
-
-fn step_heading(radios: [Text], at: Seconds) -> Text { "STEP {radios.join(",")} {at}\n" }
-
-fn held_notice(radios: [Text], at: Seconds, reason: Refusal) -> Text {
-  "HELD {radios.join(",")} {at} {reason.words()}\n"
 }
 
 // Ends the walk that this radio is on, for all of its radios.
@@ -293,8 +276,8 @@ pub fn State.end_walk(edit self, edit tx: Tx, radio: Str, ending: Ending) {
   walk = copy @bench.walk_of(radio) else return
   outcome = Outcome { ending, held: walk.held, disturbed: walk.disturbed }
   @bench.end_walk(radio)
-  @clients.announce(edit tx, "END {walk.radios.join(",")} {ending.words()}\n")
-  reply = @wait_reply(outcome)
+  @clients.announce(edit tx, report.end_notice(walk.radios, ending))
+  reply = report.wait_reply(@bench.rack, outcome)
   for walker in walk.radios {
     @outcomes.put(walker, outcome)
     @clients.answer_waiters(edit tx, walker, reply)

@@ -3,6 +3,7 @@
 import ./change { Change, Disturbed, Effect }
 import ./layout { Layout, Part, Path, Radio, Relay }
 import ./loss { part_total, path_total }
+import ./outcome { Outcome }
 import ./switching { Switch }
 import ./units { Power }
 
@@ -129,4 +130,14 @@ pub spec fn disturbed_text(
 ) -> [u8] {
   range_list(0, paths.size)
     .flat_map(index => disturbed_path_text(paths, powers, index, disturbed, inserted))
+}
+
+// The reply to a WAIT, but for its last line.
+pub spec fn outcome_text(
+  paths: [Path],
+  powers: [Power],
+  outcome: Outcome,
+  inserted: Set<Int>,
+) -> [u8] {
+  held_text(outcome.held) + disturbed_text(paths, powers, outcome.disturbed.value, inserted)
 }
