@@ -1,4 +1,5 @@
 // What the tests in scenes/ share. They run the real main on a simulated network and clock.
+import tasks
 import server/scenarios { checkpoint, write_bytes }
 import ./samples
 
@@ -38,6 +39,12 @@ pub fn send(connection: Str, text: Str) -> Text {
   write_bytes(connection, text, 1s).bytes().utf8_lossy()
 }
 
+// Sends each request on a connection of its own, in any order, and returns their replies.
+pub fn send_at_once(requests: [Str]) -> List<Text> {
+  simulate(only: [], () => tasks.map_index(requests.size, i => send("client-{i}", requests[i])))
+}
+
+// Sends a request on the connection "a", and returns its reply in brief.
 pub fn ask(request: Str) -> List<Text> { brief(send("a", "{request}\n")) }
 
 // The refusal is the whole reply, no relay moves, and the connection stays open.
@@ -47,8 +54,9 @@ pub fn expect_refusal(request: Str, reason: Str) {
   expect send("a", "RELAYS\n") == before
 }
 
+// The PATH lines of the phone's paths, as they are now.
 pub fn phone_losses() -> List<Text> {
-  path_lines(send("reader", "PATHS\n")).filter(line => line.contains(" phone "))
+  brief(send("reader", "PATHS\n")).filter(line => line.contains(" phone "))
 }
 
 // ## Reading what it sends
@@ -57,10 +65,6 @@ pub fn phone_losses() -> List<Text> {
 pub fn brief(text: Str) -> List<Text> {
   kept = text.lines().filter(line => not line.contains("SWITCH ") and not line.contains("SIGNAL "))
   kept.map(line => "{line}")
-}
-
-pub fn path_lines(reply: Str) -> List<Text> {
-  reply.lines().filter(line => line.starts_with("PATH ")).map(line => "{line}")
 }
 
 // The loss in each line about this path, as in "router phone", in a reply or in notices.

@@ -1,6 +1,6 @@
 // How lines are read, and what ends a connection.
 import server/scenarios { checkpoint, close, send_sigterm, wait, write_bytes }
-import ../main { ask, expect_refusal, send, with_server }
+import ../main { ask, change_notice, expect_refusal, send, with_server }
 
 test "a command ignores case, and a name doesn't and has at most 40 characters" with scenarios {
   with_server(() => {
@@ -19,9 +19,10 @@ test "a comment that isn't UTF-8 is ignored like any other" with scenarios {
   })
 }
 
-test "only a line that isn't a command closes the connection" with scenarios {
+test "a line that's no command or too long closes the connection, and bad usage doesn't"
+    with scenarios {
   with_server(() => {
-    expect send("a", "RADIOS please\n") == "ERR usage RADIOS\n"
+    expect_refusal("RADIOS please", "usage RADIOS")
 
     reply = write_bytes("a", "DANCE\nRADIOS\n", 1s)
     expect reply.bytes() == "ERR unknown_command\n"
@@ -30,7 +31,8 @@ test "only a line that isn't a command closes the connection" with scenarios {
     not_text = write_bytes("c", [0xff, '\n'], 1s)
     expect not_text.bytes() == "ERR unknown_command\n" and not_text.is_closed()
 
-    expect send("b", "x".repeat(5000) + "\n") == "ERR too_long\n"
+    too_long = write_bytes("b", "x".repeat(5000) + "\n", 1s)
+    expect too_long.bytes() == "ERR too_long\n" and too_long.is_closed()
   })
 }
 
@@ -52,8 +54,8 @@ test "a pause in the middle of a line doesn't end the connection" with scenarios
     wait(70s)
     radios = send("a", "IOS\n")
     expect radios.count("RADIO ") == 4 and radios.ends_with("\nOK\n")
-    starred = send("a", "POWER laptop 18\n").trim_suffix("OK\n").lines().map(line => "* {line}\n")
-    expect starred.size == 3 and send("watcher", "") == "* CHANGE\n" + starred.join("")
+    reply = send("a", "POWER laptop 18\n")
+    expect reply.count("\n") == 4 and send("watcher", "") == change_notice(reply)
   })
 }
 
@@ -85,7 +87,7 @@ test "part of a line can wait behind a WAIT of over an hour" with scenarios {
 
 test "a shutdown ends a WAIT without saying that the walk arrived" with scenarios {
   with_server(() => {
-    _ = send("a", "WALK phone lounge 60 bedroom\nWAIT phone\n")
+    _ = ask("WALK phone lounge 60 bedroom\nWAIT phone")
     since = checkpoint()
     send_sigterm()
     expect since.exit_codes() == [0] and checkpoint().at - since.at < 2000
@@ -96,7 +98,7 @@ test "a shutdown ends a WAIT without saying that the walk arrived" with scenario
 
 test "a shutdown doesn't wait for an idle client" with scenarios {
   with_server(() => {
-    expect send("a", "RADIOS\n").ends_with("OK\n")
+    expect ask("RADIOS").last() == "OK"
     expect send("b", "DANCE\n") == "ERR unknown_command\n"  // Nor for one that has yet to hang up.
     since = checkpoint()
     send_sigterm()

@@ -104,7 +104,7 @@ test "a walk stops short of an overload that came about after it started" with s
     expect send("a", "WALK phone garden 10 lounge\nLOSS router laptop 41.1\n").count("OK\n") == 2
     wait(10s)
     expect send("a", "WAIT phone\n") == "HELD 6\nERR overload router\n"
-    expect send("a", "PLACE phone garden\n").ends_with("OK\n")
+    expect ask("PLACE phone garden").last() == "OK"
   })
 }
 

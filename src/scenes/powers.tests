@@ -1,7 +1,6 @@
 // POWER.
-import tasks
 import server/scenarios { wait }
-import ../main { ask, brief, expect_refusal, losses_of, send, with_rack, with_server }
+import ../main { ask, brief, expect_refusal, losses_of, send, send_at_once, with_rack, with_server }
 
 // The same as `expect_refusal`, and no power changes and no watcher is told.
 fn expect_power_refusal(arguments: Str, reason: Str) {
@@ -136,7 +135,7 @@ test "later requests are checked for overloads at the new power" with scenarios 
 test "of a POWER and another request that are only safe apart, one is refused" with scenarios {
   requests = ["POWER router 79\n", each("POWER mesh 68\n", "PLACE phone hall\n")]
   with_server(() => {
-    replies = simulate(only: [], () => tasks.map_index(2, i => send("client-{i}", requests[i])))
+    replies = send_at_once(requests)
     expect replies.count(reply => reply.ends_with("OK\n")) == 1
     expect replies.count(reply => reply == "ERR overload phone\n") == 1
   })

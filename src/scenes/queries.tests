@@ -35,9 +35,9 @@ test "PARTS shows what a path's loss is made of, from the end that's named first
       OK
 
       """
-    expect send("a", "PARTS phone laptop\n") == "ERR no_path phone laptop\n"
-    expect send("a", "PARTS phone phone\n") == "ERR no_path phone phone\n"
-    expect send("a", "PARTS phone tv\n") == "ERR unknown_radio tv\n"
+    expect_refusal("PARTS phone laptop", "no_path phone laptop")
+    expect_refusal("PARTS phone phone", "no_path phone phone")
+    expect_refusal("PARTS phone tv", "unknown_radio tv")
   })
 }
 

@@ -1,16 +1,15 @@
 // LOSS and PLACE, with one part.
 import json
-import tasks
 import server/scenarios
 import ../main {
-  add_room, ask, expect_refusal, losses_of, path_lines, send, with_rack, with_server,
+  add_room, ask, expect_refusal, losses_of, send, send_at_once, with_rack, with_server,
   with_three_way,
 }
 import ../samples
 
 test "LOSS shows the switches, and the effect on a path that shares them" with scenarios {
   with_server(() => {
-    _ = send("a", "LOSS router laptop 41.1\n")
+    _ = ask("LOSS router laptop 41.1")
     expect send("b", "LOSS laptop router 40.2\n") == """
       SWITCH a2 1 in
       SWITCH a2 3 in
@@ -29,17 +28,13 @@ test "LOSS shows the switches, and the effect on a path that shares them" with s
 }
 
 test "a loss that would overload a receiver is refused, and nothing moves" with scenarios {
-  with_server(() => {
-    before = send("a", "RELAYS\n")
-    expect send("a", "LOSS router phone 44\n") == "ERR overload phone\n"
-    expect send("a", "RELAYS\n") == before
-  })
+  with_server(() => { expect_refusal("LOSS router phone 44", "overload phone") })
 }
 
 test "a loss has to be from 0 to 1000 dB, in hundredths" with scenarios {
   with_server(() => {
     for wanted in ["-1", "1000.01", "60.001", "NaN", "99999999999999999999999", ""] {
-      expect send("a", "LOSS router phone {wanted}\n") == "ERR usage LOSS radio radio dB\n"
+      expect_refusal("LOSS router phone {wanted}", "usage LOSS radio radio dB")
     }
   })
 }
@@ -47,17 +42,16 @@ test "a loss has to be from 0 to 1000 dB, in hundredths" with scenarios {
 test "PLACE sets a radio's path to each access point" with scenarios {
   with_server(() => {
     expect send("a", "ROOMS\n").starts_with("ROOM lounge router 48.00 mesh 78.00\nROOM hall ")
-    expect path_lines(send("a", "PLACE laptop hall\n")) == [
+    expect ask("PLACE laptop hall") == [
       "PATH router laptop 62.10 was 102.10 wanted 62.00",
       "PATH mesh laptop 63.15 was 90.05 wanted 63.00",
+      "OK",
     ]
-    expect send("a", "PLACE laptop moon\n") == "ERR unknown_room moon\n"
-    expect send("a", "PLACE router hall\n") == "ERR no_path router hall\n"
+    expect_refusal("PLACE laptop moon", "unknown_room moon")
+    expect_refusal("PLACE router hall", "no_path router hall")
 
     // The path to the mesh would be safe, but it doesn't move either.
-    before = send("a", "RELAYS\n")
-    expect send("a", "PLACE laptop cupboard\n") == "ERR overload router\n"
-    expect send("a", "RELAYS\n") == before
+    expect_refusal("PLACE laptop cupboard", "overload router")
   })
 }
 
@@ -77,7 +71,7 @@ test "PLACE and WALK skip an access point that the radio has no path to" with sc
 test "of two requests that are only safe apart, one is refused" with scenarios {
   with_server(() => {
     requests = ["LOSS router phone 46.5\n", "LOSS mesh phone 43.5\n"]
-    replies = simulate(only: [], () => tasks.map_index(2, i => send("client-{i}", requests[i])))
+    replies = send_at_once(requests)
     expect replies.count(reply => reply.ends_with("OK\n")) == 1
     expect replies.count(reply => reply == "ERR overload phone\n") == 1
   })
@@ -89,27 +83,25 @@ test "a miss of more than 1 dB moves a fine shared attenuator" with scenarios {
   // 48.5 is a tie between 48 and 49.
   wanted = each("49.00", "48.50")
   with_rack(samples.fork_json, () => {
-    expect path_lines(send("a", "LOSS ap p {wanted}\n"))
-      == ["PATH ap p 49.00 was 94.00 wanted {wanted}", "PATH ap q 79.00 was 94.00 shared"]
+    expect ask("LOSS ap p {wanted}")
+      == ["PATH ap p 49.00 was 94.00 wanted {wanted}", "PATH ap q 79.00 was 94.00 shared", "OK"]
   })
 }
 
 test "a miss of exactly 1 dB disturbs no other path" with scenarios {
   with_rack(samples.fork_json, () => {
-    expect path_lines(send("a", "LOSS ap p 63\n")) == ["PATH ap p 64.00 was 94.00 wanted 63.00"]
-    expect path_lines(send("a", "LOSS ap p 62.99\n"))
-      == ["PATH ap p 63.00 was 64.00 wanted 62.99", "PATH ap q 93.00 was 94.00 shared"]
+    expect ask("LOSS ap p 63") == ["PATH ap p 64.00 was 94.00 wanted 63.00", "OK"]
+    expect ask("LOSS ap p 62.99")
+      == ["PATH ap p 63.00 was 64.00 wanted 62.99", "PATH ap q 93.00 was 94.00 shared", "OK"]
   })
 }
 
 test "a second look that would change a walk's path is refused as busy" with scenarios {
   with_rack(samples.fork_json, () => {
-    expect path_lines(send("a", "WALK q far 60 far\n"))
-      == ["PATH ap p 90.00 was 94.00 shared", "PATH ap q 90.00 was 94.00 wanted 90.00"]
-    before = send("a", "RELAYS\n")
-    expect send("a", "LOSS ap p 49\n") == "ERR busy q\n"
-    expect send("a", "RELAYS\n") == before
-    expect path_lines(send("a", "LOSS ap p 60.5\n")) == ["PATH ap p 60.00 was 90.00 wanted 60.50"]
+    expect ask("WALK q far 60 far")
+      == ["PATH ap p 90.00 was 94.00 shared", "PATH ap q 90.00 was 94.00 wanted 90.00", "OK"]
+    expect_refusal("LOSS ap p 49", "busy q")
+    expect ask("LOSS ap p 60.5") == ["PATH ap p 60.00 was 90.00 wanted 60.50", "OK"]
     expect send("a", "STOP q\nWAIT q\n") == "OK\nERR stopped\n"
   })
 }
@@ -118,13 +110,10 @@ test "a second look that would overload is refused, though the first choice was 
     with scenarios {
   // With the shared attenuator on 7 in place of 31, p would be at 40 and q at 10.
   with_rack(samples.fork_json, () => {
-    expect send("a", "LOSS ap q 34\n").ends_with("OK\n")
-    before = send("a", "RELAYS\n")
+    expect ask("LOSS ap q 34").last() == "OK"
     for request in ["LOSS ap p 40", "PLACE p near", "WALK p far 1 near"] {
-      expect send("a", "{request}\n") == "ERR overload ap\n"
+      expect_refusal(request, "overload ap")
     }
-
-    expect send("a", "RELAYS\n") == before
   })
 }
 

@@ -1,6 +1,6 @@
 // WAIT.
 import server/scenarios { checkpoint, wait }
-import ../main { ask, brief, path_lines, send, with_rack, with_server, with_three_way }
+import ../main { ask, brief, expect_refusal, send, with_rack, with_server, with_three_way }
 import ../samples
 
 // Returns what arrives for a script of three requests, and how many milliseconds that takes.
@@ -22,7 +22,7 @@ const laptop_disturbed = """
 
 test "WAIT holds a script's next request until the walk arrives, on time" with scenarios {
   with_server(() => {
-    expect send("a", "WAIT phone\n") == "ERR not_walking phone\n"
+    expect_refusal("WAIT phone", "not_walking phone")
     (_, overhead_ms) = run_timed("RADIOS\nRADIOS\nPATHS\n")
     (reply, elapsed_ms) = run_timed("WALK phone lounge 50 bedroom\nWAIT phone\nPATHS\n")
     expect reply.contains("OK\nOK\nPATH router phone 81.00\n")
@@ -51,7 +51,7 @@ test "WAIT is about the radio's latest walk, even if another script started it" 
 
 test "each waiter hears how its own walk ended, even if another starts at once" with scenarios {
   with_server(() => {
-    _ = send("a", "WALK phone lounge 60 bedroom\n")
+    _ = ask("WALK phone lounge 60 bedroom")
     expect send("b", "WAIT phone\n") == "" and send("c", "WAIT phone\n") == ""
     _ = simulate(only: [], () => send("a", "STOP phone\nWALK phone hall 0.1 lounge\n"))
     expect send("b", "") == "ERR stopped\n" and send("c", "") == "ERR stopped\n"
@@ -78,15 +78,15 @@ test "a stopped walk's count goes to each waiter, and each radio keeps it until 
 
 test "WAIT lists the other paths that the steps changed, until the next walk" with scenarios {
   with_server(() => {
-    _ = send("a", "LOSS router laptop 40.2\nWALK phone hall 1 garden\n")
+    _ = ask("LOSS router laptop 40.2\nWALK phone hall 1 garden")
     wait(1s)
     expect send("a", "WAIT phone\n") == laptop_disturbed + "OK\n"
 
     // Neither a walk that's refused nor another radio's begins a new list.
-    expect send("a", "WALK phone hall 1 cupboard\n") == "ERR overload router\n"
-    _ = send("a", "WALK laptop hall 0.1 hall\n")
+    expect_refusal("WALK phone hall 1 cupboard", "overload router")
+    _ = ask("WALK laptop hall 0.1 hall")
     expect send("a", "WAIT laptop\n") == "OK\n"
-    _ = send("a", "LOSS router laptop 60.1\n")
+    _ = ask("LOSS router laptop 60.1")
     expect send("b", "WAIT phone\n") == """
       PATH router laptop 60.10 was 40.10 shared
       SIGNAL router -42.10 from laptop
@@ -95,7 +95,7 @@ test "WAIT lists the other paths that the steps changed, until the next walk" wi
 
       """
 
-    _ = send("a", "WALK phone garden 1 hall\n")
+    _ = ask("WALK phone garden 1 hall")
     wait(1s)
     expect send("a", "WAIT phone\n") == "OK\n"
   })
@@ -103,7 +103,7 @@ test "WAIT lists the other paths that the steps changed, until the next walk" wi
 
 test "WAIT lists a path once, even if it's back where the first placing left it" with scenarios {
   with_rack(samples.fork_json, () => {
-    _ = send("a", "WALK p near 1 far 1 near\n")
+    _ = ask("WALK p near 1 far 1 near")
     var reply = send("a", "WAIT p\n")
     wait(2s)
     reply += send("a", "")
@@ -119,22 +119,21 @@ test "WAIT lists a path once, even if it's back where the first placing left it"
 
 test "WAIT gives a path's loss from just before the first step that changed it" with scenarios {
   with_server(() => {
-    _ = send("a", "LOSS router laptop 40.2\nWALK phone hall 5 hall 1 garden\n")
-    expect send("a", "LOSS router laptop 45.1\n").ends_with("OK\n")
+    _ = ask("LOSS router laptop 40.2\nWALK phone hall 5 hall 1 garden")
+    expect ask("LOSS router laptop 45.1").last() == "OK"
     wait(6s)
-    expect path_lines(send("a", "WAIT phone\n")) == ["PATH router laptop 55.10 was 45.10 shared"]
+    expect ask("WAIT phone") == ["PATH router laptop 55.10 was 45.10 shared", "OK"]
   })
 }
 
 test "WAIT lists what the steps changed before one was refused, and not that one" with scenarios {
   with_rack(samples.fork_json, () => {
-    _ = send("a", "WALK p far 5 far 1 near\nLOSS ap q 30\n")
+    _ = ask("WALK p far 5 far 1 near\nLOSS ap q 30")
     wait(6s)
 
-    // The steps take q to 25 and then toward 20, where ap would be overloaded.
-    reply = send("a", "WAIT p\n")
-    expect path_lines(reply) == ["PATH ap q 25.00 was 30.00 shared"]
-    expect reply.ends_with("ERR overload ap\n")
+    // The steps take q to 25. Those at which p wants 80 to 65, or 50 and less, would take it to 20
+    // or less, where ap is overloaded.
+    expect ask("WAIT p") == ["HELD 6", "PATH ap q 25.00 was 30.00 shared", "ERR overload ap"]
   })
 }
 
@@ -150,7 +149,7 @@ test "WAIT shows the power that a radio has when the reply is made" with scenari
 test "each waiter gets a stopped walk's list, even if another starts at once" with scenarios {
   requests = each("STOP phone\n", "STOP phone\nWALK phone lounge 0.1 hall\n")
   with_server(() => {
-    _ = send("a", "LOSS router laptop 40.2\nWALK phone hall 1 garden 60 garden\n")
+    _ = ask("LOSS router laptop 40.2\nWALK phone hall 1 garden 60 garden")
     expect send("b", "WAIT phone\n") == "" and send("c", "WAIT phone\n") == ""
     wait(2s)
     _ = simulate(only: [], () => send("a", requests))

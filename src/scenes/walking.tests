@@ -1,15 +1,16 @@
 // WALK and STOP.
-import tasks
 import server/scenarios { close, wait }
 import ../main {
-  add_room, ask, brief, expect_refusal, losses_of, path_lines, phone_losses, send, with_rack,
+  add_room, ask, brief, expect_refusal, losses_of, phone_losses, send, send_at_once, with_rack,
   with_server, with_three_way,
 }
 import ../samples
 
+const usage = "usage WALK radio room seconds room [seconds room]..."
+
 test "a walk goes on after its script has gone, and stays in its last room" with scenarios {
   with_server(() => {
-    expect send("a", "WALK phone lounge 2 hall 2 hall 2 bedroom\n").ends_with("OK\n")
+    expect ask("WALK phone lounge 2 hall 2 hall 2 bedroom").last() == "OK"
     close("a")
     wait(3s)
     expect phone_losses() == ["PATH router phone 62.10", "PATH mesh phone 62.95"]
@@ -22,7 +23,7 @@ test "a walk goes on after its script has gone, and stays in its last room" with
 
 test "STOP leaves a radio where it has got to" with scenarios {
   with_server(() => {
-    _ = send("a", "WALK phone lounge 10 bedroom\n")
+    _ = ask("WALK phone lounge 10 bedroom")
     wait(5s)
     expect send("b", "STOP phone\n") == "OK\n"
     stopped_at = phone_losses()
@@ -36,7 +37,7 @@ test "STOP leaves a radio where it has got to" with scenarios {
 test "a walk needs a time in tenths of a second before each further room" with scenarios {
   with_server(() => {
     for rest in ["", "1", "0 hall", "-1 hall", "0.05 hall", "86400.1 hall", "1 hall 1", "hall 1"] {
-      expect send("a", "WALK phone lounge {rest}\n").starts_with("ERR usage WALK ")
+      expect_refusal("WALK phone lounge {rest}", usage)
     }
   })
 }
@@ -44,13 +45,13 @@ test "a walk needs a time in tenths of a second before each further room" with s
 test "each step of a walk gets a second look" with scenarios {
   with_rack(samples.fork_json, () => {
     _ = send("watcher", "WATCH\n")
-    expect path_lines(send("a", "WALK p near 1 far 1 near\n"))
-      == ["PATH ap p 40.00 was 94.00 wanted 40.00", "PATH ap q 70.00 was 94.00 shared"]
+    expect ask("WALK p near 1 far 1 near")
+      == ["PATH ap p 40.00 was 94.00 wanted 40.00", "PATH ap q 70.00 was 94.00 shared", "OK"]
     wait(2s)
     made = send("watcher", "").lines().filter_map(line => line.strip_prefix("* PATH ap p "))
     expect made.map(line => "{line.cut(' ').0}")
       == List.filled_by(21, step => "{90 - 5 * (step - 10).abs()}.00")
-    expect path_lines(send("a", "PATHS\n")) == ["PATH ap p 40.00", "PATH ap q 70.00"]
+    expect ask("PATHS") == ["PATH ap p 40.00", "PATH ap q 70.00", "OK"]
   })
 }
 
@@ -65,11 +66,7 @@ test "a walk's steps toward a loss that's out of range keep the other path near"
 
 test "of two walks that share an attenuator and start at once, one is refused" with scenarios {
   with_server(() => {
-    radios = ["phone", "laptop"]
-    replies = simulate(
-      only: [],
-      () => tasks.map_index(2, i => send(radios[i], "WALK {radios[i]} lounge 60 hall\n")),
-    )
+    replies = send_at_once(["WALK phone lounge 60 hall\n", "WALK laptop lounge 60 hall\n"])
     expect replies.count(reply => reply.ends_with("OK\n")) == 1
     expect replies.count(reply => reply.starts_with("ERR busy ")) == 1
   })
@@ -118,7 +115,6 @@ test "a radio that stands still keeps its loss while the trunk moves" with scena
 
 test "a joined WALK gets the first refusal that applies" with scenarios {
   with_server(() => {
-    usage = "usage WALK radio room seconds room [seconds room]..."
     for parts in ["phone hall & laptop hall", "phone hall 1 garden &", "tv hall 1 hall & phone"] {
       expect_refusal("WALK {parts}", usage)
     }
@@ -161,7 +157,7 @@ test "of two joined walks that start at once, one gets all its radios and the ot
     with scenarios {
   with_three_way(() => {
     requests = ["WALK p far 60 far & q far\n", "WALK r mid & q mid 60 mid\n"]
-    replies = simulate(only: [], () => tasks.map_index(2, i => send("client-{i}", requests[i])))
+    replies = send_at_once(requests)
     stops = ask("STOP p\nSTOP r")
     if replies[0].ends_with("OK\n") {
       expect replies[1] == "ERR busy p\n" and stops == ["OK", "ERR not_walking r"]

@@ -1,33 +1,31 @@
 // WATCH.
 import server/scenarios { wait }
-import ../main { change_notice, send, with_server }
+import ../main { brief, change_notice, send, with_server }
 
 test "a watcher sees other scripts' changes, and each step of a walk" with scenarios {
   with_server(() => {
     expect send("watcher", "WATCH\n") == "OK\n"
     wait(2h)  // That's longer than any other client may stay silent.
     reply = send("a", "LOSS router phone 60\n")
-    starred = reply.trim_suffix("OK\n").lines().map(line => "* {line}\n")
-    expect send("watcher", "") == "* CHANGE\n" + starred.join("")
+    expect send("watcher", "") == change_notice(reply)
 
     // Its own request is only reported in the reply.
     var seen = send("watcher", "WALK laptop hall 0.2 bedroom\nWAIT laptop\n")
     wait(1s)
     seen += send("watcher", "")
-    expect seen.lines().filter(line => not line.contains("SWITCH") and not line.contains("SIGNAL"))
-      == [
-        "PATH router laptop 62.10 was 102.10 wanted 62.00",
-        "PATH mesh laptop 63.15 was 90.05 wanted 63.00",
-        "OK",
-        "* STEP laptop 0.1",
-        "* PATH router laptop 71.10 was 62.10 wanted 71.50",
-        "* PATH mesh laptop 55.15 was 63.15 wanted 55.00",
-        "* STEP laptop 0.2",
-        "* PATH router laptop 81.10 was 71.10 wanted 81.00",
-        "* PATH mesh laptop 46.75 was 55.15 wanted 47.00",
-        "* END laptop arrived",
-        "OK",
-      ]
+    expect brief(seen) == [
+      "PATH router laptop 62.10 was 102.10 wanted 62.00",
+      "PATH mesh laptop 63.15 was 90.05 wanted 63.00",
+      "OK",
+      "* STEP laptop 0.1",
+      "* PATH router laptop 71.10 was 62.10 wanted 71.50",
+      "* PATH mesh laptop 55.15 was 63.15 wanted 55.00",
+      "* STEP laptop 0.2",
+      "* PATH router laptop 81.10 was 71.10 wanted 81.00",
+      "* PATH mesh laptop 46.75 was 55.15 wanted 47.00",
+      "* END laptop arrived",
+      "OK",
+    ]
   })
 }
 
