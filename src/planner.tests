@@ -16,18 +16,19 @@ fn losses_on(hardware: Layout, requests: [List<Target>]) -> List<Db> {
 
 fn losses_after(requests: [List<Target>]) -> List<Db> { losses_on(samples.house(), requests) }
 
-fn ask(path: Int, wanted: Loss) -> List<Target> { [Target { path, wanted }] }
+// The targets of a request for one loss. Add two together to ask for both.
+fn wanting(path: Int, wanted: Loss) -> List<Target> { [Target { path, wanted }] }
 
 test "a shared attenuator stays put while the path's own can reach" {
   before = losses_after([])
-  after = losses_after([ask(router_phone, 60)])
+  after = losses_after([wanting(router_phone, 60)])
   expect after[router_phone] == 59.80  // The trunk's 30.2, and 16.2 + 2.1 + 0.5.
   expect after[1..] == before[1..]
 }
 
 test "a shared attenuator moves no further than it has to" {
   before = losses_after([])
-  after = losses_after([ask(router_phone, 40)])
+  after = losses_after([wanting(router_phone, 40)])
   expect after[router_phone] == 40  // The trunk's 20.2, and 8 + 1.
   expect after[router_laptop] == before[router_laptop] - 10
 }
@@ -35,42 +36,43 @@ test "a shared attenuator moves no further than it has to" {
 test "a shared attenuator doesn't move just to make the same loss another way" {
   // The trunk's 30.2 is 0.1 too much. Its 20.2 and a2's 10 would be no nearer, and would take 10 dB
   // off the phone's path.
-  before = losses_after([ask(router_laptop, 41.1)])
-  expect losses_after([ask(router_laptop, 41.1), ask(router_laptop, 41)]) == before
+  before = losses_after([wanting(router_laptop, 41.1)])
+  expect losses_after([wanting(router_laptop, 41.1), wanting(router_laptop, 41)]) == before
 }
 
 test "a shared attenuator stays put if the path's own can get as near" {
-  after = losses_after([ask(router_laptop, 41)])
+  after = losses_after([wanting(router_laptop, 41)])
   expect after[router_laptop] == 41.1 and after[router_phone] == losses_after([])[router_phone]
 }
 
 test "a path doesn't leave a nearer loss to bring the wanted one into its own range" {
   // With the trunk's 10 and all of a2, the path is at 81.9. With its 20.2, the nearest is 82.1.
-  history = [ask(router_laptop, 25), ask(router_laptop, 81.9)]
-  expect losses_after(history + [ask(router_laptop, 81.95)]) == losses_after(history)
+  history = [wanting(router_laptop, 25), wanting(router_laptop, 81.9)]
+  expect losses_after(history + [wanting(router_laptop, 81.95)]) == losses_after(history)
 }
 
 test "a shared attenuator that has to move stops short if that's as near" {
   // The trunk's 20.2 is 0.1 too much, and going on to its 10 would be 0.1 too little.
-  after = losses_after([ask(router_laptop, 31)])
+  after = losses_after([wanting(router_laptop, 31)])
   expect after[router_laptop] == 31.1 and after[router_phone] == 94.2
 }
 
 test "a coarse and a fine attenuator in a row are set together" {
   // These two can make nothing between 39.9 and 40.3.
-  expect losses_after([ask(mesh_laptop, 49.75)])[mesh_laptop] == 49.75
-  expect losses_after([ask(mesh_laptop, 49.94)])[mesh_laptop] == 49.75
-  expect losses_after([ask(mesh_laptop, 49.95)])[mesh_laptop] == 50.15
+  expect losses_after([wanting(mesh_laptop, 49.75)])[mesh_laptop] == 49.75
+  expect losses_after([wanting(mesh_laptop, 49.94)])[mesh_laptop] == 49.75
+  expect losses_after([wanting(mesh_laptop, 49.95)])[mesh_laptop] == 50.15
 }
 
 test "a loss that's out of range gets the nearer end" {
-  expect losses_after([ask(router_phone, 0)])[router_phone] == 10.80
-  expect losses_after([ask(router_phone, 0), ask(router_phone, 1000)])[router_phone] == 104.20
+  expect losses_after([wanting(router_phone, 0)])[router_phone] == 10.80
+  expect losses_after([wanting(router_phone, 0), wanting(router_phone, 1000)])[router_phone]
+    == 104.20
 }
 
 test "targets that share an attenuator get a setting that serves them all" {
   // The laptop needs over 10 dB from the trunk, and the phone needs under 30.2.
-  after = losses_after([ask(router_laptop, 85.25) + ask(router_phone, 35)])
+  after = losses_after([wanting(router_laptop, 85.25) + wanting(router_phone, 35)])
   expect after[router_phone] == 34.90 and after[router_laptop] == 85.10
 }
 
@@ -80,7 +82,7 @@ test "any loss in a path's range is met to half of its widest gap, whatever came
   requests: List<Request>,
   last: Request,
 ) {
-  history = (requests + [last]).map(it => ask(it.path, Loss(Db.units(it.wanted))))
+  history = (requests + [last]).map(it => wanting(it.path, Loss(Db.units(it.wanted))))
   wanted = Db.units(last.wanted)
   made = losses_after(history)[last.path]
   least = loss.of_path(samples.house().paths[last.path], Set())
@@ -93,7 +95,7 @@ test "a second look changes no choice in the sample house" (requests: List<Reque
   planner = Planner.new(house)
   var inserted = Set.of(house.relays.map(relay => relay.id))
   for request in requests {
-    targets = ask(request.path, Loss(Db.units(request.wanted)))
+    targets = wanting(request.path, Loss(Db.units(request.wanted)))
     aimed = planner.aim(house.paths, inserted, targets)
     eased = planner.ease_back(house.paths, inserted, aimed, targets)
     first = planner.stay_if_as_near(house.paths, inserted, eased, targets)
@@ -109,23 +111,23 @@ fn fork(shared: Str, own: Str) -> Layout {
 
 test "a second look takes the smallest worst miss, though another path ends further off" {
   // Left alone, these would be 64 and 34.
-  expect losses_on(samples.rack(samples.fork_json), [ask(0, 64) + ask(1, 28)]) == [61, 31]
+  expect losses_on(samples.rack(samples.fork_json), [wanting(0, 64) + wanting(1, 28)]) == [61, 31]
 }
 
 test "of two settings with the same worst miss, a second look takes more loss over the paths" {
-  expect losses_on(samples.rack(samples.fork_json), [ask(0, 50) + ask(1, 53)]) == [52, 52]
+  expect losses_on(samples.rack(samples.fork_json), [wanting(0, 50) + wanting(1, 53)]) == [52, 52]
 }
 
 test "of two settings that make the same loss, a second look moves least from before the request" {
   // The shared 0 and 30 both make 33.
   hardware = fork("[10, 20, 4]", "[30, 30]")
-  expect losses_on(hardware, [ask(0, 33)]) == [33, 93]
-  expect losses_on(hardware, [ask(0, 13), ask(0, 33)]) == [33, 63]
+  expect losses_on(hardware, [wanting(0, 33)]) == [33, 93]
+  expect losses_on(hardware, [wanting(0, 13), wanting(0, 33)]) == [33, 63]
 }
 
 test "of two settings that are as far from where it was, a second look takes more loss" {
   // From the shared 15, its 0 and its 30 both make 33.
-  expect losses_on(fork("[15, 15]", "[30, 30]"), [ask(0, 18), ask(0, 33)]) == [33, 93]
+  expect losses_on(fork("[15, 15]", "[30, 30]"), [wanting(0, 18), wanting(0, 33)]) == [33, 93]
 }
 
 // Its paths are ap to p, ap to q and p to mesh. The first has its own 30, and shares a 10 with the
@@ -153,20 +155,20 @@ fn bridge() -> Layout {
 }
 
 test "a second look moves as many shared attenuators as it takes" {
-  expect losses_on(bridge(), [ask(0, 42)]) == [42, 10, 2]
-  expect losses_on(bridge(), [ask(0, 30)]) == [30, 0, 0]
+  expect losses_on(bridge(), [wanting(0, 42)]) == [42, 10, 2]
+  expect losses_on(bridge(), [wanting(0, 30)]) == [30, 0, 0]
 }
 
 test "each shared attenuator gets just one second look, and the last to be set is first" {
   // The fine one goes out, for 40, and then the coarse one does. Its 4 would now make 34.
-  expect losses_on(bridge(), [ask(0, 34)]) == [30, 0, 0]
+  expect losses_on(bridge(), [wanting(0, 34)]) == [30, 0, 0]
 }
 
 test "on the fork rack, any loss in range is met to 1 dB, whatever came before" (
   requests: List<Request>,
   last: Request,
 ) {
-  history = (requests + [last]).map(it => ask(it.path % 2, Loss(Db.units(it.wanted))))
+  history = (requests + [last]).map(it => wanting(it.path % 2, Loss(Db.units(it.wanted))))
   made = losses_on(samples.rack(samples.fork_json), history)[last.path % 2]
   expect (made - Db.units(last.wanted).clamp(3, 94)).abs() <= 1
 }
@@ -178,7 +180,7 @@ fn targets_for(wishes: Wishes) -> List<Target> {
   var targets = List<Target>()
   for path, wish in wishes {
     if wish is some(decibels) {
-      targets.append(ask(path, Loss(Db.units(100 * Int(decibels)))))
+      targets.append(wanting(path, Loss(Db.units(100 * Int(decibels)))))
     }
   }
 
@@ -204,15 +206,15 @@ test "the paths in range end within 1 dB, or as well as if only they were asked 
 test "the ends of a path's range are in it" {
   // Each path's range is 3 to 94. If both are in range, they're met halfway.
   hardware = samples.rack(samples.fork_json)
-  expect losses_on(hardware, [ask(0, 94) + ask(1, 54)]) == [89, 59]
-  expect losses_on(hardware, [ask(0, 94.01) + ask(1, 54)]) == [84, 54]
-  expect losses_on(hardware, [ask(0, 3) + ask(1, 43)]) == [8, 38]
-  expect losses_on(hardware, [ask(0, 2.99) + ask(1, 43)]) == [13, 43]
+  expect losses_on(hardware, [wanting(0, 94) + wanting(1, 54)]) == [89, 59]
+  expect losses_on(hardware, [wanting(0, 94.01) + wanting(1, 54)]) == [84, 54]
+  expect losses_on(hardware, [wanting(0, 3) + wanting(1, 43)]) == [8, 38]
+  expect losses_on(hardware, [wanting(0, 2.99) + wanting(1, 43)]) == [13, 43]
 }
 
 test "the first choice stands if the paths in range are within 1 dB, or would get no nearer" {
-  expect losses_on(samples.rack(samples.fork_json), [ask(0, 0) + ask(1, 34)]) == [3, 33]
+  expect losses_on(samples.rack(samples.fork_json), [wanting(0, 0) + wanting(1, 34)]) == [3, 33]
 
   // The second path is 5 off with the shared 10 in or out.
-  expect losses_on(fork("[10]", "[30, 30]"), [ask(0, 0) + ask(1, 38)]) == [3, 33]
+  expect losses_on(fork("[10]", "[30, 30]"), [wanting(0, 0) + wanting(1, 38)]) == [3, 33]
 }

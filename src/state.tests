@@ -4,7 +4,7 @@ import ./timer
 
 fn new_house() -> State { State { bench: Bench.new(Rack.new(samples.house())) } }
 
-fn State.ask(edit self, client: ClientId, line: Str) {
+fn State.carry_out_line(edit self, client: ClientId, line: Str) {
   var tx = Tx.for_test()
   request = protocol.parse(line) else panic("the line isn't blank")
   @carry_out(edit tx, client, request, Clock.monotonic())
@@ -18,10 +18,10 @@ fn State.flood_watchers(edit self, bytes: Size) {
 test "a watcher's request isn't carried out if its only answer is that it's too slow" {
   var house = new_house()
   watcher = house.clients.join()
-  house.ask(watcher, "WATCH")
+  house.carry_out_line(watcher, "WATCH")
   for _ in 0..2 { house.flood_watchers(5 << 20) }
 
-  house.ask(watcher, "PLACE phone hall")
+  house.carry_out_line(watcher, "PLACE phone hall")
   expect house.clients.take_mail(watcher).text.ends_with("x\nERR too_slow\n")
   expect house.bench.rack.inserted == new_house().bench.rack.inserted
 }
@@ -29,7 +29,7 @@ test "a watcher's request isn't carried out if its only answer is that it's too 
 test "however far behind a watcher is, its request takes effect exactly if it's told OK" {
   var house = new_house()
   watcher = house.clients.join()
-  house.ask(watcher, "WATCH")
+  house.carry_out_line(watcher, "WATCH")
   request = each(
     "LOSS mesh laptop 60",
     "PLACE laptop hall",
@@ -37,7 +37,7 @@ test "however far behind a watcher is, its request takes effect exactly if it's 
     "STOP phone",
     "POWER mesh 3",
   )
-  if request == "STOP phone" { house.ask(watcher, "WALK phone hall 9 garden") }
+  if request == "STOP phone" { house.carry_out_line(watcher, "WALK phone hall 9 garden") }
   _ = house.clients.take_mail(watcher)
 
   // A notice has 3 more bytes than its line, so this ends just under, at or just over the limit.
@@ -45,7 +45,7 @@ test "however far behind a watcher is, its request takes effect exactly if it's 
   for _ in 0..each(0, 1, 2) { house.flood_watchers(1) }
 
   before = (copy house.bench.rack.inserted, copy house.bench.rack.powers, house.bench.next_step())
-  house.ask(watcher, request)
+  house.carry_out_line(watcher, request)
   has_changed =
     (house.bench.rack.inserted, house.bench.rack.powers, house.bench.next_step()) != before
   mail = house.clients.take_mail(watcher)
@@ -57,8 +57,8 @@ test "a step that panics ends its walk as failed, and not the server" {
   sim.allow_panics(1)
   var house = new_house()
   client = house.clients.join()
-  house.ask(client, "WALK phone hall 0.1 lounge")
-  house.ask(client, "WAIT phone")
+  house.carry_out_line(client, "WALK phone hall 0.1 lounge")
+  house.carry_out_line(client, "WAIT phone")
 
   // This stands in for a bug. The walk has arrived without being ended, so it has no next step.
   _ = house.bench.step_walk("phone")
@@ -73,9 +73,9 @@ test "a step that panics ends its walk as failed, and not the server" {
 test "a walk that fails still lists what its steps changed" {
   var house = new_house(), tx = Tx.for_test()
   client = house.clients.join()
-  house.ask(client, "LOSS router laptop 40.2")
-  house.ask(client, "WALK phone hall 0.1 garden 60 garden")
-  house.ask(client, "WAIT phone")
+  house.carry_out_line(client, "LOSS router laptop 40.2")
+  house.carry_out_line(client, "WALK phone hall 0.1 garden 60 garden")
+  house.carry_out_line(client, "WAIT phone")
   house.step_walk(edit tx, "phone")
   _ = house.clients.take_mail(client)
 
@@ -88,12 +88,12 @@ test "a walk that fails still lists what its steps changed" {
 test "a walk that fails still counts its held steps" {
   var house = new_house(), tx = Tx.for_test()
   client = house.clients.join()
-  house.ask(client, "WALK phone hall 0.3 lounge")
-  house.ask(client, "POWER router 30")
+  house.carry_out_line(client, "WALK phone hall 0.3 lounge")
+  house.carry_out_line(client, "POWER router 30")
   for _ in 0..2 { house.step_walk(edit tx, "phone") }
   house.end_walk(edit tx, "phone", :failed)
   _ = house.clients.take_mail(client)
 
-  house.ask(client, "WAIT phone")
+  house.carry_out_line(client, "WAIT phone")
   expect house.clients.take_mail(client).text == "HELD 1\nERR failed\n"
 }

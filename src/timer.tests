@@ -3,7 +3,7 @@ import ./protocol
 import ./rack { Rack }
 import ./samples
 
-fn ask(client: ClientId, line: Str) {
+fn carry_out_line(client: ClientId, line: Str) {
   request = protocol.parse(line) else panic("the line isn't blank")
   now = Clock.monotonic()
   shared_state.change(Shared, (state, tx) => state.carry_out(edit tx, client, request, now))
@@ -16,13 +16,13 @@ fn timeline(script: [(Int, Str)]) -> List<Text> {
   house = Rack.new(samples.rack(samples.house_json.replace("[10, 20.2]", "[]")))
   with Shared = state.new(house) {
     client = shared_state.change(Shared, (state, _) => state.clients.join())
-    ask(client, "WATCH")
+    carry_out_line(client, "WATCH")
     tasks.cancel_when(
       () => {
         var heard = List<Text>()
         for ms in 0..1000 by 2 {
           for (at, line) in script {
-            if at == ms { ask(client, line) }
+            if at == ms { carry_out_line(client, line) }
           }
 
           _ = tasks.sleep(1ms)
@@ -97,13 +97,13 @@ test "requests wait for the steps that are overdue, and go on if the walk is sto
   is_stopped = each(false, true)
   with Shared = state.new(Rack.new(samples.house())) {
     client = shared_state.change(Shared, (state, _) => state.clients.join())
-    ask(client, "WALK phone lounge 60 hall")
+    carry_out_line(client, "WALK phone lounge 60 hall")
     _ = tasks.sleep(350ms)  // The timer isn't running yet, so three steps are overdue.
     simulate(
       only: [],
       () => tasks.cancel_when(
         () => tasks.each_index(3, task => {
-          if task == 2 and is_stopped { return ask(client, "STOP phone") }
+          if task == 2 and is_stopped { return carry_out_line(client, "STOP phone") }
           asked_at = Clock.monotonic()
           wait_for_due_steps()
           expect if next_step() is some(step) { step.due > asked_at } else { is_stopped }
