@@ -50,13 +50,13 @@ test "while a radio walks, only requests that leave its paths alone are allowed"
 }
 
 test "two radios can't walk at once if only a cable joins them" {
-  pair = samples.rack("""
+  pair = samples.decode("""
     \{"radios": [\{"name": "a", "transmit_dbm": 0, "max_input_dbm": 0},
                 \{"name": "b", "transmit_dbm": 0, "max_input_dbm": 0}],
      "cables": [\{"from": "a", "to": "b", "loss_db": 50}],
      "rooms": [\{"name": "hall", "loss_db": \{"a": 40, "b": 60}}]}
     """)
-  var house = Bench.new(Rack.new(pair))
+  var house = Bench.new(Rack.new(samples.layout_of(pair)))
   house.walk("a", "hall", "hall")
   expect house.walk(each("a", "b"), "hall", "hall") fails Refusal.busy("a")
 }

@@ -1,11 +1,13 @@
 // What the tests in scenes/ share. They run the real main on a simulated network and clock.
+import json
 import tasks
 import server/scenarios { checkpoint, write_bytes }
+import ./rack_file { RackFile }
 import ./samples
 
 // ## Running the server
 
-pub fn with_rack(rack_json: Str, scenario: fn()) {
+pub fn with_rack_json(rack_json: Str, scenario: fn()) {
   scenarios.run(
     main,
     settings: ["--listen", "127.0.0.1:8090", "--rack", "rack.json"],
@@ -14,14 +16,13 @@ pub fn with_rack(rack_json: Str, scenario: fn()) {
   )
 }
 
-pub fn with_server(scenario: fn()) { with_rack(samples.house_json, scenario) }
+pub fn with_rack(file: RackFile, scenario: fn()) { with_rack_json(json.encode(file), scenario) }
 
-pub fn with_three_way(scenario: fn()) { with_rack(samples.three_way_json, scenario) }
+pub fn with_house(scenario: fn()) { with_rack_json(samples.house_json, scenario) }
 
-pub fn add_room(house_json: Str, name: Str, router: Int, mesh: Int) -> Text {
-  room = "\{\"name\": \"{name}\", \"loss_db\": \{\"router\": {router}, \"mesh\": {mesh}}}"
-  house_json.replace(`"rooms": [`, `"rooms": [` + room + ", ")
-}
+pub fn with_fork(scenario: fn()) { with_rack(samples.fork(), scenario) }
+
+pub fn with_three_way(scenario: fn()) { with_rack(samples.fork(["p", "q", "r"]), scenario) }
 
 // The server exits with 2 as it starts.
 pub fn expect_bad_rack(rack_json: Str) {

@@ -1,5 +1,5 @@
 import ./samples
-import ./units { Loss }
+import ./units { Loss, Step }
 
 // The sample house's paths, and what each loses with every relay out.
 const router_phone = 0   // 10.80, through the trunk and a1
@@ -104,36 +104,37 @@ test "a second look changes no choice in the sample house" (requests: List<Reque
   }
 }
 
-// The fork rack with other steps. Each of its two paths loses 3 with every relay out.
-fn fork(shared: Str, own: Str) -> Layout {
-  samples.rack(samples.fork_json.replace("[30, 30]", own).replace("[1, 2, 4, 8, 16]", shared))
+fn fork() -> Layout { samples.layout_of(samples.fork()) }
+
+fn fork_sharing(shared_steps: [Step]) -> Layout {
+  samples.layout_of(samples.fork(shared_steps: shared_steps))
 }
 
 test "a second look takes the smallest worst miss, though another path ends further off" {
   // Left alone, these would be 64 and 34.
-  expect losses_on(samples.rack(samples.fork_json), [wanting(0, 64) + wanting(1, 28)]) == [61, 31]
+  expect losses_on(fork(), [wanting(0, 64) + wanting(1, 28)]) == [61, 31]
 }
 
 test "of two settings with the same worst miss, a second look takes more loss over the paths" {
-  expect losses_on(samples.rack(samples.fork_json), [wanting(0, 50) + wanting(1, 53)]) == [52, 52]
+  expect losses_on(fork(), [wanting(0, 50) + wanting(1, 53)]) == [52, 52]
 }
 
 test "of two settings that make the same loss, a second look moves least from before the request" {
   // The shared 0 and 30 both make 33.
-  hardware = fork("[10, 20, 4]", "[30, 30]")
+  hardware = fork_sharing([10, 20, 4])
   expect losses_on(hardware, [wanting(0, 33)]) == [33, 93]
   expect losses_on(hardware, [wanting(0, 13), wanting(0, 33)]) == [33, 63]
 }
 
 test "of two settings that are as far from where it was, a second look takes more loss" {
   // From the shared 15, its 0 and its 30 both make 33.
-  expect losses_on(fork("[15, 15]", "[30, 30]"), [wanting(0, 18), wanting(0, 33)]) == [33, 93]
+  expect losses_on(fork_sharing([15, 15]), [wanting(0, 18), wanting(0, 33)]) == [33, 93]
 }
 
 // Its paths are ap to p, ap to q and p to mesh. The first has its own 30, and shares a 10 with the
 // second and a 2 and a 4 with the third.
 fn bridge() -> Layout {
-  samples.rack("""
+  file = samples.decode("""
     \{"radios": [\{"name": "ap", "transmit_dbm": 0, "max_input_dbm": 10},
                 \{"name": "p", "transmit_dbm": 0, "max_input_dbm": 10},
                 \{"name": "q", "transmit_dbm": 0, "max_input_dbm": 10},
@@ -152,6 +153,7 @@ fn bridge() -> Layout {
                 \{"from": "right.common", "to": "fine.a", "loss_db": 0},
                 \{"from": "fine.b", "to": "p", "loss_db": 0}]}
     """)
+  samples.layout_of(file)
 }
 
 test "a second look moves as many shared attenuators as it takes" {
@@ -169,7 +171,7 @@ test "on the fork rack, any loss in range is met to 1 dB, whatever came before" 
   last: Request,
 ) {
   history = (requests + [last]).map(it => wanting(it.path % 2, Loss(Db.units(it.wanted))))
-  made = losses_on(samples.rack(samples.fork_json), history)[last.path % 2]
+  made = losses_on(fork(), history)[last.path % 2]
   expect (made - Db.units(last.wanted).clamp(3, 94)).abs() <= 1
 }
 
@@ -191,7 +193,7 @@ test "the paths in range end within 1 dB, or as well as if only they were asked 
   earlier: Wishes,
   wishes: Wishes,
 ) {
-  hardware = samples.rack(samples.house_with_body_json())
+  hardware = samples.layout_of(samples.house_with_body())
   most = losses_on(hardware, [])
   targets = targets_for(wishes)
   in_range =
@@ -205,7 +207,7 @@ test "the paths in range end within 1 dB, or as well as if only they were asked 
 
 test "the ends of a path's range are in it" {
   // Each path's range is 3 to 94. If both are in range, they're met halfway.
-  hardware = samples.rack(samples.fork_json)
+  hardware = fork()
   expect losses_on(hardware, [wanting(0, 94) + wanting(1, 54)]) == [89, 59]
   expect losses_on(hardware, [wanting(0, 94.01) + wanting(1, 54)]) == [84, 54]
   expect losses_on(hardware, [wanting(0, 3) + wanting(1, 43)]) == [8, 38]
@@ -213,8 +215,8 @@ test "the ends of a path's range are in it" {
 }
 
 test "the first choice stands if the paths in range are within 1 dB, or would get no nearer" {
-  expect losses_on(samples.rack(samples.fork_json), [wanting(0, 0) + wanting(1, 34)]) == [3, 33]
+  expect losses_on(fork(), [wanting(0, 0) + wanting(1, 34)]) == [3, 33]
 
   // The second path is 5 off with the shared 10 in or out.
-  expect losses_on(fork("[10]", "[30, 30]"), [wanting(0, 0) + wanting(1, 38)]) == [3, 33]
+  expect losses_on(fork_sharing([10]), [wanting(0, 0) + wanting(1, 38)]) == [3, 33]
 }

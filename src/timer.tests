@@ -13,8 +13,9 @@ fn carry_out_line(client: ClientId, line: Str) {
 // It sends at even milliseconds and listens at odd ones, so that it never races with the timer.
 fn timeline(script: [(Int, Str)]) -> List<Text> {
   // With no steps in the trunk, the two devices share no relay and can walk at once.
-  house = Rack.new(samples.rack(samples.house_json.replace("[10, 20.2]", "[]")))
-  with Shared = state.new(house) {
+  var file = samples.house_file()
+  samples.set_steps(edit file, "trunk", [])
+  with Shared = state.new(Rack.new(samples.layout_of(file))) {
     client = shared_state.change(Shared, (state, _) => state.clients.join())
     carry_out_line(client, "WATCH")
     tasks.cancel_when(

@@ -1,9 +1,9 @@
 // How lines are read, and what ends a connection.
 import server/scenarios { checkpoint, close, send_sigterm, wait, write_bytes }
-import ../main { ask, change_notice, expect_refusal, send, with_server }
+import ../main { ask, change_notice, expect_refusal, send, with_house }
 
 test "a command ignores case, and a name doesn't and has at most 40 characters" with scenarios {
-  with_server(() => {
+  with_house(() => {
     expect_refusal("place Phone hall", "unknown_radio Phone")
     expect_refusal("PLACE phone Hall", "unknown_room Hall")
     expect_refusal("WAIT {"x".repeat(40)}", "unknown_radio {"x".repeat(40)}")
@@ -13,7 +13,7 @@ test "a command ignores case, and a name doesn't and has at most 40 characters" 
 }
 
 test "a comment that isn't UTF-8 is ignored like any other" with scenarios {
-  with_server(() => {
+  with_house(() => {
     reply = write_bytes("a", concat(["WATCH # 10 ", [0xb5], "W\n"]), 1s)  // That's Latin-1's µ.
     expect reply.bytes() == "OK\n" and not reply.is_closed()
   })
@@ -21,7 +21,7 @@ test "a comment that isn't UTF-8 is ignored like any other" with scenarios {
 
 test "a line that's no command or too long closes the connection, and bad usage doesn't"
     with scenarios {
-  with_server(() => {
+  with_house(() => {
     expect_refusal("RADIOS please", "usage RADIOS")
 
     reply = write_bytes("a", "DANCE\nRADIOS\n", 1s)
@@ -37,7 +37,7 @@ test "a line that's no command or too long closes the connection, and bad usage 
 }
 
 test "a last line with no line end is dropped" with scenarios {
-  with_server(() => {
+  with_house(() => {
     before = send("a", "RELAYS\n")
     expect send("b", "LOSS mesh laptop 60") == ""
     close("b")
@@ -49,7 +49,7 @@ test "a last line with no line end is dropped" with scenarios {
 // ## Silences
 
 test "a pause in the middle of a line doesn't end the connection" with scenarios {
-  with_server(() => {
+  with_house(() => {
     expect send("watcher", "WATCH\n  ") == "OK\n" and send("a", "RAD") == ""
     wait(70s)
     radios = send("a", "IOS\n")
@@ -64,7 +64,7 @@ test "wherever a silence begins, it may last an hour, or forever for a watcher" 
   pause = each(59m, 61m, 100h)
   request = "RADIOS # all\r\n"
   sent = each(0..request.size)
-  with_server(() => {
+  with_house(() => {
     radios = send("a", request)
     _ = send("a", "{if is_watching { "WATCH" } else { "" }}\n{request[..sent]}")
     wait(pause)
@@ -76,7 +76,7 @@ test "wherever a silence begins, it may last an hour, or forever for a watcher" 
 
 test "part of a line can wait behind a WAIT of over an hour" with scenarios {
   sent = each(0, 3)
-  with_server(() => {
+  with_house(() => {
     _ = send("a", "WALK phone hall 3700 hall\nWAIT phone\n{"RADIOS"[..sent]}")
     wait(3800s)
     expect send("a", "") == "OK\n" and send("a", "RADIOS\n"[sent..]).count("RADIO ") == 4
@@ -86,7 +86,7 @@ test "part of a line can wait behind a WAIT of over an hour" with scenarios {
 // ## Shutting down
 
 test "a shutdown ends a WAIT without saying that the walk arrived" with scenarios {
-  with_server(() => {
+  with_house(() => {
     _ = ask("WALK phone lounge 60 bedroom\nWAIT phone")
     since = checkpoint()
     send_sigterm()
@@ -97,7 +97,7 @@ test "a shutdown ends a WAIT without saying that the walk arrived" with scenario
 }
 
 test "a shutdown doesn't wait for an idle client" with scenarios {
-  with_server(() => {
+  with_house(() => {
     expect ask("RADIOS").last() == "OK"
     expect send("b", "DANCE\n") == "ERR unknown_command\n"  // Nor for one that has yet to hang up.
     since = checkpoint()

@@ -1,8 +1,7 @@
 // Steps that have a conflict or an overload, which are held or else end their walk.
 import server/scenarios { wait }
 import ../main {
-  add_room, ask, brief, expect_refusal, losses_of, phone_losses, send, with_rack, with_server,
-  with_three_way,
+  ask, brief, expect_refusal, losses_of, phone_losses, send, with_house, with_rack, with_three_way,
 }
 import ../samples
 
@@ -23,7 +22,10 @@ fn for_steps(first: Int, last: Int, heading: Str) -> List<Text> {
 
 test "a step that would overload between two safe rooms is held, and the walk arrives"
     with scenarios {
-  with_rack(add_room(add_room(samples.house_json, "desk", 50, 44), "sofa", 48, 45), () => {
+  var file = samples.house_file()
+  samples.add_room(edit file, "desk", router: 50, mesh: 44)
+  samples.add_room(edit file, "sofa", router: 48, mesh: 45)
+  with_rack(file, () => {
     _ = send("watcher", "WATCH\n")
     expect ask("WALK phone desk 2 sofa").last() == "OK"
     wait(2s)
@@ -42,11 +44,12 @@ test "a step that would overload between two safe rooms is held, and the walk ar
 }
 
 test "a joined walk's step that's in conflict is held, and the walk arrives" with scenarios {
-  gappy_json = samples.house_json
-    .replace("[10, 20.2]", "[1, 2, 4, 8, 16]")
-    .replace("[0.5, 1, 2.1, 3.9, 8, 16.2, 31.5]", "[4, 16, 32]")
-    .replace("[1, 2, 4, 4, 10, 20, 20]", "[4, 16, 32]")
-  with_rack(gappy_json, () => {
+  // The paths' own attenuators have wide gaps, so each wants the fine trunk somewhere else.
+  var file = samples.house_file()
+  samples.set_steps(edit file, "trunk", [1, 2, 4, 8, 16])
+  samples.set_steps(edit file, "a1", [4, 16, 32])
+  samples.set_steps(edit file, "a2", [4, 16, 32])
+  with_rack(file, () => {
     _ = send("watcher", "WATCH\n")
     expect ask("WALK phone lounge 2 hall & laptop hall").last() == "OK"
     wait(2s)
@@ -85,7 +88,7 @@ test "a conflict in a room refuses a walk, and one between rooms holds a step" w
 // ## Into a room
 
 test "a step into a room isn't held, and ends the walk" with scenarios {
-  with_server(() => {
+  with_house(() => {
     _ = send("watcher", "WATCH\n")
     expect send("a", "WALK phone hall 2 lounge\nPOWER router 30\n").count("OK\n") == 2
     wait(2s)
@@ -99,8 +102,10 @@ test "a step into a room isn't held, and ends the walk" with scenarios {
 }
 
 test "a walk stops short of an overload that came about after it started" with scenarios {
-  with_rack(samples.house_json.replace(`"transmit_dbm": 18`, `"transmit_dbm": 21`), () => {
-    // This louder laptop leaves the router almost no room for the phone's signal in the lounge.
+  // This louder laptop leaves the router almost no room for the phone's signal in the lounge.
+  var file = samples.house_file()
+  samples.set_power(edit file, "laptop", 21)
+  with_rack(file, () => {
     expect send("a", "WALK phone garden 10 lounge\nLOSS router laptop 41.1\n").count("OK\n") == 2
     wait(10s)
     expect send("a", "WAIT phone\n") == "HELD 6\nERR overload router\n"
@@ -109,7 +114,7 @@ test "a walk stops short of an overload that came about after it started" with s
 }
 
 test "a walk stops short of an overload that a POWER has put in its way" with scenarios {
-  with_server(() => {
+  with_house(() => {
     _ = ask("WALK phone garden 10 lounge")
     expect ask("POWER router 30").last() == "OK"
     wait(10s)
@@ -121,7 +126,7 @@ test "a walk stops short of an overload that a POWER has put in its way" with sc
 }
 
 test "a walk can end at a middle room, and other requests leave its ending alone" with scenarios {
-  with_server(() => {
+  with_house(() => {
     ending = "HELD 10\nERR overload phone\n"
     expect send("a", "WALK phone hall 2 lounge 2 hall\nPOWER router 30\n").count("OK\n") == 2
     wait(2s)
@@ -135,7 +140,7 @@ test "a walk can end at a middle room, and other requests leave its ending alone
 
 test "one radio's room ends a joined walk, though the radio at fault is between rooms"
     with scenarios {
-  with_server(() => {
+  with_house(() => {
     _ = ask("WALK phone hall 2 lounge & laptop garden 1.5 garden\nPOWER router 30")
     wait(2s)
     for radio in ["phone", "laptop"] {
@@ -145,7 +150,7 @@ test "one radio's room ends a joined walk, though the radio at fault is between 
 }
 
 test "the last room of a radio that has finished doesn't end a joined walk" with scenarios {
-  with_server(() => {
+  with_house(() => {
     script = "WALK phone hall 2 lounge & laptop garden 0.5 garden\nPOWER router 30\n"
     expect send("a", script).count("OK\n") == 2
     wait(2s)

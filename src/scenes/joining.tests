@@ -1,12 +1,12 @@
 // LOSS and PLACE, with parts that `&` joins.
 import server/scenarios
 import ../main {
-  add_room, ask, brief, expect_refusal, losses_of, send, with_rack, with_server, with_three_way,
+  ask, brief, expect_refusal, losses_of, send, with_house, with_rack, with_three_way,
 }
 import ../samples
 
 test "a joined LOSS holds one path in place while the trunk moves for another" with scenarios {
-  with_server(() => {
+  with_house(() => {
     _ = ask("PLACE phone lounge")
     expect_refusal("LOSS router laptop 40.2", "overload router")
     expect ask("LOSS router laptop 40.2 & phone router 48") == [
@@ -18,7 +18,7 @@ test "a joined LOSS holds one path in place while the trunk moves for another" w
 }
 
 test "a joined PLACE is one change, with its paths in the order of PATHS" with scenarios {
-  with_server(() => {
+  with_house(() => {
     _ = send("watcher", "WATCH\n")
     lines: List<Text> = [
       "PATH router phone 62.10 was 104.20 wanted 62.00",
@@ -32,7 +32,7 @@ test "a joined PLACE is one change, with its paths in the order of PATHS" with s
 }
 
 test "a joined LOSS or PLACE gets the first refusal that applies" with scenarios {
-  with_server(() => {
+  with_house(() => {
     for parts in ["phone hall &", "& phone hall", "phone hall & & laptop hall", "tv hall & phone"] {
       expect_refusal("PLACE {parts}", "usage PLACE radio room")
     }
@@ -91,7 +91,7 @@ test "a loss that's out of range is in conflict by how far it is from the range'
 }
 
 test "a part that's weighed alone leaves out its loss that's out of range too" with scenarios {
-  with_rack(add_room(samples.house_with_body_json(), "shed", 48, 1000), () => {
+  with_rack(samples.house_with_shed(router: 48, mesh: 1000), () => {
     // If the mesh had its way alone, its 104.45 here would be a conflict.
     reply = ask("PLACE phone shed & laptop hall")
     expect reply.last() == "OK"

@@ -1,6 +1,8 @@
 // POWER.
 import server/scenarios { wait }
-import ../main { ask, brief, expect_refusal, losses_of, send, send_at_once, with_rack, with_server }
+import ../main {
+  ask, brief, expect_refusal, losses_of, send, send_at_once, with_house, with_rack_json,
+}
 
 // The same as `expect_refusal`, and no power changes and no watcher is told.
 fn expect_power_refusal(arguments: Str, reason: Str) {
@@ -11,7 +13,7 @@ fn expect_power_refusal(arguments: Str, reason: Str) {
 }
 
 test "POWER sets one radio's power for every connection, and moves no relay" with scenarios {
-  with_server(() => {
+  with_house(() => {
     relays = send("a", "RELAYS\n")
     expect send("a", "POWER router 14\n") == """
       RADIO router transmit 14.00 max_input -20.00
@@ -33,7 +35,7 @@ test "POWER sets one radio's power for every connection, and moves no relay" wit
 }
 
 test "a device's power can be set, and can be negative" with scenarios {
-  with_server(() => {
+  with_house(() => {
     _ = ask("PLACE phone hall")
     expect send("a", "POWER phone -3.25\n") == """
       RADIO phone transmit -3.25 max_input -25.00
@@ -53,7 +55,7 @@ test "a device's power can be set, and can be negative" with scenarios {
 }
 
 test "a later LOSS shows the new power" with scenarios {
-  with_server(() => {
+  with_house(() => {
     _ = ask("power mesh 23")
     reply = send("a", "LOSS mesh laptop 60\n")
     expect reply.starts_with("SWITCH ")
@@ -69,7 +71,7 @@ test "a later LOSS shows the new power" with scenarios {
 test "a walk goes on through a POWER, and its later steps show the new strengths" with scenarios {
   (request, at_router, at_phone) =
     each(("POWER router 10", "-66.00", "-71.00"), ("POWER phone 5", "-76.00", "-61.00"))
-  with_server(() => {
+  with_house(() => {
     _ = send("watcher", "WATCH\n")
     _ = send("walker", "WALK phone lounge 2 bedroom\n")
     expect ask(request).last() == "OK"
@@ -86,7 +88,7 @@ test "a walk goes on through a POWER, and its later steps show the new strengths
 
 test "a radio that nothing hears can have any power" with scenarios {
   alone = `{"radios": [{"name": "a", "transmit_dbm": 0, "max_input_dbm": 0}], "cables": []}`
-  with_rack(alone, () => {
+  with_rack_json(alone, () => {
     expect send("a", "POWER a 200\n") == "RADIO a transmit 200.00 max_input 0.00\nOK\n"
   })
 }
@@ -94,7 +96,7 @@ test "a radio that nothing hears can have any power" with scenarios {
 // ## Refusals
 
 test "POWER takes one known radio, and -200 to 200 dBm in hundredths" with scenarios {
-  with_server(() => {
+  with_house(() => {
     for rest in ["", "loud", "14.125", "-200.01", "200.01", "14 & mesh 14"] {
       expect_power_refusal("router {rest}", "usage POWER radio dBm")
     }
@@ -107,7 +109,7 @@ test "POWER takes one known radio, and -200 to 200 dBm in hundredths" with scena
 }
 
 test "a POWER that would overload a receiver is refused" with scenarios {
-  with_server(() => {
+  with_house(() => {
     expect_power_refusal("router 200", "overload phone")  // The laptop would be overloaded too.
 
     // The phone is 48.00 from the router, and its limit of -25 has to cover the mesh as well.
@@ -119,7 +121,7 @@ test "a POWER that would overload a receiver is refused" with scenarios {
 }
 
 test "later requests are checked for overloads at the new power" with scenarios {
-  with_server(() => {
+  with_house(() => {
     expect ask("POWER router 30").last() == "OK"
     for request in ["LOSS router phone 48", "PLACE phone lounge", "WALK phone hall 1 lounge"] {
       expect_refusal(request, "overload phone")
@@ -134,7 +136,7 @@ test "later requests are checked for overloads at the new power" with scenarios 
 
 test "of a POWER and another request that are only safe apart, one is refused" with scenarios {
   requests = ["POWER router 79\n", each("POWER mesh 68\n", "PLACE phone hall\n")]
-  with_server(() => {
+  with_house(() => {
     replies = send_at_once(requests)
     expect replies.count(reply => reply.ends_with("OK\n")) == 1
     expect replies.count(reply => reply == "ERR overload phone\n") == 1

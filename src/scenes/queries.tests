@@ -1,11 +1,11 @@
 // The rack file, and the requests that only read the rack.
 import json
 import server/scenarios
-import ../main { ask, expect_bad_rack, expect_refusal, send, with_rack, with_server }
+import ../main { ask, expect_bad_rack, expect_refusal, send, with_house, with_rack_json }
 import ../samples
 
 test "RADIOS lists the radios in the rack file" with scenarios {
-  with_server(() => {
+  with_house(() => {
     expect send("a", "# a comment\n\nradios\r\n") == """
       RADIO router transmit 20.00 max_input -20.00
       RADIO mesh transmit 17.00 max_input -20.00
@@ -18,7 +18,7 @@ test "RADIOS lists the radios in the rack file" with scenarios {
 }
 
 test "PARTS shows what a path's loss is made of, from the end that's named first" with scenarios {
-  with_server(() => {
+  with_house(() => {
     expect send("a", "PARTS phone router\n") == """
       PART cable phone~phone-split.common 0.85
       PART splitter phone-split.1 3.10
@@ -49,7 +49,7 @@ test "a spare leg is terminated, and a signal just under 0 dBm keeps its sign" w
      "cables": [\{"from": "split.2", "to": "a", "loss_db": 0.1},
                 \{"from": "split.common", "to": "b", "loss_db": 0.2}]}
     """
-  with_rack(rack_json, () => {
+  with_rack_json(rack_json, () => {
     expect send("a", "PARTS a b\n") == """
       PART cable split.2~a 0.10
       PART splitter split.2 3.25
@@ -64,7 +64,7 @@ test "a spare leg is terminated, and a signal just under 0 dBm keeps its sign" w
 }
 
 test "the rack starts with every relay in" with scenarios {
-  with_server(() => {
+  with_house(() => {
     relays = send("a", "RELAYS\n")
     expect relays.starts_with(
       "RELAY trunk 1 in 10.00\nRELAY trunk 2 in 20.20\nRELAY a1 1 in 0.50\n"
@@ -77,7 +77,7 @@ test "the rack starts with every relay in" with scenarios {
 test "a rack file needs no rooms" with scenarios {
   var fields = json.decode<Map<Text, json.RawJson>>(samples.house_json)
   expect fields.swap_remove("rooms") is not none
-  with_rack(json.encode(fields), () => {
+  with_rack_json(json.encode(fields), () => {
     expect send("a", "ROOMS\n") == "OK\n"
     expect_refusal("PLACE phone hall", "unknown_room hall")
     expect_refusal("WALK phone hall 1 hall", "unknown_room hall")

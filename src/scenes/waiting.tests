@@ -1,7 +1,6 @@
 // WAIT.
 import server/scenarios { checkpoint, wait }
-import ../main { ask, brief, expect_refusal, send, with_rack, with_server, with_three_way }
-import ../samples
+import ../main { ask, brief, expect_refusal, send, with_fork, with_house, with_three_way }
 
 // Returns what arrives for a script of three requests, and how many milliseconds that takes.
 fn run_timed(script: Str) -> (Text, Int) {
@@ -21,7 +20,7 @@ const laptop_disturbed = """
 // ## When it replies, and about which walk
 
 test "WAIT holds a script's next request until the walk arrives, on time" with scenarios {
-  with_server(() => {
+  with_house(() => {
     expect_refusal("WAIT phone", "not_walking phone")
     (_, overhead_ms) = run_timed("RADIOS\nRADIOS\nPATHS\n")
     (reply, elapsed_ms) = run_timed("WALK phone lounge 50 bedroom\nWAIT phone\nPATHS\n")
@@ -32,7 +31,7 @@ test "WAIT holds a script's next request until the walk arrives, on time" with s
 }
 
 test "WAIT on a radio that has finished is answered when the whole walk ends" with scenarios {
-  with_server(() => {
+  with_house(() => {
     (_, overhead_ms) = run_timed("RADIOS\nRADIOS\nPATHS\n")
     (_, elapsed_ms) =
       run_timed("WALK phone lounge 2 bedroom & laptop bedroom 1 hall\nWAIT laptop\nPATHS\n")
@@ -41,7 +40,7 @@ test "WAIT on a radio that has finished is answered when the whole walk ends" wi
 }
 
 test "WAIT is about the radio's latest walk, even if another script started it" with scenarios {
-  with_server(() => {
+  with_house(() => {
     expect ask("WALK phone hall 60 garden").last() == "OK"
     expect send("b", "STOP phone\n") == "OK\n"
     expect send("b", "WALK phone hall 0.1 hall\n").ends_with("OK\n")
@@ -50,7 +49,7 @@ test "WAIT is about the radio's latest walk, even if another script started it" 
 }
 
 test "each waiter hears how its own walk ended, even if another starts at once" with scenarios {
-  with_server(() => {
+  with_house(() => {
     _ = ask("WALK phone lounge 60 bedroom")
     expect send("b", "WAIT phone\n") == "" and send("c", "WAIT phone\n") == ""
     _ = simulate(only: [], () => send("a", "STOP phone\nWALK phone hall 0.1 lounge\n"))
@@ -77,7 +76,7 @@ test "a stopped walk's count goes to each waiter, and each radio keeps it until 
 // ## The other paths that it lists
 
 test "WAIT lists the other paths that the steps changed, until the next walk" with scenarios {
-  with_server(() => {
+  with_house(() => {
     _ = ask("LOSS router laptop 40.2\nWALK phone hall 1 garden")
     wait(1s)
     expect send("a", "WAIT phone\n") == laptop_disturbed + "OK\n"
@@ -102,7 +101,7 @@ test "WAIT lists the other paths that the steps changed, until the next walk" wi
 }
 
 test "WAIT lists a path once, even if it's back where the first placing left it" with scenarios {
-  with_rack(samples.fork_json, () => {
+  with_fork(() => {
     _ = ask("WALK p near 1 far 1 near")
     var reply = send("a", "WAIT p\n")
     wait(2s)
@@ -118,7 +117,7 @@ test "WAIT lists a path once, even if it's back where the first placing left it"
 }
 
 test "WAIT gives a path's loss from just before the first step that changed it" with scenarios {
-  with_server(() => {
+  with_house(() => {
     _ = ask("LOSS router laptop 40.2\nWALK phone hall 5 hall 1 garden")
     expect ask("LOSS router laptop 45.1").last() == "OK"
     wait(6s)
@@ -127,7 +126,7 @@ test "WAIT gives a path's loss from just before the first step that changed it" 
 }
 
 test "WAIT lists what the steps changed before one was refused, and not that one" with scenarios {
-  with_rack(samples.fork_json, () => {
+  with_fork(() => {
     _ = ask("WALK p far 5 far 1 near\nLOSS ap q 30")
     wait(6s)
 
@@ -138,7 +137,7 @@ test "WAIT lists what the steps changed before one was refused, and not that one
 }
 
 test "WAIT shows the power that a radio has when the reply is made" with scenarios {
-  with_server(() => {
+  with_house(() => {
     _ = ask("LOSS router laptop 40.2\nWALK phone hall 1 garden")
     wait(1s)
     _ = ask("POWER laptop 8")
@@ -148,7 +147,7 @@ test "WAIT shows the power that a radio has when the reply is made" with scenari
 
 test "each waiter gets a stopped walk's list, even if another starts at once" with scenarios {
   requests = each("STOP phone\n", "STOP phone\nWALK phone lounge 0.1 hall\n")
-  with_server(() => {
+  with_house(() => {
     _ = ask("LOSS router laptop 40.2\nWALK phone hall 1 garden 60 garden")
     expect send("b", "WAIT phone\n") == "" and send("c", "WAIT phone\n") == ""
     wait(2s)

@@ -1,15 +1,15 @@
 // WALK and STOP.
 import server/scenarios { close, wait }
 import ../main {
-  add_room, ask, brief, expect_refusal, losses_of, phone_losses, send, send_at_once, with_rack,
-  with_server, with_three_way,
+  ask, brief, expect_refusal, losses_of, phone_losses, send, send_at_once, with_fork, with_house,
+  with_rack, with_three_way,
 }
 import ../samples
 
 const usage = "usage WALK radio room seconds room [seconds room]..."
 
 test "a walk goes on after its script has gone, and stays in its last room" with scenarios {
-  with_server(() => {
+  with_house(() => {
     expect ask("WALK phone lounge 2 hall 2 hall 2 bedroom").last() == "OK"
     close("a")
     wait(3s)
@@ -22,7 +22,7 @@ test "a walk goes on after its script has gone, and stays in its last room" with
 }
 
 test "STOP leaves a radio where it has got to" with scenarios {
-  with_server(() => {
+  with_house(() => {
     _ = ask("WALK phone lounge 10 bedroom")
     wait(5s)
     expect send("b", "STOP phone\n") == "OK\n"
@@ -35,7 +35,7 @@ test "STOP leaves a radio where it has got to" with scenarios {
 }
 
 test "a walk needs a time in tenths of a second before each further room" with scenarios {
-  with_server(() => {
+  with_house(() => {
     for rest in ["", "1", "0 hall", "-1 hall", "0.05 hall", "86400.1 hall", "1 hall 1", "hall 1"] {
       expect_refusal("WALK phone lounge {rest}", usage)
     }
@@ -43,7 +43,7 @@ test "a walk needs a time in tenths of a second before each further room" with s
 }
 
 test "each step of a walk gets a second look" with scenarios {
-  with_rack(samples.fork_json, () => {
+  with_fork(() => {
     _ = send("watcher", "WATCH\n")
     expect ask("WALK p near 1 far 1 near")
       == ["PATH ap p 40.00 was 94.00 wanted 40.00", "PATH ap q 70.00 was 94.00 shared", "OK"]
@@ -56,7 +56,7 @@ test "each step of a walk gets a second look" with scenarios {
 }
 
 test "a walk's steps toward a loss that's out of range keep the other path near" with scenarios {
-  with_rack(add_room(samples.house_with_body_json(), "shed", 48, 1000), () => {
+  with_rack(samples.house_with_shed(router: 48, mesh: 1000), () => {
     _ = send("watcher", "WATCH\n")
     _ = ask("WALK phone lounge 0.5 shed")  // The mesh is out of range from the first step on.
     expect ask("WAIT phone") == ["OK"]
@@ -65,7 +65,7 @@ test "a walk's steps toward a loss that's out of range keep the other path near"
 }
 
 test "of two walks that share an attenuator and start at once, one is refused" with scenarios {
-  with_server(() => {
+  with_house(() => {
     replies = send_at_once(["WALK phone lounge 60 hall\n", "WALK laptop lounge 60 hall\n"])
     expect replies.count(reply => reply.ends_with("OK\n")) == 1
     expect replies.count(reply => reply.starts_with("ERR busy ")) == 1
@@ -76,7 +76,7 @@ test "of two walks that share an attenuator and start at once, one is refused" w
 
 test "a joined WALK takes each step as one change, and lasts as long as its longest route"
     with scenarios {
-  with_server(() => {
+  with_house(() => {
     _ = send("watcher", "WATCH\n")
     expect ask("WALK phone lounge 2 bedroom & laptop bedroom 1 hall").last() == "OK"
     expect ask("WAIT laptop") == []
@@ -100,7 +100,7 @@ test "a joined WALK takes each step as one change, and lasts as long as its long
 }
 
 test "a radio that stands still keeps its loss while the trunk moves" with scenarios {
-  with_server(() => {
+  with_house(() => {
     _ = ask("LOSS router laptop 40.2")
     _ = send("watcher", "WATCH\n")
     expect ask("WALK phone hall 1 garden & laptop lounge").last() == "OK"
@@ -114,7 +114,7 @@ test "a radio that stands still keeps its loss while the trunk moves" with scena
 }
 
 test "a joined WALK gets the first refusal that applies" with scenarios {
-  with_server(() => {
+  with_house(() => {
     for parts in ["phone hall & laptop hall", "phone hall 1 garden &", "tv hall 1 hall & phone"] {
       expect_refusal("WALK {parts}", usage)
     }

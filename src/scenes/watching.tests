@@ -1,9 +1,9 @@
 // WATCH.
 import server/scenarios { wait }
-import ../main { brief, change_notice, send, with_server }
+import ../main { brief, change_notice, send, with_house }
 
 test "a watcher sees other scripts' changes, and each step of a walk" with scenarios {
-  with_server(() => {
+  with_house(() => {
     expect send("watcher", "WATCH\n") == "OK\n"
     wait(2h)  // That's longer than any other client may stay silent.
     reply = send("a", "LOSS router phone 60\n")
@@ -30,7 +30,7 @@ test "a watcher sees other scripts' changes, and each step of a walk" with scena
 }
 
 test "a watcher hears of another's POWER, even if the radio had that power" with scenarios {
-  with_server(() => {
+  with_house(() => {
     _ = send("watcher", "WATCH\n")
     reply = send("a", "POWER laptop 18\n")
     expect send("watcher", "") == """
@@ -46,7 +46,7 @@ test "a watcher hears of another's POWER, even if the radio had that power" with
 
 test "a second WATCH adds nothing, and a LOSS that moves no relay is still a change"
     with scenarios {
-  with_server(() => {
+  with_house(() => {
     for _ in 0..2 { expect send("watcher", "WATCH\n") == "OK\n" }
     first = send("a", "LOSS mesh laptop 60\n")
     second = send("a", "LOSS mesh laptop 60\n")
