@@ -232,7 +232,7 @@ lost when a connection ends, and shutting down. Seven scripts run the built serv
   need many second looks or have conflicts. A plain model traces the cables itself, and predicts each
   reply, each step of a walk that's taken or held, with and without `&`, and which files are refused. It
   also changes powers.
-- test/model.py replays the replies switch by switch, also with several scripts at once that change
+- test/replay.py replays the replies switch by switch, also with several scripts at once that change
   powers during their walks.
 - test/large.py walks 16 devices among 16 access points with 100 watchers, sends the longest request,
   leaves a watcher behind, and checks that busy scripts don't get ahead of steps that are due. It

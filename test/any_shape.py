@@ -5,8 +5,9 @@ import itertools
 import random
 from decimal import ROUND_HALF_UP, Decimal
 
-from support.harness import Client, exit_code_for, hundredths, relays_in, running_server
-from support.shapes import Model, TwoRoutes, coarse_file, crowded_file, random_file
+from support.harness import Client, exit_code_for, relays_in, running_server
+from support.model import Model, TwoRoutes
+from support.racks import coarse_file, crowded_file, hundredths, random_file
 
 seen = collections.Counter()
 

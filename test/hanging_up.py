@@ -7,7 +7,8 @@ import time
 from concurrent.futures import ThreadPoolExecutor
 from decimal import Decimal
 
-from support.harness import Client, big_rack, relays_in, running_server
+from support.harness import Client, relays_in, running_server
+from support.racks import big_rack
 
 WIDE_WALK = "WALK " + " & ".join(f"device{i} a 1 b" for i in range(96))
 

@@ -6,7 +6,8 @@ import time
 from concurrent.futures import ThreadPoolExecutor
 from decimal import Decimal
 
-from support.harness import Client, Rack, hundredths, relays_in, running_server
+from support.harness import Client, relays_in, running_server
+from support.racks import Rack, hundredths
 
 SIZE = 16  # The number of access points, and of devices.
 RESTING = 3  # The devices that busy scripts use while the others walk.

@@ -7,7 +7,8 @@ import socket
 import struct
 import time
 
-from support.harness import Client, Rack, running_server
+from support.harness import Client, running_server
+from support.racks import Rack
 
 # These leave a connection in each of the states that it can stay in.
 LAST_WORDS = ["", "PAT", "WATCH\n", "WAIT device0\n", "WATCH\nWAIT device0\n", "WAIT device0\nPATHS\n",

@@ -3,7 +3,8 @@
 import random
 import time
 
-from support.harness import Client, big_rack, fine_steps, running_server
+from support.harness import Client, running_server
+from support.racks import big_rack, fine_steps
 
 SLOW_WALK = "WALK " + " & ".join(f"device{i} a {(11 + i) / 10} b" + " 9 a 9 b" * 12 for i in range(32))
 

@@ -4,7 +4,8 @@ import random
 import time
 from decimal import Decimal
 
-from support.harness import Client, big_rack, hundredths, relays_in, running_server
+from support.harness import Client, relays_in, running_server
+from support.racks import big_rack, hundredths
 
 SIZE = 32
 rng = random.Random(1)

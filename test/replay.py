@@ -1,12 +1,13 @@
 #!/usr/bin/env python3
-"""Checks what the built server sends against a plain model, on random racks."""
+"""Replays what the built server reports, switch by switch, on random racks."""
 import itertools
 import random
 import time
 from concurrent.futures import ThreadPoolExecutor
 from decimal import Decimal
 
-from support.harness import Client, Rack, hundredths, relays_in, running_server
+from support.harness import Client, relays_in, running_server
+from support.racks import Rack, hundredths
 
 
 def random_rack(rng, has_shared):

@@ -1,77 +1,5 @@
-"""Random rack files of any shape, and a plain model that works from the file and NOTES.md alone."""
+"""A plain model that predicts the server's choices, from a rack file and the written rules alone."""
 import itertools
-from decimal import Decimal
-
-from .harness import Rack, hundredths
-
-
-def random_file(rng):
-    """Plugs devices together at random, either way round, with radios on some ports that are left.
-
-    That gives cascades, loops, dead ends, and paths that have no attenuator of their own.
-    """
-    file = {"radios": [], "splitters": [], "attenuators": [], "cables": [], "rooms": []}
-    free = []
-
-    def take(ports):
-        return ports.pop(rng.randrange(len(ports)))
-
-    def add_cable(*ends):
-        start, end = rng.sample(ends, 2)
-        file["cables"].append({"from": start, "to": end, "loss_db": hundredths(rng, 0, 1)})
-
-    for index in range(rng.randint(3, 12)):
-        if rng.random() < 0.4:
-            name, legs = f"split{index}", [hundredths(rng, 3, 5) for _ in range(rng.randint(1, 3))]
-            file["splitters"].append({"name": name, "leg_loss_db": legs})
-            ports = [f"{name}.common"] + [f"{name}.{n + 1}" for n in range(len(legs))]
-        else:
-            # Round steps make ties, and losses that two attenuators can each make.
-            steps = [rng.choice([Decimal(rng.choice([1, 2, 5, 10, 20])), hundredths(rng, 0.2, 20)])
-                     for _ in range(rng.randint(0, 3))]
-            name = f"att{index}"
-            file["attenuators"].append(
-                {"name": name, "insertion_loss_db": hundredths(rng, 0, 2), "steps_db": steps})
-            ports = [f"{name}.a", f"{name}.b"]
-        if free:
-            add_cable(take(free), ports.pop(0) if rng.random() < 0.5 else take(ports))
-        free += ports
-    while len(free) >= 4 and rng.random() < 0.3:
-        add_cable(take(free), take(free))
-    for index in range(len(free) - rng.randint(0, 1)):
-        file["radios"].append({"name": f"radio{index}", "transmit_dbm": hundredths(rng, 0, 10),
-                               "max_input_dbm": hundredths(rng, -10, 5)})
-        add_cable(f"radio{index}", take(free))
-    access_points = [radio["name"] for radio in file["radios"] if rng.random() < 0.7]
-    for index, most in enumerate([70, 70, 15]):  # The last room is often too near.
-        rng.shuffle(access_points)
-        losses = {name: hundredths(rng, 5, most) for name in access_points}
-        file["rooms"].append({"name": f"room{index}", "loss_db": losses})
-    rng.shuffle(file["cables"])
-    return file
-
-
-def coarse_file(rng):
-    """Puts fine shared attenuators at the ends of coarse paths, so that first choices often miss.
-
-    All of the steps are round, so that settings tie.
-    """
-    def steps(sizes, count):
-        return [[Decimal(size) for size in rng.choices(sizes, k=count)]]
-
-    return Rack(rng, rng.randint(1, 3), rng.randint(2, 3),
-                own_steps=lambda: steps([8, 16, 24], 2) + steps([24], 1),
-                shared_steps=lambda: steps([1, 2, 4, 8], rng.choice([0, 2, 3, 4]))).file
-
-
-def crowded_file(rng):
-    """Puts three devices behind one fine attenuator. Their own have gaps, so some rooms conflict."""
-    shared = iter([[[Decimal(size) for size in (1, 2, 4, 8, 16)]], [], [], []])
-    file = Rack(rng, 1, 3, own_steps=lambda: [[Decimal(size) for size in (4, 16, 32)]],
-                shared_steps=lambda: next(shared)).file
-    for room, least in zip(file["rooms"], [36, 50, 55, 60]):  # The first is often too near.
-        room["loss_db"]["ap0"] = hundredths(rng, least, least + 10)
-    return file
 
 
 class TwoRoutes(Exception):
