@@ -5,7 +5,7 @@ import itertools
 import random
 from decimal import ROUND_HALF_UP, Decimal
 
-from support.harness import Client, exit_code_for, relays_in, running_server
+from support.harness import Client, exit_code_for, notices_so_far, relays_in, running_server
 from support.model import Model, TwoRoutes
 from support.racks import coarse_file, crowded_file, hundredths, random_file
 
@@ -187,11 +187,7 @@ def check_walk(rack, client, inserted, routes):
 
     radios = [radio for radio, _ in routes]
     listed, status = ask(client, f"WAIT {radios[-1]}")
-    notices = []
-    for line in ask(watcher, "WATCH")[0]:
-        if line.split()[1] in ("CHANGE", "STEP", "HELD", "END"):
-            notices.append([])
-        notices[-1].append(line.removeprefix("* "))
+    notices = [[" ".join(words) for words in notice] for notice in notices_so_far(watcher)]
     assert notices.pop(0)[0] == "CHANGE"
 
     disturbed, held = {}, 0

@@ -7,16 +7,12 @@ from concurrent.futures import ThreadPoolExecutor
 from decimal import Decimal
 
 from support.harness import Client, relays_in, running_server
-from support.racks import Rack, hundredths
+from support.racks import Rack, fine_steps, hundredths, no_attenuators
 
 SIZE = 16  # The number of access points, and of devices.
 RESTING = 3  # The devices that busy scripts use while the others walk.
 rng = random.Random(1)
 LONGEST = ("WALK device0 room0" + " 1 room1 1 room0" * 254).ljust(4096)
-
-
-def unequal_steps():
-    return [[Decimal(2**power) / 4 + hundredths(rng, 0, 0.2) for power in range(9)]]
 
 
 def timed(name, work):
@@ -116,7 +112,7 @@ def look_again_at_every_room(rack):
     assert all(loss == rack.loss(ends, inserted) for ends, loss in listed.items())
 
 
-rack = Rack(rng, SIZE, SIZE, own_steps=unequal_steps, shared_steps=list)
+rack = Rack(rng, SIZE, SIZE, own_steps=lambda: fine_steps(rng), shared_steps=no_attenuators)
 with running_server(rack):
     client = Client()
     assert len(timed("PATHS", lambda: client.ask("PATHS"))[0]) == 3 * SIZE * SIZE
@@ -144,7 +140,6 @@ with running_server(rack):
 
 rack = Rack(rng, SIZE, SIZE, own_steps=lambda: [[Decimal(30)] * 2],
             shared_steps=lambda: [[hundredths(rng, 0.1, 5) for _ in range(16)]])
-for radio in rack.radios.values():
-    radio["max_input_dbm"] = 20  # No setting is an overload.
+rack.rule_out_overloads()
 with running_server(rack):
     look_again_at_every_room(rack)

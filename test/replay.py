@@ -6,7 +6,7 @@ import time
 from concurrent.futures import ThreadPoolExecutor
 from decimal import Decimal
 
-from support.harness import Client, relays_in, running_server
+from support.harness import Client, notices_so_far, relays_in, running_server
 from support.racks import Rack, hundredths
 
 
@@ -101,16 +101,10 @@ def check_scripts_at_once(rng):
         watcher = Client()
         watcher.ask("WATCH")
         list(pool.map(run_script, rack.devices, [rng.random() for _ in rack.devices]))
-        notices, _ = watcher.ask("WATCH")
-        changes = []
-        for _, *words in notices:
-            if words[0] in ("CHANGE", "STEP"):
-                changes.append([])
-            elif words[0] not in ("HELD", "END"):
-                changes[-1].append(words)
-        assert {"STEP", "RADIO"} <= {words[1] for words in notices}
+        notices = notices_so_far(watcher)
+        assert {"STEP", "RADIO"} <= {words[0] for notice in notices for words in notice}
         inserted = set(rack.steps)
-        for lines in changes:
+        for _, *lines in notices:
             inserted = replay(rack, inserted, lines)
         assert relays_in(watcher) == inserted
         for _, name, _, transmit, *_ in watcher.ask("RADIOS")[0]:

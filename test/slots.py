@@ -8,7 +8,7 @@ import struct
 import time
 
 from support.harness import Client, running_server
-from support.racks import Rack
+from support.racks import Rack, no_attenuators
 
 # These leave a connection in each of the states that it can stay in.
 LAST_WORDS = ["", "PAT", "WATCH\n", "WAIT device0\n", "WATCH\nWAIT device0\n", "WAIT device0\nPATHS\n",
@@ -66,7 +66,7 @@ def check_a_half_closed_script_is_answered():
         assert [client.reply()[1] for _ in range(3)] == ["OK"] * 3
 
 
-rack = Rack(random.Random(1), 1, 1, own_steps=lambda: [[40, 20]], shared_steps=list)
+rack = Rack(random.Random(1), 1, 1, own_steps=lambda: [[40, 20]], shared_steps=no_attenuators)
 for ways_out in [reset], [half_close, reset]:
     check_slots_are_freed(ways_out)
 check_a_half_closed_script_is_answered()

@@ -5,7 +5,7 @@ import time
 from decimal import Decimal
 
 from support.harness import Client, relays_in, running_server
-from support.racks import big_rack, hundredths
+from support.racks import big_rack, hundredths, no_attenuators
 
 SIZE = 32
 rng = random.Random(1)
@@ -73,7 +73,7 @@ def check_longest_walk(rack):
     assert client.ask("WAIT device0") == ([], "ERR stopped")
 
 
-rack = big_rack(rng, SIZE, shared_steps=list)
+rack = big_rack(rng, SIZE, shared_steps=no_attenuators)
 with running_server(rack):
     check_keeps_time(rack)
     check_longest_walk(rack)

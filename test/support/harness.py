@@ -54,3 +54,14 @@ class Client:
 def relays_in(client):
     lines, _ = client.ask("RELAYS")
     return {(words[1], int(words[2])) for words in lines if words[3] == "in"}
+
+
+def notices_so_far(watcher):
+    """Returns each notice as a list of its lines, from its heading on. A line is a list of words."""
+    notices = []
+    for star, *words in watcher.ask("WATCH")[0]:  # Its OK comes after all that was sent before.
+        assert star == "*", words
+        if words[0] in ("CHANGE", "STEP", "HELD", "END"):
+            notices.append([])
+        notices[-1].append(words)
+    return notices

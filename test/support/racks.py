@@ -7,7 +7,11 @@ def hundredths(rng, low, high):
 
 
 class Rack:
-    """Joins each access point to each device. It knows its paths from having built them."""
+    """Joins each access point to each device. It knows its paths from having built them.
+
+    `own_steps` is called for each path, and `shared_steps` for each radio. Each returns a list of
+    steps for every attenuator that's to go there.
+    """
 
     def __init__(self, rng, access_points, devices, own_steps, shared_steps):
         self.rng = rng
@@ -57,6 +61,10 @@ class Rack:
         self.file["splitters"].append({"name": f"{name}-split", "leg_loss_db": legs})
         return [(f"{name}-split.{n}", parts + [leg]) for n, leg in enumerate(legs, 1)]
 
+    def rule_out_overloads(self):
+        for radio in self.radios.values():
+            radio["max_input_dbm"] = 20  # No setting brings a receiver near this.
+
     def loss(self, ends, inserted):
         return sum(self.steps[part] * (part in inserted) if part in self.steps else part
                    for part in self.paths[ends])
@@ -75,6 +83,10 @@ class Rack:
         return max(loads.values())
 
 
+def no_attenuators():
+    return []
+
+
 def fine_steps(rng):
     return [[Decimal(2**power) / 4 + hundredths(rng, 0, 0.2) for power in range(9)]]
 
@@ -82,8 +94,7 @@ def fine_steps(rng):
 def big_rack(rng, size, shared_steps):
     """Its rooms are a to d, since short names make for the longest walk."""
     rack = Rack(rng, size, size, own_steps=lambda: fine_steps(rng), shared_steps=shared_steps)
-    for radio in rack.radios.values():
-        radio["max_input_dbm"] = 20  # No setting is an overload.
+    rack.rule_out_overloads()
     for room, name in zip(rack.file["rooms"], "abcd"):
         room["name"] = name
     return rack
