@@ -220,20 +220,6 @@ def check_walk(rack, client, inserted, routes):
     return inserted
 
 
-def check_joined_request(rng, rack, client, inserted):
-    parts, command = [], rng.choice(["LOSS", "PLACE"])
-    setting = {relay for relay in rack.steps if rng.random() < 0.5}
-    for ends in rng.choices(rack.paths, k=rng.choice([2, 2, 3])):
-        if command == "PLACE":
-            radio, room = rng.choice([*ends, ends[1]]), rng.choice(list(rack.rooms))
-            parts.append((f"{radio} {room}", rack.targets_in(radio, room)))
-        else:
-            wanted = loss_near(rng, rack, ends, setting)
-            parts.append((f"{' '.join(rng.sample(ends, 2))} {wanted}", {ends: wanted}))
-    texts, targets = zip(*parts)
-    return check_request(rack, client, inserted, command, texts, [targets])[0]
-
-
 def check_power(rng, rack, client, inserted):
     """Turns a radio up or down, and the model's too if that's safe."""
     sender = rng.choice(list(rack.radios))
@@ -251,22 +237,93 @@ def check_power(rng, rack, client, inserted):
     seen[f"POWER {'overload' if overloaded else 'OK'}"] += 1
 
 
+def random_setting(rng, rack):
+    return {relay for relay in rack.steps if rng.random() < 0.5}
+
+
 def loss_near(rng, rack, ends, setting):
     """The rack can make this loss, or one that's close to it or ties with it."""
     return max(rack.loss(ends, setting) + Decimal(rng.randint(-5, 5)) / 2, 0)
 
 
-def random_routes(rng, rack):
+def loss_part(rng, rack, ends, setting):
+    """Returns the words of one part of a LOSS, with its radios in either order, and its targets."""
+    wanted = loss_near(rng, rack, ends, setting)
+    return f"{' '.join(rng.sample(ends, 2))} {wanted}", {ends: wanted}
+
+
+def place_part(rack, radio, room):
+    return f"{radio} {room}", rack.targets_in(radio, room)
+
+
+def check_parts(rack, client, inserted, command, parts):
+    texts, targets = zip(*parts)
+    return check_request(rack, client, inserted, command, texts, [targets])[0]
+
+
+# Each of these trials draws its requests, checks them, and returns the relays that are in afterward.
+
+def try_single_request(rng, rack, client, inserted):
+    ends, room = rng.choice(rack.paths), rng.choice(list(rack.rooms))
+    if rng.random() < 0.25:
+        return check_parts(rack, client, inserted, "PLACE", [place_part(rack, rng.choice(ends), room)])
+    return check_parts(rack, client, inserted, "LOSS", [loss_part(rng, rack, ends, random_setting(rng, rack))])
+
+
+def try_joined_request(rng, rack, client, inserted):
+    command, setting = rng.choice(["LOSS", "PLACE"]), random_setting(rng, rack)
+    parts = [place_part(rack, rng.choice([*ends, ends[1]]), rng.choice(list(rack.rooms)))
+             if command == "PLACE" else loss_part(rng, rack, ends, setting)
+             for ends in rng.choices(rack.paths, k=rng.choice([2, 2, 3]))]
+    return check_parts(rack, client, inserted, command, parts)
+
+
+def try_loss_at_a_new_power(rng, rack, client, inserted):
+    check_power(rng, rack, client, inserted)
+    ends = rng.choice(rack.paths)
+    wanted = loss_near(rng, rack, ends, random_setting(rng, rack))
+    return check_parts(rack, client, inserted, "LOSS", [(f"{' '.join(ends)} {wanted}", {ends: wanted})])
+
+
+def try_single_walk(rng, rack, client, inserted):
+    """Each leg takes two steps, so half of the steps are midway between rooms."""
+    radio = rng.choice(rng.choice(rack.paths))
+    route = list(zip([0, 2, 4], rng.choices(list(rack.rooms), k=3)))
+    return check_walk(rack, client, inserted, [(radio, route)])
+
+
+def try_joined_walk(rng, rack, client, inserted):
     """Two radios whose legs take one to three steps. One of them may stand still."""
     radios = [radio for radio in rack.radios if rack.targets_in(radio, "room0")]
     routes = []
     for radio, legs in zip(rng.sample(radios, min(2, len(radios))), [rng.randint(1, 2), rng.randint(0, 2)]):
         steps = itertools.accumulate(rng.choices([1, 2, 3], k=legs), initial=0)
         routes.append((radio, [(step, rng.choice(list(rack.rooms))) for step in steps]))
-    return rng.sample(routes, len(routes))
+    routes = rng.sample(routes, len(routes))
+    return check_walk(rack, client, inserted, routes) if len(routes) > 1 else inserted
 
 
-def check_rack(rng, make_file, has_walk, joined_walks):
+def try_one_step_walk_sometimes(rng, rack, client, inserted):
+    if rng.random() >= 0.3:
+        return inserted
+    route = list(zip([0, 1], rng.choices(list(rack.rooms), k=2)))
+    return check_walk(rack, client, inserted, [(rng.choice(rng.choice(rack.paths)), route)])
+
+
+def trials_for(rack, has_walks, joined_walks):
+    """Each trial starts from the relays and powers that those before it left."""
+    if not rack.paths:
+        return []
+    counts = [(try_single_request, 30),
+              (try_single_walk, 1 if has_walks else 0),
+              (try_joined_request, 20 if len(rack.paths) > 1 else 0),
+              (try_joined_walk, joined_walks if has_walks else 0),
+              (try_loss_at_a_new_power, 10),
+              (try_one_step_walk_sometimes, 1 if has_walks else 0)]
+    return [trial for trial, count in counts for _ in range(count)]
+
+
+def check_rack(rng, make_file, has_walks, joined_walks):
     file = make_file(rng)
     try:
         rack = Model(file)
@@ -281,37 +338,12 @@ def check_rack(rng, make_file, has_walk, joined_walks):
     with running_server(rack):
         client, inserted = Client(), set(rack.steps)
         check_queries(rack, client, inserted)
-        for _ in range(30 if rack.paths else 0):
-            ends, room = rng.choice(rack.paths), rng.choice(list(rack.rooms))
-            if rng.random() < 0.25:
-                radio = rng.choice(ends)
-                command, text, targets = "PLACE", f"{radio} {room}", rack.targets_in(radio, room)
-            else:
-                wanted = loss_near(rng, rack, ends, {relay for relay in rack.steps if rng.random() < 0.5})
-                command, text, targets = "LOSS", f"{' '.join(rng.sample(ends, 2))} {wanted}", {ends: wanted}
-            inserted, _ = check_request(rack, client, inserted, command, [text], [[targets]])
-        if has_walk and rack.paths:
-            # Each leg takes two steps, so half of the steps are midway between rooms.
-            radio = rng.choice(rng.choice(rack.paths))
-            route = list(zip([0, 2, 4], rng.choices(list(rack.rooms), k=3)))
-            inserted = check_walk(rack, client, inserted, [(radio, route)])
-        for _ in range(20 if len(rack.paths) > 1 else 0):
-            inserted = check_joined_request(rng, rack, client, inserted)
-        for _ in range(joined_walks if has_walk else 0):
-            if len(routes := random_routes(rng, rack)) > 1:
-                inserted = check_walk(rack, client, inserted, routes)
-        for _ in range(10 if rack.paths else 0):
-            check_power(rng, rack, client, inserted)
-            ends = rng.choice(rack.paths)
-            wanted = loss_near(rng, rack, ends, {relay for relay in rack.steps if rng.random() < 0.5})
-            inserted, _ = check_request(rack, client, inserted, "LOSS", [f"{' '.join(ends)} {wanted}"],
-                                        [[{ends: wanted}]])
-        if has_walk and rack.paths and rng.random() < 0.3:
-            route = list(zip([0, 1], rng.choices(list(rack.rooms), k=2)))
-            inserted = check_walk(rack, client, inserted, [(rng.choice(rng.choice(rack.paths)), route)])
+        for trial in trials_for(rack, has_walks, joined_walks):
+            inserted = trial(rng, rack, client, inserted)
         check_queries(rack, client, inserted)
 
 
+# Walks take real time, so only the first racks of each kind get them.
 for make_file, racks, walks, joined_walks in [(random_file, 160, 100, 1), (coarse_file, 12, 8, 2),
                                               (crowded_file, 8, 8, 8)]:
     for seed in range(racks):
