@@ -54,7 +54,8 @@ pub type Bench { pub readonly rack: Rack, planner: Frozen<Planner>, walks: List<
     }
   }
 
-  // And only POWER changes a power.
+  // Only WALK starts a walk, and only POWER changes a power.
+  claim every method except [start_walk, step_walk, end_walk] { identical(@walks, old @walks) }
   claim every method except [set_power] { identical(@rack.powers, old @rack.powers) }
 
 pub fn Bench.new(take rack: Rack) -> Bench {
@@ -86,7 +87,7 @@ fn Bench.apply(edit self, parts: [List<Target>], walker: Str? = none) -> Change 
     identical(@rack.inserted, plan) and (old self).is_met(@rack, parts, result)
   }
 
-  claim identical(@rack.hardware, old @rack.hardware) and identical(@walks, old @walks)
+  claim identical(@rack.hardware, old @rack.hardware)
 
   // A refusal changes nothing, and its reason is true.
   claim if fails { identical(self, old self) }

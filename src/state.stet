@@ -156,6 +156,14 @@ fn State.act(edit self, edit tx: Tx, action: Action, now: MonotonicTime) -> Text
   claim if fails { identical(@bench, old @bench) }
   claim if succeeds { tells(result, action, old @bench.rack, @bench.rack) }
 
+  claim every radio: Text {
+    if succeeds and starts_walk(action, radio) {
+      @bench.walk_of(radio) is some(walk) and walk.disturbed.is_empty()
+    } else {
+      identical(@bench.walk_of(radio), (old @bench).walk_of(radio))
+    }
+  }
+
   // The bench is asked for just what the script asked for, and only the bench can refuse it.
   claim match action {
     :move(:loss(parts)) => succeeds == any Bench.set_loss(_, asked) returned _ { asked == parts }
@@ -266,9 +274,10 @@ pub fn State.end_walk(edit self, edit tx: Tx, radio: Str, ending: Ending) {
 
   claim every other: Text {
     if (old @bench).walk_of(radio) is some(ended) and walkers.has(other) {
-      @has_outcome(other, ended, ending)
+      @has_outcome(other, ended, ending) and not @bench.is_walking(other)
     } else {
       identical(@outcomes.get(other), (old @outcomes).get(other))
+        and identical(@bench.walk_of(other), (old @bench).walk_of(other))
     }
   }
 

@@ -64,7 +64,6 @@ fn Bench.set_targets(edit self, parts: [List<Target>]) -> Change {
 pub fn Bench.set_power(edit self, radio: Str, transmit: Power) {
   claim if fails { identical(self, old self) }
   claim if succeeds { is_power_set(old @rack, @rack, radio, transmit) }
-  claim identical(@walks, old @walks)
   claim succeeds
     == any Rack.set_power(_, named, asked) returned _ { named == radio and asked == transmit }
 

@@ -27,6 +27,17 @@ pub fn Bench.start_walk(edit self, asked: [WalkPart], now: MonotonicTime) -> Cha
       }
   }
 
+  // Its radios are then on that walk, and every other radio is on the one that it was on.
+  claim if succeeds {
+    every radio: Text {
+      if asked.any(part => part.radio == radio) {
+        identical(@walk_of(radio), @walks.last())
+      } else {
+        identical(@walk_of(radio), (old self).walk_of(radio))
+      }
+    }
+  }
+
   // A walk through known rooms is only refused if another is in its way, or there's a conflict or
   // an overload as a radio reaches a room.
   claim if Trip.new(hardware.value, asked) returns trip {
