@@ -156,6 +156,7 @@ fn State.act(edit self, edit tx: Tx, action: Action, now: MonotonicTime) -> Text
   claim if fails { identical(@bench, old @bench) }
   claim if succeeds { tells(result, action, old @bench.rack, @bench.rack) }
 
+  // A WALK's radios begin with an empty list, and every other walk is left as it was.
   claim every radio: Text {
     if succeeds and starts_walk(action, radio) {
       @bench.walk_of(radio) is some(walk) and walk.disturbed.is_empty()
@@ -282,12 +283,18 @@ pub fn State.end_walk(edit self, edit tx: Tx, radio: Str, ending: Ending) {
   }
 
   // A STOP may have got in just after a step that failed.
-  walk = copy @bench.walk_of(radio) else return
-  outcome = Outcome { ending, held: walk.held, disturbed: walk.disturbed }
+  Walk { radios, held, disturbed, .. } = copy @bench.walk_of(radio) else return
+  outcome = Outcome { ending, held, disturbed }
   @bench.end_walk(radio)
-  @clients.announce(edit tx, report.end_notice(walk.radios, ending))
+  @clients.announce(edit tx, report.end_notice(radios, ending))
   reply = report.wait_reply(@bench.rack, outcome)
-  for walker in walk.radios {
+  for at, walker in radios {
+    // The proof takes a long and unsteady search without these.
+    invariant every done in radios[..at] { identical(@outcomes.get(done), some(outcome)) }
+    invariant every other: Text {
+      radios[..at].has(other) or identical(@outcomes.get(other), (old @outcomes).get(other))
+    }
+
     @outcomes.put(walker, outcome)
     @clients.answer_waiters(edit tx, walker, reply)
   }
